@@ -1,0 +1,43 @@
+// A procedure as it was written. Each `at` is a byte offset in its source.
+
+// Something that's wrong with a procedure, whether it was found by reading it or by running it.
+pub data Mistake { at: Size, message: Text }
+
+pub data Expression { at: Size, form: Form }
+
+pub type Form =
+  | number(Int)
+  | truth(Bool)
+  | text(List<Piece>)
+  | list(List<Expression>)
+  | name(Text)
+  | opposite(Expression)
+  | negative(Expression)
+  // Operators that apply from left to right. They're in a list so that a long sum isn't a deep
+  // tree.
+  | chain(Expression, List<Link>)
+
+pub type Piece = literal(Text) | hole(Expression)
+pub data Link { operator: Operator, operand: Expression }
+
+// A symbol has to come before any that it starts with, since the parser tries them in order.
+pub table Operator | symbol: Str | level: Level {
+  either           | "or"        | :disjunction
+  both             | "and"       | :conjunction
+  equal            | "=="        | :comparison
+  unequal          | "!="        | :comparison
+  at_most          | "<="        | :comparison
+  at_least         | ">="        | :comparison
+  below            | "<"         | :comparison
+  above            | ">"         | :comparison
+  member           | "in"        | :comparison
+  plus             | "+"         | :sum
+  minus            | "-"         | :sum
+  times            | "*"         | :product
+  divide           | "/"         | :product
+  remainder        | "%"         | :product
+  item             | "[]"        | :operand
+}
+
+// How tightly an operator binds, loosest first.
+pub type Level = disjunction | conjunction | comparison | sum | product | operand
