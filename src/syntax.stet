@@ -41,3 +41,27 @@ pub table Operator | symbol: Str | level: Level {
 
 // How tightly an operator binds, loosest first.
 pub type Level = disjunction | conjunction | comparison | sum | product | operand
+
+pub data Procedure { body: List<Statement> }
+
+pub data Statement { at: Size, action: Action }
+
+pub type Action =
+  | errand(Prompt)
+  | ask(name: Text, Wanted, Prompt)
+  | say(Expression)
+  | set(name: Text, Expression)
+  | choose(List<Arm>, otherwise: List<Statement>)
+  | while_loop(condition: Expression, body: List<Statement>)
+  | repeat_loop(body: List<Statement>, until: Expression)
+  | for_loop(Each)
+
+pub data Prompt { wording: List<Piece>, assignee: Expression? }
+
+// The kind of answer that a question wants.
+pub type Wanted = text | number | yesno | list | one_of(Expression)
+
+// One `if` or `else if`.
+pub data Arm { condition: Expression, body: List<Statement> }
+
+pub data Each { name: Text, items: Expression, body: List<Statement> }

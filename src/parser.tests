@@ -1,0 +1,38 @@
+fn only_action(source: Str) -> Action {
+  [statement] = parse(source).body else panic("expected one statement")
+  statement.action
+}
+
+fn complaint(source: Str) -> Text {
+  _ = parse(source) catch mistake { return "{mistake.at}: {mistake.message}" }
+  "none"
+}
+
+test "each kind of statement is read" {
+  expect only_action(`do "Sweep"  # with a broom`) is :errand(Prompt { assignee: none, .. })
+  expect only_action(`do "Sweep" by "Ann"`) is :errand(Prompt { assignee: some(_), .. })
+  expect only_action(`ask dues: number "How much?"`) is :ask("dues", :number, _)
+  expect only_action(`ask bank: one of ["A", "B"] "Which?"`) is :ask("bank", :one_of(_), _)
+  expect only_action(`say "# is no comment here"`) is :say(_)
+  expect only_action(`done = no`) is :set("done", _)
+  expect only_action(`while yes { }`) is :while_loop(_, [])
+  expect only_action(`repeat { do "Call" } until yes`) is :repeat_loop([_], _)
+  expect only_action(`for key in keys { do "a" do "b" }`) is :for_loop(Each { body: [_, _], .. })
+  expect only_action(`if a { } else if b { } else { do "c" }`) is :choose([_, _], [_])
+}
+
+test "a mistake says where it is" {
+  expect complaint(`do Sweep`) == "3: expected text in quotes"
+  expect complaint(`ask "Who?"`) == "4: expected a name for the answer"
+  expect complaint(`ask x: date "When?"`)
+    == "7: expected `text`, `number`, `yesno`, `list` or `one of`"
+  expect complaint(`if a { do "b"`) == "5: this `\{` is never closed"
+  expect complaint(`repeat { }`) == "10: expected `until`"
+  expect complaint(`}`) == "0: expected a statement"
+  expect complaint(`Do "a"`) == "0: expected a statement, such as `do`, `ask` or `Do = …`"
+}
+
+test "deep nesting is a mistake like any other" {
+  source = each("if a \{".repeat(5000), "x = " + "(".repeat(5000))
+  expect complaint(source).ends_with("this is nested too deeply")
+}
