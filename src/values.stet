@@ -1,0 +1,95 @@
+// The values that a procedure computes with, and what the operators do to them.
+import json
+import ./syntax { Mistake, Operator }
+
+// A list is shared, so that reading a name in a loop doesn't copy it.
+pub type Value = number(Int) | truth(Bool) | text(Text) | list(Frozen<List<Value>>)
+
+pub fn list_of(take items: List<Value>) -> Value { :list(Frozen.of(items)) }
+
+// Returns the value as it reads in a sentence.
+pub fn Value.shown(self) -> Text {
+  match self {
+    :number(number) => "{number}"
+    :truth(truth) => if truth { "yes" } else { "no" }
+    :text(text) => text
+    :list(items) => items.value.map(item => item.shown()).join(", ")
+  }
+}
+
+// Returns the value with its quotes and brackets, so that no two values are spelled alike.
+pub fn Value.spelled(self) -> Text {
+  match self {
+    :number(_) | :truth(_) => @shown()
+    :text(text) => json.quote(text)
+    :list(items) => "[{items.value.map(item => item.spelled()).join(", ")}]"
+  }
+}
+
+fn Value.kind(self) -> Text {
+  match self {
+    :number(_) => "a number"
+    :truth(_) => "a yes or no"
+    :text(_) => "text"
+    :list(_) => "a list"
+  }
+}
+
+fn Value.mismatch(self, wanted: Str, at: Size) -> Mistake {
+  Mistake { at, message: "expected {wanted}, but this is {@kind()}" }
+}
+
+pub fn Value.as_number(self, at: Size) -> Int {
+  :number(number) = self else fail @mismatch("a number", at)
+  number
+}
+
+pub fn Value.as_truth(self, at: Size) -> Bool {
+  :truth(truth) = self else fail @mismatch("a yes or no", at)
+  truth
+}
+
+pub fn Value.as_list(self, at: Size) -> Frozen<List<Value>> {
+  :list(items) = self else fail @mismatch("a list", at)
+  items
+}
+
+pub fn apply(operator: Operator, left: Value, right: Value, at: Size) -> Value {
+  match (operator, left, right) {
+    (:equal, _, _) => :truth(left == right)
+    (:unequal, _, _) => :truth(left != right)
+    (:either, :truth(a), :truth(b)) => :truth(a or b)
+    (:both, :truth(a), :truth(b)) => :truth(a and b)
+    (:at_most, :number(a), :number(b)) => :truth(a <= b)
+    (:at_least, :number(a), :number(b)) => :truth(a >= b)
+    (:below, :number(a), :number(b)) => :truth(a < b)
+    (:above, :number(a), :number(b)) => :truth(a > b)
+    (:member, _, :list(items)) => :truth(items.value.has(left))
+    (:plus, :text(a), :text(b)) => :text(a + b)
+    (:plus, :list(a), :list(b)) => list_of(a.value + b.value)
+    (:divide | :remainder, :number(_), :number(0)) => fail Mistake {
+      at,
+      message: "this divides by 0",
+    }
+    (:plus, :number(a), :number(b)) => fitted(i128(a) + b, at)
+    (:minus, :number(a), :number(b)) => fitted(i128(a) - b, at)
+    (:times, :number(a), :number(b)) => fitted(i128(a) * b, at)
+    (:divide, :number(a), :number(b)) => fitted(i128(a) / b, at)
+    (:remainder, :number(a), :number(b)) => fitted(i128(a) % b, at)
+    (:item, :list(items), :number(position)) => item_at(items.value, position, at)
+    else => fail Mistake {
+      at,
+      message: "`{operator.symbol}` doesn't work on {left.kind()} and {right.kind()}",
+    }
+  }
+}
+
+fn fitted(number: i128, at: Size) -> Value {
+  :number(Int.of(number) else fail Mistake { at, message: "the result is too large" })
+}
+
+// Positions count from 1.
+fn item_at(items: [Value], position: Int, at: Size) -> Value {
+  if 1 <= position <= items.size { return items[position - 1] }
+  fail Mistake { at, message: "there's no item {position} in a list of {items.size}" }
+}
