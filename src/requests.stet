@@ -1,0 +1,78 @@
+// What a procedure asks of a person, and what they may answer.
+import codec
+import json { Json }
+import sha256
+import unicode
+
+// Every field is part of a request's identity: if any differs, it's a different request. Its line
+// in the procedure is left out on purpose, so that an edit elsewhere doesn't change it.
+pub data Request {
+  // The branches, loop items and function calls that it's in, outermost first.
+  place: List<Text> = [],
+  wording: Text,
+  assignee: Text? = none,
+  question: Question? = none,  // This is none for an errand.
+  // Tells apart requests that are otherwise the same, such as those of a `while` loop.
+  occurrence: Int = 1,
+}
+
+pub data Question { name: Text, kind: Kind }
+pub type Kind = text | number | yesno | list | one_of(List<Text>)
+pub type Answer = done | text(Text) | number(Int) | yesno(Bool) | list(List<Text>)
+
+pub Request is Json
+
+pub fn Request.accepts(self, answer: Answer) -> Bool {
+  question = @question else return answer is :done
+  match question.kind {
+    :text => answer is :text(_)
+    :number => answer is :number(_)
+    :yesno => answer is :yesno(_)
+    :list => answer is :list(_)
+    :one_of(choices) => answer is :text(choice) and choices.has(choice)
+  }
+}
+
+// People name a request by the start of this. A position in a list would go to a different request
+// if the procedure were edited between reading the list and answering.
+pub fn Request.fingerprint(self) -> Text { codec.hex(sha256.sha256(json.encode(self))) }
+
+// Reads what a person typed, or returns none if it isn't an answer of this kind.
+pub fn Kind.read(self, typed: Str) -> Answer? {
+  text = unicode.trim(typed)
+  if text.char_list().any(char => char.is_unsafe_to_print()) { return none }
+  match self {
+    :text => if text.is_empty() { none } else { :text(text) }
+    :number => :number(try text.to_int())
+    :yesno => match text.lower_ascii() {
+      "yes" | "y" => :yesno(true)
+      "no" | "n" => :yesno(false)
+      else => none
+    }
+    :list => :list(text.split(',').filter_map(read_item))
+    :one_of(choices) => :text(try find_choice(choices, text))
+  }
+}
+
+fn read_item(typed: Str) -> Text? {
+  item = unicode.trim(typed)
+  if item.is_empty() { none } else { item }
+}
+
+// Case and outer spaces are ignored, unless that would leave several choices.
+fn find_choice(choices: [Text], typed: Str) -> Text? {
+  if choices.any(choice => choice == typed) { return typed }
+  lower = unicode.lower(typed)
+  [only] = choices.filter(choice => unicode.lower(unicode.trim(choice)) == lower) else return none
+  only
+}
+
+pub fn Kind.described(self) -> Text {
+  match self {
+    :text => "a line of text"
+    :number => "a whole number"
+    :yesno => "yes or no"
+    :list => "a list, with commas"
+    :one_of(choices) => "one of {choices.join(" / ")}"
+  }
+}
