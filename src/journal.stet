@@ -1,0 +1,47 @@
+// The journal's format: a header, and then a line of JSON for each step that's been completed.
+import json { Json }
+import ./requests { Answer, Request }
+
+// The header keeps an empty file, or someone else's, from passing for a run with nothing done.
+data Header { baton_run_started: Moment }
+
+pub data Entry { request: Request, answer: Answer, at: Moment, by: Text? = none }
+
+Header is Json { is_saved = true }
+Entry is Json { is_saved = true }
+
+pub data Damage { line: Int, reason: Text }
+
+pub fn new(now: Moment) -> List<u8> {
+  concat([json.encode(Header { baton_run_started: now }), "\n"])
+}
+
+// Returns the line, counted from 1, that holds the entry with this index.
+pub fn line_of(index: Size) -> Int { index + 2 }
+
+pub fn parse(saved: [u8]) -> List<Entry> fails Damage {
+  lines = (saved.strip_suffix("\n") else saved).split('\n').list()
+  _ = json.decode_saved<Header>(lines[0]) catch _ {
+    fail Damage { line: 1, reason: "this isn't the start of a journal" }
+  }
+
+  var entries = List<Entry>()
+  for index, text in lines[1..] {
+    line = line_of(index)
+    entry = json.decode_saved<Entry>(text) catch e { fail Damage { line, reason: "{e}" } }
+    if not entry.request.accepts(entry.answer) {
+      fail Damage { line, reason: "the answer doesn't fit its request" }
+    }
+
+    entries.push(entry)
+  }
+
+  entries
+}
+
+pub fn extended(saved: [u8], entry: Entry) -> List<u8> {
+  claim result.starts_with(saved)
+
+  // An editor may have dropped the last line break.
+  concat([saved, if saved.ends_with("\n") { "" } else { "\n" }, json.encode(entry), "\n"])
+}

@@ -1,0 +1,39 @@
+import ./requests { Question }
+
+const header = `{"baton_run_started":"2027-01-08T09:00:00Z"}`
+
+const step =
+  `{"request":{"place":["branch bank"],"wording":"Open?","question":{"name":"open","kind":"yesno"},`
+    + `"occurrence":2},"answer":{"yesno":true},"at":"1970-01-01T00:00:00.000Z","by":"Ann"}`
+
+fn sample() -> Entry {
+  question = Question { name: "open", kind: :yesno }
+  request = Request { place: ["branch bank"], wording: "Open?", question, occurrence: 2 }
+  Entry { request, answer: :yesno(true), at: Moment.epoch(), by: "Ann" }
+}
+
+test "the format stays as it was first written" {
+  expect extended("{header}\n", sample()).utf8() == "{header}\n{step}\n"
+}
+
+test "what's added reads back" (request: Request, name: Text, items: List<Text>, by: Text?) {
+  question = Question { name, kind: :list }
+  entry = Entry { ..sample(), request: Request { ..request, question }, answer: :list(items), by }
+  expect parse(extended(extended(new(Moment.epoch()), entry), sample())) == [entry, sample()]
+}
+
+test "an editor's line endings do no harm" {
+  saved = each("{header}\n{step}", "{header}\r\n{step}\r\n")
+  expect parse(extended(saved, sample())) == [sample(), sample()]
+}
+
+test "damage is reported with its line" {
+  expect parse(each("", "\{}", "do \"Sweep\"", step[..])) fails Damage { line: 1, .. }
+  damaged: Text = each(
+    "{step[..50]}",
+    "",
+    step.replace(`{"yesno":true}`, `"done"`),
+    step.replace(`"by"`, `"from_a_later_release"`),
+  )
+  expect parse("{header}\n{step}\n{damaged}\n{step}\n") fails Damage { line: 3, .. }
+}
