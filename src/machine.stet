@@ -1,0 +1,178 @@
+// Runs a procedure from its start, as far as a journal's answers take it.
+import ./history { History }
+import ./journal { Entry }
+import ./places
+import ./requests { Answer, Kind, Question, Request }
+import ./syntax { Each, Expression, Link, Mistake, Piece, Procedure, Prompt, Statement, Wanted }
+import ./values { Value, list_of }
+
+pub data Trace {
+  history: History,
+  faults: List<Fault>,
+  notes: List<Text>,  // What the procedure has said that no completed step follows.
+}
+
+// A mistake that showed as the procedure ran.
+pub data Fault { mistake: Mistake, place: List<Text> }
+
+type Machine {
+  history: History,
+  faults: List<Fault> = [],
+  notes: List<Text> = [],
+  occurrences: Map<Request, Int> = Map(),  // The key is a request's first occurrence.
+  place: List<Text> = [],
+  earliest: Size = 0,  // The index after that of the last entry that led to this point.
+}
+
+type Names = Map<Text, Value>
+
+// Unwinds a replay that has reached a request with no answer.
+type Waiting {}
+
+pub fn run(procedure: Procedure, entries: [Entry]) -> Trace {
+  claim result.history.entries == entries
+
+  var machine = Machine { history: History(entries) }, names = Names()
+  machine.run_block(procedure.body, edit names) catch stop {
+    if stop is Mistake(mistake) { machine.faults.push(Fault { mistake, place: machine.place }) }
+  }
+
+  Trace { history: machine.history, faults: machine.faults, notes: machine.notes }
+}
+
+fn Machine.run_block(edit self, body: [Statement], edit names: Names) {
+  for statement in body { @run_statement(statement, edit names) }
+}
+
+fn Machine.run_statement(edit self, statement: Statement, edit names: Names) {
+  match statement.action {
+    :errand(prompt) => _ = @request(prompt, none, statement.at, names)
+    :ask(name, wanted, prompt) => {
+      question = Question { name, kind: @kind_of(wanted, names) }
+      names[name] = value_of(@request(prompt, question, statement.at, names))
+    }
+    :say(message) => {
+      note = @evaluate(message, names).shown()
+      @notes.push(note)
+    }
+    :set(name, value) => names[name] = @evaluate(value, names)
+    :choose(arms, otherwise) => {
+      for arm in arms {
+        if @holds(arm.condition, names) { return @run_block(arm.body, edit names) }
+      }
+
+      @run_block(otherwise, edit names)
+    }
+    :while_loop(condition, body) => while @holds(condition, names) { @run_block(body, edit names) }
+    :repeat_loop(body, until) => loop {
+      @run_block(body, edit names)
+      if @holds(until, names) { break }
+    }
+    :for_loop(each) => for (label, item) in @labeled_items(each, names) {
+      names[each.name] = item
+      @place.push(label)
+      @run_block(each.body, edit names)
+      _ = @place.pop()
+    }
+  }
+}
+
+fn Machine.labeled_items(edit self, each: Each, names: Names) -> List<(Text, Value)> {
+  places.of_items(each.name, @evaluate(each.items, names).as_list(each.items.at).value)
+}
+
+fn Machine.request(
+  edit self,
+  prompt: Prompt,
+  question: Question?,
+  at: Size,
+  names: Names,
+) -> Answer {
+  wording = @fill(prompt.wording, names)
+  assignee: Text? = if prompt.assignee is some(who) { @evaluate(who, names).shown() } else { none }
+  first = Request { place: @place, wording, assignee, question }
+  occurrence = (@occurrences.get(first) else 0) + 1
+  @occurrences[first] = occurrence
+
+  found = @history.meet(Request { ..first, occurrence }, at, @earliest) else fail Waiting {}
+  @earliest = found.index + 1
+  @notes.clear()
+  found.answer
+}
+
+fn value_of(answer: Answer) -> Value {
+  match answer {
+    :text(text) => :text(text)
+    :number(number) => :number(number)
+    :yesno(truth) => :truth(truth)
+    :list(items) => list_of(items.map(item => Value.text(item)))
+    :done => panic("a journal only holds answers that fit their requests")
+  }
+}
+
+fn Machine.kind_of(edit self, wanted: Wanted, names: Names) -> Kind {
+  match wanted {
+    :text => :text
+    :number => :number
+    :yesno => :yesno
+    :list => :list
+    :one_of(list) => {
+      choices = @evaluate(list, names).as_list(list.at).value.map(choice => choice.shown())
+      if choices.is_empty() {
+        fail Mistake { at: list.at, message: "there's nothing to choose from" }
+      }
+
+      :one_of(choices)
+    }
+  }
+}
+
+fn Machine.evaluate(edit self, expression: Expression, names: Names) -> Value {
+  at = expression.at
+  match expression.form {
+    :number(number) => :number(number)
+    :truth(truth) => :truth(truth)
+    :text(pieces) => :text(@fill(pieces, names))
+    :list(items) => list_of(@evaluate_all(items, names))
+    :name(name) => names.get(name) else panic("the scope check found that every name is set")
+    :opposite(inner) => :truth(not @holds(inner, names))
+    :negative(inner) => {
+      number = @evaluate(inner, names).as_number(inner.at)
+      values.apply(:minus, :number(0), :number(number), at)
+    }
+    :chain(first, links) => @evaluate_chain(first, links, names)
+  }
+}
+
+fn Machine.evaluate_all(edit self, expressions: [Expression], names: Names) -> List<Value> {
+  var results = List<Value>()
+  for expression in expressions { results.push(@evaluate(expression, names)) }
+  results
+}
+
+fn Machine.evaluate_chain(edit self, first: Expression, links: [Link], names: Names) -> Value {
+  var value = @evaluate(first, names)
+  for link in links {
+    // A chain's operators are all of one level, so the rest of it can't change this result.
+    if (link.operator, value) is (:either, :truth(true)) | (:both, :truth(false)) { break }
+    value = values.apply(link.operator, value, @evaluate(link.operand, names), first.at)
+  }
+
+  value
+}
+
+fn Machine.holds(edit self, condition: Expression, names: Names) -> Bool {
+  @evaluate(condition, names).as_truth(condition.at)
+}
+
+fn Machine.fill(edit self, pieces: [Piece], names: Names) -> Text {
+  var text = ""
+  for piece in pieces {
+    match piece {
+      :literal(literal) => text.add(literal)
+      :hole(inner) => text.add(@evaluate(inner, names).shown())
+    }
+  }
+
+  text
+}

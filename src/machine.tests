@@ -1,0 +1,58 @@
+import ./parser
+import ./scope
+
+// Runs a procedure to its end, always completing the first open request and then replaying from the
+// start. Returns the requests' wording, and then any last notes and mistakes.
+fn play(source: Str, replies: [Str] = []) -> Text {
+  procedure = parser.parse(source)
+  scope.check_names(procedure)
+  var entries = List<Entry>()
+  while run(procedure, entries).history.open.first() is some(open) {
+    asked = entries.count(entry => entry.answer is not :done)
+    answer: Answer = if open.request.question is some(question) {
+      question.kind.read(replies[asked]) else panic("the reply doesn't fit")
+    } else {
+      :done
+    }
+
+    entries.push(Entry { request: open.request, answer, at: Moment.epoch() })
+  }
+
+  last = run(procedure, entries)
+  expect last.history.first_misfit() is none
+  wordings = entries.map(entry => entry.request.wording)
+  (wordings + last.notes + last.faults.map(fault => fault.mistake.message)).join("; ")
+}
+
+test "answers steer the procedure" {
+  source =
+    `ask n: number "How many?" if n > 5 { do "many" } else if n > 0 { do "{n}" } else { do "0" }`
+  expect play(source, ["9"]) == "How many?; many"
+  expect play(source, ["2"]) == "How many?; 2"
+  expect play(source, ["-1"]) == "How many?; 0"
+  expect play(`ask n: one of [1, 2] "Which?" say n + "!"`, ["2"]) == "Which?; 2!"
+}
+
+test "each round of a loop is a request of its own" {
+  expect play(`repeat { do "Call" ask ok: yesno "Ok?" } until ok`, ["no", "yes"])
+    == "Call; Ok?; Call; Ok?"
+  expect play(`n = 0 while n < 3 { do "Knock" n = n + 1 }`) == "Knock; Knock; Knock"
+  expect play(`ask all: list "Who?" for who in all { do "Thank {who}" }`, ["Al, Bo, Al"])
+    == "Who?; Thank Al; Thank Bo; Thank Al"
+}
+
+test "a note lasts until the step after it is done" {
+  expect play(`say "first" do "a" say "second" say [1, yes]`) == "a; second; 1, yes"
+}
+
+test "`and` and `or` stop as soon as they know" {
+  expect play(`say no and 1 / 0 == 1 say no or yes or 1 / 0 == 1 say yes and not yes`)
+    == "no; yes; no"
+}
+
+test "a mistake stops the procedure where it is" {
+  expect play(`do "a" if 1 { } do "b"`) == "a; expected a yes or no, but this is a number"
+  expect play(`for x in "ab" { }`) == "expected a list, but this is text"
+  expect play(`say -"a"`) == "expected a number, but this is text"
+  expect play(`ask x: one of [] "Which?"`) == "there's nothing to choose from"
+}

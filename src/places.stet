@@ -1,0 +1,41 @@
+// The labels that say where a request is made. People read them, and they're also part of each
+// recorded request, so a change to their spelling would strand every journal.
+import codec
+import sha256
+import ./values { Value }
+
+const longest_spelling = 60
+const digest_bytes = 12
+
+// Labels a loop's items by their values, so that a list can be edited without one item getting
+// another's answers.
+pub fn of_items(name: Str, items: [Value]) -> List<(Text, Value)> {
+  var counts = Map<Text, Int>(), labeled = List<(Text, Value)>()
+  for item in items {
+    label = "{name} = {abridged(item)}"
+    edit count = counts.get_or_insert(label, 0)
+    count += 1
+    labeled.push((if count == 1 { label } else { "{label} #{count}" }, item))
+  }
+
+  labeled
+}
+
+// Each step repeats the labels around it, so a long value is cut to its start and a digest.
+fn abridged(value: Value) -> Text {
+  spelling = value.spelled()
+  if spelling.size <= longest_spelling { return spelling }
+  digest = codec.hex(sha256.sha256(spelling)[..digest_bytes])
+  "{spelling.first_bytes(longest_spelling - 2 * digest_bytes)}…{digest}"
+}
+
+test "equal items are numbered" {
+  labels = of_items("key", [:text("1"), :number(1), :text("1")]).map(pair => pair.0)
+  expect labels == [`key = "1"`, `key = 1`, `key = "1" #2`]
+}
+
+test "long values stay short and distinct" {
+  start = "é".repeat(500)
+  (a, b) = (abridged(:text("{start}a")), abridged(:text("{start}b")))
+  expect a != b and a.char_count() <= longest_spelling
+}
