@@ -1,0 +1,42 @@
+// Helpers for tests that start a run, edit its procedure and replay it.
+import ./journal { Entry }
+import ./parser
+import ./replay { Position }
+import ./requests { Answer }
+import ./scope
+
+pub fn position(source: Str, entries: [Entry]) -> Position {
+  procedure = parser.parse(source)
+  scope.check_names(procedure)
+  replay.replay(procedure, entries)
+}
+
+// Completes some steps, each given as an errand's wording or as "question=answer".
+pub fn complete(source: Str, steps: [Str], after: [Entry] = []) -> List<Entry> {
+  var entries = copy after
+  for step in steps {
+    (wording, typed) = step.cut('=')
+    current = position(source, entries)
+    open = current.open.first_where(each => each.request.wording == wording) else panic("not open")
+    answer: Answer = match (open.request.question, typed) {
+      (some(question), some(text)) => question.kind.read(text) else panic("the answer doesn't fit")
+      else => :done
+    }
+
+    entries.push(Entry { request: open.request, answer, at: Moment.epoch() })
+  }
+
+  entries
+}
+
+// Says what can be done next, or which entry disagrees and what the procedure has in its place.
+pub fn next(source: Str, entries: [Entry] = []) -> Text {
+  current = position(source, entries) catch replay.Disagreement(found) {
+    instead = found.open.map(open => open.request.wording)
+      + found.faults.map(fault => fault.mistake.message)
+    return "entry {found.index} isn't [{instead.join("; ")}]"
+  }
+
+  wordings = current.open.map(open => open.request.wording)
+  (current.notes + wordings + current.faults.map(fault => fault.mistake.message)).join("; ")
+}

@@ -1,0 +1,57 @@
+// Rebuilds a run's position from its journal, or finds where the journal stops fitting.
+import ./history { Open }
+import ./journal { Entry }
+import ./machine { Fault, Trace }
+import ./syntax { Procedure }
+
+pub data Position { open: List<Open>, faults: List<Fault>, notes: List<Text> }
+
+pub data Disagreement {
+  index: Size,
+  entry: Entry,
+  // What the procedure does after the entries before this one, in the part that's nearest to it.
+  open: List<Open>,
+  faults: List<Fault>,
+}
+
+pub fn replay(procedure: Procedure, entries: [Entry]) -> Position fails Disagreement {
+  // Nothing that's been completed is requested again.
+  claim if succeeds {
+    every open in result.open {
+      every entry in entries { entry.request != open.request }
+    }
+  }
+
+  // It succeeds just when every entry was replayed, and otherwise names the first that wasn't.
+  spec is_replayed = machine.run(procedure, entries).history.is_replayed
+  claim succeeds == is_replayed.all(each => each)
+  claim if fails Disagreement(found) {
+    found.entry == entries[found.index] and is_replayed.find(false) == found.index
+  }
+
+  outcome = machine.run(procedure, entries)
+  if outcome.history.first_misfit() is some(index) {
+    fail explain(index, entries[index], machine.run(procedure, entries[..index]))
+  }
+
+  Position { open: outcome.history.open, faults: outcome.faults, notes: outcome.notes }
+}
+
+fn explain(index: Size, entry: Entry, before: Trace) -> Disagreement {
+  place = entry.request.place
+  depths = before.history.open.map(open => shared_depth(open.request.place, place))
+    + before.faults.map(fault => shared_depth(fault.place, place))
+  nearest = depths.max()
+  Disagreement {
+    index,
+    entry,
+    open: before.history.open.filter(open => shared_depth(open.request.place, place) == nearest),
+    faults: before.faults.filter(fault => shared_depth(fault.place, place) == nearest),
+  }
+}
+
+fn shared_depth(a: [Text], b: [Text]) -> Int {
+  var depth = 0
+  while depth < min(a.size, b.size) and a[depth] == b[depth] { depth += 1 }
+  depth
+}
