@@ -1,0 +1,24 @@
+// The short codes by which people name a request. Each is the start of its fingerprint.
+import ./history { Open }
+import ./journal { Entry }
+
+const shortest_code = 8
+
+// Returns a code for each open request, which no other request in the run shares.
+pub fn assign(open: [Open], entries: [Entry]) -> List<Text> {
+  fingerprints = open.map(each => each.request.fingerprint())
+  size = telling_size(fingerprints + entries.map(entry => entry.request.fingerprint()))
+  fingerprints.map(each => "{each[..size]}")
+}
+
+fn telling_size(fingerprints: [Text]) -> Int {
+  distinct = Set.of(fingerprints).size
+  var size = shortest_code
+  while Set.of(fingerprints.map(each => "{each[..size]}")).size < distinct { size += 1 }
+  size
+}
+
+test "codes grow only when they'd collide" {
+  expect telling_size(["0123456789ab", "0123456f89ab"]) == 8
+  expect telling_size(["0123456789ab", "0123456789fb"]) == 11
+}

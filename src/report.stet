@@ -1,0 +1,68 @@
+// Words what the commands print, as a list of lines.
+import ./codes
+import ./journal { Entry }
+import ./replay { Disagreement, Position }
+import ./requests { Request }
+import ./script { Source }
+
+pub fn agenda(position: Position, entries: [Entry]) -> List<Text> {
+  var lines = position.notes.map(note => "Note: {note}")
+  if not lines.is_empty() { lines.push("") }
+
+  done = entries.size.with_noun("step", "steps")
+  if position.open.is_empty() {
+    lines.push(
+      if position.faults.is_empty() { "Finished after {done}." } else { "Stuck after {done}." }
+    )
+    return lines
+  }
+
+  lines.push("{done} done. Next:")
+  for index, code in codes.assign(position.open, entries) {
+    lines.append(described("  {code}  ", position.open[index].request))
+  }
+
+  lines
+}
+
+// Shows every field, so that two different requests never look the same.
+fn described(margin: Str, request: Request) -> List<Text> {
+  var details = List<Text>()
+  if request.question is some(question) {
+    details.push("{question.name}: {question.kind.described()}")
+  }
+
+  if request.assignee is some(assignee) { details.push("by {assignee}") }
+  if not request.place.is_empty() { details.push("in {request.place.join(" > ")}") }
+  if request.occurrence != 1 { details.push("round {request.occurrence}") }
+
+  verb = if request.question is none { "do " } else { "ask" }
+  var lines: List<Text> = ["{margin}{verb} {request.wording}"]
+  if not details.is_empty() {
+    lines.push("{" ".repeat(margin.size)}    ({details.join("; ")})")
+  }
+
+  lines
+}
+
+pub fn disagreement(found: Disagreement, source: Source, journal_name: Str) -> List<Text> {
+  var lines: List<Text> = [
+    "the procedure and the journal first disagree at step {found.index + 1}.",
+    "{journal_name}:{journal.line_of(found.index)} records:",
+  ]
+  lines.append(described("  ", found.entry.request))
+  for open in found.open {
+    lines.push("but {source.locate(open.at)} is waiting for:")
+    lines.append(described("  ", open.request))
+  }
+
+  for fault in found.faults {
+    lines.push("but the procedure stops at {source.describe(fault.mistake)}")
+  }
+
+  if found.open.is_empty() and found.faults.is_empty() {
+    lines.push("but the procedure has finished by then.")
+  }
+
+  lines + ["The journal is untouched."]
+}
