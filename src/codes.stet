@@ -1,6 +1,7 @@
 // The short codes by which people name a request. Each is the start of its fingerprint.
 import ./history { Open }
 import ./journal { Entry }
+import ./requests { Request }
 
 const shortest_code = 8
 
@@ -9,6 +10,10 @@ pub fn assign(open: [Open], entries: [Entry]) -> List<Text> {
   fingerprints = open.map(each => each.request.fingerprint())
   size = telling_size(fingerprints + entries.map(entry => entry.request.fingerprint()))
   fingerprints.map(each => "{each[..size]}")
+}
+
+pub fn names(code: Str, request: Request) -> Bool {
+  code.size >= shortest_code and request.fingerprint().starts_with(code.lower_ascii())
 }
 
 fn telling_size(fingerprints: [Text]) -> Int {

@@ -1,20 +1,44 @@
 // The command line. No other module reads or writes a file.
 import cli
+import file_changes
 import io
 import printf
 import ./journal
 import ./refusal { Refusal }
+import ./replay
 import ./report
-import ./runs { Run }
+import ./runs { Reply, Run }
 import ./script { Script }
+
+// A journal is only ever added to, and never once a replay has found a disagreement.
+claim before file_changes.Snapshot.replace_if_unchanged(seen, _, bytes, _) {
+  seen.bytes is some(saved) and bytes.starts_with(saved)
+}
+
+claim before file_changes.Snapshot.replace_if_unchanged(_, _, _, _) {
+  replay.replay returned _ and replay.replay never failed
+}
+
+// There's no other way to write, except to make a file that doesn't exist.
+claim never uses files except [files.read, io.save_new, file_changes.Snapshot.replace_if_unchanged]
 
 // Runs a checklist that waits for people, by replaying a journal of what they've done.
 type Command =
   | check(procedure: cli.File)  // look for mistakes in a procedure, without running it
   | start(procedure: cli.File, journal: cli.File)  // begin a run in a new journal
   | next(procedure: cli.File, journal: cli.File)  // list what can be done now
+  // record that an errand is done
+  | done(procedure: cli.File, journal: cli.File, code: Text, Signature)
+  // record the answer to a question
+  | answer(procedure: cli.File, journal: cli.File, code: Text, answer: Text, Signature)
+  | log(journal: cli.File)  // list what has been done
+
+data Signature {
+  by: Text?,  // your name, for the log
+}
 
 Command is cli.Cli
+Signature is cli.Cli { by as "--by NAME" }
 
 fn main() -> u8 {
   command = cli.read<Command>("baton") catch e { return cli.report(e) }
@@ -39,6 +63,13 @@ fn perform(command: Command) {
       loaded = load(procedure)
       show(loaded, runs.resume(loaded, file.text(), io.read(file.path())))
     }
+    :done(procedure, file, code, signature) => {
+      record(load(procedure), file, Reply { code, typed: none, by: signature.by })
+    }
+    :answer(procedure, file, code, typed, signature) => {
+      record(load(procedure), file, Reply { code, typed, by: signature.by })
+    }
+    :log(file) => print(report.log(runs.read_entries(file.text(), io.read(file.path()))))
   }
 }
 
@@ -49,6 +80,24 @@ fn start(script: Script, file: cli.File) {
   run = runs.resume(script, file.text(), saved)
   io.save_new(file.path(), saved)
   show(script, run)
+}
+
+fn record(script: Script, file: cli.File, reply: Reply) {
+  loop {
+    seen = file_changes.snapshot(file.path())
+    saved = seen.bytes else fail io.error(file.path(), :missing)
+    entry = runs.resume(script, file.text(), saved).entry_for(reply, Clock.now())
+    extended = journal.extended(saved, entry)
+
+    // If someone else has recorded a step meanwhile, the reply has to be judged again.
+    seen.replace_if_unchanged(file.path(), extended) catch io.Error { reason: :changed, .. } {
+      continue
+    }
+
+    // The step is saved first, so that it stays done whatever is wrong with the steps after it.
+    print(["Recorded: {report.entry_line(entry)}", ""])
+    return show(script, runs.resume(script, file.text(), extended))
+  }
 }
 
 fn show(script: Script, run: Run) {

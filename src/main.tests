@@ -1,6 +1,9 @@
 // These tests run the real main on a simulated machine, with the procedure in p and the journal in
 // j.
-import server/scenarios { CommandResult, read_file, run_command, write_file }
+import time
+import server/scenarios {
+  CommandResult, check_all_or_nothing, check_concurrent, read_file, run_command, write_file,
+}
 
 const dues = """
   say "Welcome"
@@ -18,6 +21,13 @@ fn with_run(source: Str, scene: fn()) {
 
 fn refused(exit_code: u8, message: Str) -> CommandResult {
   CommandResult { exit_code, stderr: "baton: {message}\n" }
+}
+
+fn code_of(wording: Str) -> Text {
+  listing = run_command("next p j").stdout
+  lines = listing.lines()
+  line = lines.first_where(each => each.ends_with(wording)) else panic("it isn't listed")
+  line.trim().cut(' ').0
 }
 
 test "`next` lists what can be done" with scenarios {
@@ -56,5 +66,95 @@ test "a mistake in the procedure is located, and no run starts" with scenarios {
 test "control codes don't reach the terminal" with scenarios {
   with_run("do \"\u{1b}[2J\"", () => {
     expect run_command("next p j").stdout.contains("do  \u{fffd}[2J")
+  })
+}
+
+test "a run goes from start to finish, one command at a time" with scenarios {
+  with_run(dues, () => {
+    today = time.date(Clock.now())
+    expect run_command("log j").stdout == "Nothing has been done yet.\n"
+    expect run_command("done p j {code_of("ledger").upper_ascii()} --by Bo").exit_code == 0
+    second = "What are the dues? -> 20 ({today})"
+    expect run_command("answer p j {code_of("dues?")} 20") == CommandResult {
+      stdout: "Recorded: {second}\n\nNote: Each pays 30\n\nFinished after 2 steps.\n",
+    }
+
+    expect run_command("log j").stdout
+      == "1. Find the ledger -> done ({today}; by Bo)\n2. {second}\n"
+  })
+}
+
+test "a reply that's refused leaves the journal alone" with scenarios {
+  with_run(dues, () => {
+    errand = code_of("ledger")
+    expect run_command("answer p j {errand} 5")
+      == refused(1, "that's an errand, so use `baton done`")
+    expect run_command("done p j {errand}").exit_code == 0
+
+    (question, before) = (code_of("dues?"), read_file("j"))
+    expect run_command("done p j {errand}")
+      == refused(1, "that's already recorded: Find the ledger -> done ({time.date(Clock.now())})")
+    expect run_command("done p j {question}")
+      == refused(1, "that's a question, so use `baton answer`")
+    expect run_command("answer p j {question} ten")
+      == refused(1, "the answer has to be a whole number")
+    expect run_command("answer p j '' 5").exit_code == 1
+    expect run_command("answer p k {question} 5") == refused(2, `"k": no such file or folder`)
+    expect read_file("j") == before
+  })
+}
+
+test "a code that was read before an edit doesn't answer the new question" with scenarios {
+  with_run(`ask ok: yesno "Keep the account?"`, () => {
+    code = code_of("account?")
+    write_file("p", `ask ok: yesno "Close the account?"`)
+    expect run_command("answer p j {code} yes")
+      == refused(1, "nothing open has the code {code}. See `baton next`")
+  })
+}
+
+test "a disagreement is named, and the journal is untouched" with scenarios {
+  message = """
+    the procedure and the journal first disagree at step 1.
+    j:2 records:
+      do  Find the ledger
+          (by Ann)
+    but p:2:1 is waiting for:
+      do  Burn the ledger
+          (by Ann)
+    The journal is untouched.
+    """
+  with_run(dues, () => {
+    expect run_command("done p j {code_of("ledger")}").exit_code == 0
+    (code, before) = (code_of("dues?"), read_file("j"))
+    write_file("p", dues.replace("Find", "Burn"))
+    expect run_command("next p j") == refused(4, message)
+    expect run_command("answer p j {code} 5") == refused(4, message)
+    expect read_file("j") == before
+  })
+}
+
+test "an answer is kept even if it leads to a mistake" with scenarios {
+  with_run(dues, () => {
+    expect run_command("done p j {code_of("ledger")}").exit_code == 0
+    outcome = run_command("answer p j {code_of("dues?")} 0")
+    expect outcome.exit_code == 3 and outcome.stderr == "baton: p:4:17: this divides by 0\n"
+    expect outcome.stdout.ends_with("Stuck after 2 steps.\n")
+    write_file("p", dues.replace("/", "+"))
+    expect run_command("next p j").stdout == "Note: Each pays 600\n\nFinished after 2 steps.\n"
+  })
+}
+
+test "of two answers at once to one question, only one is kept" with scenarios {
+  with_run(`ask n: number "Dues?"`, () => {
+    command = "answer p j {code_of("Dues?")}"
+    check_concurrent("{command} 1", "{command} -2", reads: ["log j"])
+  })
+}
+
+test "whatever fails, a step is recorded whole or not at all" with scenarios {
+  with_run(dues, () => {
+    expect run_command("done p j {code_of("ledger")}").exit_code == 0
+    check_all_or_nothing("answer p j {code_of("dues?")} 20", reads: ["log j", "next p j"])
   })
 }

@@ -1,4 +1,5 @@
 // Words what the commands print, as a list of lines.
+import time
 import ./codes
 import ./journal { Entry }
 import ./replay { Disagreement, Position }
@@ -33,7 +34,7 @@ fn described(margin: Str, request: Request) -> List<Text> {
   }
 
   if request.assignee is some(assignee) { details.push("by {assignee}") }
-  if not request.place.is_empty() { details.push("in {request.place.join(" > ")}") }
+  if not request.place.is_empty() { details.push(place_of(request)) }
   if request.occurrence != 1 { details.push("round {request.occurrence}") }
 
   verb = if request.question is none { "do " } else { "ask" }
@@ -66,3 +67,25 @@ pub fn disagreement(found: Disagreement, source: Source, journal_name: Str) -> L
 
   lines + ["The journal is untouched."]
 }
+
+pub fn log(entries: [Entry]) -> List<Text> {
+  if entries.is_empty() { return ["Nothing has been done yet."] }
+  List.filled_by(entries.size, index => "{index + 1}. {entry_line(entries[index])}")
+}
+
+pub fn entry_line(entry: Entry) -> Text {
+  answer: Text = match entry.answer {
+    :done => "done"
+    :text(text) => text
+    :number(number) => "{number}"
+    :yesno(truth) => if truth { "yes" } else { "no" }
+    :list(items) => "[{items.join(", ")}]"
+  }
+
+  var details: List<Text> = ["{time.date(entry.at)}"]
+  if entry.by is some(name) { details.push("by {name}") }
+  if not entry.request.place.is_empty() { details.push(place_of(entry.request)) }
+  "{entry.request.wording} -> {answer} ({details.join("; ")})"
+}
+
+fn place_of(request: Request) -> Text { "in {request.place.join(" > ")}" }

@@ -1,11 +1,16 @@
 // One run of a procedure: its journal, and the position that the journal leads to.
+import ./codes
 import ./journal { Entry }
 import ./refusal { Refusal }
 import ./replay { Position }
 import ./report
+import ./requests { Answer, Request }
 import ./script { Script }
 
 pub type Run { pub readonly entries: List<Entry>, pub readonly position: Position }
+
+// What a person reports. `typed` is none if they say that an errand is done.
+pub data Reply { code: Text, typed: Text?, by: Text? }
 
 pub fn read_entries(journal_name: Str, saved: [u8]) -> List<Entry> fails Refusal {
   journal.parse(saved) catch damage {
@@ -23,4 +28,37 @@ pub fn resume(script: Script, journal_name: Str, saved: [u8]) -> Run fails Refus
   }
 
   Run { entries, position }
+}
+
+pub fn Run.entry_for(self, reply: Reply, now: Moment) -> Entry fails Refusal {
+  // A reply is only recorded against an open request that has its code.
+  claim if succeeds {
+    codes.names(reply.code, result.request)
+      and @position.open.any(open => open.request == result.request)
+  }
+
+  request = @open_request(reply.code)
+  Entry { request, answer: read_answer(request, reply), at: now, by: reply.by }
+}
+
+fn Run.open_request(self, code: Str) -> Request {
+  if @entries.first_where(entry => codes.names(code, entry.request)) is some(entry) {
+    fail Refusal(:bad_reply, "that's already recorded: {report.entry_line(entry)}")
+  }
+
+  match @position.open.filter(open => codes.names(code, open.request)) {
+    [only] => only.request
+    [] => fail Refusal(:bad_reply, "nothing open has the code {code}. See `baton next`")
+    else => fail Refusal(:bad_reply, "several requests have the code {code}. See `baton next`")
+  }
+}
+
+fn read_answer(request: Request, reply: Reply) -> Answer {
+  match (request.question, reply.typed) {
+    (none, none) => :done
+    (none, some(_)) => fail Refusal(:bad_reply, "that's an errand, so use `baton done`")
+    (some(_), none) => fail Refusal(:bad_reply, "that's a question, so use `baton answer`")
+    (some(question), some(typed)) => question.kind.read(typed)
+      else fail Refusal(:bad_reply, "the answer has to be {question.kind.described()}")
+  }
 }
