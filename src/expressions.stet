@@ -1,14 +1,14 @@
 // Reads expressions, and the words that they're made of.
 import scan { Scanner }
-import ./syntax { Expression, Form, Level, Link, Mistake, Operator, Piece }
+import ./syntax { Call, Expression, Form, Level, Link, Mistake, Operator, Piece }
 
 const digits = ascii_set("0123456789")
 const word_bytes = ascii_set_where(c => c is 'a'..='z' | 'A'..='Z' | '0'..='9' | '_')
 const text_stops = ascii_set("\"\\\{\r\n")
 
 const keywords: List<Text> = [
-  "and", "ask", "by", "do", "else", "for", "if", "in", "no", "not", "or", "repeat", "say", "until",
-  "while", "yes",
+  "and", "ask", "by", "do", "else", "for", "function", "if", "in", "no", "not", "or", "repeat",
+  "return", "say", "until", "while", "yes",
 ]
 
 pub fn next_offset(edit input: Scanner) -> Size {
@@ -131,7 +131,17 @@ fn parse_atom(edit input: Scanner) -> Form {
     return :number(number.to_int() else fail Mistake { at, message: "this number is too large" })
   }
 
-  :name(parse_name(edit input, "a value"))
+  name = parse_name(edit input, "a value")
+  if not eat(edit input, "(") { return :name(name) }
+  call = parse_call(edit input, name)
+  if name != "count" { return :call(call) }
+  [list] = call.arguments else fail Mistake { at, message: "`count` takes one list" }
+  :count(list)
+}
+
+// Reads the rest of a call, after its opening bracket.
+pub fn parse_call(edit input: Scanner, name: Str) -> Call {
+  Call { name, arguments: parse_items(edit input, ")", parse_expression) }
 }
 
 // Reads text in quotes, in which an expression may stand between braces.

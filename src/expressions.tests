@@ -6,6 +6,8 @@ fn outline(expression: Expression) -> Text {
     :name(name) => name
     :text(pieces) => pieces.map(outline_piece).join("")
     :list(items) => "[{items.map(outline).join(" ")}]"
+    :call(call) => "{call.name}({call.arguments.map(outline).join(" ")})"
+    :count(inner) => "(count {outline(inner)})"
     :opposite(inner) => "(not {outline(inner)})"
     :negative(inner) => "(-{outline(inner)})"
     :chain(first, links) => {
@@ -29,6 +31,7 @@ fn parsed(source: Str) -> Text {
 
 test "operators bind as usual" {
   expect parsed("1 + 2 * 3 - -4") == "(1 + (2 * 3) - (-4))"
+  expect parsed("f(a, g())[count(b)]") == "(f(a g()) [] (count b))"
   expect parsed("(1 + 2) * 3") == "((1 + 2) * 3)"
   expect parsed("not a in b or c <= 1 and yes") == "((not (a in b)) or ((c <= 1) and true))"
   expect parsed("-[1, 2,][n]") == "(-([1 2] [] n))"

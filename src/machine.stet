@@ -3,7 +3,9 @@ import ./history { History }
 import ./journal { Entry }
 import ./places
 import ./requests { Answer, Kind, Question, Request }
-import ./syntax { Each, Expression, Link, Mistake, Piece, Procedure, Prompt, Statement, Wanted }
+import ./syntax {
+  Call, Each, Expression, Link, Mistake, Piece, Procedure, Prompt, Statement, Wanted,
+}
 import ./values { Value, list_of }
 
 pub data Trace {
@@ -16,6 +18,7 @@ pub data Trace {
 pub data Fault { mistake: Mistake, place: List<Text> }
 
 type Machine {
+  procedure: read Procedure,
   history: History,
   faults: List<Fault> = [],
   notes: List<Text> = [],
@@ -29,18 +32,37 @@ type Names = Map<Text, Value>
 // Unwinds a replay that has reached a request with no answer.
 type Waiting {}
 
+// Unwinds to the function's call.
+type Returned { value: Value? }
+
+const deepest_nesting = 1000
+
 pub fn run(procedure: Procedure, entries: [Entry]) -> Trace {
   claim result.history.entries == entries
 
-  var machine = Machine { history: History(entries) }, names = Names()
-  machine.run_block(procedure.body, edit names) catch stop {
-    if stop is Mistake(mistake) { machine.faults.push(Fault { mistake, place: machine.place }) }
-  }
-
+  var machine = Machine { procedure, history: History(entries) }, names = Names()
+  _ = machine.run_lane(procedure.body, edit names)
   Trace { history: machine.history, faults: machine.faults, notes: machine.notes }
 }
 
+// Runs statements until they end, wait or go wrong, and returns whether they ended.
+fn Machine.run_lane(edit self, body: [Statement], edit names: Names) -> Bool {
+  @run_block(body, edit names) catch stop {
+    match stop {
+      Waiting(_) => {}
+      Mistake(mistake) => @faults.push(Fault { mistake, place: @place })
+      Returned(_) | TooDeep(_) => panic("these only happen inside a call, which catches them")
+    }
+
+    return false
+  }
+
+  true
+}
+
 fn Machine.run_block(edit self, body: [Statement], edit names: Names) {
+  max_depth deepest_nesting
+
   for statement in body { @run_statement(statement, edit names) }
 }
 
@@ -74,7 +96,31 @@ fn Machine.run_statement(edit self, statement: Statement, edit names: Names) {
       @run_block(each.body, edit names)
       _ = @place.pop()
     }
+    :call(call) => _ = @call(call, statement.at, names)
+    :leave(none) => fail Returned { value: none }
+    :leave(some(result)) => fail Returned { value: @evaluate(result, names) }
   }
+}
+
+fn Machine.call(edit self, call: Call, at: Size, names: Names) -> Value? {
+  function = @procedure.functions.get(call.name) else panic("the scope check found every function")
+  arguments = @evaluate_all(call.arguments, names)
+  var locals = Names(), value: Value? = none
+  for index, parameter in function.parameters { locals[parameter] = arguments[index] }
+
+  depth = @place.size
+  @place.push(places.of_call(call.name, arguments))
+  @run_block(function.body, edit locals) catch stop {
+    match stop {
+      Returned(returned) => value = returned.value
+      TooDeep(_) => fail Mistake { at, message: "calls are nested too deeply here" }
+      Waiting(waiting) => fail waiting
+      Mistake(mistake) => fail mistake
+    }
+  }
+
+  @place.truncate(depth)
+  value
 }
 
 fn Machine.labeled_items(edit self, each: Each, names: Names) -> List<(Text, Value)> {
@@ -128,6 +174,8 @@ fn Machine.kind_of(edit self, wanted: Wanted, names: Names) -> Kind {
 }
 
 fn Machine.evaluate(edit self, expression: Expression, names: Names) -> Value {
+  max_depth deepest_nesting
+
   at = expression.at
   match expression.form {
     :number(number) => :number(number)
@@ -135,6 +183,9 @@ fn Machine.evaluate(edit self, expression: Expression, names: Names) -> Value {
     :text(pieces) => :text(@fill(pieces, names))
     :list(items) => list_of(@evaluate_all(items, names))
     :name(name) => names.get(name) else panic("the scope check found that every name is set")
+    :call(call) => @call(call, at, names)
+      else fail Mistake { at, message: "`{call.name}` didn't return a value" }
+    :count(inner) => :number(@evaluate(inner, names).as_list(inner.at).value.size)
     :opposite(inner) => :truth(not @holds(inner, names))
     :negative(inner) => {
       number = @evaluate(inner, names).as_number(inner.at)

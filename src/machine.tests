@@ -56,3 +56,23 @@ test "a mistake stops the procedure where it is" {
   expect play(`say -"a"`) == "expected a number, but this is text"
   expect play(`ask x: one of [] "Which?"`) == "there's nothing to choose from"
 }
+
+test "a function can wait in the middle of an expression" {
+  source = `function cost(item) { ask n: number "{item}?" return n } say cost("a") + cost("b")`
+  expect play(source, ["3", "4"]) == "a?; b?; 7"
+}
+
+test "`return` leaves a function's loops" {
+  source = """
+    function pick(all) \{ for who in all \{ ask ok: yesno "\{who}?" if ok \{ return who } } }
+    do "Thank \{pick(["Al", "Bo", "Cy"])}"
+    """
+  expect play(source, ["no", "yes"]) == "Al?; Bo?; Thank Bo"
+  expect play(source, ["no", "no", "no"]) == "Al?; Bo?; Cy?; `pick` didn't return a value"
+}
+
+test "a function can call itself, but not forever" {
+  expect play(`function f(n) { if n > 0 { f(n - 1) do "{n}" } } f(count([7, 7]))`) == "1; 2"
+  body = each("f()", "return {"[".repeat(90)}f(){"]".repeat(90)}")
+  expect play("function f() \{ {body} } f()") == "calls are nested too deeply here"
+}

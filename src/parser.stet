@@ -1,7 +1,10 @@
 // Reads a procedure's statements.
 import scan { Scanner }
-import ./expressions { eat, expected, need, next_offset, parse_expression, parse_name, parse_text }
-import ./syntax { Action, Arm, Each, Mistake, Procedure, Prompt, Statement, Wanted }
+import ./expressions {
+  eat, expected, need, next_offset, parse_call, parse_expression, parse_items, parse_name,
+  parse_text,
+}
+import ./syntax { Action, Arm, Each, Function, Mistake, Procedure, Prompt, Statement, Wanted }
 
 pub fn parse(source: Str) -> Procedure fails Mistake {
   var input = scan.new(source, scan.Comments { line: "#" })
@@ -11,10 +14,32 @@ pub fn parse(source: Str) -> Procedure fails Mistake {
 }
 
 fn parse_procedure(edit input: Scanner) -> Procedure {
-  var procedure = Procedure { body: [] }
-  while input.skip_to_token() is not none { procedure.body.push(parse_statement(edit input)) }
+  var procedure = Procedure { body: [], functions: Map() }
+  while input.skip_to_token() is not none {
+    if eat(edit input, "function") {
+      parse_function(edit input, edit procedure.functions)
+    } else {
+      procedure.body.push(parse_statement(edit input))
+    }
+  }
 
   procedure
+}
+
+fn parse_function(edit input: Scanner, edit functions: Map<Text, Function>) {
+  at = next_offset(edit input)
+  name = parse_name(edit input, "the function's name")
+  if functions.has(name) or name == "count" {
+    fail Mistake { at, message: "there's already a function named `{name}`" }
+  }
+
+  need(edit input, "(")
+  parameters = parse_items(edit input, ")", (edit rest) => parse_name(edit rest, "a parameter"))
+  if Set.of(parameters).size < parameters.size {
+    fail Mistake { at, message: "two of the parameters have the same name" }
+  }
+
+  functions[name] = Function { parameters, body: parse_block(edit input) }
 }
 
 fn parse_block(edit input: Scanner) -> List<Statement> {
@@ -51,8 +76,13 @@ fn parse_action(edit input: Scanner) -> Action {
     return :repeat_loop(body, parse_expression(edit input))
   }
 
+  if eat(edit input, "return") {
+    return :leave(if input.skip_to_token() == '}' { none } else { parse_expression(edit input) })
+  }
+
   at = next_offset(edit input)
   name = parse_name(edit input, "a statement")
+  if eat(edit input, "(") { return :call(parse_call(edit input, name)) }
   if eat(edit input, "=") { return :set(name, parse_expression(edit input)) }
   fail Mistake { at, message: "expected a statement, such as `do`, `ask` or `{name} = …`" }
 }

@@ -21,6 +21,11 @@ pub fn of_items(name: Str, items: [Value]) -> List<(Text, Value)> {
   labeled
 }
 
+// The arguments are in the label, so that swapping two calls doesn't swap their answers.
+pub fn of_call(name: Str, arguments: [Value]) -> Text {
+  "{name}({arguments.map(abridged).join(", ")})"
+}
+
 // Each step repeats the labels around it, so a long value is cut to its start and a digest.
 fn abridged(value: Value) -> Text {
   spelling = value.spelled()

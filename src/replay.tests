@@ -39,3 +39,9 @@ test "a loop's items keep their answers" {
   expect next(`for who in ["Bo", "Al"] ` + body, entries) == "entry 0 isn't [Size?]"
   expect next(`for who in ["Al", "Cy", "Bo"] ` + body, entries) == "Size?"
 }
+
+test "swapping two calls doesn't swap their answers" {
+  helper = ` function measure(who) { ask size: text "Size?" }`
+  entries = complete(`measure("Al") measure("Bo")` + helper, ["Size?=S"])
+  expect next(`measure("Bo") measure("Al")` + helper, entries) == "entry 0 isn't [Size?]"
+}

@@ -1,16 +1,23 @@
 // Checks a procedure's names without running it, so that a misspelling is found today and not three
 // weeks into the handover.
-import ./syntax { Each, Expression, Mistake, Piece, Procedure, Prompt, Statement }
+import ./syntax { Call, Each, Expression, Mistake, Piece, Procedure, Prompt, Statement }
 
 // What holds at one point in a procedure.
 type Scope {
+  procedure: read Procedure,
+  may_return: Bool,
+  has_returned: Bool = false,  // No path reaches this point.
   known: Set<Text> = Set(),    // The names that are set on every path to this point.
   written: Set<Text> = Set(),  // The names that are set on some path.
 }
 
 pub fn check_names(procedure: Procedure) fails Mistake {
-  var scope = Scope {}
-  scope.check_block(procedure.body)
+  for _, function in procedure.functions {
+    known = Set.of(function.parameters)
+    _ = Scope { procedure, may_return: true, known }.after(function.body)
+  }
+
+  _ = Scope { procedure, may_return: false }.after(procedure.body)
 }
 
 fn Scope.check_block(edit self, body: [Statement]) {
@@ -38,7 +45,8 @@ fn Scope.check_statement(edit self, statement: Statement) {
         paths.push(@after(arm.body))
       }
 
-      @merge_paths(@after(otherwise), paths)
+      paths.push(@after(otherwise))
+      @merge_paths(paths)
     }
     :while_loop(condition, body) => {
       @check_expression(condition)
@@ -49,6 +57,15 @@ fn Scope.check_statement(edit self, statement: Statement) {
       @check_expression(until)
     }
     :for_loop(each) => @written = @after_item(each, at).written
+    :call(call) => @check_call(call, at)
+    :leave(result) => {
+      if not @may_return {
+        fail Mistake { at, message: "`return` can only leave a function" }
+      }
+
+      if result is some(value) { @check_expression(value) }
+      @has_returned = true
+    }
   }
 }
 
@@ -69,11 +86,13 @@ fn Scope.after_item(take self, each: Each, at: Size) -> Scope {
 }
 
 // Goes on from a fork at which exactly one of these paths was taken.
-fn Scope.merge_paths(edit self, take first: Scope, others: [Scope]) {
-  self = first
-  for path in others {
-    @known = @known.intersection(path.known)
+fn Scope.merge_paths(edit self, paths: [Scope]) {
+  @has_returned = true
+  for path in paths {
     @written.add_all(path.written)
+    if path.has_returned { continue }
+    @known = if @has_returned { path.known } else { @known.intersection(path.known) }
+    @has_returned = false
   }
 }
 
@@ -97,10 +116,23 @@ fn Scope.check_expression(self, expression: Expression) {
       problem = if @written.has(name) { "isn't always set" } else { "isn't set" }
       fail Mistake { at: expression.at, message: "`{name}` {problem} at this point" }
     }
-    :opposite(inner) | :negative(inner) => @check_expression(inner)
+    :call(call) => @check_call(call, expression.at)
+    :count(inner) | :opposite(inner) | :negative(inner) => @check_expression(inner)
     :chain(first, links) => {
       @check_expression(first)
       for link in links { @check_expression(link.operand) }
     }
   }
+}
+
+fn Scope.check_call(self, call: Call, at: Size) {
+  function = @procedure.functions.get(call.name)
+    else fail Mistake { at, message: "there's no function named `{call.name}`" }
+
+  if call.arguments.size != function.parameters.size {
+    wanted = function.parameters.size.with_noun("value", "values")
+    fail Mistake { at, message: "`{call.name}` takes {wanted}, not {call.arguments.size}" }
+  }
+
+  for argument in call.arguments { @check_expression(argument) }
 }

@@ -31,3 +31,21 @@ test "a name has to be set on every path" {
     each(`if yes { x = 1 }`, `if yes { } else { x = 1 }`, `while no { x = 1 }`, `for x in [] { }`)
   expect verdict("{source} say x") == "`x` isn't always set at this point"
 }
+
+test "calls are checked, and a function sees only its parameters" {
+  expect verdict(`f(1) function f(x) { say x }`) == "ok"
+  expect verdict(`x = 1 function f() { say x }`) == "`x` isn't set at this point"
+  expect verdict(`say f(x) function f(x) { }`) == "`x` isn't set at this point"
+  expect verdict(`f()`) == "there's no function named `f`"
+  expect verdict(`say f(1, 2) function f(x) { }`) == "`f` takes 1 value, not 2"
+  expect verdict(`function f() { } function f() { }`) == "there's already a function named `f`"
+  expect verdict(`function f(a, a) { }`) == "two of the parameters have the same name"
+  expect verdict(`return 1`) == "`return` can only leave a function"
+}
+
+test "a path that returns needn't set a name" {
+  expect verdict(`function f() { if yes { x = 1 } else { return } say x }`) == "ok"
+  expect verdict(`function f() { if yes { return } else { x = 1 } say x }`) == "ok"
+  expect verdict(`function f() { if yes { x = 1 return } say x }`)
+    == "`x` isn't always set at this point"
+}

@@ -11,6 +11,8 @@ pub type Form =
   | text(List<Piece>)
   | list(List<Expression>)
   | name(Text)
+  | call(Call)
+  | count(Expression)
   | opposite(Expression)
   | negative(Expression)
   // Operators that apply from left to right. They're in a list so that a long sum isn't a deep
@@ -18,6 +20,7 @@ pub type Form =
   | chain(Expression, List<Link>)
 
 pub type Piece = literal(Text) | hole(Expression)
+pub data Call { name: Text, arguments: List<Expression> }
 pub data Link { operator: Operator, operand: Expression }
 
 // A symbol has to come before any that it starts with, since the parser tries them in order.
@@ -42,7 +45,8 @@ pub table Operator | symbol: Str | level: Level {
 // How tightly an operator binds, loosest first.
 pub type Level = disjunction | conjunction | comparison | sum | product | operand
 
-pub data Procedure { body: List<Statement> }
+pub data Procedure { body: List<Statement>, functions: Map<Text, Function> }
+pub data Function { parameters: List<Text>, body: List<Statement> }
 
 pub data Statement { at: Size, action: Action }
 
@@ -55,6 +59,8 @@ pub type Action =
   | while_loop(condition: Expression, body: List<Statement>)
   | repeat_loop(body: List<Statement>, until: Expression)
   | for_loop(Each)
+  | call(Call)
+  | leave(result: Expression?)
 
 pub data Prompt { wording: List<Piece>, assignee: Expression? }
 
