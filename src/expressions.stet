@@ -7,8 +7,8 @@ const word_bytes = ascii_set_where(c => c is 'a'..='z' | 'A'..='Z' | '0'..='9' |
 const text_stops = ascii_set("\"\\\{\r\n")
 
 const keywords: List<Text> = [
-  "and", "ask", "by", "do", "else", "for", "function", "if", "in", "no", "not", "or", "repeat",
-  "return", "say", "until", "while", "yes",
+  "and", "ask", "by", "collect", "do", "else", "for", "function", "if", "in", "no", "not", "or",
+  "parallel", "repeat", "return", "say", "until", "while", "yes",
 ]
 
 pub fn next_offset(edit input: Scanner) -> Size {

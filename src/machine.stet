@@ -4,7 +4,7 @@ import ./journal { Entry }
 import ./places
 import ./requests { Answer, Kind, Question, Request }
 import ./syntax {
-  Call, Each, Expression, Link, Mistake, Piece, Procedure, Prompt, Statement, Wanted,
+  Call, Collect, Each, Expression, Link, Mistake, Piece, Procedure, Prompt, Statement, Wanted,
 }
 import ./values { Value, list_of }
 
@@ -27,6 +27,9 @@ type Machine {
   earliest: Size = 0,  // The index after that of the last entry that led to this point.
 }
 
+// What the parallel branches that have run so far leave for the steps after them.
+type Fork { start: Size, end: Size, notes: List<Text> = [], is_waiting: Bool = false }
+
 type Names = Map<Text, Value>
 
 // Unwinds a replay that has reached a request with no answer.
@@ -41,17 +44,18 @@ pub fn run(procedure: Procedure, entries: [Entry]) -> Trace {
   claim result.history.entries == entries
 
   var machine = Machine { procedure, history: History(entries) }, names = Names()
-  _ = machine.run_lane(procedure.body, edit names)
+  _ = machine.run_lane(procedure.body, 0, edit names)
   Trace { history: machine.history, faults: machine.faults, notes: machine.notes }
 }
 
 // Runs statements until they end, wait or go wrong, and returns whether they ended.
-fn Machine.run_lane(edit self, body: [Statement], edit names: Names) -> Bool {
+fn Machine.run_lane(edit self, body: [Statement], at: Size, edit names: Names) -> Bool {
   @run_block(body, edit names) catch stop {
     match stop {
       Waiting(_) => {}
       Mistake(mistake) => @faults.push(Fault { mistake, place: @place })
-      Returned(_) | TooDeep(_) => panic("these only happen inside a call, which catches them")
+      TooDeep(_) => @faults.push(Fault { mistake: too_deep(at), place: @place })
+      Returned(_) => panic("the scope check keeps `return` from leaving a lane")
     }
 
     return false
@@ -59,6 +63,8 @@ fn Machine.run_lane(edit self, body: [Statement], edit names: Names) -> Bool {
 
   true
 }
+
+fn too_deep(at: Size) -> Mistake { Mistake { at, message: "calls are nested too deeply here" } }
 
 fn Machine.run_block(edit self, body: [Statement], edit names: Names) {
   max_depth deepest_nesting
@@ -96,10 +102,63 @@ fn Machine.run_statement(edit self, statement: Statement, edit names: Names) {
       @run_block(each.body, edit names)
       _ = @place.pop()
     }
+    :parallel(branches) => {
+      var fork = @fork()
+      for branch in branches {
+        @run_branch(edit fork, places.of_branch(branch.name), branch.body, statement.at, edit names)
+      }
+
+      @join(fork)
+    }
+    :parallel_for(each, collect) => @run_parallel_for(each, collect, edit names)
     :call(call) => _ = @call(call, statement.at, names)
     :leave(none) => fail Returned { value: none }
     :leave(some(result)) => fail Returned { value: @evaluate(result, names) }
   }
+}
+
+fn Machine.run_parallel_for(edit self, each: Each, collect: Collect?, edit names: Names) {
+  items = @labeled_items(each, names)
+  var fork = @fork(), collected = List<Value>()
+  for (label, item) in items {
+    names[each.name] = item
+    @run_branch(edit fork, label, each.body, each.items.at, edit names)
+    if not fork.is_waiting and collect is some(wanted) {
+      collected.push(look_up(names, wanted.name))
+    }
+  }
+
+  @join(fork)
+  if collect is some(wanted) { names[wanted.list_name] = list_of(collected) }
+}
+
+fn Machine.fork(self) -> Fork { Fork { start: @earliest, end: @earliest } }
+
+// Each branch starts from the fork, so the journal may interleave their steps in any way.
+fn Machine.run_branch(
+  edit self,
+  edit fork: Fork,
+  label: Str,
+  body: [Statement],
+  at: Size,
+  edit names: Names,
+) {
+  (depth, inherited) = (@place.size, @notes.size)
+  @earliest = fork.start
+  @place.push(label)
+  if not @run_lane(body, at, edit names) { fork.is_waiting = true }
+  @place.truncate(depth)
+  fork.end = max(fork.end, @earliest)
+
+  // This branch's own notes are set aside, since a step in another branch doesn't follow them.
+  has_advanced = @earliest > fork.start
+  fork.notes.append(@notes.split_off(if has_advanced { 0 } else { inherited }))
+}
+
+fn Machine.join(edit self, take fork: Fork) {
+  @earliest = fork.end
+  @notes.append(fork.notes)
+  if fork.is_waiting { fail Waiting {} }
 }
 
 fn Machine.call(edit self, call: Call, at: Size, names: Names) -> Value? {
@@ -113,7 +172,7 @@ fn Machine.call(edit self, call: Call, at: Size, names: Names) -> Value? {
   @run_block(function.body, edit locals) catch stop {
     match stop {
       Returned(returned) => value = returned.value
-      TooDeep(_) => fail Mistake { at, message: "calls are nested too deeply here" }
+      TooDeep(_) => fail too_deep(at)
       Waiting(waiting) => fail waiting
       Mistake(mistake) => fail mistake
     }
@@ -182,7 +241,7 @@ fn Machine.evaluate(edit self, expression: Expression, names: Names) -> Value {
     :truth(truth) => :truth(truth)
     :text(pieces) => :text(@fill(pieces, names))
     :list(items) => list_of(@evaluate_all(items, names))
-    :name(name) => names.get(name) else panic("the scope check found that every name is set")
+    :name(name) => look_up(names, name)
     :call(call) => @call(call, at, names)
       else fail Mistake { at, message: "`{call.name}` didn't return a value" }
     :count(inner) => :number(@evaluate(inner, names).as_list(inner.at).value.size)
@@ -193,6 +252,10 @@ fn Machine.evaluate(edit self, expression: Expression, names: Names) -> Value {
     }
     :chain(first, links) => @evaluate_chain(first, links, names)
   }
+}
+
+fn look_up(names: Names, name: Str) -> Value {
+  names.get(name) else panic("the scope check found that every name is set")
 }
 
 fn Machine.evaluate_all(edit self, expressions: [Expression], names: Names) -> List<Value> {

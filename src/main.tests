@@ -158,3 +158,9 @@ test "whatever fails, a step is recorded whole or not at all" with scenarios {
     check_all_or_nothing("answer p j {code_of("dues?")} 20", reads: ["log j", "next p j"])
   })
 }
+
+test "two people who finish different errands at once are both recorded" with scenarios {
+  with_run(`parallel for job in ["Sweep", "Dust"] { do "{job}" }`, () => {
+    check_concurrent("done p j {code_of("Sweep")}", "done p j {code_of("Dust")}", reads: ["log j"])
+  })
+}

@@ -4,7 +4,9 @@ import ./expressions {
   eat, expected, need, next_offset, parse_call, parse_expression, parse_items, parse_name,
   parse_text,
 }
-import ./syntax { Action, Arm, Each, Function, Mistake, Procedure, Prompt, Statement, Wanted }
+import ./syntax {
+  Action, Arm, Branch, Collect, Each, Function, Mistake, Procedure, Prompt, Statement, Wanted,
+}
 
 pub fn parse(source: Str) -> Procedure fails Mistake {
   var input = scan.new(source, scan.Comments { line: "#" })
@@ -66,6 +68,7 @@ fn parse_action(edit input: Scanner) -> Action {
   if eat(edit input, "say") { return :say(parse_expression(edit input)) }
   if eat(edit input, "if") { return parse_if(edit input) }
   if eat(edit input, "for") { return :for_loop(parse_each(edit input)) }
+  if eat(edit input, "parallel") { return parse_parallel(edit input) }
   if eat(edit input, "while") {
     return :while_loop(parse_expression(edit input), parse_block(edit input))
   }
@@ -127,4 +130,33 @@ fn parse_each(edit input: Scanner) -> Each {
   name = parse_name(edit input, "a name for each item")
   need(edit input, "in")
   Each { name, items: parse_expression(edit input), body: parse_block(edit input) }
+}
+
+fn parse_parallel(edit input: Scanner) -> Action {
+  if eat(edit input, "for") {
+    return :parallel_for(parse_each(edit input), parse_collect(edit input))
+  }
+
+  need(edit input, "\{")
+  var branches = List<Branch>()
+  while not eat(edit input, "}") {
+    need(edit input, "branch")
+    at = next_offset(edit input)
+    name = parse_name(edit input, "the branch's name")
+    if branches.any(branch => branch.name == name) {
+      fail Mistake { at, message: "there's already a branch named `{name}`" }
+    }
+
+    branches.push(Branch { name, body: parse_block(edit input) })
+  }
+
+  :parallel(branches)
+}
+
+fn parse_collect(edit input: Scanner) -> Collect? {
+  if not eat(edit input, "collect") { return none }
+  at = next_offset(edit input)
+  name = parse_name(edit input, "the name to collect")
+  need(edit input, "as")
+  Collect { at, name, list_name: parse_name(edit input, "a name for the list") }
 }

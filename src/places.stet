@@ -21,6 +21,8 @@ pub fn of_items(name: Str, items: [Value]) -> List<(Text, Value)> {
   labeled
 }
 
+pub fn of_branch(name: Str) -> Text { "branch {name}" }
+
 // The arguments are in the label, so that swapping two calls doesn't swap their answers.
 pub fn of_call(name: Str, arguments: [Value]) -> Text {
   "{name}({arguments.map(abridged).join(", ")})"

@@ -45,3 +45,46 @@ test "swapping two calls doesn't swap their answers" {
   entries = complete(`measure("Al") measure("Bo")` + helper, ["Size?=S"])
   expect next(`measure("Bo") measure("Al")` + helper, entries) == "entry 0 isn't [Size?]"
 }
+
+const forked =
+  `do "go" parallel { branch a { do "a1" do "a2" } branch b { do "b1" do "b2" } } do "end"`
+
+test "branches go on in any order, and the step after them waits for all" {
+  expect next(forked, complete(forked, ["go"])) == "a1; b1"
+  expect next(forked, complete(forked, ["go", "b1", "a1", "b2"])) == "a2"
+  expect next(forked, complete(forked, ["go", "b1", "a1", "b2", "a2"])) == "end"
+}
+
+test "a disagreement is the first in the journal, and is explained from its own branch" {
+  entries = complete(forked, ["go", "b1", "a1"])
+  expect next(forked.replace("1", "0"), entries) == "entry 1 isn't [b0]"
+}
+
+test "branches can be reordered, and added until the run has gone past them" {
+  edited = `do "go" parallel { branch c { do "c" } branch b { do "b1" do "b2" } `
+    + `branch a { do "a1" do "a2" } } do "end"`
+  expect next(edited, complete(forked, ["go", "a1", "b1"])) == "c; b2; a2"
+  expect next(edited, complete(forked, ["go", "a1", "b1", "a2", "b2", "end"]))
+    == "entry 5 isn't [c]"
+}
+
+test "answers are collected in the order of the items" {
+  source = `parallel for x in [1, 2, 1] { ask y: text "{x}?" } collect y as all say all`
+  expect next(source, complete(source, ["2?=b", "1?=a", "1?=c"])) == "a, b, c"
+  expect next(`parallel for x in [] { } collect x as all say count(all)`) == "0"
+}
+
+test "a mistake in one branch doesn't hold up another" {
+  source = `parallel for x in [0, 1] { do "{1 / x}" } do "end"`
+  expect next(source) == "1; this divides by 0"
+  expect next(source, complete(source, ["1"])) == "this divides by 0"
+  expect next(`function f() { parallel { branch a { f() } } } ` + each(`f()`, `if yes { f() }`))
+    == "calls are nested too deeply here"
+}
+
+test "a step clears the notes that led to it, and not another branch's" {
+  source = `say "top" parallel for x in ["a", "b"] { say "note {x}" do "{x}" }`
+  expect next(source) == "top; note a; note b; a; b"
+  expect next(source, complete(source, ["a"])) == "note b; b"
+  expect next(source, complete(source, ["b"])) == "note a; a"
+}

@@ -1,6 +1,6 @@
 // Checks a procedure's names without running it, so that a misspelling is found today and not three
 // weeks into the handover.
-import ./syntax { Call, Each, Expression, Mistake, Piece, Procedure, Prompt, Statement }
+import ./syntax { Branch, Call, Each, Expression, Mistake, Piece, Procedure, Prompt, Statement }
 
 // What holds at one point in a procedure.
 type Scope {
@@ -9,6 +9,7 @@ type Scope {
   has_returned: Bool = false,  // No path reaches this point.
   known: Set<Text> = Set(),    // The names that are set on every path to this point.
   written: Set<Text> = Set(),  // The names that are set on some path.
+  fixed: Set<Text> = Set(),    // The names that other parallel branches can read.
 }
 
 pub fn check_names(procedure: Procedure) fails Mistake {
@@ -57,10 +58,22 @@ fn Scope.check_statement(edit self, statement: Statement) {
       @check_expression(until)
     }
     :for_loop(each) => @written = @after_item(each, at).written
+    :parallel(branches) => @check_branches(branches)
+    :parallel_for(each, collect) => {
+      lane = @fork().after_item(each, at)
+      @written.add_all(lane.written)
+      if collect is some(wanted) {
+        lane.check_known(wanted.name, wanted.at)
+        @set(wanted.list_name, wanted.at)
+      }
+    }
     :call(call) => @check_call(call, at)
     :leave(result) => {
       if not @may_return {
-        fail Mistake { at, message: "`return` can only leave a function" }
+        fail Mistake {
+          at,
+          message: "`return` can only leave a function, and not from a parallel branch",
+        }
       }
 
       if result is some(value) { @check_expression(value) }
@@ -69,7 +82,14 @@ fn Scope.check_statement(edit self, statement: Statement) {
   }
 }
 
-fn Scope.set(edit self, name: Str, _at: Size) {
+fn Scope.set(edit self, name: Str, at: Size) {
+  if @fixed.has(name) {
+    fail Mistake {
+      at,
+      message: "`{name}` is set before this parallel branch, which can't change it",
+    }
+  }
+
   @known.add(name)
   @written.add(name)
 }
@@ -85,7 +105,25 @@ fn Scope.after_item(take self, each: Each, at: Size) -> Scope {
   @after(each.body)
 }
 
-// Goes on from a fork at which exactly one of these paths was taken.
+// A parallel branch can't change anything that another reads. So the order in which people work
+// makes no difference, and a replay can run the branches one after another.
+fn Scope.fork(take self) -> Scope {
+  Scope { ..self, may_return: false, fixed: @known, written: Set() }
+}
+
+// A name outlasts its branch unless another branch sets it too.
+fn Scope.check_branches(edit self, branches: [Branch]) {
+  var lanes = List<Scope>()
+  for branch in branches { lanes.push(@fork().after(branch.body)) }
+  for lane in lanes {
+    @written.add_all(lane.written)
+    for name in lane.known {
+      if lanes.count(other => other.written.has(name)) == 1 { @known.add(name) }
+    }
+  }
+}
+
+// Goes on from a choice at which exactly one of these paths was taken.
 fn Scope.merge_paths(edit self, paths: [Scope]) {
   @has_returned = true
   for path in paths {
@@ -112,10 +150,7 @@ fn Scope.check_expression(self, expression: Expression) {
     :number(_) | :truth(_) => {}
     :text(pieces) => @check_text(pieces)
     :list(items) => for item in items { @check_expression(item) }
-    :name(name) => if not @known.has(name) {
-      problem = if @written.has(name) { "isn't always set" } else { "isn't set" }
-      fail Mistake { at: expression.at, message: "`{name}` {problem} at this point" }
-    }
+    :name(name) => @check_known(name, expression.at)
     :call(call) => @check_call(call, expression.at)
     :count(inner) | :opposite(inner) | :negative(inner) => @check_expression(inner)
     :chain(first, links) => {
@@ -123,6 +158,12 @@ fn Scope.check_expression(self, expression: Expression) {
       for link in links { @check_expression(link.operand) }
     }
   }
+}
+
+fn Scope.check_known(self, name: Str, at: Size) {
+  if @known.has(name) { return }
+  problem = if @written.has(name) { "isn't always set" } else { "isn't set" }
+  fail Mistake { at, message: "`{name}` {problem} at this point" }
 }
 
 fn Scope.check_call(self, call: Call, at: Size) {

@@ -40,7 +40,7 @@ test "calls are checked, and a function sees only its parameters" {
   expect verdict(`say f(1, 2) function f(x) { }`) == "`f` takes 1 value, not 2"
   expect verdict(`function f() { } function f() { }`) == "there's already a function named `f`"
   expect verdict(`function f(a, a) { }`) == "two of the parameters have the same name"
-  expect verdict(`return 1`) == "`return` can only leave a function"
+  expect verdict(`return 1`) == "`return` can only leave a function, and not from a parallel branch"
 }
 
 test "a path that returns needn't set a name" {
@@ -48,4 +48,24 @@ test "a path that returns needn't set a name" {
   expect verdict(`function f() { if yes { return } else { x = 1 } say x }`) == "ok"
   expect verdict(`function f() { if yes { x = 1 return } say x }`)
     == "`x` isn't always set at this point"
+}
+
+test "parallel branches can't affect each other" {
+  expect verdict(`parallel { branch a { x = 1 } branch b { y = 2 } } say x + y`) == "ok"
+  expect verdict(`parallel { branch a { x = 1 } branch b { say x } }`)
+    == "`x` isn't set at this point"
+  clash = each(
+    `parallel { branch a { x = 1 } branch b { if no { x = 2 } } }`,
+    `parallel { branch a { x = 1 } branch b { parallel for x in [] { } } }`,
+    `parallel for y in [1] { x = y }`,
+  )
+  expect verdict("{clash} say x") == "`x` isn't always set at this point"
+  expect verdict("x = 0 {clash}") == "`x` is set before this parallel branch, which can't change it"
+}
+
+test "other mistakes in parallel branches" {
+  expect verdict(`parallel for x in [] { } collect y as all`) == "`y` isn't set at this point"
+  expect verdict(`parallel { branch a { } branch a { } }`) == "there's already a branch named `a`"
+  expect verdict(`function f() { parallel for x in [] { return } }`)
+    .starts_with("`return` can only")
 }

@@ -59,6 +59,8 @@ pub type Action =
   | while_loop(condition: Expression, body: List<Statement>)
   | repeat_loop(body: List<Statement>, until: Expression)
   | for_loop(Each)
+  | parallel(List<Branch>)
+  | parallel_for(Each, Collect?)
   | call(Call)
   | leave(result: Expression?)
 
@@ -71,3 +73,8 @@ pub type Wanted = text | number | yesno | list | one_of(Expression)
 pub data Arm { condition: Expression, body: List<Statement> }
 
 pub data Each { name: Text, items: Expression, body: List<Statement> }
+
+pub data Branch { name: Text, body: List<Statement> }
+
+// Makes a list of the value that `name` had at the end of each item's branch.
+pub data Collect { at: Size, name: Text, list_name: Text }
