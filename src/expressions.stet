@@ -8,7 +8,7 @@ const text_stops = ascii_set("\"\\\{\r\n")
 
 const keywords: List<Text> = [
   "and", "ask", "by", "collect", "do", "else", "for", "function", "if", "in", "no", "not", "or",
-  "parallel", "repeat", "return", "say", "until", "while", "yes",
+  "parallel", "repeat", "return", "say", "until", "version", "while", "yes",
 ]
 
 pub fn next_offset(edit input: Scanner) -> Size {

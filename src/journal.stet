@@ -5,10 +5,23 @@ import ./requests { Answer, Request }
 // The header keeps an empty file, or someone else's, from passing for a run with nothing done.
 data Header { baton_run_started: Moment }
 
-pub data Entry { request: Request, answer: Answer, at: Moment, by: Text? = none }
+pub data Entry {
+  request: Request,
+  answer: Answer,
+  at: Moment,
+  by: Text? = none,
+  // The versions that the run had reached by this step, apart from those in earlier entries.
+  versions: Map<Text, Side> = Map(),
+}
+
+pub type Side = old | new
 
 Header is Json { is_saved = true }
-Entry is Json { is_saved = true }
+
+Entry is Json {
+  is_saved = true
+  omits_defaults = true
+}
 
 pub data Damage { line: Int, reason: Text }
 
@@ -25,12 +38,18 @@ pub fn parse(saved: [u8]) -> List<Entry> fails Damage {
     fail Damage { line: 1, reason: "this isn't the start of a journal" }
   }
 
-  var entries = List<Entry>()
+  var entries = List<Entry>(), sides = Map<Text, Side>()
   for index, text in lines[1..] {
     line = line_of(index)
     entry = json.decode_saved<Entry>(text) catch e { fail Damage { line, reason: "{e}" } }
     if not entry.request.accepts(entry.answer) {
       fail Damage { line, reason: "the answer doesn't fit its request" }
+    }
+
+    for name, side in entry.versions {
+      if sides.get_or_insert(name, side) != side {
+        fail Damage { line, reason: "an earlier line takes the other side of version {name}" }
+      }
     }
 
     entries.push(entry)
@@ -44,4 +63,13 @@ pub fn extended(saved: [u8], entry: Entry) -> List<u8> {
 
   // An editor may have dropped the last line break.
   concat([saved, if saved.ends_with("\n") { "" } else { "\n" }, json.encode(entry), "\n"])
+}
+
+pub fn recorded_sides(entries: [Entry]) -> Map<Text, Side> {
+  var sides = Map<Text, Side>()
+  for entry in entries {
+    for name, side in entry.versions { sides[name] = side }
+  }
+
+  sides
 }

@@ -37,3 +37,11 @@ test "damage is reported with its line" {
   )
   expect parse("{header}\n{step}\n{damaged}\n{step}\n") fails Damage { line: 3, .. }
 }
+
+test "a journal can't take both sides of a version" {
+  first: Map<Text, Side> = Map.of_pairs([("v", :old)])
+  second: Map<Text, Side> = Map.of_pairs([("v", :new)])
+  saved = extended(new(Moment.epoch()), Entry { ..sample(), versions: first })
+  expect recorded_sides(parse(saved)) == first
+  expect parse(extended(saved, Entry { ..sample(), versions: second })) fails Damage { line: 3, .. }
+}

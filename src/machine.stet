@@ -1,6 +1,6 @@
 // Runs a procedure from its start, as far as a journal's answers take it.
 import ./history { History }
-import ./journal { Entry }
+import ./journal { Entry, Side }
 import ./places
 import ./requests { Answer, Kind, Question, Request }
 import ./syntax {
@@ -8,10 +8,17 @@ import ./syntax {
 }
 import ./values { Value, list_of }
 
+// The side of each version to take.
+pub data Sides { chosen: Map<Text, Side> = Map(), otherwise: Side = :new }
+
+pub fn Sides.of(self, version: Str) -> Side { @chosen.get(version) else @otherwise }
+
 pub data Trace {
   history: History,
   faults: List<Fault>,
-  notes: List<Text>,  // What the procedure has said that no completed step follows.
+  notes: List<Text>,         // What the procedure has said that no completed step follows.
+  reached: Map<Text, Side>,  // The versions that the run came to.
+  passed: Set<Text>,         // Those that a completed step follows.
 }
 
 // A mistake that showed as the procedure ran.
@@ -21,14 +28,19 @@ type Machine {
   procedure: read Procedure,
   history: History,
   faults: List<Fault> = [],
-  notes: List<Text> = [],
+  sides: read Sides,
+  reached: Map<Text, Side> = Map(),
+  passed: Set<Text> = Set(),
+  trail: List<Mark> = [],  // What led to this point, and has no completed step after it.
   occurrences: Map<Request, Int> = Map(),  // The key is a request's first occurrence.
   place: List<Text> = [],
   earliest: Size = 0,  // The index after that of the last entry that led to this point.
 }
 
+type Mark = note(Text) | version(Text)
+
 // What the parallel branches that have run so far leave for the steps after them.
-type Fork { start: Size, end: Size, notes: List<Text> = [], is_waiting: Bool = false }
+type Fork { start: Size, end: Size, trail: List<Mark> = [], is_waiting: Bool = false }
 
 type Names = Map<Text, Value>
 
@@ -40,12 +52,22 @@ type Returned { value: Value? }
 
 const deepest_nesting = 1000
 
-pub fn run(procedure: Procedure, entries: [Entry]) -> Trace {
+pub fn run(procedure: Procedure, entries: [Entry], sides: Sides) -> Trace {
   claim result.history.entries == entries
 
-  var machine = Machine { procedure, history: History(entries) }, names = Names()
+  var machine = Machine { procedure, history: History(entries), sides }, names = Names()
   _ = machine.run_lane(procedure.body, 0, edit names)
-  Trace { history: machine.history, faults: machine.faults, notes: machine.notes }
+  Trace {
+    history: machine.history,
+    faults: machine.faults,
+    notes: machine.trail.filter_map(note_of),
+    reached: machine.reached,
+    passed: machine.passed,
+  }
+}
+
+fn note_of(mark: Mark) -> Text? {
+  if mark is :note(note) { note } else { none }
 }
 
 // Runs statements until they end, wait or go wrong, and returns whether they ended.
@@ -81,7 +103,7 @@ fn Machine.run_statement(edit self, statement: Statement, edit names: Names) {
     }
     :say(message) => {
       note = @evaluate(message, names).shown()
-      @notes.push(note)
+      @trail.push(:note(note))
     }
     :set(name, value) => names[name] = @evaluate(value, names)
     :choose(arms, otherwise) => {
@@ -90,6 +112,12 @@ fn Machine.run_statement(edit self, statement: Statement, edit names: Names) {
       }
 
       @run_block(otherwise, edit names)
+    }
+    :version(name, new_body, old_body) => {
+      side = @sides.of(name)
+      @reached[name] = side
+      @trail.push(:version(name))
+      @run_block(if side is :new { new_body } else { old_body }, edit names)
     }
     :while_loop(condition, body) => while @holds(condition, names) { @run_block(body, edit names) }
     :repeat_loop(body, until) => loop {
@@ -143,21 +171,21 @@ fn Machine.run_branch(
   at: Size,
   edit names: Names,
 ) {
-  (depth, inherited) = (@place.size, @notes.size)
+  (depth, inherited) = (@place.size, @trail.size)
   @earliest = fork.start
   @place.push(label)
   if not @run_lane(body, at, edit names) { fork.is_waiting = true }
   @place.truncate(depth)
   fork.end = max(fork.end, @earliest)
 
-  // This branch's own notes are set aside, since a step in another branch doesn't follow them.
+  // This branch's own marks are set aside, since a step in another branch doesn't follow them.
   has_advanced = @earliest > fork.start
-  fork.notes.append(@notes.split_off(if has_advanced { 0 } else { inherited }))
+  fork.trail.append(@trail.split_off(if has_advanced { 0 } else { inherited }))
 }
 
 fn Machine.join(edit self, take fork: Fork) {
   @earliest = fork.end
-  @notes.append(fork.notes)
+  @trail.append(fork.trail)
   if fork.is_waiting { fail Waiting {} }
 }
 
@@ -201,7 +229,10 @@ fn Machine.request(
 
   found = @history.meet(Request { ..first, occurrence }, at, @earliest) else fail Waiting {}
   @earliest = found.index + 1
-  @notes.clear()
+  while @trail.pop() is some(mark) {
+    if mark is :version(name) { @passed.add(name) }
+  }
+
   found.answer
 }
 

@@ -122,7 +122,8 @@ test "a disagreement is named, and the journal is untouched" with scenarios {
     but p:2:1 is waiting for:
       do  Burn the ledger
           (by Ann)
-    The journal is untouched.
+    The journal is untouched. Undo the edit, or declare it and keep the old steps:
+      version NAME \{ new steps } else \{ old steps }
     """
   with_run(dues, () => {
     expect run_command("done p j {code_of("ledger")}").exit_code == 0
@@ -162,5 +163,18 @@ test "whatever fails, a step is recorded whole or not at all" with scenarios {
 test "two people who finish different errands at once are both recorded" with scenarios {
   with_run(`parallel for job in ["Sweep", "Dust"] { do "{job}" }`, () => {
     check_concurrent("done p j {code_of("Sweep")}", "done p j {code_of("Dust")}", reads: ["log j"])
+  })
+}
+
+test "two runs of one procedure each keep their own side of a version" with scenarios {
+  with_run(`do "Count" do "Sort" do "Pay 10"`, () => {
+    count = code_of("Count")
+    expect run_command("done p j {count}").exit_code == 0
+    write_file("p", `version raise { fee = 20 } else { fee = 10 } do "Count" do "Pay {fee}"`)
+    old_run = run_command("next p j").stdout
+    expect old_run.starts_with("This run keeps the steps from before version raise.\n")
+    expect old_run.ends_with("Pay 10\n")
+    expect run_command("start p k").exit_code == 0
+    expect run_command("done p k {count}").stdout.ends_with("Pay 20\n")
   })
 }

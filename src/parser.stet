@@ -69,6 +69,7 @@ fn parse_action(edit input: Scanner) -> Action {
   if eat(edit input, "if") { return parse_if(edit input) }
   if eat(edit input, "for") { return :for_loop(parse_each(edit input)) }
   if eat(edit input, "parallel") { return parse_parallel(edit input) }
+  if eat(edit input, "version") { return parse_version(edit input) }
   if eat(edit input, "while") {
     return :while_loop(parse_expression(edit input), parse_block(edit input))
   }
@@ -159,4 +160,10 @@ fn parse_collect(edit input: Scanner) -> Collect? {
   name = parse_name(edit input, "the name to collect")
   need(edit input, "as")
   Collect { at, name, list_name: parse_name(edit input, "a name for the list") }
+}
+
+fn parse_version(edit input: Scanner) -> Action {
+  name = parse_name(edit input, "the version's name")
+  new_body = parse_block(edit input)
+  :version(name, new_body, if eat(edit input, "else") { parse_block(edit input) } else { [] })
 }

@@ -23,7 +23,8 @@ pub fn complete(source: Str, steps: [Str], after: [Entry] = []) -> List<Entry> {
       else => :done
     }
 
-    entries.push(Entry { request: open.request, answer, at: Moment.epoch() })
+    versions = current.unrecorded_sides(entries)
+    entries.push(Entry { request: open.request, answer, at: Moment.epoch(), versions })
   }
 
   entries

@@ -1,10 +1,24 @@
 // Rebuilds a run's position from its journal, or finds where the journal stops fitting.
 import ./history { Open }
-import ./journal { Entry }
+import ./journal { Entry, Side }
 import ./machine { Fault, Trace }
 import ./syntax { Procedure }
+import ./versions
 
-pub data Position { open: List<Open>, faults: List<Fault>, notes: List<Text> }
+pub data Position {
+  open: List<Open>,
+  faults: List<Fault>,
+  notes: List<Text>,
+  versions: Map<Text, Side>,
+}
+
+// Returns the sides that the next entry has to record, so that later replays take them too.
+pub fn Position.unrecorded_sides(self, entries: [Entry]) -> Map<Text, Side> {
+  recorded = journal.recorded_sides(entries)
+  var sides = copy @versions
+  sides.retain((name, _) => not recorded.has(name))
+  sides
+}
 
 pub data Disagreement {
   index: Size,
@@ -23,18 +37,25 @@ pub fn replay(procedure: Procedure, entries: [Entry]) -> Position fails Disagree
   }
 
   // It succeeds just when every entry was replayed, and otherwise names the first that wasn't.
-  spec is_replayed = machine.run(procedure, entries).history.is_replayed
+  spec chosen = versions.choose_sides(procedure, entries)
+  spec is_replayed = machine.run(procedure, entries, chosen).history.is_replayed
   claim succeeds == is_replayed.all(each => each)
   claim if fails Disagreement(found) {
     found.entry == entries[found.index] and is_replayed.find(false) == found.index
   }
 
-  outcome = machine.run(procedure, entries)
+  sides = versions.choose_sides(procedure, entries)
+  outcome = machine.run(procedure, entries, sides)
   if outcome.history.first_misfit() is some(index) {
-    fail explain(index, entries[index], machine.run(procedure, entries[..index]))
+    fail explain(index, entries[index], machine.run(procedure, entries[..index], sides))
   }
 
-  Position { open: outcome.history.open, faults: outcome.faults, notes: outcome.notes }
+  Position {
+    open: outcome.history.open,
+    faults: outcome.faults,
+    notes: outcome.notes,
+    versions: outcome.reached,
+  }
 }
 
 fn explain(index: Size, entry: Entry, before: Trace) -> Disagreement {

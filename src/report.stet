@@ -7,7 +7,14 @@ import ./requests { Request }
 import ./script { Source }
 
 pub fn agenda(position: Position, entries: [Entry]) -> List<Text> {
-  var lines = position.notes.map(note => "Note: {note}")
+  var lines = List<Text>()
+  for name, side in position.versions {
+    if side is :old {
+      lines.push("This run keeps the steps from before version {name}.")
+    }
+  }
+
+  for note in position.notes { lines.push("Note: {note}") }
   if not lines.is_empty() { lines.push("") }
 
   done = entries.size.with_noun("step", "steps")
@@ -65,7 +72,10 @@ pub fn disagreement(found: Disagreement, source: Source, journal_name: Str) -> L
     lines.push("but the procedure has finished by then.")
   }
 
-  lines + ["The journal is untouched."]
+  lines + [
+    "The journal is untouched. Undo the edit, or declare it and keep the old steps:",
+    `  version NAME { new steps } else { old steps }`,
+  ]
 }
 
 pub fn log(entries: [Entry]) -> List<Text> {

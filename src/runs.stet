@@ -38,7 +38,8 @@ pub fn Run.entry_for(self, reply: Reply, now: Moment) -> Entry fails Refusal {
   }
 
   request = @open_request(reply.code)
-  Entry { request, answer: read_answer(request, reply), at: now, by: reply.by }
+  versions = @position.unrecorded_sides(@entries)
+  Entry { request, answer: read_answer(request, reply), at: now, by: reply.by, versions }
 }
 
 fn Run.open_request(self, code: Str) -> Request {

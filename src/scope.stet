@@ -49,6 +49,7 @@ fn Scope.check_statement(edit self, statement: Statement) {
       paths.push(@after(otherwise))
       @merge_paths(paths)
     }
+    :version(_, new_body, old_body) => @merge_paths([@after(new_body), @after(old_body)])
     :while_loop(condition, body) => {
       @check_expression(condition)
       @written = @after(body).written

@@ -62,6 +62,7 @@ pub type Action =
   | parallel(List<Branch>)
   | parallel_for(Each, Collect?)
   | call(Call)
+  | version(name: Text, new_body: List<Statement>, old_body: List<Statement>)
   | leave(result: Expression?)
 
 pub data Prompt { wording: List<Piece>, assignee: Expression? }

@@ -1,0 +1,39 @@
+// Decides which side of each `version NAME { new } else { old }` a run takes. It takes the same
+// side wherever that name appears, so a step that a version moves is done exactly once.
+import ./journal { Entry }
+import ./machine { Sides, Trace }
+import ./syntax { Procedure }
+
+// A side that the journal records stands. Any other version was added since the last step, and is
+// old if the run has already gone past it, and new if it hasn't.
+pub fn choose_sides(procedure: Procedure, entries: [Entry]) -> Sides {
+  var sides = Sides { chosen: journal.recorded_sides(entries), otherwise: :old }
+  loop {
+    outcome = machine.run(procedure, entries, sides)
+    if outcome.history.first_misfit() is none {
+      // No entry follows the other versions, so making them new can't change what fits.
+      for name in outcome.passed { sides.chosen[name] = sides.of(name) }
+      return Sides { ..sides, otherwise: :new }
+    }
+
+    sides = closer_fit(procedure, entries, sides, outcome) else return sides
+  }
+}
+
+// A run may have followed an edit before anyone declared it as a version. Its history then stops
+// fitting the old side, and goes further on the new one.
+fn closer_fit(procedure: Procedure, entries: [Entry], sides: Sides, outcome: Trace) -> Sides? {
+  for name, _ in outcome.reached {
+    if sides.chosen.has(name) { continue }
+    var flipped = copy sides
+    flipped.chosen[name] = :new
+    if reach(machine.run(procedure, entries, flipped)) > reach(outcome) { return flipped }
+  }
+
+  none
+}
+
+// Returns how many entries fit, from the journal's start.
+fn reach(outcome: Trace) -> Int {
+  outcome.history.first_misfit() else outcome.history.entries.size
+}

@@ -1,0 +1,67 @@
+import ./rehearsal { complete, next }
+
+const original = `do "a" do "old" do "c" do "d"`
+const revised = `do "a" version v { do "new" } else { do "old" } do "c" do "d"`
+
+test "a run that has gone past a version keeps its old side" {
+  expect next(revised, complete(original, ["a", "old"])) == "c"
+  inserted = `version v { do "new" } do "a" do "old" do "c"`
+  expect next(inserted, complete(original, ["a"])) == "old"
+}
+
+test "a run that hasn't takes its new side" {
+  expect next(revised, complete(original, ["a"])) == "new"
+  expect next(revised, complete(revised, ["a", "new"])) == "c"
+}
+
+test "a side is remembered even if both would fit" {
+  source = `version v { fee = 20 } else { fee = 10 } do "a" do "b" do "Pay {fee}"`
+  expect next(source, complete(source, ["a", "b"])) == "Pay 20"
+  entries = complete(source, ["b"], after: complete(original, ["a"]))
+  expect next(source, entries) == "Pay 10"
+
+  // Moving the version ahead of the run doesn't change its side.
+  expect next(`do "a" do "b" version v { do "new" } else { do "old" }`, entries) == "old"
+}
+
+test "an errand that a version moves is done once" {
+  moved = `version v { } else { do "a" } do "b" version v { do "a" } do "end"`
+  expect next(moved, complete(moved, ["b"], after: complete(`do "a" do "b"`, ["a"]))) == "end"
+  expect next(moved, complete(moved, ["b", "a"])) == "end"
+}
+
+test "progress in one branch doesn't count as passing a version in another" {
+  before = `parallel { branch x { do "x" } branch y { do "y" } } do "z" do "end"`
+  after = before.replace(`do "x"`, `do "x" version v { do "new" }`)
+  expect next(after, complete(before, ["x", "y"])) == "new"
+  expect next(after, complete(before, ["x", "y", "z"])) == "end"
+}
+
+test "every branch takes the same side" {
+  entries = complete(`parallel for n in [1, 2] { do "old {n}" }`, ["old 2"])
+  expect next(`parallel for n in [1, 2] { version v { do "new" } else { do "old {n}" } }`, entries)
+    == "old 1"
+}
+
+test "a version can revise another" {
+  twice = revised.replace(`do "new"`, `version w { do "newer" } else { do "new" }`)
+  expect next(twice, complete(original, ["a"])) == "newer"
+  expect next(twice, complete(original, ["a", "old"])) == "c"
+  expect next(twice, complete(revised, ["a", "new"])) == "c"
+}
+
+test "a version can be declared after a run has followed its new side" {
+  expect next(revised, complete(original.replace("old", "new"), ["a", "new", "c"])) == "d"
+}
+
+test "a version can be retired once no run needs its old side" {
+  retired = original.replace("old", "new")
+  expect next(retired, complete(revised, ["a", "new"])) == "c"
+  expect next(retired, complete(original, ["a", "old"])) == "entry 1 isn't [new]"
+}
+
+test "a version doesn't excuse an edit that it doesn't cover" {
+  entries = complete(original, ["a", "old", "c"])
+  expect next(revised.replace(`"c"`, `"C"`), entries) == "entry 2 isn't [C]"
+  expect next(revised.replace("old", "Old"), entries) == "entry 1 isn't [Old]"
+}
