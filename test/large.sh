@@ -1,0 +1,21 @@
+#!/bin/sh
+# Replays a journal of 50,000 steps with 50,000 more open, which has to stay a matter of seconds.
+set -eu
+
+echo 'ask all: list "Who?" parallel for who in all { do "Thank" say who do "Wave" }' > p
+"$PROGRAM" start p j > out
+awk -v count=50000 -v at='"at":"2027-01-01T00:00:00Z"' 'BEGIN {
+  printf "{\"request\":{\"wording\":\"Who?\",\"question\":{\"name\":\"all\",\"kind\":\"list\"}},"
+  printf "\"answer\":{\"list\":[\"m1\""
+  for (n = 2; n <= count; n++) printf ",\"m%d\"", n
+  printf "]},%s}\n", at
+  for (n = count; n >= 1; n--) {
+    printf "{\"request\":{\"place\":[\"who = \\\"m%d\\\"\"],\"wording\":\"Thank\"},", n
+    printf "\"answer\":\"done\",%s}\n", at
+  }
+}' >> j
+
+"$PROGRAM" next p j > out
+test "$(grep -c ' do  ' out)" = 50000
+"$PROGRAM" done p j "$(awk '/Wave/ { print $1; exit }' out)" > out
+test "$(grep -c ' do  Wave' out)" = 49999
