@@ -61,7 +61,7 @@ fn statement(node: Node, edition: Edition, depth: Int) -> Text {
     :twice(body) => {
       n = "n{depth}"
 
-      // The `if` hides the counter from a later branch, which mayn't set a name from before it.
+      // The `if` hides the counter from a later branch, which can't set a name from before it.
       "if yes \{ {n} = 0 while {n} < 2 \{ {n} = {n} + 1 {source(body, edition, depth)} } }"
     }
     :fork(left, right) => {
