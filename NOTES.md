@@ -3,7 +3,8 @@
 ## Open questions
 - **What makes two questions the same?** The spec doesn't say, so the answer is strict: the same
   wording, name, kind of answer and assignee, in the same branch, loop item and function call. So even
-  mending a typo in a step that's been answered needs a version branch.
+  mending a typo in a step that's been answered needs a version branch. An edit that changes only what
+  a question means, through a note or an `if` around it, can't be seen.
 - **Can a wrong answer be taken back?** No command does that, since a completed errand would then be
   requested again. The journal is text, and its last line can be deleted by hand.
 
@@ -13,4 +14,19 @@
 3. If the procedure and the journal disagree, I'm told the first place where they do, and the journal
    is untouched.
 4. What's in the journal is never changed or lost, even in a crash or when two of us answer at once.
-5. An edit that's declared as a version branch doesn't strand a run, and a run never changes sides.
+5. An edit that's declared as a version branch doesn't strand a run, and a run never changes sides
+   once it has recorded one.
+
+## Other rules
+- A missing, empty or damaged journal is an error, and never a run with nothing done.
+- A code belongs to its request, so one that was read before an edit can't answer a changed question.
+- A reply is kept even if the procedure then hits a mistake. The command says so, and exits with 3.
+- A mistake that shows as the procedure runs stops only its own parallel branch.
+- If a run followed an edit before it was declared as a version, it takes the new side, provided that
+  switching that one version lets more of its history fit.
+- Steps that are added at the end of a procedure reopen a finished run.
+- A name has to be set on every path that leads to where it's read.
+- An answer is one line. Text can't be blank, `""` is an empty list, and `one of` gives text.
+- Numbers have 64 bits, and `/` rounds toward 0. Dates are in UTC.
+- Blocks and brackets nest about 100 deep, and calls up to 1,000, counting the blocks that they're in.
+- A loop that never waits and never ends runs until it's interrupted.
