@@ -1,4 +1,4 @@
-// The journal as a replay sees it. A replay can only get an answer, or put a request to a person,
+// The journal as a replay sees it. A replay gets every answer, and puts every request to a person,
 // through `meet`, so the claims here hold whatever the procedure says.
 import ./journal { Entry }
 import ./requests { Answer, Request }
