@@ -19,6 +19,7 @@ pub data Trace {
   notes: List<Text>,         // What the procedure has said that no completed step follows.
   reached: Map<Text, Side>,  // The versions that the run came to.
   passed: Set<Text>,         // Those that a completed step follows.
+  is_cut_short: Bool,        // A loop was stopped for want of patience.
 }
 
 // A mistake that showed as the procedure ran.
@@ -29,6 +30,9 @@ type Machine {
   history: History,
   faults: List<Fault> = [],
   sides: read Sides,
+  patience: Int?,
+  has_guessed: Bool = false,  // The run has come to a version whose side isn't chosen.
+  is_cut_short: Bool = false,
   reached: Map<Text, Side> = Map(),
   passed: Set<Text> = Set(),
   trail: List<Mark> = [],  // What led to this point, and has no completed step after it.
@@ -44,6 +48,9 @@ type Fork { start: Size, end: Size, trail: List<Mark> = [], is_waiting: Bool = f
 
 type Names = Map<Text, Value>
 
+// The rounds that a `while` or `repeat` has made with no step in them, since `earliest` last moved.
+type Idling { earliest: Size, rounds: Int = 0 }
+
 // Unwinds a replay that has reached a request with no answer.
 type Waiting {}
 
@@ -52,10 +59,12 @@ type Returned { value: Value? }
 
 const deepest_nesting = 1000
 
-pub fn run(procedure: Procedure, entries: [Entry], sides: Sides) -> Trace {
+// A side that's only a guess may never end. So with `patience`, once the run has made a guess, a
+// loop that goes more rounds than that without a step stops its branch, as if it were waiting.
+pub fn run(procedure: Procedure, entries: [Entry], sides: Sides, patience: Int? = none) -> Trace {
   claim result.history.entries == entries
 
-  var machine = Machine { procedure, history: History(entries), sides }, names = Names()
+  var machine = Machine { procedure, history: History(entries), sides, patience }, names = Names()
   _ = machine.run_lane(procedure.body, 0, edit names)
   Trace {
     history: machine.history,
@@ -63,6 +72,7 @@ pub fn run(procedure: Procedure, entries: [Entry], sides: Sides) -> Trace {
     notes: machine.trail.filter_map(note_of),
     reached: machine.reached,
     passed: machine.passed,
+    is_cut_short: machine.is_cut_short,
   }
 }
 
@@ -115,15 +125,13 @@ fn Machine.run_statement(edit self, statement: Statement, edit names: Names) {
     }
     :version(name, new_body, old_body) => {
       side = @sides.of(name)
+      if not @sides.chosen.has(name) { @has_guessed = true }
       @reached[name] = side
       @trail.push(:version(name))
       @run_block(if side is :new { new_body } else { old_body }, edit names)
     }
-    :while_loop(condition, body) => while @holds(condition, names) { @run_block(body, edit names) }
-    :repeat_loop(body, until) => loop {
-      @run_block(body, edit names)
-      if @holds(until, names) { break }
-    }
+    :while_loop(condition, body) => @run_while(condition, body, edit names)
+    :repeat_loop(body, until) => @run_repeat(body, until, edit names)
     :for_loop(each) => for (label, item) in @labeled_items(each, names) {
       names[each.name] = item
       @place.push(label)
@@ -142,6 +150,36 @@ fn Machine.run_statement(edit self, statement: Statement, edit names: Names) {
     :call(call) => _ = @call(call, statement.at, names)
     :leave(none) => fail Returned { value: none }
     :leave(some(result)) => fail Returned { value: @evaluate(result, names) }
+  }
+}
+
+fn Machine.run_while(edit self, condition: Expression, body: [Statement], edit names: Names) {
+  var idling = Idling { earliest: @earliest }
+  while @holds(condition, names) {
+    @run_block(body, edit names)
+    @end_round(edit idling)
+  }
+}
+
+fn Machine.run_repeat(edit self, body: [Statement], until: Expression, edit names: Names) {
+  var idling = Idling { earliest: @earliest }
+  loop {
+    @run_block(body, edit names)
+    if @holds(until, names) { break }
+    @end_round(edit idling)
+  }
+}
+
+fn Machine.end_round(edit self, edit idling: Idling) {
+  if idling.earliest != @earliest {
+    idling = Idling { earliest: @earliest }
+    return
+  }
+
+  idling.rounds += 1
+  if @has_guessed and @patience is some(most) and idling.rounds > most {
+    @is_cut_short = true
+    fail Waiting {}
   }
 }
 

@@ -9,7 +9,7 @@ import ./syntax { Procedure }
 pub fn choose_sides(procedure: Procedure, entries: [Entry]) -> Sides {
   var sides = Sides { chosen: journal.recorded_sides(entries), otherwise: :old }
   loop {
-    outcome = machine.run(procedure, entries, sides)
+    outcome = trial(procedure, entries, sides)
     if outcome.history.first_misfit() is none {
       // No entry follows the other versions, so making them new can't change what fits.
       for name in outcome.passed { sides.chosen[name] = sides.of(name) }
@@ -20,6 +20,17 @@ pub fn choose_sides(procedure: Procedure, entries: [Entry]) -> Sides {
   }
 }
 
+// Finds how the history fits some sides. One that the run hasn't gone through may never end, so
+// idle loops get more rounds only while there are entries that they might lead to.
+fn trial(procedure: Procedure, entries: [Entry], sides: Sides) -> Trace {
+  var patience = 1
+  loop {
+    outcome = machine.run(procedure, entries, sides, patience)
+    if not outcome.is_cut_short or outcome.history.first_misfit() is none { return outcome }
+    patience *= 2
+  }
+}
+
 // A run may have followed an edit before anyone declared it as a version. Its history then stops
 // fitting the old side, and goes further on the new one.
 fn closer_fit(procedure: Procedure, entries: [Entry], sides: Sides, outcome: Trace) -> Sides? {
@@ -27,7 +38,7 @@ fn closer_fit(procedure: Procedure, entries: [Entry], sides: Sides, outcome: Tra
     if sides.chosen.has(name) { continue }
     var flipped = copy sides
     flipped.chosen[name] = :new
-    if reach(machine.run(procedure, entries, flipped)) > reach(outcome) { return flipped }
+    if reach(trial(procedure, entries, flipped)) > reach(outcome) { return flipped }
   }
 
   none

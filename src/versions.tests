@@ -65,3 +65,33 @@ test "a version doesn't excuse an edit that it doesn't cover" {
   expect next(revised.replace(`"c"`, `"C"`), entries) == "entry 2 isn't [C]"
   expect next(revised.replace("old", "Old"), entries) == "entry 1 isn't [Old]"
 }
+
+// Loops that only end on the new side of `count_up`.
+fn endless_if_old() -> Text {
+  each(
+    `i = 0 while i < 2 { version count_up { i = i + 1 } } `,
+    `i = 0 repeat { version count_up { i = i + 1 } else { i = i - 1 } } until i == 2 `,
+    `version count_up { step = 1 } else { step = -1 } i = 0 while i < 2 { i = i + step } `,
+    `i = 0 s = "x" while i < 2 { s = s + s version count_up { i = i + 1 } } `,
+  )
+}
+
+test "an old side that never ends doesn't hold up a run that hasn't gone past it" {
+  ahead = endless_if_old() + `do "Lock up"`
+  expect next(ahead) == "Lock up"
+  expect next(ahead, complete(ahead, ["Lock up"])) == ""
+  expect next(`do "a" ` + ahead, complete(original, ["a"])) == "Lock up"
+}
+
+test "nor does it hold up another branch, or hide that branch's versions" {
+  (left, right) = (`branch x { ` + endless_if_old() + `do "x" } `, `branch y { ` + revised + ` } `)
+  entries = complete(`parallel { branch x { do "x" } branch y { ` + original + ` } }`, ["a", "old"])
+  expect next("parallel \{ {left}{right}}", entries) == "x; c"
+  expect next("parallel \{ {right}{left}}", entries) == "c; x"
+}
+
+test "an old side that takes many rounds is still kept" {
+  slow = `i = 0 while i < 5000 { i = i + 1 } `
+  source = `version v { i = 0 } else { ` + slow + `} do "a" version w { do "new {i}" }`
+  expect next(source, complete(slow + `do "a"`, ["a"])) == "new 5000"
+}
