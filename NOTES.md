@@ -29,4 +29,6 @@
 - An answer is one line. Text can't be blank, `""` is an empty list, and `one of` gives text.
 - Numbers have 64 bits, and `/` rounds toward 0. Dates are in UTC.
 - Blocks and brackets nest about 100 deep, and calls up to 1,000, counting the blocks that they're in.
-- A loop that never waits and never ends runs until it's interrupted.
+- A loop that comes back to the same values without a step is a mistake. One that never waits, ends
+  or repeats itself runs until it's interrupted. That goes for a version's old side too, but only if
+  the run has gone past it or the journal doesn't fit.

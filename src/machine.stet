@@ -49,7 +49,7 @@ type Fork { start: Size, end: Size, trail: List<Mark> = [], is_waiting: Bool = f
 type Names = Map<Text, Value>
 
 // The rounds that a `while` or `repeat` has made with no step in them, since `earliest` last moved.
-type Idling { earliest: Size, rounds: Int = 0 }
+type Idling { earliest: Size, rounds: Int = 0, checkpoint: Names? = none }
 
 // Unwinds a replay that has reached a request with no answer.
 type Waiting {}
@@ -58,6 +58,7 @@ type Waiting {}
 type Returned { value: Value? }
 
 const deepest_nesting = 1000
+const rounds_between_checks = 64
 
 // A side that's only a guess may never end. So with `patience`, once the run has made a guess, a
 // loop that goes more rounds than that without a step stops its branch, as if it were waiting.
@@ -157,7 +158,7 @@ fn Machine.run_while(edit self, condition: Expression, body: [Statement], edit n
   var idling = Idling { earliest: @earliest }
   while @holds(condition, names) {
     @run_block(body, edit names)
-    @end_round(edit idling)
+    @end_round(edit idling, condition.at, names)
   }
 }
 
@@ -166,21 +167,36 @@ fn Machine.run_repeat(edit self, body: [Statement], until: Expression, edit name
   loop {
     @run_block(body, edit names)
     if @holds(until, names) { break }
-    @end_round(edit idling)
+    @end_round(edit idling, until.at, names)
   }
 }
 
-fn Machine.end_round(edit self, edit idling: Idling) {
+fn Machine.end_round(edit self, edit idling: Idling, at: Size, names: Names) {
   if idling.earliest != @earliest {
     idling = Idling { earliest: @earliest }
     return
   }
 
   idling.rounds += 1
+  if idling.has_come_back(names) { fail Mistake { at, message: "this loop never ends" } }
   if @has_guessed and @patience is some(most) and idling.rounds > most {
     @is_cut_short = true
     fail Waiting {}
   }
+}
+
+// With no step in a round, its names decide all that it does, so a loop that comes back to the same
+// ones never ends. The checkpoints get ever further apart, so any cycle fits between two of them.
+fn Idling.has_come_back(edit self, names: Names) -> Bool {
+  if @rounds % rounds_between_checks != 0 { return false }
+  if @checkpoint is some(earlier) and are_same(earlier, names) { return true }
+  if (@rounds & (@rounds - 1)) == 0 { @checkpoint = names }
+  false
+}
+
+// A loop's counter usually settles it, so lists, which may be huge, are only compared after that.
+fn are_same(a: Names, b: Names) -> Bool {
+  a.all((name, value) => value is :list(_) or b.get(name) == value) and a == b
 }
 
 fn Machine.run_parallel_for(edit self, each: Each, collect: Collect?, edit names: Names) {

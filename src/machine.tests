@@ -76,3 +76,22 @@ test "a function can call itself, but not forever" {
   body = each("f()", "return {"[".repeat(90)}f(){"]".repeat(90)}")
   expect play("function f() \{ {body} } f()") == "calls are nested too deeply here"
 }
+
+test "a loop that goes in circles without a step is a mistake" {
+  circle = each(
+    `while yes { }`,
+    `repeat { say "again" } until no`,
+    `i = -500 while i < 500 { i = (i + 1) % 97 }`,
+    `while yes { if no { do "never" } parallel for x in [1] { } }`,
+  )
+  expect play("do \"a\" {circle} do \"b\"").ends_with("; this loop never ends")
+}
+
+test "a loop that gets somewhere isn't" {
+  expect play(`i = 0 while i < 1000 { i = i + 1 } say i`) == "1000"
+  expect play(`xs = [] while count(xs) < 300 { xs = xs + [0] } say count(xs)`) == "300"
+
+  // Its names stay the same here, but each round has a step.
+  replies = List.filled(200, "no"[..]) + ["yes"]
+  expect play(`repeat { ask ok: yesno "Ok?" } until ok say "end"`, replies).ends_with("Ok?; end")
+}

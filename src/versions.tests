@@ -95,3 +95,10 @@ test "an old side that takes many rounds is still kept" {
   source = `version v { i = 0 } else { ` + slow + `} do "a" version w { do "new {i}" }`
   expect next(source, complete(slow + `do "a"`, ["a"])) == "new 5000"
 }
+
+const circling = `i = 0 while i < 2 { version count_up { i = i + 1 } } do "a" do "b"`
+
+test "a run can't have come through an old side that goes in circles" {
+  expect next(circling, complete(`do "a"`, ["a"])) == "b"
+  expect next(circling, complete(`do "z"`, ["z"])) == "entry 0 isn't [this loop never ends]"
+}

@@ -19,3 +19,8 @@ awk -v count=50000 -v at='"at":"2027-01-01T00:00:00Z"' 'BEGIN {
 test "$(grep -c ' do  ' out)" = 50000
 "$PROGRAM" done p j "$(awk '/Wave/ { print $1; exit }' out)" > out
 test "$(grep -c ' do  Wave' out)" = 49999
+
+# Watching for a loop that never ends mustn't slow down one that builds a huge value.
+echo 'xs = [] i = 0 while i < 1000000 { xs = [xs] i = i + 1 } do "Rest"' > p
+"$PROGRAM" start p k > out
+grep -q Rest out
