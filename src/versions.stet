@@ -32,16 +32,20 @@ fn trial(procedure: Procedure, entries: [Entry], sides: Sides) -> Trace {
 }
 
 // A run may have followed an edit before anyone declared it as a version. Its history then stops
-// fitting the old side, and goes further on the new one.
+// fitting the old side, and goes further on the new one. Another version's new side may go further
+// too, by chance, so one that makes the whole history fit comes first.
 fn closer_fit(procedure: Procedure, entries: [Entry], sides: Sides, outcome: Trace) -> Sides? {
+  var closer: Sides? = none
   for name, _ in outcome.reached {
     if sides.chosen.has(name) { continue }
     var flipped = copy sides
     flipped.chosen[name] = :new
-    if reach(trial(procedure, entries, flipped)) > reach(outcome) { return flipped }
+    fitting = reach(trial(procedure, entries, flipped))
+    if fitting == entries.size { return flipped }
+    if closer is none and fitting > reach(outcome) { closer = flipped }
   }
 
-  none
+  closer
 }
 
 // Returns how many entries fit, from the journal's start.

@@ -54,6 +54,16 @@ test "a version can be declared after a run has followed its new side" {
   expect next(revised, complete(original.replace("old", "new"), ["a", "new", "c"])) == "d"
 }
 
+test "that isn't spoiled by another version whose new side starts alike" {
+  source = `version w { do "a" } version v { do "a" do "b" } do "c"`
+  expect next(source, complete(`do "a" do "b" do "c"`, ["a", "b"])) == "c"
+}
+
+test "several versions can be declared late, if each lets more of the history fit" {
+  source = `version v { do "a" } else { do "x" } version w { do "b" } do "c"`
+  expect next(source, complete(`do "a" do "b" do "c"`, ["a", "b"])) == "c"
+}
+
 test "a version can be retired once no run needs its old side" {
   retired = original.replace("old", "new")
   expect next(retired, complete(revised, ["a", "new"])) == "c"
