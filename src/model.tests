@@ -1,198 +1,222 @@
-// Compares replay with a plain model, on random procedures, histories and edits. Where the real
-// replay walks the procedure and looks entries up, the model walks the journal and ticks steps off.
+// Compares replay with a plain model, on random procedures, histories and edits. The model knows
+// nothing of order or of guessing sides. It only lists what's open once some steps are done, and a
+// journal fits if each entry was open after the ones before it.
 import random { Rng }
+import ./codes
 import ./journal { Entry }
-import ./rehearsal { position }
+import ./plans { Change, Edition, Items, Node, Step, pick, random_plan, random_words }
 import ./replay
-import ./requests { Answer, Request }
+import ./requests { Answer, Kind, Question, Request }
+import ./runs { Reply }
+import ./script { Script }
 
-// With only two, many steps look alike.
-type Word = a | b
+// `made` has the changes that apply. Nothing gets past one that's `blocked`.
+data Choice { made: List<Change>, blocked: Change? = none }
 
-type Node =
-  | errand(Word)
-  | question(Word, if_yes: List<Node>, if_no: List<Node>)
-  | item(Word, List<Node>)
-  | twice(List<Node>)
-  | fork(left: List<Node>, right: List<Node>)
-  | change(Word, after: List<Node>, before: List<Node>)
-
-fn random_plan(edit rng: Rng, depth: Int) -> List<Node> {
-  var plan = List<Node>()
-  for _ in 0..rng.below(2) + depth.sign() {
-    word = Word.all[rng.below(2)]
-    if depth == 0 {
-      plan.push(:errand(word))
-      continue
-    }
-
-    (first, second) = (random_plan(edit rng, depth - 1), random_plan(edit rng, depth - 1))
-    plan.push(match rng.below(7) {
-      0 => :errand(word)
-      1 => :question(word, first, second)
-      2 => :item(word, first)
-      3 => :twice(first)
-      4 => :fork(first, second)
-      else => :change(word, first, second)
-    })
-  }
-
-  plan
+type Walk {
+  choice: Choice,
+  entries: [Entry],
+  met: List<Request> = [],
+  open: List<Request> = [],
+  mistakes: Int = 0,
 }
 
-// How a plan's changes appear in its source.
-type Edition = original | undeclared | declared
+data Lane { place: List<Text> = [], topic: Text, depth: Int = 0 }
 
-fn source(plan: [Node], edition: Edition, depth: Int = 0) -> Text {
-  plan.map(node => statement(node, edition, depth + 1)).join("\n")
+type Stop = stuck | returned
+
+fn Walk.block(edit self, plan: [Node], edit lane: Lane) fails Stop {
+  for node in plan { @node(node, edit lane) }
 }
 
-fn block(plan: [Node], edition: Edition, depth: Int) -> Text {
-  "\{ {source(plan, edition, depth)} }"
-}
-
-fn statement(node: Node, edition: Edition, depth: Int) -> Text {
+fn Walk.node(edit self, node: Node, edit lane: Lane) fails Stop {
   match node {
-    :errand(word) => "do \"{word.name}\""
-    :question(word, if_yes, if_no) => {
-      "if confirm(\"{word.name}\") {block(if_yes, edition, depth)} else {block(if_no, edition, depth)}"
+    :errand(step) => _ = @answer(request_of(step, lane))
+    :question(step, name, kind) => {
+      question = Question { name: name.name, kind }
+      lane.topic = typed(@answer(Request { ..request_of(step, lane), question }))
     }
-    :item(word, body) => "for x{depth} in [\"{word.name}\"] {block(body, edition, depth)}"
-    :twice(body) => {
-      n = "n{depth}"
-
-      // The `if` hides the counter from a later branch, which can't set a name from before it.
-      "if yes \{ {n} = 0 while {n} < 2 \{ {n} = {n} + 1 {source(body, edition, depth)} } }"
+    :set(word) => lane.topic = word.name
+    :choice(if_first, otherwise) => {
+      is_first = lane.topic is "a" | "1" | "yes"
+      @block(if is_first { if_first } else { otherwise }, edit lane)
+    }
+    :twice(body) => @block(body + body, edit lane)
+    :until_no(body) => loop {
+      @block(body, edit lane)
+      if @ask("again", :yesno, "Again?", lane) == :yesno(false) { break }
+    }
+    :items(items, body) => for (label, item) in @labeled(items, "x{lane.depth}", lane) {
+      lane.topic = item
+      lane.place.push(label)
+      @block(body, edit lane)
+      _ = lane.place.pop()
     }
     :fork(left, right) => {
-      "parallel \{ branch l {block(left, edition, depth)} branch r {block(right, edition, depth)} }"
-    }
-    :change(word, after, before) => match edition {
-      :original => source(before, edition, depth)
-      :undeclared => source(after, edition, depth)
-      :declared => {
-        "version {word.name} {block(after, edition, depth)} else {block(before, edition, depth)}"
-      }
-    }
-  }
-}
-
-fn program(plan: [Node], edition: Edition) -> Text {
-  `function confirm(word) { ask ok: yesno "?" return ok } ` + source(plan, edition)
-}
-
-// What's left to do.
-type Task = step(key: Text, if_yes: List<Task>, if_no: List<Task>) | both(List<Task>, List<Task>)
-
-// `made` has the changes that apply. Each change named `blocked` begins with a step that nobody
-// does.
-data Choice { made: List<Word>, blocked: Word? = none }
-
-fn tasks_of(plan: [Node], choice: Choice, path: Str = "", depth: Int = 1) -> List<Task> {
-  var tasks = List<Task>()
-  for node in plan {
-    inner = depth + 1
-    tasks.append(match node {
-      :errand(word) => [:step("{path}{word.name}", [], [])]
-      :question(word, if_yes, if_no) => {
-        key = "{path}confirm(\"{word.name}\")/?"
-        [:step(key, tasks_of(if_yes, choice, path, inner), tasks_of(if_no, choice, path, inner))]
-      }
-      :item(word, body) => tasks_of(body, choice, "{path}x{depth} = \"{word.name}\"/", inner)
-      :twice(body) => tasks_of(body + body, choice, path, inner)
-      :fork(left, right) => [
-        :both(
-          tasks_of(left, choice, "{path}branch l/", inner),
-          tasks_of(right, choice, "{path}branch r/", inner),
-        ),
+      ends = [
+        @branch("branch l", lane.topic, left, lane),
+        @branch("branch r", lane.topic, right, lane),
       ]
-      :change(word, _, _) if choice.blocked == word => [:step("blocked", [], [])]
-      :change(word, after, _) if choice.made.has(word) => tasks_of(after, choice, path, inner)
-      :change(_, _, before) => tasks_of(before, choice, path, inner)
-    })
-  }
-
-  tasks
-}
-
-fn ready(tasks: [Task]) -> List<Text> {
-  for task in tasks {
-    keys: List<Text> = match task {
-      :step(key, _, _) => [key]
-      :both(left, right) => ready(left) + ready(right)
+      lane.topic = joined(ends, "")
     }
-
-    if not keys.is_empty() { return keys }
+    :parallel_items(items, body) => {
+      branches = @labeled(items, "x{lane.depth + 1}", lane)
+      lane.topic = joined(branches.map(((label, item)) => @branch(label, item, body, lane)), ", ")
+    }
+    :call(function, argument, body) => {
+      label = "{function}(\"{argument.name}\")"
+      var inner = Lane { place: lane.place + [label], topic: argument.name }
+      @block(body, edit inner) catch :returned {}
+      lane.topic = inner.topic
+    }
+    :leave => fail :returned
+    :mistake(_) => {
+      @mistakes += 1
+      fail :stuck
+    }
+    :change(change, after, before) => {
+      if @choice.blocked == change { fail :stuck }
+      @block(if @choice.made.has(change) { after } else { before }, edit lane)
+    }
   }
-
-  []
 }
 
-fn ticked(tasks: [Task], entry: Entry) -> List<Task> {
-  if not ready(tasks).has(key_of(entry.request)) { return copy tasks }
-  if ready(tasks[..1]).is_empty() { return ticked(tasks[1..], entry) }
-  first: List<Task> = match tasks[0] {
-    :step(_, if_yes, if_no) => if entry.answer == :yesno(true) { if_yes } else { if_no }
-    :both(left, right) => [:both(ticked(left, entry), ticked(right, entry))]
-  }
-
-  first + tasks[1..]
+// Returns the branch's last topic, or none if it's stuck.
+fn Walk.branch(edit self, label: Str, topic: Str, body: [Node], outer: Lane) -> Text? {
+  var lane = Lane { place: outer.place + [label], topic, depth: outer.depth + 1 }
+  @block(body, edit lane) catch _ { return none }
+  lane.topic
 }
 
-fn key_of(request: Request) -> Text { (request.place + [request.wording]).join("/") }
+fn joined(ends: [Text?], separator: Str) -> Text fails Stop {
+  ends.map(end => end else fail Stop.stuck).join(separator)
+}
 
-type Verdict = open(List<Text>) | misfit(Int)
+fn Walk.labeled(edit self, items: Items, name: Str, lane: Lane) -> List<(Text, Text)> fails Stop {
+  words: List<Text> = match items {
+    :written(written) => written.map(word => "{word.name}")
+    :asked => {
+      :list(answered) = @ask("xs{lane.depth}", :list, "Which?", lane) else panic("it's a list")
+      answered
+    }
+  }
+
+  List.filled_by(words.size, index => {
+    count = words[..index].count(word => word == words[index]) + 1
+    ("{name} = \"{words[index]}\"{if count == 1 { "" } else { " #{count}" }}", words[index])
+  })
+}
+
+fn request_of(step: Step, lane: Lane) -> Request {
+  wording: Text = if step.shows_topic { "{step.word.name} {lane.topic}" } else { step.word.name }
+  Request { place: lane.place, wording, assignee: step.by.map(who => "{who.name}") }
+}
+
+fn Walk.ask(edit self, name: Str, kind: Kind, wording: Str, lane: Lane) -> Answer fails Stop {
+  @answer(Request { place: lane.place, wording, question: Question { name, kind } })
+}
+
+fn Walk.answer(edit self, first: Request) -> Answer fails Stop {
+  @met.push(first)
+  request = Request { ..first, occurrence: @met.count(each => each == first) }
+  if @entries.first_where(entry => entry.request == request) is some(entry) { return entry.answer }
+  @open.push(request)
+  fail :stuck
+}
+
+// Returns an answer as a person types it, which is also how it shows in a wording.
+fn typed(answer: Answer) -> Text {
+  match answer {
+    :done => panic("nothing is typed for an errand")
+    :text(text) => text
+    :number(number) => "{number}"
+    :yesno(truth) => if truth { "yes" } else { "no" }
+    :list(items) => items.join(", ")
+  }
+}
+
+type Verdict = fits(open: List<Request>, mistakes: Int) | misfit(Int)
+
+fn walked(plan: [Node], choice: Choice, entries: [Entry]) -> Walk {
+  var walk = Walk { choice, entries }, lane = Lane { topic: "a" }
+  walk.block(plan, edit lane) catch _ {}
+  walk
+}
 
 fn modeled(plan: [Node], choice: Choice, entries: [Entry]) -> Verdict {
-  var tasks = tasks_of(plan, choice)
   for index, entry in entries {
-    if not ready(tasks).has(key_of(entry.request)) { return :misfit(index) }
-    tasks = ticked(tasks, entry)
+    if not walked(plan, choice, entries[..index]).open.has(entry.request) { return :misfit(index) }
   }
 
-  :open(ready(tasks))
+  walk = walked(plan, choice, entries)
+  :fits(walk.open, walk.mistakes)
 }
 
-fn replayed(text: Str, entries: [Entry]) -> Verdict {
-  current = position(text, entries) catch replay.Disagreement(found) { return :misfit(found.index) }
-  :open(current.open.map(open => key_of(open.request)))
+fn replayed(script: Script, entries: [Entry]) -> Verdict {
+  position = replay.replay(script.procedure, entries) catch found { return :misfit(found.index) }
+  :fits(position.open.map(open => open.request), position.faults.size)
 }
 
-// Completes up to `count` random steps, and compares with the model before each.
+fn random_answer(edit rng: Rng, request: Request) -> Answer {
+  question = request.question else return :done
+  match question.kind {
+    :text => :text(pick(edit rng, ["a", "b"]))
+    :number => :number(pick(edit rng, [1, -2]))
+    :yesno => :yesno(rng.below(3) == 0)
+    :list => :list(random_words(edit rng).map(word => "{word.name}"))
+    :one_of(choices) => :text(pick(edit rng, choices))
+  }
+}
+
+// Completes up to `count` random steps as the commands would, by their listed codes and through the
+// journal's bytes. Compares with the model before each.
 fn work(
   edit rng: Rng,
   plan: [Node],
-  edition: Edition,
+  script: Script,
   choice: Choice,
-  edit entries: List<Entry>,
+  edit saved: List<u8>,
   count: Int,
 ) {
-  text = program(plan, edition)
   for _ in 0..count {
-    expect replayed(text, entries) == modeled(plan, choice, entries)
-    current = position(text, entries)
-    request = (rng.choice(current.open) else return).request
-    answer: Answer = if request.question is none { :done } else { :yesno(rng.below(2) == 0) }
-    versions = current.unrecorded_sides(entries)
-    entries.push(Entry { request, answer, at: Moment.epoch(), versions })
+    run = runs.resume(script, "j", saved)
+    walk = walked(plan, choice, run.entries)
+    expect run.position.open.map(open => open.request) == walk.open
+    expect run.position.faults.size == walk.mistakes
+    if walk.open.is_empty() { return }
+
+    index = rng.below(walk.open.size)
+    answer = random_answer(edit rng, walk.open[index])
+    reply = Reply {
+      code: codes.assign(run.position.open, run.entries)[index],
+      typed: if answer is :done { none } else { typed(answer) },
+      by: none,
+    }
+
+    saved = journal.extended(saved, run.entry_for(reply, Moment.epoch()))
+    [.., added] = journal.parse(saved) else panic("an entry was added")
+    expect added.request == walk.open[index] and added.answer == answer
   }
 }
+
+fn script_of(plan: [Node], edition: Edition) -> Script { Script("p", plans.source(plan, edition)) }
 
 test "replay agrees with the model, before and after an edit" (seed: u32) {
   var rng = random.new(seed)
   for _ in 0..10 {
     plan = random_plan(edit rng, 3) + random_plan(edit rng, 2)
-    var entries = List<Entry>()
+    var saved = journal.new(Moment.epoch())
     steps = rng.below(10)
-    work(edit rng, plan, :original, Choice { made: [] }, edit entries, steps)
+    work(edit rng, plan, script_of(plan, :original), Choice { made: [] }, edit saved, steps)
 
-    every_change = Choice { made: [:a, :b] }
-    expect replayed(program(plan, :undeclared), entries) == modeled(plan, every_change, entries)
+    entries = journal.parse(saved)
+    every_change = Choice { made: copy Change.all }
+    expect replayed(script_of(plan, :undeclared), entries) == modeled(plan, every_change, entries)
 
     // A declared change is made unless a step at that point would have held up the history.
-    made = Word.all.filter(
-      word => modeled(plan, Choice { made: [], blocked: word }, entries) is :open(_)
+    made = Change.all.filter(
+      change => modeled(plan, Choice { made: [], blocked: change }, entries) is :fits(_, _)
     )
-    work(edit rng, plan, :declared, Choice { made }, edit entries, 100)
+    work(edit rng, plan, script_of(plan, :declared), Choice { made }, edit saved, 100)
   }
 }

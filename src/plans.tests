@@ -1,0 +1,179 @@
+// Random procedures for model.tests, with every kind of statement that a step can be in.
+//
+// Each branch and function has a topic: some text that answers set, and that steers choices and
+// shows in wordings. So a value that's stored wrongly turns into a wrong request.
+import random { Rng }
+import ./requests { Kind }
+
+// With only two, many steps look alike.
+pub type Word = a | b
+
+pub data Step { word: Word, shows_topic: Bool, by: Word? }
+
+pub type Node =
+  | errand(Step)
+  | question(Step, name: Word, Kind)
+  | set(Word)
+  | choice(if_first: List<Node>, otherwise: List<Node>)
+  | twice(List<Node>)
+  | until_no(List<Node>)
+  | items(Items, List<Node>)
+  | fork(left: List<Node>, right: List<Node>)
+  | parallel_items(Items, List<Node>)
+  | call(function: Text, argument: Word, body: List<Node>)
+  | leave
+  | mistake(is_endless: Bool)
+  | change(Change, after: List<Node>, before: List<Node>)
+
+pub type Items = written(List<Word>) | asked
+
+pub type Change = u | v | w
+
+// How a change appears in the source.
+pub type Edition = original | undeclared | declared
+
+pub fn pick<T: Copy>(edit rng: Rng, options: [T]) -> T { options[rng.below(options.size)] }
+
+pub fn random_plan(edit rng: Rng, depth: Int, may_return: Bool = false) -> List<Node> {
+  var plan = List<Node>()
+  for _ in 0..rng.below(2) + depth.sign() { plan.push(random_node(edit rng, depth, may_return)) }
+  plan
+}
+
+fn random_node(edit rng: Rng, depth: Int, may_return: Bool) -> Node {
+  if depth == 0 or rng.below(5) == 0 { return random_leaf(edit rng, may_return) }
+  shape = rng.below(11)
+
+  // Shapes 0 and 1 are parallel, and 2 is a call.
+  inner_may_return = shape == 2 or (may_return and shape > 2)
+  first = random_plan(edit rng, depth - 1, inner_may_return)
+  second = random_plan(edit rng, depth - 1, inner_may_return)
+  match shape {
+    0 => :fork(first, second)
+    1 => :parallel_items(random_items(edit rng), first)
+    2 => :call("f{rng.below(1 << 40)}", pick(edit rng, Word.all), first)
+    3 => :choice(first, second)
+    4 => :twice(first)
+    5 => :until_no(first)
+    6 => :items(random_items(edit rng), first)
+    else => :change(pick(edit rng, Change.all), first, second)
+  }
+}
+
+fn random_leaf(edit rng: Rng, may_return: Bool) -> Node {
+  word = pick(edit rng, Word.all)
+  by: Word? = if rng.below(4) == 0 { pick(edit rng, Word.all) } else { none }
+  step = Step { word: pick(edit rng, Word.all), shows_topic: rng.below(3) == 0, by }
+  kinds: List<Kind> = [:text, :number, :yesno, :list, :one_of(["a", "b"]), :one_of(["b"])]
+  match rng.below(40) {
+    0 => :mistake(word == :a)
+    1..=8 if may_return => :leave
+    9..=12 => :set(word)
+    13..=26 => :question(step, word, pick(edit rng, kinds))
+    else => :errand(step)
+  }
+}
+
+fn random_items(edit rng: Rng) -> Items {
+  if rng.below(3) == 0 { :asked } else { :written(random_words(edit rng)) }
+}
+
+pub fn random_words(edit rng: Rng) -> List<Word> {
+  List.filled_by(pick(edit rng, [0, 1, 1, 2, 2, 2]), _ => pick(edit rng, Word.all))
+}
+
+pub fn source(plan: [Node], edition: Edition) -> Text {
+  var writer = Writer { edition }
+  body = writer.lines(plan, 0)
+  "t0 = \"a\"\n{body}\n{writer.functions}"
+}
+
+type Writer { edition: Edition, functions: Text = "", counters: Int = 0 }
+
+// `lane` counts the parallel branches around the plan. A branch can't set a name from before it, so
+// each has its own topic, and an `if yes` hides any other name from the branches that follow.
+fn Writer.lines(edit self, plan: [Node], lane: Int) -> Text {
+  var lines = List<Text>()
+  for node in plan { lines.push(@statement(node, lane)) }
+  lines.join("\n")
+}
+
+fn Writer.statement(edit self, node: Node, lane: Int) -> Text {
+  (topic, inner) = ("t{lane}", "t{lane + 1}")
+  match node {
+    :errand(step) => "do {prompt(step, topic)}"
+    :question(step, name, kind) =>
+      hidden("ask {name.name}: {wanted(kind)} {prompt(step, topic)} {topic} = {shown(name.name)}")
+    :set(word) => "{topic} = {quoted(word.name)}"
+    :choice(if_first, otherwise) => "if {topic} in [\"a\", \"1\", \"yes\"] "
+      + "{braced(@lines(if_first, lane))} else {braced(@lines(otherwise, lane))}"
+    :twice(body) => {
+      @counters += 1
+      n = "n{@counters}"
+      hidden("{n} = 0 while {n} < 2 {braced("{n} = {n} + 1 {@lines(body, lane)}")}")
+    }
+    :until_no(body) =>
+      hidden("repeat {braced("{@lines(body, lane)} ask again: yesno \"Again?\"")} until not again")
+    :items(items, body) => {
+      block = braced("{topic} = x{lane} {@lines(body, lane)}")
+      hidden("{listing(items, lane)} for x{lane} in xs{lane} {block}")
+    }
+    :fork(left, right) => {
+      (l, r) = (@branch("l", left, lane), @branch("r", right, lane))
+      hidden("parallel {braced("{l} {r}")} {topic} = l{lane} + r{lane}")
+    }
+    :parallel_items(items, body) => {
+      block = braced("{inner} = x{lane + 1} {@lines(body, lane + 1)}")
+      hidden(
+        "{listing(items, lane)} parallel for x{lane + 1} in xs{lane} {block} "
+          + "collect {inner} as all {topic} = {shown("all")}"
+      )
+    }
+    :call(function, argument, body) => {
+      block = braced("{@lines(body, 0)} return t0")
+      @functions.add("function {function}(t0) {block}\n")
+      "{topic} = {function}({quoted(argument.name)})"
+    }
+    :leave => "return {topic}"
+    :mistake(is_endless) => if is_endless { `while yes { }` } else { "say 1 / 0" }
+    :change(change, after, before) => match @edition {
+      :original => @lines(before, lane)
+      :undeclared => @lines(after, lane)
+      :declared => "version {change.name} {braced(@lines(after, lane))} "
+        + "else {braced(@lines(before, lane))}"
+    }
+  }
+}
+
+// The branch leaves its last topic in a name of its own.
+fn Writer.branch(edit self, name: Str, body: [Node], lane: Int) -> Text {
+  inner = "t{lane + 1}"
+  "branch {name} {braced("{inner} = t{lane} {@lines(body, lane + 1)} {name}{lane} = {inner}")}"
+}
+
+fn prompt(step: Step, topic: Str) -> Text {
+  wording = quoted(if step.shows_topic { "{step.word.name} \{{topic}}" } else { step.word.name })
+  if step.by is some(who) { "{wording} by {quoted(who.name)}" } else { wording }
+}
+
+fn wanted(kind: Kind) -> Text {
+  match kind {
+    :text => "text"
+    :number => "number"
+    :yesno => "yesno"
+    :list => "list"
+    :one_of(choices) => "one of [{choices.map(choice => quoted(choice)).join(", ")}]"
+  }
+}
+
+fn listing(items: Items, lane: Int) -> Text {
+  match items {
+    :written(words) => "xs{lane} = [{words.map(word => quoted(word.name)).join(", ")}]"
+    :asked => "ask xs{lane}: list \"Which?\""
+  }
+}
+
+fn quoted(text: Str) -> Text { "\"{text}\"" }
+fn shown(name: Str) -> Text { quoted("\{{name}}") }
+fn braced(body: Str) -> Text { "\{ {body} }" }
+fn hidden(body: Str) -> Text { "if yes {braced(body)}" }
