@@ -3,9 +3,9 @@
 // journal fits if each entry was open after the ones before it.
 import random { Rng }
 import ./codes
-import ./journal { Entry }
+import ./journal { Entry, Side }
 import ./plans { Change, Edition, Items, Node, Step, pick, random_plan, random_words }
-import ./replay
+import ./replay { Position }
 import ./requests { Answer, Kind, Question, Request }
 import ./runs { Reply }
 import ./script { Script }
@@ -19,6 +19,7 @@ type Walk {
   met: List<Request> = [],
   open: List<Request> = [],
   mistakes: Int = 0,
+  reached: Set<Change> = Set(),
 }
 
 data Lane { place: List<Text> = [], topic: Text, depth: Int = 0 }
@@ -76,6 +77,7 @@ fn Walk.node(edit self, node: Node, edit lane: Lane) fails Stop {
     }
     :change(change, after, before) => {
       if @choice.blocked == change { fail :stuck }
+      @reached.add(change)
       @block(if @choice.made.has(change) { after } else { before }, edit lane)
     }
   }
@@ -135,26 +137,93 @@ fn typed(answer: Answer) -> Text {
   }
 }
 
-type Verdict = fits(open: List<Request>, mistakes: Int) | misfit(Int)
-
 fn walked(plan: [Node], choice: Choice, entries: [Entry]) -> Walk {
   var walk = Walk { choice, entries }, lane = Lane { topic: "a" }
   walk.block(plan, edit lane) catch _ {}
   walk
 }
 
-fn modeled(plan: [Node], choice: Choice, entries: [Entry]) -> Verdict {
-  for index, entry in entries {
-    if not walked(plan, choice, entries[..index]).open.has(entry.request) { return :misfit(index) }
-  }
-
-  walk = walked(plan, choice, entries)
-  :fits(walk.open, walk.mistakes)
+// A run, whose procedure is edited as it goes.
+type World {
+  plan: List<Node>,
+  editions: Map<Change, Edition> = Map.of(Change.all, change => (change, Edition.original)),
+  saved: List<u8> = journal.new(Moment.epoch()),
+  entries: List<Entry> = [],
+  kept: Map<Text, Side> = Map(),  // The sides that the run had reached when a step was done.
 }
 
-fn replayed(script: Script, entries: [Entry]) -> Verdict {
-  position = replay.replay(script.procedure, entries) catch found { return :misfit(found.index) }
-  :fits(position.open.map(open => open.request), position.faults.size)
+data Outlook { open: List<Request>, mistakes: Int, sides: Map<Text, Side> }
+
+type Verdict = fits(Outlook) | misfit(Int)
+
+fn World.outlook(self, choice: Choice) -> Outlook {
+  walk = walked(@plan, choice, @entries)
+  declared = walk.reached.keys().filter(change => @editions[change] is :declared)
+  sides = Map.of(declared, change => {
+    ("{change.name}", if choice.made.has(change) { Side.new } else { Side.old })
+  })
+
+  Outlook { open: walk.open, mistakes: walk.mistakes, sides }
+}
+
+// Counts the entries that fit, from the journal's start.
+fn World.reach(self, choice: Choice) -> Int {
+  for index, entry in @entries {
+    if not walked(@plan, choice, @entries[..index]).open.has(entry.request) { return index }
+  }
+
+  @entries.size
+}
+
+fn World.fits(self, choice: Choice) -> Bool { @reach(choice) == @entries.size }
+
+fn World.modeled(self, choice: Choice) -> Verdict {
+  if @fits(choice) { :fits(@outlook(choice)) } else { :misfit(@reach(choice)) }
+}
+
+// Returns the versions whose side isn't kept yet.
+fn World.undecided(self) -> List<Change> {
+  Change.all.filter(change => @editions[change] is :declared and not @kept.has(change.name))
+}
+
+// Supposes that the run followed the `late` changes before they were declared. Any other undecided
+// one is made unless a step at that point would have held up the history.
+fn World.supposing(self, late: [Change]) -> Choice {
+  made = late + Change.all.filter(change => match @editions[change] {
+    :original => false
+    :undeclared => true
+    :declared => @kept.get(change.name) == :new
+  })
+
+  Choice { made: made + @undecided().filter(change => @fits(Choice { made, blocked: change })) }
+}
+
+// Returns the choices that the rules allow. There are only several if the run may have followed
+// more than one change before it was declared.
+fn World.allowed_choices(self) -> List<Choice> {
+  plain = @supposing([])
+  singles = @undecided().map(change => @supposing([change]))
+  if singles.all(single => @reach(single) <= @reach(plain)) { return [plain] }
+  if singles.any(single => @fits(single)) { return singles.filter(single => @fits(single)) }
+
+  var subsets: List<List<Change>> = [[]]
+  for change in @undecided() { subsets = subsets + subsets.map(subset => subset + [change]) }
+  subsets.map(late => @supposing(late)).filter(choice => @reach(choice) > @reach(plain))
+}
+
+fn World.script(self) -> Script { Script("p", plans.source(@plan, @editions)) }
+
+fn outlook_of(position: Position) -> Outlook {
+  open = position.open.map(each => each.request)
+  Outlook { open, mistakes: position.faults.size, sides: position.versions }
+}
+
+fn World.replayed(self) -> Verdict {
+  position = replay.replay(@script().procedure, @entries) catch replay.Disagreement(found) {
+    return :misfit(found.index)
+  }
+
+  :fits(outlook_of(position))
 }
 
 fn random_answer(edit rng: Rng, request: Request) -> Answer {
@@ -170,53 +239,95 @@ fn random_answer(edit rng: Rng, request: Request) -> Answer {
 
 // Completes up to `count` random steps as the commands would, by their listed codes and through the
 // journal's bytes. Compares with the model before each.
-fn work(
-  edit rng: Rng,
-  plan: [Node],
-  script: Script,
-  choice: Choice,
-  edit saved: List<u8>,
-  count: Int,
-) {
+fn World.work(edit self, edit rng: Rng, choice: Choice, count: Int) {
+  script = @script()
   for _ in 0..count {
-    run = runs.resume(script, "j", saved)
-    walk = walked(plan, choice, run.entries)
-    expect run.position.open.map(open => open.request) == walk.open
-    expect run.position.faults.size == walk.mistakes
-    if walk.open.is_empty() { return }
+    (run, outlook) = (runs.resume(script, "j", @saved), @outlook(choice))
+    expect outlook_of(run.position) == outlook
+    if outlook.open.is_empty() { return }
 
-    index = rng.below(walk.open.size)
-    answer = random_answer(edit rng, walk.open[index])
+    index = rng.below(outlook.open.size)
+    answer = random_answer(edit rng, outlook.open[index])
     reply = Reply {
       code: codes.assign(run.position.open, run.entries)[index],
       typed: if answer is :done { none } else { typed(answer) },
       by: none,
     }
 
-    saved = journal.extended(saved, run.entry_for(reply, Moment.epoch()))
-    [.., added] = journal.parse(saved) else panic("an entry was added")
-    expect added.request == walk.open[index] and added.answer == answer
+    @saved = journal.extended(@saved, run.entry_for(reply, Moment.epoch()))
+    @entries = journal.parse(@saved)
+    for name, side in outlook.sides { @kept[name] = side }
+
+    [.., added] = @entries else panic("an entry was added")
+    expect @entries == run.entries + [added]
+    expect added.request == outlook.open[index] and added.answer == answer
+    expect journal.recorded_sides(@entries) == @kept
   }
 }
 
-fn script_of(plan: [Node], edition: Edition) -> Script { Script("p", plans.source(plan, edition)) }
+// Edits the procedure, and then works on. An edit that doesn't fit is undone.
+fn World.revise(edit self, edit rng: Rng, editions: Map<Change, Edition>, steps: Int) {
+  before = replace(edit @editions, editions)
+  (verdict, choices) = (@replayed(), @allowed_choices())
+  expect choices.map(choice => @modeled(choice)).has(verdict)
+  if verdict is :fits(_) {
+    choice = choices.first_where(each => @modeled(each) == verdict) else panic("one was found")
+    return @work(edit rng, choice, steps)
+  }
+
+  // Whatever the model says, declaring a new version never strands a run.
+  expect Change.all.any(
+    change => editions[change] != before[change]
+      and (before[change] is not :original or not @undecided().has(change))
+  )
+  @editions = before
+}
+
+fn started(edit rng: Rng) -> World {
+  var world = World { plan: random_plan(edit rng, 3) + random_plan(edit rng, 2) }
+  world.work(edit rng, Choice { made: [] }, rng.below(10))
+  world
+}
+
+fn all_as(edition: Edition) -> Map<Change, Edition> {
+  Map.of(Change.all, change => (change, edition))
+}
 
 test "replay agrees with the model, before and after an edit" (seed: u32) {
   var rng = random.new(seed)
   for _ in 0..10 {
-    plan = random_plan(edit rng, 3) + random_plan(edit rng, 2)
-    var saved = journal.new(Moment.epoch())
-    steps = rng.below(10)
-    work(edit rng, plan, script_of(plan, :original), Choice { made: [] }, edit saved, steps)
+    var world = started(edit rng)
+    edited = World { ..world, editions: all_as(:undeclared) }
+    expect edited.replayed() == edited.modeled(Choice { made: copy Change.all })
+    world.revise(edit rng, all_as(:declared), 100)
+  }
+}
 
-    entries = journal.parse(saved)
-    every_change = Choice { made: copy Change.all }
-    expect replayed(script_of(plan, :undeclared), entries) == modeled(plan, every_change, entries)
+test "and as changes are made, declared late, retired and undone in any order" (seed: u32) {
+  var rng = random.new(seed)
+  for _ in 0..10 {
+    var world = started(edit rng)
+    for _ in 0..12 {
+      var editions = copy world.editions
+      for _ in 0..=rng.below(2) {
+        editions[pick(edit rng, Change.all)] = pick(edit rng, Edition.all)
+      }
 
-    // A declared change is made unless a step at that point would have held up the history.
-    made = Change.all.filter(
-      change => modeled(plan, Choice { made: [], blocked: change }, entries) is :fits(_, _)
-    )
-    work(edit rng, plan, script_of(plan, :declared), Choice { made }, edit saved, 100)
+      world.revise(edit rng, editions, rng.below(4))
+    }
+  }
+}
+
+test "and when a run has followed some changes before all are declared" (seed: u32) {
+  var rng = random.new(seed)
+  for _ in 0..10 {
+    var world = World {
+      plan: random_plan(edit rng, 2) + random_plan(edit rng, 2) + random_plan(edit rng, 1),
+    }
+
+    followed =
+      Map.of(Change.all, change => (change, pick(edit rng, [Edition.original, :undeclared])))
+    world.revise(edit rng, followed, rng.below(15))
+    world.revise(edit rng, all_as(:declared), 100)
   }
 }

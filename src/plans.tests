@@ -82,13 +82,13 @@ pub fn random_words(edit rng: Rng) -> List<Word> {
   List.filled_by(pick(edit rng, [0, 1, 1, 2, 2, 2]), _ => pick(edit rng, Word.all))
 }
 
-pub fn source(plan: [Node], edition: Edition) -> Text {
-  var writer = Writer { edition }
+pub fn source(plan: [Node], editions: Map<Change, Edition>) -> Text {
+  var writer = Writer { editions }
   body = writer.lines(plan, 0)
   "t0 = \"a\"\n{body}\n{writer.functions}"
 }
 
-type Writer { edition: Edition, functions: Text = "", counters: Int = 0 }
+type Writer { editions: Map<Change, Edition>, functions: Text = "", counters: Int = 0 }
 
 // `lane` counts the parallel branches around the plan. A branch can't set a name from before it, so
 // each has its own topic, and an `if yes` hides any other name from the branches that follow.
@@ -136,7 +136,7 @@ fn Writer.statement(edit self, node: Node, lane: Int) -> Text {
     }
     :leave => "return {topic}"
     :mistake(is_endless) => if is_endless { `while yes { }` } else { "say 1 / 0" }
-    :change(change, after, before) => match @edition {
+    :change(change, after, before) => match @editions[change] {
       :original => @lines(before, lane)
       :undeclared => @lines(after, lane)
       :declared => "version {change.name} {braced(@lines(after, lane))} "
