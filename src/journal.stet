@@ -32,7 +32,25 @@ pub fn new(now: Moment) -> List<u8> {
 // Returns the line, counted from 1, that holds the entry with this index.
 pub fn line_of(index: Size) -> Int { index + 2 }
 
+pub spec fn records(entries: [Entry], version: Text, side: Side) -> Bool {
+  any entry in entries { entry.versions.get(version) == side }
+}
+
+// No entry records the other side of any of these versions.
+pub spec fn agrees_with(entries: [Entry], sides: Map<Text, Side>) -> Bool {
+  every entry in entries {
+    every name, side in entry.versions { not sides.has(name) or sides.get(name) == side }
+  }
+}
+
+pub spec fn is_one_sided(entries: [Entry]) -> Bool {
+  every entry in entries { agrees_with(entries, entry.versions) }
+}
+
 pub fn parse(saved: [u8]) -> List<Entry> fails Damage {
+  // A journal that takes both sides of a version is refused.
+  claim if succeeds { is_one_sided(result) }
+
   lines = (saved.strip_suffix("\n") else saved).split('\n').list()
   _ = json.decode_saved<Header>(lines[0]) catch _ {
     fail Damage { line: 1, reason: "this isn't the start of a journal" }
@@ -40,6 +58,10 @@ pub fn parse(saved: [u8]) -> List<Entry> fails Damage {
 
   var entries = List<Entry>(), sides = Map<Text, Side>()
   for index, text in lines[1..] {
+    invariant every earlier in entries {
+      every name, side in earlier.versions { sides.get(name) == side }
+    }
+
     line = line_of(index)
     entry = json.decode_saved<Entry>(text) catch e { fail Damage { line, reason: "{e}" } }
     if not entry.request.accepts(entry.answer) {
@@ -66,6 +88,11 @@ pub fn extended(saved: [u8], entry: Entry) -> List<u8> {
 }
 
 pub fn recorded_sides(entries: [Entry]) -> Map<Text, Side> {
+  claim every name, side in result { records(entries, name, side) }
+  claim every entry in entries {
+    every name, _ in entry.versions { result.has(name) }
+  }
+
   var sides = Map<Text, Side>()
   for entry in entries {
     for name, side in entry.versions { sides[name] = side }

@@ -40,6 +40,11 @@ type Machine {
   place: List<Text> = [],
   earliest: Size = 0,  // The index after that of the last entry that led to this point.
 }
+  claim every name, side in @reached { side == @sides.of(name) }
+  claim @passed.is_empty() or not @history.entries.is_empty()
+  claim every method {
+    every name, _ in old @reached { @reached.has(name) }
+  }
 
 type Mark = note(Text) | version(Text)
 
@@ -64,6 +69,8 @@ const rounds_between_checks = 64
 // loop that goes more rounds than that without a step stops its branch, as if it were waiting.
 pub fn run(procedure: Procedure, entries: [Entry], sides: Sides, patience: Int? = none) -> Trace {
   claim result.history.entries == entries
+  claim every name, side in result.reached { side == sides.of(name) }
+  claim if entries.is_empty() { result.passed.is_empty() }
 
   var machine = Machine { procedure, history: History(entries), sides, patience }, names = Names()
   _ = machine.run_lane(procedure.body, 0, edit names)
@@ -106,6 +113,17 @@ fn Machine.run_block(edit self, body: [Statement], edit names: Names) {
 }
 
 fn Machine.run_statement(edit self, statement: Statement, edit names: Names) {
+  // A version runs the steps of the side that was chosen, and notes that it did.
+  claim if statement.action is :version(name, new_body, old_body) {
+    if old @sides.of(name) is :new {
+      Machine.run_block(body: new_body) called
+    } else {
+      Machine.run_block(body: old_body) called
+    }
+  }
+
+  claim if statement.action is :version(name, _, _) { @reached.has(name) }
+
   match statement.action {
     :errand(prompt) => _ = @request(prompt, none, statement.at, names)
     :ask(name, wanted, prompt) => {

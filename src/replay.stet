@@ -36,12 +36,23 @@ pub fn replay(procedure: Procedure, entries: [Entry]) -> Position fails Disagree
     }
   }
 
+  // A run never changes sides once it has recorded one.
+  claim if succeeds and journal.is_one_sided(entries) {
+    journal.agrees_with(entries, result.versions)
+  }
+
   // It succeeds just when every entry was replayed, and otherwise names the first that wasn't.
   spec chosen = versions.choose_sides(procedure, entries)
-  spec is_replayed = machine.run(procedure, entries, chosen).history.is_replayed
+  spec ran = machine.run(procedure, entries, chosen)
+  spec is_replayed = ran.history.is_replayed
   claim succeeds == is_replayed.all(each => each)
   claim if fails Disagreement(found) {
     found.entry == entries[found.index] and is_replayed.find(false) == found.index
+  }
+
+  // No open request or version that the run came to is left out.
+  claim if succeeds {
+    result.open == ran.history.open and identical(result.versions, ran.reached)
   }
 
   sides = versions.choose_sides(procedure, entries)

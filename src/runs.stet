@@ -8,6 +8,8 @@ import ./requests { Answer, Request }
 import ./script { Script }
 
 pub type Run { pub readonly entries: List<Entry>, pub readonly position: Position }
+  // A run takes every side that its journal records.
+  claim journal.is_one_sided(@entries) and journal.agrees_with(@entries, @position.versions)
 
 // What a person reports. `typed` is none if they say that an errand is done.
 pub data Reply { code: Text, typed: Text?, by: Text? }
@@ -19,6 +21,11 @@ pub fn read_entries(journal_name: Str, saved: [u8]) -> List<Entry> fails Refusal
 }
 
 pub fn resume(script: Script, journal_name: Str, saved: [u8]) -> Run fails Refusal {
+  claim if succeeds { identical(result.entries, journal.parse(saved)) }
+  claim if succeeds {
+    identical(result.position, replay.replay(script.procedure, result.entries))
+  }
+
   entries = read_entries(journal_name, saved)
   position = replay.replay(script.procedure, entries) catch found {
     fail Refusal {
@@ -36,6 +43,19 @@ pub fn Run.entry_for(self, reply: Reply, now: Moment) -> Entry fails Refusal {
     codes.names(reply.code, result.request)
       and @position.open.any(open => open.request == result.request)
   }
+
+  // With the new entry, the journal records each side that the run has reached, and no other.
+  claim if succeeds {
+    every name, side in @position.versions {
+      journal.records(@entries, name, side) or result.versions.get(name) == side
+    }
+  }
+
+  claim if succeeds {
+    every name, side in result.versions { @position.versions.get(name) == side }
+  }
+
+  claim if succeeds { journal.is_one_sided(@entries + [result]) }
 
   request = @open_request(reply.code)
   versions = @position.unrecorded_sides(@entries)

@@ -7,8 +7,15 @@ import ./syntax { Procedure }
 // A side that the journal records stands. Any other version was added since the last step, and is
 // old if the run has already gone past it, and new if it hasn't.
 pub fn choose_sides(procedure: Procedure, entries: [Entry]) -> Sides {
+  claim every name, side in journal.recorded_sides(entries) { result.chosen.get(name) == side }
+
+  // A run with nothing done takes every new side.
+  claim if entries.is_empty() { result.chosen.is_empty() and result.otherwise is :new }
+
   var sides = Sides { chosen: journal.recorded_sides(entries), otherwise: :old }
   loop {
+    invariant every name, side in journal.recorded_sides(entries) { sides.chosen.get(name) == side }
+
     outcome = trial(procedure, entries, sides)
     if outcome.history.first_misfit() is none {
       // No entry follows the other versions, so making them new can't change what fits.
@@ -35,6 +42,10 @@ fn trial(procedure: Procedure, entries: [Entry], sides: Sides) -> Trace {
 // fitting the old side, and goes further on the new one. Another version's new side may go further
 // too, by chance, so one that makes the whole history fit comes first.
 fn closer_fit(procedure: Procedure, entries: [Entry], sides: Sides, outcome: Trace) -> Sides? {
+  claim if result is some(closer) {
+    every name, side in sides.chosen { closer.chosen.get(name) == side }
+  }
+
   var closer: Sides? = none
   for name, _ in outcome.reached {
     if sides.chosen.has(name) { continue }
