@@ -113,6 +113,23 @@ fn Machine.run_block(edit self, body: [Statement], edit names: Names) {
 }
 
 fn Machine.run_statement(edit self, statement: Statement, edit names: Names) {
+  // A question's name gets the answer that the journal has for the request that it just made.
+  claim if succeeds and statement.action is :ask(name, _, _) {
+    last History.meet(_, asked, _, _) returned some(found)
+      and asked.question?.name == name
+      and @history.entries.get(found.index) is some(entry)
+      and entry.request == asked
+      and names.get(name) is some(value)
+      and stands_for(value, entry.answer)
+  }
+
+  // No other name changes.
+  claim if statement.action is :ask(name, _, _) {
+    every other: Text {
+      other == name or identical(names.get(other), (old names).get(other))
+    }
+  }
+
   // A version runs the steps of the side that was chosen, and notes that it did.
   claim if statement.action is :version(name, new_body, old_body) {
     if old @sides.of(name) is :new {
@@ -293,6 +310,15 @@ fn Machine.request(
   at: Size,
   names: Names,
 ) -> Answer {
+  claim if succeeds {
+    last History.meet(_, asked, _, _) returned some(found)
+      and asked.question == question
+      and asked.place == @place
+      and @history.entries.get(found.index) is some(entry)
+      and entry.request == asked
+      and entry.answer == result
+  }
+
   wording = @fill(prompt.wording, names)
   assignee: Text? = if prompt.assignee is some(who) { @evaluate(who, names).shown() } else { none }
   first = Request { place: @place, wording, assignee, question }
@@ -308,7 +334,20 @@ fn Machine.request(
   found.answer
 }
 
+spec fn stands_for(value: Value, answer: Answer) -> Bool {
+  match (value, answer) {
+    (:text(held), :text(given)) => held == given
+    (:number(held), :number(given)) => held == given
+    (:truth(held), :yesno(given)) => held == given
+    (:list(held), :list(given)) => held.value.size == given.size
+      and every index in 0..given.size { held.value[index] is :text(item) and item == given[index] }
+    else => false
+  }
+}
+
 fn value_of(answer: Answer) -> Value {
+  claim stands_for(result, answer)
+
   match answer {
     :text(text) => :text(text)
     :number(number) => :number(number)
