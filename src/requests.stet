@@ -39,6 +39,37 @@ pub fn Request.fingerprint(self) -> Text { codec.hex(sha256.sha256(json.encode(s
 
 // Reads what a person typed, or returns none if it isn't an answer of this kind.
 pub fn Kind.read(self, typed: Str) -> Answer? {
+  spec line = unicode.trim(typed)
+
+  // An answer says what was typed, apart from outer spaces, and the case of a yes, no or choice.
+  claim if result is some(answer) {
+    match self {
+      :text => answer is :text(text) and text == line
+      :number => answer is :number(number) and parsed_int(line) == number
+      :yesno => answer is :yesno(truth)
+        and if truth { line.lower_ascii() is "yes" | "y" } else { line.lower_ascii() is "no" | "n" }
+      :list => answer is :list(items) and items == line.split(',').filter_map(read_item)
+      :one_of(choices) => answer is :text(choice)
+        and choices.has(choice)
+        and if choices.any(each => each == line) {
+          choice == line
+        } else {
+          unicode.lower(unicode.trim(choice)) == unicode.lower(line)
+        }
+    }
+  }
+
+  // One line of the right kind is never refused.
+  claim result is not none
+    or line.char_list().any(char => char.is_unsafe_to_print())
+    or match self {
+      :text => line.is_empty()
+      :number => line.to_int() is none
+      :yesno => line.lower_ascii() is not "yes" | "y" | "no" | "n"
+      :list => false
+      :one_of(choices) => not choices.any(choice => choice == line)
+    }
+
   text = unicode.trim(typed)
   if text.char_list().any(char => char.is_unsafe_to_print()) { return none }
   match self {
@@ -55,6 +86,8 @@ pub fn Kind.read(self, typed: Str) -> Answer? {
 }
 
 fn read_item(typed: Str) -> Text? {
+  claim (result else "") == unicode.trim(typed) and result != ""
+
   item = unicode.trim(typed)
   if item.is_empty() { none } else { item }
 }

@@ -44,6 +44,17 @@ pub fn Run.entry_for(self, reply: Reply, now: Moment) -> Entry fails Refusal {
       and @position.open.any(open => open.request == result.request)
   }
 
+  // The entry holds the reply itself, in a form that the journal can be read with.
+  claim if succeeds {
+    result.by == reply.by and result.at == now and match (result.request.question, reply.typed) {
+      (none, none) => result.answer is :done
+      (some(question), some(typed)) => question.kind.read(typed) == result.answer
+      else => false
+    }
+  }
+
+  claim if succeeds { result.request.accepts(result.answer) }
+
   // With the new entry, the journal records each side that the run has reached, and no other.
   claim if succeeds {
     every name, side in @position.versions {
