@@ -7,6 +7,10 @@ const shortest_code = 8
 
 // Returns a code for each open request, which no other request in the run shares.
 pub fn assign(open: [Open], entries: [Entry]) -> List<Text> {
+  // Each request can be named by the code that's listed beside it.
+  claim result.size == open.size
+  claim every index, code in result { names(code, open[index].request) }
+
   fingerprints = open.map(each => each.request.fingerprint())
   size = telling_size(fingerprints + entries.map(entry => entry.request.fingerprint()))
   fingerprints.map(each => "{each[..size]}")
@@ -17,6 +21,8 @@ pub fn names(code: Str, request: Request) -> Bool {
 }
 
 fn telling_size(fingerprints: [Text]) -> Int {
+  claim result >= shortest_code
+
   distinct = Set.of(fingerprints).size
   var size = shortest_code
   while Set.of(fingerprints.map(each => "{each[..size]}")).size < distinct { size += 1 }

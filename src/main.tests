@@ -113,6 +113,21 @@ test "a code that was read before an edit doesn't answer the new question" with 
   })
 }
 
+// These two wordings were found by searching.
+test "requests whose codes start alike aren't mixed up" with scenarios {
+  with_run(`parallel { branch a { do "Job 34011" } branch b { do "Job 426" } }`, () => {
+    expect code_of("Job 34011") == "4be7d289b" and code_of("Job 426") == "4be7d289f"
+    expect run_command("done p j 4be7d289")
+      == refused(1, "several requests have the code 4be7d289. See `baton next`")
+    expect run_command("done p j 4be7d289f").stdout.starts_with("Recorded: Job 426 ")
+
+    // The other code stays long, since its start now names a recorded step.
+    expect code_of("Job 34011") == "4be7d289b"
+    expect run_command("done p j 4be7d289").exit_code == 1
+    expect run_command("done p j 4be7d289b").stdout.ends_with("Finished after 2 steps.\n")
+  })
+}
+
 test "a disagreement is named, and the journal is untouched" with scenarios {
   message = """
     the procedure and the journal first disagree at step 1.

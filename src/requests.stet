@@ -35,7 +35,11 @@ pub fn Request.accepts(self, answer: Answer) -> Bool {
 
 // People name a request by the start of this. A position in a list would go to a different request
 // if the procedure were edited between reading the list and answering.
-pub fn Request.fingerprint(self) -> Text { codec.hex(sha256.sha256(json.encode(self))) }
+pub fn Request.fingerprint(self) -> Text {
+  claim every byte in result.bytes { byte is '0'..='9' | 'a'..='f' }
+
+  codec.hex(sha256.sha256(json.encode(self)))
+}
 
 // Reads what a person typed, or returns none if it isn't an answer of this kind.
 pub fn Kind.read(self, typed: Str) -> Answer? {

@@ -44,6 +44,17 @@ pub fn Run.entry_for(self, reply: Reply, now: Moment) -> Entry fails Refusal {
       and @position.open.any(open => open.request == result.request)
   }
 
+  // It's accepted just when its code names one open request and no recorded one, and it suits that.
+  spec named = @position.open.filter(open => codes.names(reply.code, open.request))
+  claim succeeds
+    == (not @entries.any(entry => codes.names(reply.code, entry.request))
+      and named.size == 1
+      and match (named[0].request.question, reply.typed) {
+        (none, none) => true
+        (some(question), some(typed)) => question.kind.read(typed) is not none
+        else => false
+      })
+
   // The entry holds the reply itself, in a form that the journal can be read with.
   claim if succeeds {
     result.by == reply.by and result.at == now and match (result.request.question, reply.typed) {
