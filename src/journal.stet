@@ -48,6 +48,15 @@ pub spec fn is_one_sided(entries: [Entry]) -> Bool {
 }
 
 pub fn parse(saved: [u8]) -> List<Entry> fails Damage {
+  // Each line after the header gives one entry, in order, and its answer fits its request.
+  spec parts = (saved.strip_suffix("\n") else saved).parts('\n')
+  claim if succeeds {
+    result.size == parts.size - 1 and every index, entry in result {
+      json.means_as_saved(json.unmarked(parts[index + 1]), entry)
+        and entry.request.accepts(entry.answer)
+    }
+  }
+
   // A journal that takes both sides of a version is refused.
   claim if succeeds { is_one_sided(result) }
 
@@ -82,6 +91,11 @@ pub fn parse(saved: [u8]) -> List<Entry> fails Damage {
 
 pub fn extended(saved: [u8], entry: Entry) -> List<u8> {
   claim result.starts_with(saved)
+
+  // What's added is one whole line, which says the entry.
+  spec start = saved.size + if saved.ends_with("\n") { 0 } else { 1 }
+  claim start < result.size and result[start - 1] == '\n' and result.last() == '\n'
+  claim json.spells(result[start..result.size - 1], entry)
 
   // An editor may have dropped the last line break.
   concat([saved, if saved.ends_with("\n") { "" } else { "\n" }, json.encode(entry), "\n"])

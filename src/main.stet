@@ -19,6 +19,31 @@ claim before file_changes.Snapshot.replace_if_unchanged(_, _, _, _) {
   replay.replay returned _ and replay.replay never failed
 }
 
+// What's added is the entry for a reply, which was judged against the journal as it now stands.
+claim before file_changes.Snapshot.replace_if_unchanged(seen, _, bytes, _) {
+  seen.bytes is some(saved)
+    and last runs.resume(_, _, replayed) returned run
+    and replayed == saved
+    and last runs.Run.entry_for(judge, _, _) returned entry
+    and identical(judge, run)
+    and bytes == journal.extended(saved, entry)
+}
+
+// That reply is the one on the command line.
+claim before runs.Run.entry_for(_, reply, _) {
+  any cli.read<Command>(_, _, _, _, _) returned command { is_reply_of(reply, command) }
+}
+
+spec fn is_reply_of(reply: Reply, command: Command) -> Bool {
+  match command {
+    :done(_, _, code, signature) =>
+      reply.code == code and reply.typed is none and reply.by == signature.by
+    :answer(_, _, code, typed, signature) =>
+      reply.code == code and reply.typed == typed and reply.by == signature.by
+    else => false
+  }
+}
+
 // There's no other way to write, except to make a file that doesn't exist.
 claim never uses files except [files.read, io.save_new, file_changes.Snapshot.replace_if_unchanged]
 
@@ -83,6 +108,13 @@ fn start(script: Script, file: cli.File) {
 }
 
 fn record(script: Script, file: cli.File, reply: Reply) {
+  // Nobody is told that a step is recorded until it is, and it's only recorded once.
+  claim before print(_) { file_changes.Snapshot.replace_if_unchanged returned _ }
+  claim if succeeds { file_changes.Snapshot.replace_if_unchanged returned _ }
+  claim before file_changes.Snapshot.replace_if_unchanged(_, _, _, _) {
+    not file_changes.Snapshot.replace_if_unchanged returned _
+  }
+
   loop {
     seen = file_changes.snapshot(file.path())
     saved = seen.bytes else fail io.error(file.path(), :missing)
