@@ -47,13 +47,20 @@ pub spec fn is_one_sided(entries: [Entry]) -> Bool {
   every entry in entries { agrees_with(entries, entry.versions) }
 }
 
+spec fn lines_of(saved: [u8]) -> [[u8]] { (saved.strip_suffix("\n") else saved).parts('\n') }
+
+// The line means this entry, and nothing else.
+spec fn is_read_from(entry: Entry, line: [u8]) -> Bool {
+  json.means_as_saved(json.unmarked(line), entry) and every meant: Entry {
+    if json.means_as_saved(json.unmarked(line), meant) { entry == meant }
+  }
+}
+
 pub fn parse(saved: [u8]) -> List<Entry> fails Damage {
   // Each line after the header gives one entry, in order, and its answer fits its request.
-  spec parts = (saved.strip_suffix("\n") else saved).parts('\n')
   claim if succeeds {
-    result.size == parts.size - 1 and every index, entry in result {
-      json.means_as_saved(json.unmarked(parts[index + 1]), entry)
-        and entry.request.accepts(entry.answer)
+    result.size == lines_of(saved).size - 1 and every index, entry in result {
+      is_read_from(entry, lines_of(saved)[index + 1]) and entry.request.accepts(entry.answer)
     }
   }
 
@@ -96,9 +103,19 @@ pub fn extended(saved: [u8], entry: Entry) -> List<u8> {
   spec start = saved.size + if saved.ends_with("\n") { 0 } else { 1 }
   claim start < result.size and result[start - 1] == '\n' and result.last() == '\n'
   claim json.spells(result[start..result.size - 1], entry)
+  claim lines_of(result) == lines_of(saved) + [result[start..result.size - 1]] by {
+    parts_join(saved.strip_suffix("\n") else saved, '\n', result[start..result.size - 1])
+  }
 
   // An editor may have dropped the last line break.
   concat([saved, if saved.ends_with("\n") { "" } else { "\n" }, json.encode(entry), "\n"])
+}
+
+// Adding an entry doesn't change how the earlier ones read, and it reads back as it was.
+pub proof fn reads_back(saved: [u8], entry: Entry) {
+  claim if parse(saved) returns earlier and parse(extended(saved, entry)) returns later {
+    later == earlier + [entry]
+  }
 }
 
 pub fn recorded_sides(entries: [Entry]) -> Map<Text, Side> {
