@@ -30,8 +30,9 @@ type Machine {
   history: History,
   faults: List<Fault> = [],
   sides: read Sides,
+  recorded: Map<Text, Side>,
   patience: Int?,
-  has_guessed: Bool = false,  // The run has come to a version whose side isn't chosen.
+  has_guessed: Bool = false,  // The run has come to a version whose side isn't recorded.
   is_cut_short: Bool = false,
   reached: Map<Text, Side> = Map(),
   passed: Set<Text> = Set(),
@@ -72,7 +73,9 @@ pub fn run(procedure: Procedure, entries: [Entry], sides: Sides, patience: Int? 
   claim every name, side in result.reached { side == sides.of(name) }
   claim if entries.is_empty() { result.passed.is_empty() }
 
-  var machine = Machine { procedure, history: History(entries), sides, patience }, names = Names()
+  recorded = journal.recorded_sides(entries)
+  var machine = Machine { procedure, history: History(entries), sides, recorded, patience }
+  var names = Names()
   _ = machine.run_lane(procedure.body, 0, edit names)
   Trace {
     history: machine.history,
@@ -161,7 +164,7 @@ fn Machine.run_statement(edit self, statement: Statement, edit names: Names) {
     }
     :version(name, new_body, old_body) => {
       side = @sides.of(name)
-      if not @sides.chosen.has(name) { @has_guessed = true }
+      if not @recorded.has(name) { @has_guessed = true }
       @reached[name] = side
       @trail.push(:version(name))
       @run_block(if side is :new { new_body } else { old_body }, edit names)

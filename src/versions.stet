@@ -12,51 +12,64 @@ pub fn choose_sides(procedure: Procedure, entries: [Entry]) -> Sides {
   // A run with nothing done takes every new side.
   claim if entries.is_empty() { result.chosen.is_empty() and result.otherwise is :new }
 
-  var sides = Sides { chosen: journal.recorded_sides(entries), otherwise: :old }
+  // A side that the run hasn't gone through may never end. So idle loops get more rounds only while
+  // there are entries that they might lead to.
+  var sides = Sides { chosen: journal.recorded_sides(entries), otherwise: :old }, patience = 1
   loop {
     invariant every name, side in journal.recorded_sides(entries) { sides.chosen.get(name) == side }
 
-    outcome = trial(procedure, entries, sides)
+    outcome = machine.run(procedure, entries, sides, patience)
     if outcome.history.first_misfit() is none {
       // No entry follows the other versions, so making them new can't change what fits.
       for name in outcome.passed { sides.chosen[name] = sides.of(name) }
       return Sides { ..sides, otherwise: :new }
     }
 
-    sides = closer_fit(procedure, entries, sides, outcome) else return sides
+    if outcome.is_cut_short {
+      patience *= 2
+      continue
+    }
+
+    // A run may have followed an edit before anyone declared it as a version. Its history then
+    // stops fitting the old side, and goes further on the new one. Another version's new side may
+    // go further too, by chance, so one that makes the whole history fit comes first.
+    switches = try_switches(procedure, entries, sides, outcome, patience)
+    if switches.first_where(switch => switch.reach == entries.size) is some(switch) {
+      sides = copy switch.sides
+    } else if switches.any(switch => switch.is_cut_short) {
+      patience *= 2
+    } else {
+      closer = switches.first_where(switch => switch.reach > reach(outcome)) else return sides
+      sides = copy closer.sides
+    }
   }
 }
 
-// Finds how the history fits some sides. One that the run hasn't gone through may never end, so
-// idle loops get more rounds only while there are entries that they might lead to.
-fn trial(procedure: Procedure, entries: [Entry], sides: Sides) -> Trace {
-  var patience = 1
-  loop {
-    outcome = machine.run(procedure, entries, sides, patience)
-    if not outcome.is_cut_short or outcome.history.first_misfit() is none { return outcome }
-    patience *= 2
-  }
-}
+// How the history fits with one more version on its new side.
+data Switch { sides: Sides, reach: Int, is_cut_short: Bool }
 
-// A run may have followed an edit before anyone declared it as a version. Its history then stops
-// fitting the old side, and goes further on the new one. Another version's new side may go further
-// too, by chance, so one that makes the whole history fit comes first.
-fn closer_fit(procedure: Procedure, entries: [Entry], sides: Sides, outcome: Trace) -> Sides? {
-  claim if result is some(closer) {
-    every name, side in sides.chosen { closer.chosen.get(name) == side }
+// Tries each version that `outcome` reached, unless its side is already chosen.
+fn try_switches(
+  procedure: Procedure,
+  entries: [Entry],
+  sides: Sides,
+  outcome: Trace,
+  patience: Int,
+) -> List<Switch> {
+  claim every switch in result {
+    every name, side in sides.chosen { switch.sides.chosen.get(name) == side }
   }
 
-  var closer: Sides? = none
+  var switches = List<Switch>()
   for name, _ in outcome.reached {
     if sides.chosen.has(name) { continue }
-    var flipped = copy sides
-    flipped.chosen[name] = :new
-    fitting = reach(trial(procedure, entries, flipped))
-    if fitting == entries.size { return flipped }
-    if closer is none and fitting > reach(outcome) { closer = flipped }
+    var switched = copy sides
+    switched.chosen[name] = :new
+    tried = machine.run(procedure, entries, switched, patience)
+    switches.push(Switch { sides: switched, reach: reach(tried), is_cut_short: tried.is_cut_short })
   }
 
-  closer
+  switches
 }
 
 // Returns how many entries fit, from the journal's start.

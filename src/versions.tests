@@ -112,3 +112,8 @@ test "a run can't have come through an old side that goes in circles" {
   expect next(circling, complete(`do "a"`, ["a"])) == "b"
   expect next(circling, complete(`do "z"`, ["z"])) == "entry 0 isn't [this loop never ends]"
 }
+
+test "a new side that never ends doesn't hold up the search for one that fits" {
+  source = `version w { i = 0 while yes { i = i + 1 } } do "a" version v { do "b" } do "c"`
+  expect next(source, complete(`do "a" do "b" do "c"`, ["a", "b"])) == "c"
+}
