@@ -82,6 +82,7 @@ test "a loop that goes in circles without a step is a mistake" {
     `while yes { }`,
     `repeat { say "again" } until no`,
     `i = -500 while i < 500 { i = (i + 1) % 97 }`,
+    `i = 0 while yes { if i < 500 { i = i + 1 } }`,
     `while yes { if no { do "never" } parallel for x in [1] { } }`,
   )
   expect play("do \"a\" {circle} do \"b\"").ends_with("; this loop never ends")

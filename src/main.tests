@@ -113,6 +113,14 @@ test "a code that was read before an edit doesn't answer the new question" with 
   })
 }
 
+test "a code that's cut short isn't guessed at" with scenarios {
+  with_run(dues, () => {
+    code = code_of("ledger").first_bytes(7)
+    expect run_command("done p j {code}")
+      == refused(1, "nothing open has the code {code}. See `baton next`")
+  })
+}
+
 // These two wordings were found by searching.
 test "requests whose codes start alike aren't mixed up" with scenarios {
   with_run(`parallel { branch a { do "Job 34011" } branch b { do "Job 426" } }`, () => {
@@ -147,6 +155,38 @@ test "a disagreement is named, and the journal is untouched" with scenarios {
     expect run_command("next p j") == refused(4, message)
     expect run_command("answer p j {code} 5") == refused(4, message)
     expect read_file("j") == before
+  })
+}
+
+test "a disagreement tells rounds apart, and says if the procedure ends or goes wrong"
+    with scenarios {
+  with_run(`do "Knock" do "Knock"`, () => {
+    for _ in 0..2 {
+      expect run_command("done p j {code_of("Knock")}").exit_code == 0
+    }
+
+    (rest, instead) =
+      each(("", "has finished by then."), ("say 1 / 0", "stops at p:1:16: this divides by 0"))
+    write_file("p", `do "Knock" ` + rest)
+    expect run_command("next p j").stderr.contains(
+      "step 2.\nj:3 records:\n  do  Knock\n      (round 2)\nbut the procedure {instead}\nThe journal"
+    )
+  })
+}
+
+test "each kind of answer is logged and used as it was given" with scenarios {
+  (kind, typed, logged, used) = each(
+    ("text", " Zoë  Li ", "Zoë  Li", "Zoë  Li"),
+    ("number", "+07", "7", "7"),
+    ("yesno", "Y", "yes", "yes"),
+    ("yesno", "No", "no", "no"),
+    ("list", "Bo,, Al ,Bo", "[Bo, Al, Bo]", "Bo, Al, Bo"),
+    (`one of ["Cash", "Card"]`, "card", "Card", "Card"),
+  )
+  with_run("ask x: {kind} \"What?\" say x", () => {
+    expect run_command("answer p j {code_of("What?")} '{typed}'").exit_code == 0
+    expect run_command("log j").stdout == "1. What? -> {logged} ({time.date(Clock.now())})\n"
+    expect run_command("next p j").stdout == "Note: {used}\n\nFinished after 1 step.\n"
   })
 }
 

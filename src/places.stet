@@ -46,3 +46,10 @@ test "long values stay short and distinct" {
   (a, b) = (abridged(:text("{start}a")), abridged(:text("{start}b")))
   expect a != b and a.char_count() <= longest_spelling
 }
+
+test "labels are spelled as saved journals have them" {
+  expect of_call("f", [:number(-1), :truth(true), values.list_of([:text("a\"b"), :number(2)])])
+    == `f(-1, yes, ["a\"b", 2])`
+  expect abridged(:text("x".repeat(58))) == "\"{"x".repeat(58)}\""
+  expect abridged(:text("x".repeat(59))) == "\"{"x".repeat(35)}…0a5cb5a02a715769a0731029"
+}

@@ -63,3 +63,8 @@ expect_text out '2. Who is the new treasurer? -> Bo'
 
 expect_exit 0 "$PROGRAM" --help
 expect_text out usage
+
+# A new run takes a version's new side, even if the old one never ends.
+echo 'i = 0 while i < 2 { version count_up { i = i + 1 } } do "Lock up"' > p
+expect_exit 0 "$PROGRAM" start p k
+expect_text out 'Lock up'
