@@ -103,9 +103,7 @@ pub fn extended(saved: [u8], entry: Entry) -> List<u8> {
   spec start = saved.size + if saved.ends_with("\n") { 0 } else { 1 }
   claim start < result.size and result[start - 1] == '\n' and result.last() == '\n'
   claim json.spells(result[start..result.size - 1], entry)
-  claim lines_of(result) == lines_of(saved) + [result[start..result.size - 1]] by {
-    parts_join(saved.strip_suffix("\n") else saved, '\n', result[start..result.size - 1])
-  }
+  claim lines_of(result) == lines_of(saved) + [result[start..result.size - 1]]
 
   // An editor may have dropped the last line break.
   concat([saved, if saved.ends_with("\n") { "" } else { "\n" }, json.encode(entry), "\n"])
