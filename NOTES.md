@@ -7,6 +7,9 @@
   a question means, through a note or an `if` around it, can't be seen.
 - **Can a wrong answer be taken back?** No command does that, since a completed errand would then be
   requested again. The journal is text, and its last line can be deleted by hand.
+- **How far does rule 5 go for edits that are declared late?** Versions are switched one at a time. So
+  if a run has followed two edits that only fit together, such as deleting two steps in a row, and
+  they're then declared under different names, it's told of a disagreement. One name for both works.
 
 ## Rules that always hold
 1. Nobody is asked again for an errand that's done, or a question that's answered.
@@ -23,12 +26,14 @@
 - A reply is kept even if the procedure then hits a mistake. The command says so, and exits with 3.
 - A mistake that shows as the procedure runs stops only its own parallel branch.
 - If a run followed an edit before it was declared as a version, it takes the new side, provided that
-  switching that one version lets more of its history fit.
+  switching that one version lets more of its history fit. One that makes all of it fit comes first.
+- A recorded side stays with its version's name even after the statement is removed, so a later edit
+  needs a new name.
 - Steps that are added at the end of a procedure reopen a finished run.
 - A name has to be set on every path that leads to where it's read.
 - An answer is one line. Text can't be blank, `""` is an empty list, and `one of` gives text.
 - Numbers have 64 bits, and `/` rounds toward 0. Dates are in UTC.
 - Blocks and brackets nest about 100 deep, and calls up to 1,000, counting the blocks that they're in.
 - A loop that comes back to the same values without a step is a mistake. One that never waits, ends
-  or repeats itself runs until it's interrupted. That goes for a version's old side too, but only if
-  the run has gone past it or the journal doesn't fit.
+  or repeats itself runs until it's interrupted. In a side of a version that the run doesn't take,
+  it only holds up a run whose history doesn't fit the old sides.
