@@ -82,6 +82,12 @@ test "a mistake in one branch doesn't hold up another" {
     == "calls are nested too deeply here"
 }
 
+test "a function that calls itself forever in two branches is a mistake too" {
+  runaway = `function brief(group) { parallel for part in ["a", "b"] { brief(group) } } `
+  expect next(runaway + `brief("club")`).ends_with("calls are nested too deeply here")
+  expect next(runaway + `version mended { do "Brief" } else { brief("club") }`) == "Brief"
+}
+
 test "a step clears the notes that led to it, and not another branch's" {
   source = `say "top" parallel for x in ["a", "b"] { say "note {x}" do "{x}" }`
   expect next(source) == "top; note a; note b; a; b"
