@@ -1,4 +1,4 @@
-import ./rehearsal { complete, next }
+import ./rehearsal { complete, next, position }
 
 test "layout, comments and anything that's still ahead can be edited freely" {
   entries = complete(`do "a" do "b" do "c"`, ["a", "b"])
@@ -86,6 +86,24 @@ test "a function that calls itself forever in two branches is a mistake too" {
   runaway = `function brief(group) { parallel for part in ["a", "b"] { brief(group) } } `
   expect next(runaway + `brief("club")`).ends_with("calls are nested too deeply here")
   expect next(runaway + `version mended { do "Brief" } else { brief("club") }`) == "Brief"
+}
+
+// Puts `inner` in each kind of statement that can run it more than once, beside other steps.
+fn repeated(inner: Str) -> Text {
+  each(
+    `for x in [1, 2] { INNER }`,
+    `parallel { branch a { INNER } branch b { INNER } }`,
+    `parallel { branch a { do "a" } branch b { INNER } branch c { INNER } branch d { do "d" } }`,
+    `parallel for x in [n, n + 1] { INNER y = x } collect y as ys`,
+  ).replace("INNER", inner)
+}
+
+test "however a recursion fans out, it's reported, and the branches around it go on" {
+  functions = "function f(n) \{ {repeated("g(n + 1)")} } function g(n) \{ {repeated("f(n)")} } "
+  source = functions + `parallel for n in [0, 1] { if n == 0 { f(n) } do "other" }`
+  faults = position(source, complete(source, ["other"])).faults
+  expect Set.of(faults.map(fault => fault.mistake.message)).keys()
+    == ["calls are nested too deeply here"]
 }
 
 test "a step clears the notes that led to it, and not another branch's" {
