@@ -24,7 +24,9 @@
 - A missing, empty or damaged journal is an error, and never a run with nothing done.
 - A code belongs to its request, so one that was read before an edit can't answer a changed question.
 - A reply is kept even if the procedure then hits a mistake. The command says so, and exits with 3.
-- A mistake that shows as the procedure runs stops only its own parallel branch.
+- A mistake that shows as the procedure runs stops only its own parallel branch. The exception is calls
+  that nest too deeply within a `parallel` that a recursion has entered again. That one's later
+  branches are then held back too, unless they have a completed step.
 - If a run followed an edit before it was declared as a version, it takes the new side, provided that
   switching that one version lets more of its history fit. One that makes all of it fit comes first.
 - A recorded side stays with its version's name even after the statement is removed, so a later edit

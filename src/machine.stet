@@ -39,7 +39,9 @@ type Machine {
   trail: List<Mark> = [],  // What led to this point, and has no completed step after it.
   occurrences: Map<Request, Int> = Map(),  // The key is a request's first occurrence.
   place: List<Text> = [],
-  earliest: Size = 0,  // The index after that of the last entry that led to this point.
+  earliest: Size = 0,           // The index after that of the last entry that led to this point.
+  open_forks: List<Size> = [],  // Where each `parallel` around this point is in the procedure.
+  overflows: Int = 0,           // How often calls have been nested too deeply.
 }
   claim every name, side in @reached { side == @sides.of(name) }
   claim @passed.is_empty() or not @history.entries.is_empty()
@@ -50,7 +52,13 @@ type Machine {
 type Mark = note(Text) | version(Text)
 
 // What the parallel branches that have run so far leave for the steps after them.
-type Fork { start: Size, end: Size, trail: List<Mark> = [], is_waiting: Bool = false }
+type Fork {
+  start: Size,
+  end: Size,
+  earlier_overflows: Int,
+  trail: List<Mark> = [],
+  is_waiting: Bool = false,
+}
 
 type Names = Map<Text, Value>
 
@@ -97,7 +105,10 @@ fn Machine.run_lane(edit self, body: [Statement], at: Size, edit names: Names) -
     match stop {
       Waiting(_) => {}
       Mistake(mistake) => @faults.push(Fault { mistake, place: @place })
-      TooDeep(_) => @faults.push(Fault { mistake: too_deep(at), place: @place })
+      TooDeep(_) => {
+        mistake = @overflow(at)
+        @faults.push(Fault { mistake, place: @place })
+      }
       Returned(_) => panic("the scope check keeps `return` from leaving a lane")
     }
 
@@ -107,7 +118,10 @@ fn Machine.run_lane(edit self, body: [Statement], at: Size, edit names: Names) -
   true
 }
 
-fn too_deep(at: Size) -> Mistake { Mistake { at, message: "calls are nested too deeply here" } }
+fn Machine.overflow(edit self, at: Size) -> Mistake {
+  @overflows += 1
+  Mistake { at, message: "calls are nested too deeply here" }
+}
 
 fn Machine.run_block(edit self, body: [Statement], edit names: Names) {
   max_depth deepest_nesting
@@ -252,7 +266,9 @@ fn Machine.run_parallel_for(edit self, each: Each, collect: Collect?, edit names
   if collect is some(wanted) { names[wanted.list_name] = list_of(collected) }
 }
 
-fn Machine.fork(self) -> Fork { Fork { start: @earliest, end: @earliest } }
+fn Machine.fork(self) -> Fork {
+  Fork { start: @earliest, end: @earliest, earlier_overflows: @overflows }
+}
 
 // Each branch starts from the fork, so the journal may interleave their steps in any way.
 fn Machine.run_branch(
@@ -263,16 +279,34 @@ fn Machine.run_branch(
   at: Size,
   edit names: Names,
 ) {
+  if @abandons(fork, label, at) {
+    fork.is_waiting = true
+    return
+  }
+
   (depth, inherited) = (@place.size, @trail.size)
   @earliest = fork.start
   @place.push(label)
+  @open_forks.push(at)
   if not @run_lane(body, at, edit names) { fork.is_waiting = true }
+  _ = @open_forks.pop()
   @place.truncate(depth)
   fork.end = max(fork.end, @earliest)
 
   // This branch's own marks are set aside, since a step in another branch doesn't follow them.
   has_advanced = @earliest > fork.start
   fork.trail.append(@trail.split_off(if has_advanced { 0 } else { inherited }))
+}
+
+// An endless recursion through a `parallel` would reach the depth limit once for each path through
+// its branches. So when it has, the inner levels start no more branches. One that has a completed
+// step still runs, or the journal would stop fitting.
+fn Machine.abandons(self, fork: Fork, label: Str, at: Size) -> Bool {
+  if @overflows == fork.earlier_overflows or not @open_forks.has(at) { return false }
+  not @history.entries.any(
+    entry => entry.request.place.get(@place.size) == label
+      and entry.request.place[..@place.size] == @place
+  )
 }
 
 fn Machine.join(edit self, take fork: Fork) {
@@ -292,7 +326,7 @@ fn Machine.call(edit self, call: Call, at: Size, names: Names) -> Value? {
   @run_block(function.body, edit locals) catch stop {
     match stop {
       Returned(returned) => value = returned.value
-      TooDeep(_) => fail too_deep(at)
+      TooDeep(_) => fail @overflow(at)
       Waiting(waiting) => fail waiting
       Mistake(mistake) => fail mistake
     }

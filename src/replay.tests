@@ -106,6 +106,21 @@ test "however a recursion fans out, it's reported, and the branches around it go
     == ["calls are nested too deeply here"]
 }
 
+test "a completed step in a recursion still fits when a branch beside it runs away" {
+  source = """
+    function visit(depth) \{
+      parallel for part in ["a", "b"] \{
+        if depth == 1 \{ visit(2) } else \{ check(part) }
+      }
+    }
+    function check(part) \{ ask ok: yesno "\{part}?" if ok \{ do "Go on" } else \{ spin() } }
+    function spin() \{ spin() }
+    visit(1)
+    """
+  expect next(source, complete(source, ["b?=yes", "a?=no"]))
+    == "Go on; a?; b?; calls are nested too deeply here"
+}
+
 test "a step clears the notes that led to it, and not another branch's" {
   source = `say "top" parallel for x in ["a", "b"] { say "note {x}" do "{x}" }`
   expect next(source) == "top; note a; note b; a; b"
