@@ -64,6 +64,11 @@ test "several versions can be declared late, if each lets more of the history fi
   expect next(source, complete(`do "a" do "b" do "c"`, ["a", "b"])) == "c"
 }
 
+test "those aren't spoiled by a version whose new side starts alike, either" {
+  source = `version w { do "a" } version v { do "a" do "b" } version u { do "c" } do "d"`
+  expect next(source, complete(`do "a" do "b" do "c" do "d"`, ["a", "b", "c"])) == "d"
+}
+
 test "a version can be retired once no run needs its old side" {
   retired = original.replace("old", "new")
   expect next(retired, complete(revised, ["a", "new"])) == "c"
