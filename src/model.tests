@@ -201,14 +201,24 @@ fn World.supposing(self, late: [Change]) -> Choice {
 // Returns the choices that the rules allow. There are only several if the run may have followed
 // more than one change before it was declared.
 fn World.allowed_choices(self) -> List<Choice> {
-  plain = @supposing([])
-  singles = @undecided().map(change => @supposing([change]))
-  if singles.all(single => @reach(single) <= @reach(plain)) { return [plain] }
-  if singles.any(single => @fits(single)) { return singles.filter(single => @fits(single)) }
+  singles = @undecided().map(change => @supposing([change])).filter(single => @fits(single))
+  if not @fits(@supposing([])) and not singles.is_empty() { return singles }
 
-  var subsets: List<List<Change>> = [[]]
-  for change in @undecided() { subsets = subsets + subsets.map(subset => subset + [change]) }
-  subsets.map(late => @supposing(late)).filter(choice => @reach(choice) > @reach(plain))
+  choices = @improvements([])
+  furthest = choices.map(choice => @reach(choice)).max()
+  choices.filter(choice => @reach(choice) == furthest)
+}
+
+// Returns every choice that comes of adding late changes one at a time, where each lets more fit.
+fn World.improvements(self, late: [Change]) -> List<Choice> {
+  var choices: List<Choice> = [@supposing(late)]
+  for change in @undecided() {
+    if @reach(@supposing(late + [change])) > @reach(choices[0]) {
+      choices.append(@improvements(late + [change]))
+    }
+  }
+
+  choices
 }
 
 fn World.script(self) -> Script { Script("p", plans.source(@plan, @editions)) }
@@ -318,16 +328,26 @@ test "and as changes are made, declared late, retired and undone in any order" (
   }
 }
 
+// Has a run follow some of the changes, and then declares them all.
+fn declare_late(edit rng: Rng, plan: [Node]) {
+  var world = World { plan: copy plan }
+  followed = Map.of(Change.all, change => (change, pick(edit rng, [Edition.original, :undeclared])))
+  world.revise(edit rng, followed, rng.below(15))
+  world.revise(edit rng, all_as(:declared), 100)
+}
+
 test "and when a run has followed some changes before all are declared" (seed: u32) {
   var rng = random.new(seed)
   for _ in 0..10 {
-    var world = World {
-      plan: random_plan(edit rng, 2) + random_plan(edit rng, 2) + random_plan(edit rng, 1),
-    }
+    plan = random_plan(edit rng, 2) + random_plan(edit rng, 2) + random_plan(edit rng, 1)
+    declare_late(edit rng, plan)
+  }
+}
 
-    followed =
-      Map.of(Change.all, change => (change, pick(edit rng, [Edition.original, :undeclared])))
-    world.revise(edit rng, followed, rng.below(15))
-    world.revise(edit rng, all_as(:declared), 100)
+test "and when those changes are side by side, and their steps look alike" (seed: u32) {
+  var rng = random.new(seed)
+  for _ in 0..20 {
+    plan = plans.random_row(edit rng)
+    declare_late(edit rng, plan)
   }
 }

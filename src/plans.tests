@@ -40,6 +40,15 @@ pub fn random_plan(edit rng: Rng, depth: Int, may_return: Bool = false) -> List<
   plan
 }
 
+// Makes each change in turn to a few plain errands, so that one's steps often pass for another's.
+pub fn random_row(edit rng: Rng) -> List<Node> {
+  Change.all.map(change => Node.change(change, random_errands(edit rng), random_errands(edit rng)))
+}
+
+fn random_errands(edit rng: Rng) -> List<Node> {
+  random_words(edit rng).map(word => Node.errand(Step { word, shows_topic: false, by: none }))
+}
+
 fn random_node(edit rng: Rng, depth: Int, may_return: Bool) -> Node {
   if depth == 0 or rng.below(5) == 0 { return random_leaf(edit rng, may_return) }
   shape = rng.below(11)
