@@ -28,7 +28,8 @@
   that nest too deeply within a `parallel` that a recursion has entered again. That one's later
   branches are then held back too, unless they have a completed step.
 - If a run followed an edit before it was declared as a version, it takes the new side, provided that
-  switching that one version lets more of its history fit. One that makes all of it fit comes first.
+  switching that one version lets more of its history fit. One that makes all of it fit comes first,
+  and the others are tried in turn. If none leads to a fit, the furthest disagreement is named.
 - A recorded side stays with its version's name even after the statement is removed, so a later edit
   needs a new name.
 - Steps that are added at the end of a procedure reopen a finished run.

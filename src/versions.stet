@@ -15,8 +15,12 @@ pub fn choose_sides(procedure: Procedure, entries: [Entry]) -> Sides {
   // A side that the run hasn't gone through may never end. So idle loops get more rounds only while
   // there are entries that they might lead to.
   var sides = Sides { chosen: journal.recorded_sides(entries), otherwise: :old }, patience = 1
+  var leads = Leads {}
   loop {
     invariant every name, side in journal.recorded_sides(entries) { sides.chosen.get(name) == side }
+    invariant every lead in leads.found {
+      every name, side in journal.recorded_sides(entries) { lead.sides.chosen.get(name) == side }
+    }
 
     outcome = machine.run(procedure, entries, sides, patience)
     if outcome.history.first_misfit() is none {
@@ -32,21 +36,44 @@ pub fn choose_sides(procedure: Procedure, entries: [Entry]) -> Sides {
 
     // A run may have followed an edit before anyone declared it as a version. Its history then
     // stops fitting the old side, and goes further on the new one. Another version's new side may
-    // go further too, by chance, so one that makes the whole history fit comes first.
+    // go further too, by chance, so one that makes the whole history fit comes first, and the
+    // others are followed in turn.
     switches = try_switches(procedure, entries, sides, outcome, patience)
     if switches.first_where(switch => switch.reach == entries.size) is some(switch) {
       sides = copy switch.sides
     } else if switches.any(switch => switch.is_cut_short) {
       patience *= 2
     } else {
-      closer = switches.first_where(switch => switch.reach > reach(outcome)) else return sides
-      sides = copy closer.sides
+      leads.add(switches.filter(switch => switch.reach > reach(outcome)))
+
+      // If every lead comes to a dead end, the disagreement is where the furthest one stopped.
+      lead = leads.next() else return leads.found.max_by(each => each.reach)?.sides else sides
+      sides = copy lead.sides
     }
   }
 }
 
 // How the history fits with one more version on its new side.
 data Switch { sides: Sides, reach: Int, is_cut_short: Bool }
+
+// The switches that have let more of the history fit. `waiting` indexes those not yet followed.
+type Leads { found: List<Switch> = [], waiting: List<Size> = [] }
+
+// The first of these will be followed next. One that was found before is only followed once.
+fn Leads.add(edit self, switches: [Switch]) {
+  claim every lead in @found {
+    (any known in old @found { identical(known, lead) })
+      or any switch in switches { identical(switch, lead) }
+  }
+
+  for switch in reverse switches {
+    if @found.has(switch) { continue }
+    @waiting.push(@found.size)
+    @found.push(switch)
+  }
+}
+
+fn Leads.next(edit self) -> Switch? { @found[try @waiting.pop()] }
 
 // Tries each version that `outcome` reached, unless its side is already chosen.
 fn try_switches(
