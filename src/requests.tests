@@ -9,6 +9,10 @@ test "each kind of answer is read" {
   expect Kind.one_of(["us", "US"]).read("US") == :text("US")
 }
 
+test "a choice that's offered twice is still one choice" {
+  expect Kind.one_of(["Bo", "Bo"]).read("bo") == :text("Bo")
+}
+
 test "what doesn't fit is refused" {
   expect Kind.text.read(each("", "  ", "two\nlines")) is none
   expect Kind.number.read(each("", "1.5", "ten", "9223372036854775808")) is none
