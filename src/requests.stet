@@ -58,12 +58,13 @@ pub fn Kind.read(self, typed: Str) -> Answer? {
         and if choices.any(each => each == line) {
           choice == line
         } else {
-          unicode.lower(unicode.trim(choice)) == unicode.lower(line)
+          could_mean(line, choice)
         }
     }
   }
 
-  // One line of the right kind is never refused.
+  // One line of the right kind is never refused. Nor is a choice in another case, unless it could
+  // mean two different ones.
   claim result is not none
     or line.char_list().any(char => char.is_unsafe_to_print())
     or match self {
@@ -71,7 +72,11 @@ pub fn Kind.read(self, typed: Str) -> Answer? {
       :number => line.to_int() is none
       :yesno => line.lower_ascii() is not "yes" | "y" | "no" | "n"
       :list => false
-      :one_of(choices) => not choices.any(choice => choice == line)
+      :one_of(choices) => not choices.any(choice => choice == line) and every choice in choices {
+        if could_mean(line, choice) {
+          any other in choices { could_mean(line, other) and other != choice }
+        }
+      }
     }
 
   text = unicode.trim(typed)
@@ -87,6 +92,10 @@ pub fn Kind.read(self, typed: Str) -> Answer? {
     :list => :list(text.split(',').filter_map(read_item))
     :one_of(choices) => :text(try find_choice(choices, text))
   }
+}
+
+spec fn could_mean(line: Str, choice: Str) -> Bool {
+  unicode.lower(unicode.trim(choice)) == unicode.lower(line)
 }
 
 fn read_item(typed: Str) -> Text? {
