@@ -105,12 +105,13 @@ fn read_item(typed: Str) -> Text? {
   if item.is_empty() { none } else { item }
 }
 
-// Case and outer spaces are ignored, unless that would leave several choices.
+// Case and outer spaces are ignored, unless that would leave several different choices.
 fn find_choice(choices: [Text], typed: Str) -> Text? {
   if choices.any(choice => choice == typed) { return typed }
   lower = unicode.lower(typed)
-  [only] = choices.filter(choice => unicode.lower(unicode.trim(choice)) == lower) else return none
-  only
+  alike = choices.filter(choice => unicode.lower(unicode.trim(choice)) == lower)
+  first = try alike.first()
+  if alike.all(choice => choice == first) { first } else { none }
 }
 
 pub fn Kind.described(self) -> Text {
