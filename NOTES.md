@@ -10,6 +10,19 @@
 - **How far does rule 5 go for edits that are declared late?** Versions are switched one at a time. So
   if a run has followed two edits that only fit together, such as deleting two steps in a row, and
   they're then declared under different names, it's told of a disagreement. One name for both works.
+  Trying every combination would find the fit, but each new version would double the time that a real
+  disagreement takes to report.
+- **Should a procedure's own computing have a limit?** It has none, so no slow run is ever refused.
+  But an answer of -1 for the step in `while i < 10 { i = i + step }` is recorded, and then every
+  replay hangs until the procedure is mended. A value that keeps doubling uses up the memory, and
+  showing or comparing a list that's nested a million deep crashes. A limit would make each of those
+  a mistake (exit 3).
+- **Should `==` on different kinds of value be a mistake?** Today it's just `no`. So after
+  `ask ok: yesno`, `if ok == "yes"` skips its steps without a word, as does `if n == 1` after
+  `one of [1, 2]`. Refusing it would strand a run that has already gone past such a test.
+- **Should retiring a version too early be reported?** A run that recorded the old side then gets the
+  new steps, and is only told if a completed step stops fitting. So "Pay 10" can turn into "Pay 20".
+  A warning would also show when a version is undone, since the journal can't tell the two apart.
 
 ## Rules that always hold
 1. Nobody is asked again for an errand that's done, or a question that's answered.
@@ -18,7 +31,7 @@
    is untouched.
 4. What's in the journal is never changed or lost, even in a crash or when two of us answer at once.
 5. An edit that's declared as a version branch doesn't strand a run, and a run never changes sides
-   once it has recorded one.
+   once it has recorded one, for as long as the procedure declares that version.
 
 ## Other rules
 - A missing, empty or damaged journal is an error, and never a run with nothing done.
@@ -35,8 +48,11 @@
 - Steps that are added at the end of a procedure reopen a finished run.
 - A name has to be set on every path that leads to where it's read.
 - An answer is one line. Text can't be blank, `""` is an empty list, and `one of` gives text.
+- An answer can't hold a tab, a control code or a direction mark, even to pick a choice that has one.
+- An answer that looks like an option, such as `-x`, needs `--` before it.
 - Numbers have 64 bits, and `/` rounds toward 0. Dates are in UTC.
 - Blocks and brackets nest about 100 deep, and calls up to 1,000, counting the blocks that they're in.
 - A loop that comes back to the same values without a step is a mistake. One that never waits, ends
   or repeats itself runs until it's interrupted. In a side of a version that the run doesn't take,
-  it only holds up a run whose history doesn't fit the old sides.
+  it only holds up a run whose history doesn't fit the old sides. Slow calls on an old side hold up
+  any run that comes to the version before it has recorded a side.
