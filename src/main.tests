@@ -233,3 +233,56 @@ test "two runs of one procedure each keep their own side of a version" with scen
     expect run_command("done p k {count}").stdout.ends_with("Pay 20\n")
   })
 }
+
+test "every command refuses a procedure with two alike questions" with scenarios {
+  closing = """
+    say "About the bank account"
+    ask ok: yesno "Close it?"
+    say "About the mailing list"
+    ask ok: yesno "Close it?"
+    if ok \{ do "Close the mailing list" }
+    """
+  with_run(`ask ok: yesno "Close it?"`, () => {
+    (code, before) = (code_of("Close it?"), read_file("j"))
+    write_file("p", closing)
+    command = each("check p", "start p k", "next p j", "done p j {code}", "answer p j {code} yes")
+    expect run_command(command) == refused(
+      3,
+      "p:4:1: this question and the one at p:2:1 are alike, so they could trade answers. "
+        + "Reword one of them",
+    )
+    expect read_file("j") == before and read_file("k") is none
+  })
+}
+
+test "a run under way can reword one of two alike questions by declaring it" with scenarios {
+  mended = """
+    ask ok: yesno "Close it?"
+    do "Tell the committee"
+    version named \{ ask ok: yesno "Close the mailing list?" } else \{ ask ok: yesno "Close it?" }
+    do "Tell the committee"
+    parallel \{
+      branch bank \{ ask fine: yesno "Done?" }
+      branch list \{ ask fine: yesno "Done?" }
+    }
+    """
+  stdout = """
+    This run keeps the steps from before version named.
+
+    4 steps done. Next:
+      51ab7cf5  ask Done?
+                    (fine: yes or no; in branch bank)
+      d2ca3e0a  ask Done?
+                    (fine: yes or no; in branch list)
+
+    """
+  with_run(`repeat { ask ok: yesno "Close it?" do "Tell the committee" } until not ok`, () => {
+    for typed in ["yes", "no"] {
+      expect run_command("answer p j {code_of("Close it?")} {typed}").exit_code == 0
+      expect run_command("done p j {code_of("committee")}").exit_code == 0
+    }
+
+    write_file("p", mended)
+    expect run_command("next p j") == CommandResult { stdout }
+  })
+}
