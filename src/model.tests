@@ -5,6 +5,7 @@ import random { Rng }
 import ./codes
 import ./journal { Entry, Side }
 import ./plans { Change, Edition, Items, Node, Step, pick, random_plan, random_words }
+import ./refusal { Refusal }
 import ./replay { Position }
 import ./requests { Answer, Kind, Question, Request }
 import ./runs { Reply }
@@ -143,6 +144,50 @@ fn walked(plan: [Node], choice: Choice, entries: [Entry]) -> Walk {
   walk
 }
 
+// An `ask` statement, with the function and the `branch` and `for` names that it stands under.
+data Asking { under: List<Text>, name: Text, kind: Kind, step: Step? = none }
+
+type Survey { editions: Map<Change, Edition>, askings: List<Asking> = [] }
+
+// `under` is none on an old side, where nothing counts.
+fn Survey.block(edit self, plan: [Node], under: List<Text>?, lane: Int) {
+  for node in plan { @node(node, under, lane) }
+}
+
+fn Survey.node(edit self, node: Node, under: List<Text>?, lane: Int) {
+  match node {
+    :errand(_) | :set(_) | :leave | :mistake(_) => {}
+    :question(step, name, kind) => @add(under, name.name, kind, step)
+    :choice(if_first, otherwise) => @block(if_first + otherwise, under, lane)
+    :twice(body) => @block(body, under, lane)
+    :until_no(body) => {
+      @block(body, under, lane)
+      @add(under, "again", :yesno)
+    }
+    :items(items, body) => @items(items, body, under, lane)
+    :parallel_items(items, body) => @items(items, body, under, lane + 1)
+    :fork(left, right) => {
+      @block(left, under.map(names => names + ["branch l"]), lane + 1)
+      @block(right, under.map(names => names + ["branch r"]), lane + 1)
+    }
+    :call(function, _, body) => @block(body, [function], 0)
+    :change(change, after, before) => {
+      edition = @editions[change]
+      @block(if edition is :original { before } else { after }, under, lane)
+      if edition is :declared { @block(before, none, lane) }
+    }
+  }
+}
+
+fn Survey.items(edit self, items: Items, body: [Node], under: List<Text>?, lane: Int) {
+  if items is :asked { @add(under, "xs", :list) }
+  @block(body, under.map(names => names + ["for x{lane}"]), lane)
+}
+
+fn Survey.add(edit self, under: List<Text>?, name: Str, kind: Kind, step: Step? = none) {
+  if under is some(names) { @askings.push(Asking { under: names, name, kind, step }) }
+}
+
 // A run, whose procedure is edited as it goes.
 type World {
   plan: List<Node>,
@@ -223,6 +268,15 @@ fn World.improvements(self, late: [Change]) -> List<Choice> {
 
 fn World.script(self) -> Script { Script("p", plans.source(@plan, @editions)) }
 
+// A procedure is refused just when it has two alike questions.
+fn World.is_refused(self) -> Bool {
+  var survey = Survey { editions: @editions }
+  survey.block(@plan, [], 0)
+  if Set.of(survey.askings).size == survey.askings.size { return false }
+  expect @script() fails Refusal { reason: :mistake, .. }
+  true
+}
+
 fn outlook_of(position: Position) -> Outlook {
   open = position.open.map(each => each.request)
   Outlook { open, mistakes: position.faults.size, sides: position.versions }
@@ -275,8 +329,9 @@ fn World.work(edit self, edit rng: Rng, choice: Choice, count: Int) {
   }
 }
 
-// Edits the procedure, and then works on. An edit that doesn't fit is undone.
+// Edits the procedure, and then works on. An edit that's refused or doesn't fit is undone.
 fn World.revise(edit self, edit rng: Rng, editions: Map<Change, Edition>, steps: Int) {
+  if World { ..self, editions }.is_refused() { return }
   before = replace(edit @editions, editions)
   (verdict, choices) = (@replayed(), @allowed_choices())
   expect choices.map(choice => @modeled(choice)).has(verdict)
@@ -295,6 +350,7 @@ fn World.revise(edit self, edit rng: Rng, editions: Map<Change, Edition>, steps:
 
 fn started(edit rng: Rng) -> World {
   var world = World { plan: random_plan(edit rng, 3) + random_plan(edit rng, 2) }
+  if world.is_refused() { return started(edit rng) }
   world.work(edit rng, Choice { made: [] }, rng.below(10))
   world
 }
@@ -308,7 +364,10 @@ test "replay agrees with the model, before and after an edit" (seed: u32) {
   for _ in 0..10 {
     var world = started(edit rng)
     edited = World { ..world, editions: all_as(:undeclared) }
-    expect edited.replayed() == edited.modeled(Choice { made: copy Change.all })
+    if not edited.is_refused() {
+      expect edited.replayed() == edited.modeled(Choice { made: copy Change.all })
+    }
+
     world.revise(edit rng, all_as(:declared), 100)
   }
 }

@@ -1,0 +1,154 @@
+import ./machine { Sides }
+import ./journal { Entry }
+import ./requests { Answer }
+
+fn verdict(source: Str) -> Text {
+  _ = Script("p", source) catch refused { return refused.lines.join("\n") }
+  "ok"
+}
+
+fn is_refused_as_alike(source: Str) -> Bool {
+  said = verdict(source)
+  expect said == "ok" or said.contains("alike")
+  said != "ok"
+}
+
+// Each of these runs what's in it exactly once.
+table Setting | source: Str {
+  branch_x    | `parallel { branch x { INNER } }`
+  branch_y    | `parallel { branch y { INNER } }`
+  for_x       | `if yes { for x in [1] { INNER } }`
+  for_y       | `if yes { for y in [1] { INNER } }`
+  parallel_z  | `parallel for z# in [1] { INNER }`
+  for_z       | `for z# in [1] { INNER }`
+  first_arm   | `if yes { INNER }`
+  later_arm   | `if no { } else if yes { INNER }`
+  last_arm    | `if no { } else { INNER }`
+  repeated    | `repeat { INNER } until yes`
+  looped      | `if yes { go# = yes while go# { go# = no INNER } }`
+  new_side    | `version v { INNER }`
+}
+
+const questions: List<Text> = [
+  `ask a: text "Who?"`,
+  "ask a :text # A comment.\n  \"Who?\"",
+  `ask b: text "Who?"`,
+  `ask a: text "Who else?"`,
+  `ask a: text "Who?" by "Al"`,
+  `ask a: text "Who?" by "Bo"`,
+  `ask a: list "Who?"`,
+  `ask a: one of ["Al"] "Who?"`,
+  `ask a: one of [ "Al", ] "Who?"`,
+  `ask a: one of ["Al", "Bo"] "Who?"`,
+]
+
+fn placed(question: Str, settings: [Setting]) -> Text {
+  var source: Text = question
+  for depth, setting in settings {
+    source = setting.source.replace("#", "{depth}").replace("INNER", source)
+  }
+
+  source
+}
+
+// Runs a procedure without checking it, and says whether the journal could only tell two of its
+// requests apart by counting.
+fn could_trade_answers(source: Str) -> Bool {
+  procedure = parser.parse(source)
+  var entries = List<Entry>()
+  while machine.run(procedure, entries, Sides {}).history.open.first() is some(open) {
+    answer: Answer = open.request.question?.kind.read("Al") else :done
+    entries.push(Entry { request: open.request, answer, at: Moment.epoch() })
+  }
+
+  entries.any(entry => entry.request.occurrence > 1)
+}
+
+test "two questions are refused just when they could trade answers" {
+  for first in questions {
+    for second in questions {
+      source = "{first} {second}"
+      expect is_refused_as_alike(source) == could_trade_answers(source)
+    }
+  }
+}
+
+test "and wherever they stand" {
+  var spots: List<List<Setting>> = [[]]
+  for outer in Setting.all {
+    spots.push([outer])
+    for inner in [Setting.branch_x, :for_z, :first_arm] { spots.push([inner, outer]) }
+  }
+
+  (start, end) = each(("", ""), (`function f() { `, ` } f()`))
+  for first in spots {
+    for second in spots {
+      source = "{start}{placed(questions[0], first)} {placed(questions[0], second)}{end}"
+      expect is_refused_as_alike(source) == could_trade_answers(source)
+    }
+  }
+}
+
+test "holes, choices and assignees are compared as written, but for layout" {
+  written = [
+    `a`,
+    `b`,
+    `1`,
+    `2`,
+    `yes`,
+    `no`,
+    `"a"`,
+    `"{a}"`,
+    `"1"`,
+    `""`,
+    `[a]`,
+    `[a , b]`,
+    `[[a] , b]`,
+    `[[a , b]]`,
+    `f( a )`,
+    `f( b )`,
+    `g( a )`,
+    `count( a )`,
+    `- a`,
+    `not  a`,
+    `a + b`,
+    `a - b`,
+    `b + a`,
+    `a + b * a`,
+    `( a + b ) * a`,
+    `a [ b ]`,
+  ]
+  question = each(`ask x: text "{E}"`, `ask x: one of E "?"`, `ask x: text "?" by E`)
+  for first in written {
+    for second in written {
+      tight = second.replace("  ", "\n").replace(" ", "")
+      source = `function f(n) { } function g(n) { } a = 1 b = 1 `
+        + "{question.replace("E", first)} {question.replace("E", tight)}"
+      expect is_refused_as_alike(source) == (first == second)
+    }
+  }
+}
+
+test "questions are alike even if no run comes to both" {
+  source = each(
+    `if yes { ASK } else { ASK }`,
+    `function unused() { ASK return 1 ASK }`,
+    `for x in [1] { ASK } for x in [2] { ASK }`,
+    `version v { ASK } version w { ASK }`,
+    `function f() { ASK ASK } version v { } else { f() }`,
+    `ask x: text "a}" ask x: text "a\}"`,
+  )
+  expect is_refused_as_alike(source.replace("ASK", questions[0]))
+}
+
+test "old sides, other functions, rounds, repeated calls and errands aren't refused" {
+  source = each(
+    `ASK version v { } else { ASK ASK }`,
+    `version v { ASK } else { version w { ASK } else { ASK } }`,
+    `ASK function f() { ASK } function g() { ASK } f() f() g()`,
+    `repeat { ASK } until a == "Al"`,
+    `ask x: text "{1}" ask x: text "1"`,
+    `do "Knock" do "Knock"`,
+  )
+  expect verdict(source.replace("ASK", questions[0])) == "ok"
+}
