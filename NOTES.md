@@ -26,12 +26,14 @@
 
 ## Rules that always hold
 1. Nobody is asked again for an errand that's done, or a question that's answered.
-2. A recorded answer never goes to a different question, however the procedure is edited.
+2. A recorded answer never goes to a different question, however the procedure is edited. The limit is
+   that rounds, repeated calls, and holes that come out the same are told apart only by counting.
 3. If the procedure and the journal disagree, I'm told the first place where they do, and the journal
    is untouched.
 4. What's in the journal is never changed or lost, even in a crash or when two of us answer at once.
 5. An edit that's declared as a version branch doesn't strand a run, and a run never changes sides
    once it has recorded one, for as long as the procedure declares that version.
+6. A procedure with two alike questions, which could trade answers, is never run.
 
 ## Other rules
 - A missing, empty or damaged journal is an error, and never a run with nothing done.
@@ -46,6 +48,8 @@
 - A recorded side stays with its version's name even after the statement is removed, so a later edit
   needs a new name.
 - Steps that are added at the end of a procedure reopen a finished run.
+- Only one pair of alike questions is named at a time. Brackets around a single value, and a backslash
+  that isn't needed, count as layout. A function's questions count even if only an old side calls it.
 - A name has to be set on every path that leads to where it's read.
 - An answer is one line. Text can't be blank, `""` is an empty list, and `one of` gives text.
 - An answer can't hold a tab, a control code or a direction mark, even to pick a choice that has one.

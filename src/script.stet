@@ -1,27 +1,38 @@
 // A procedure that's been read from its file and checked.
 import scan
+import ./alike
 import ./parser
 import ./refusal { Refusal }
 import ./scope
 import ./syntax { Mistake, Procedure }
 
 pub type Script { pub readonly procedure: Procedure, pub readonly source: Source }
+  // Every command runs its procedure from a Script, so one with alike questions is never run.
+  claim alike.find_pair(@procedure) is none
 
 pub type Source { file_name: Text, text: Text }
 
 pub fn Script.new(file_name: Str, contents: Str) -> Script fails Refusal {
   text = contents.trim_prefix("\u{feff}")  // Some editors write a byte-order mark.
   source = Source { file_name, text }
-  procedure = parse_and_check(text) catch mistake {
+  procedure = parse_and_check(source) catch mistake {
     fail Refusal(:mistake, source.describe(mistake))
   }
 
   Script { procedure, source }
 }
 
-fn parse_and_check(text: Str) -> Procedure {
-  procedure = parser.parse(text)
+fn parse_and_check(source: Source) -> Procedure {
+  procedure = parser.parse(source.text)
   scope.check_names(procedure)
+  if alike.find_pair(procedure) is some(pair) {
+    fail Mistake {
+      at: pair.second,
+      message: "this question and the one at {source.locate(pair.first)} are alike, so they could "
+        + "trade answers. Reword one of them",
+    }
+  }
+
   procedure
 }
 

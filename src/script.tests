@@ -17,15 +17,15 @@ fn is_refused_as_alike(source: Str) -> Bool {
 table Setting | source: Str {
   branch_x    | `parallel { branch x { INNER } }`
   branch_y    | `parallel { branch y { INNER } }`
-  for_x       | `if yes { for x in [1] { INNER } }`
-  for_y       | `if yes { for y in [1] { INNER } }`
+  for_x       | `for x in [1] { INNER }`
+  for_y       | `for y in [1] { INNER }`
   parallel_z  | `parallel for z# in [1] { INNER }`
   for_z       | `for z# in [1] { INNER }`
   first_arm   | `if yes { INNER }`
   later_arm   | `if no { } else if yes { INNER }`
   last_arm    | `if no { } else { INNER }`
   repeated    | `repeat { INNER } until yes`
-  looped      | `if yes { go# = yes while go# { go# = no INNER } }`
+  looped      | `go# = yes while go# { go# = no INNER }`
   new_side    | `version v { INNER }`
 }
 
@@ -48,7 +48,8 @@ fn placed(question: Str, settings: [Setting]) -> Text {
     source = setting.source.replace("#", "{depth}").replace("INNER", source)
   }
 
-  source
+  // This hides the names that it sets, which a later parallel branch couldn't change.
+  "if yes \{ {source} }"
 }
 
 // Runs a procedure without checking it, and says whether the journal could only tell two of its
