@@ -286,3 +286,38 @@ test "a run under way can reword one of two alike questions by declaring it" wit
     expect run_command("next p j") == CommandResult { stdout }
   })
 }
+
+test "comparing an answer with another kind of value is a mistake" with scenarios {
+  with_run("ask ok: yesno \"Paid?\"\nif ok == \"yes\" \{ do \"Send the receipt\" }", () => {
+    expect run_command("answer p j {code_of("Paid?")} yes").exit_code == 3
+    expect run_command("next p j") == CommandResult {
+      exit_code: 3,
+      stdout: "Stuck after 1 step.\n",
+      stderr: "baton: p:2:4: `==` doesn't work on a yes or no and text\n",
+    }
+  })
+}
+
+test "so is looking for it in a list of another kind" with scenarios {
+  signers = """
+    ask n: one of [1, 2] "How many signers?"
+    parallel \{
+      branch bank \{ if n in [1, 2] \{ do "Tell the bank" } else \{ do "Close the account" } }
+      branch union \{ do "Tell the union: \{n in []}, \{n in [2, "1"]}, \{[n] == [1]}" }
+    }
+    """
+  stdout = """
+    1 step done. Next:
+      9e2f5f1c  do  Tell the union: no, yes, no
+                    (in branch union)
+
+    """
+  with_run(signers, () => {
+    expect run_command("answer p j {code_of("signers?")} 1").exit_code == 3
+    expect run_command("next p j") == CommandResult {
+      exit_code: 3,
+      stdout,
+      stderr: "baton: p:3:20: `in` doesn't work on text and a list with no item of that kind\n",
+    }
+  })
+}

@@ -122,3 +122,14 @@ test "a new side that never ends doesn't hold up the search for one that fits" {
   source = `version w { i = 0 while yes { i = i + 1 } } do "a" version v { do "b" } do "c"`
   expect next(source, complete(`do "a" do "b" do "c"`, ["a", "b"])) == "c"
 }
+
+test "a run that's past a comparison of two kinds goes on once an old side says what it did" {
+  (paid, file) = (`ask ok: yesno "Paid?" `, ` do "File it" do "Rest"`)
+  entries = complete(paid + file, ["Paid?=yes", "File it"])
+  expect next(paid + `if ok == "yes" { do "Send the receipt" }` + file, entries)
+    == "entry 1 isn't [`==` doesn't work on a yes or no and text]"
+
+  mended = paid + `version receipt { if ok { do "Send the receipt" } } else { }` + file
+  expect next(mended, entries) == "Rest"
+  expect next(mended, entries[..1]) == "Send the receipt"
+}
