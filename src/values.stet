@@ -54,7 +54,33 @@ pub fn Value.as_list(self, at: Size) -> Frozen<List<Value>> {
   items
 }
 
+spec fn are_one_kind(a: Value, b: Value) -> Bool {
+  (a, b) is (:number(_), :number(_))
+    | (:truth(_), :truth(_))
+    | (:text(_), :text(_))
+    | (:list(_), :list(_))
+}
+
 pub fn apply(operator: Operator, left: Value, right: Value, at: Size) -> Value {
+  // No comparison is settled just by its values being of different kinds.
+  claim if succeeds and operator.level is :comparison and operator is not :member {
+    are_one_kind(left, right)
+  }
+
+  // Values of one kind can always be told equal or not.
+  claim if operator is :equal | :unequal and are_one_kind(left, right) {
+    succeeds and result == :truth((left == right) == (operator is :equal))
+  }
+
+  // `in` gives an answer just when its list is empty or has an item of the right kind.
+  claim if operator is :member and right is :list(items) {
+    if items.value.is_empty() or any item in items.value { are_one_kind(left, item) } {
+      succeeds and result == :truth(items.value.has(left))
+    } else {
+      fails
+    }
+  }
+
   match (operator, left, right) {
     (:equal, _, _) => :truth(left == right)
     (:unequal, _, _) => :truth(left != right)
