@@ -17,9 +17,6 @@
   replay hangs until the procedure is mended. A value that keeps doubling uses up the memory, and
   showing or comparing a list that's nested a million deep crashes. A limit would make each of those
   a mistake (exit 3).
-- **Should `==` on different kinds of value be a mistake?** Today it's just `no`. So after
-  `ask ok: yesno`, `if ok == "yes"` skips its steps without a word, as does `if n == 1` after
-  `one of [1, 2]`. Refusing it would strand a run that has already gone past such a test.
 - **Should retiring a version too early be reported?** A run that recorded the old side then gets the
   new steps, and is only told if a completed step stops fitting. So "Pay 10" can turn into "Pay 20".
   A warning would also show when a version is undone, since the journal can't tell the two apart.

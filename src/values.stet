@@ -26,17 +26,24 @@ pub fn Value.spelled(self) -> Text {
   }
 }
 
-fn Value.kind(self) -> Text {
+table Kind | described: Str {
+  number   | "a number"
+  truth    | "a yes or no"
+  text     | "text"
+  list     | "a list"
+}
+
+fn Value.kind(self) -> Kind {
   match self {
-    :number(_) => "a number"
-    :truth(_) => "a yes or no"
-    :text(_) => "text"
-    :list(_) => "a list"
+    :number(_) => :number
+    :truth(_) => :truth
+    :text(_) => :text
+    :list(_) => :list
   }
 }
 
 fn Value.mismatch(self, wanted: Str, at: Size) -> Mistake {
-  Mistake { at, message: "expected {wanted}, but this is {@kind()}" }
+  Mistake { at, message: "expected {wanted}, but this is {@kind().described}" }
 }
 
 pub fn Value.as_number(self, at: Size) -> Int {
@@ -82,15 +89,15 @@ pub fn apply(operator: Operator, left: Value, right: Value, at: Size) -> Value {
   }
 
   match (operator, left, right) {
-    (:equal, _, _) => :truth(left == right)
-    (:unequal, _, _) => :truth(left != right)
+    (:equal, _, _) if left.kind() == right.kind() => :truth(left == right)
+    (:unequal, _, _) if left.kind() == right.kind() => :truth(left != right)
     (:either, :truth(a), :truth(b)) => :truth(a or b)
     (:both, :truth(a), :truth(b)) => :truth(a and b)
     (:at_most, :number(a), :number(b)) => :truth(a <= b)
     (:at_least, :number(a), :number(b)) => :truth(a >= b)
     (:below, :number(a), :number(b)) => :truth(a < b)
     (:above, :number(a), :number(b)) => :truth(a > b)
-    (:member, _, :list(items)) => :truth(items.value.has(left))
+    (:member, _, :list(items)) => :truth(is_among(left, items.value, at))
     (:plus, :text(a), :text(b)) => :text(a + b)
     (:plus, :list(a), :list(b)) => list_of(a.value + b.value)
     (:divide | :remainder, :number(_), :number(0)) => fail Mistake {
@@ -105,8 +112,17 @@ pub fn apply(operator: Operator, left: Value, right: Value, at: Size) -> Value {
     (:item, :list(items), :number(position)) => item_at(items.value, position, at)
     else => fail Mistake {
       at,
-      message: "`{operator.symbol}` doesn't work on {left.kind()} and {right.kind()}",
+      message: "`{operator.symbol}` doesn't work on {left.kind().described} "
+        + "and {right.kind().described}",
     }
+  }
+}
+
+fn is_among(value: Value, items: [Value], at: Size) -> Bool {
+  if items.is_empty() or items.any(item => item.kind() == value.kind()) { return items.has(value) }
+  fail Mistake {
+    at,
+    message: "`in` doesn't work on {value.kind().described} and a list with no item of that kind",
   }
 }
 
