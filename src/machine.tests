@@ -96,3 +96,14 @@ test "a loop that gets somewhere isn't" {
   replies = List.filled(200, "no"[..]) + ["yes"]
   expect play(`repeat { ask ok: yesno "Ok?" } until ok say "end"`, replies).ends_with("Ok?; end")
 }
+
+const too_large = "this value is over the limit on size"
+const too_deep = "this list is over the limit on depth"
+
+test "a value that keeps doubling is a mistake" {
+  expect play(`line = "-" i = 0 while i < 25 { line = line + line i = i + 1 } say i`) == too_large
+}
+
+test "so is a list that's nested ever deeper" {
+  expect play(`xs = [] i = 0 while i < 2000 { xs = [xs] i = i + 1 } say i`) == too_deep
+}
