@@ -6,7 +6,7 @@ import ./requests { Answer, Kind, Question, Request }
 import ./syntax {
   Call, Collect, Each, Expression, Link, Mistake, Piece, Procedure, Prompt, Statement, Wanted,
 }
-import ./values { Value, list_of }
+import ./values { Value, list_of, text_of }
 
 // The side of each version to take.
 pub data Sides { chosen: Map<Text, Side> = Map(), otherwise: Side = :new }
@@ -337,7 +337,7 @@ fn Machine.call(edit self, call: Call, at: Size, names: Names) -> Value? {
 }
 
 fn Machine.labeled_items(edit self, each: Each, names: Names) -> List<(Text, Value)> {
-  places.of_items(each.name, @evaluate(each.items, names).as_list(each.items.at).value)
+  places.of_items(each.name, @evaluate(each.items, names).as_list(each.items.at).all)
 }
 
 fn Machine.request(
@@ -373,11 +373,12 @@ fn Machine.request(
 
 spec fn stands_for(value: Value, answer: Answer) -> Bool {
   match (value, answer) {
-    (:text(held), :text(given)) => held == given
+    (:text(held), :text(given)) => held.text == given
     (:number(held), :number(given)) => held == given
     (:truth(held), :yesno(given)) => held == given
-    (:list(held), :list(given)) => held.value.size == given.size
-      and every index in 0..given.size { held.value[index] is :text(item) and item == given[index] }
+    (:list(held), :list(given)) => held.all.size == given.size and every index in 0..given.size {
+      held.all[index] is :text(item) and item.text == given[index]
+    }
     else => false
   }
 }
@@ -386,10 +387,10 @@ fn value_of(answer: Answer) -> Value {
   claim stands_for(result, answer)
 
   match answer {
-    :text(text) => :text(text)
+    :text(text) => text_of(text)
     :number(number) => :number(number)
     :yesno(truth) => :truth(truth)
-    :list(items) => list_of(items.map(item => Value.text(item)))
+    :list(items) => list_of(items.map(item => text_of(item)))
     :done => panic("a journal only holds answers that fit their requests")
   }
 }
@@ -401,7 +402,7 @@ fn Machine.kind_of(edit self, wanted: Wanted, names: Names) -> Kind {
     :yesno => :yesno
     :list => :list
     :one_of(list) => {
-      choices = @evaluate(list, names).as_list(list.at).value.map(choice => choice.shown())
+      choices = @evaluate(list, names).as_list(list.at).all.map(choice => choice.shown())
       if choices.is_empty() {
         fail Mistake { at: list.at, message: "there's nothing to choose from" }
       }
@@ -418,12 +419,12 @@ fn Machine.evaluate(edit self, expression: Expression, names: Names) -> Value {
   match expression.form {
     :number(number) => :number(number)
     :truth(truth) => :truth(truth)
-    :text(pieces) => :text(@fill(pieces, names))
+    :text(pieces) => text_of(@fill(pieces, names))
     :list(items) => list_of(@evaluate_all(items, names))
     :name(name) => look_up(names, name)
     :call(call) => @call(call, at, names)
       else fail Mistake { at, message: "`{call.name}` didn't return a value" }
-    :count(inner) => :number(@evaluate(inner, names).as_list(inner.at).value.size)
+    :count(inner) => :number(@evaluate(inner, names).as_list(inner.at).all.size)
     :opposite(inner) => :truth(not @holds(inner, names))
     :negative(inner) => {
       number = @evaluate(inner, names).as_number(inner.at)

@@ -2,18 +2,58 @@
 import json
 import ./syntax { Mistake, Operator }
 
-// A list is shared, so that reading a name in a loop doesn't copy it.
-pub type Value = number(Int) | truth(Bool) | text(Text) | list(Frozen<List<Value>>)
+pub const largest_size = 10_000_000
+const size_of_item = 10
+const deepest_list = 1000
 
-pub fn list_of(take items: List<Value>) -> Value { :list(Frozen.of(items)) }
+// Text and lists are shared, so that a value is copied in a moment however large it is.
+pub type Value = number(Int) | truth(Bool) | text(Frozen<Words>) | list(Frozen<Items>)
+
+pub type Words { pub readonly text: Text }
+  claim @text.size <= largest_size
+
+// A list that's in another twice counts twice, since it would be shown and compared twice.
+pub type Items { size: Size, depth: Size, pub readonly all: List<Value> }
+  claim @size == @all.sum(item => size_of_item + item.size())
+  claim every item in @all { item.depth() < @depth }
+  claim @size <= largest_size and @depth <= deepest_list
+
+pub fn Value.size(self) -> Size {
+  match self {
+    :number(_) | :truth(_) => 0
+    :text(words) => words.text.size
+    :list(items) => items.size
+  }
+}
+
+fn Value.depth(self) -> Size {
+  if self is :list(items) { items.depth } else { 0 }
+}
+
+pub fn text_of(take text: Text) -> Value { :text(Frozen.of(Words { text })) }
+
+pub fn list_of(take all: List<Value>) -> Value {
+  var size = 0, depth = 1
+  for item in all {
+    size += size_of_item + item.size()
+    depth = max(depth, item.depth() + 1)
+  }
+
+  :list(Frozen.of(Items { size, depth, all }))
+}
+
+fn joined(a: Items, b: Items) -> Value {
+  (size, depth) = (a.size + b.size, max(a.depth, b.depth))
+  :list(Frozen.of(Items { size, depth, all: a.all + b.all }))
+}
 
 // Returns the value as it reads in a sentence.
 pub fn Value.shown(self) -> Text {
   match self {
     :number(number) => "{number}"
     :truth(truth) => if truth { "yes" } else { "no" }
-    :text(text) => text
-    :list(items) => items.value.map(item => item.shown()).join(", ")
+    :text(words) => words.text
+    :list(items) => items.all.map(item => item.shown()).join(", ")
   }
 }
 
@@ -21,8 +61,8 @@ pub fn Value.shown(self) -> Text {
 pub fn Value.spelled(self) -> Text {
   match self {
     :number(_) | :truth(_) => @shown()
-    :text(text) => json.quote(text)
-    :list(items) => "[{items.value.map(item => item.spelled()).join(", ")}]"
+    :text(words) => json.quote(words.text)
+    :list(items) => "[{items.all.map(item => item.spelled()).join(", ")}]"
   }
 }
 
@@ -56,7 +96,7 @@ pub fn Value.as_truth(self, at: Size) -> Bool {
   truth
 }
 
-pub fn Value.as_list(self, at: Size) -> Frozen<List<Value>> {
+pub fn Value.as_list(self, at: Size) -> Frozen<Items> {
   :list(items) = self else fail @mismatch("a list", at)
   items
 }
@@ -81,8 +121,8 @@ pub fn apply(operator: Operator, left: Value, right: Value, at: Size) -> Value {
 
   // `in` gives an answer just when its list is empty or has an item of the right kind.
   claim if operator is :member and right is :list(items) {
-    if items.value.is_empty() or any item in items.value { are_one_kind(left, item) } {
-      succeeds and result == :truth(items.value.has(left))
+    if items.all.is_empty() or any item in items.all { are_one_kind(left, item) } {
+      succeeds and result == :truth(items.all.has(left))
     } else {
       fails
     }
@@ -97,9 +137,9 @@ pub fn apply(operator: Operator, left: Value, right: Value, at: Size) -> Value {
     (:at_least, :number(a), :number(b)) => :truth(a >= b)
     (:below, :number(a), :number(b)) => :truth(a < b)
     (:above, :number(a), :number(b)) => :truth(a > b)
-    (:member, _, :list(items)) => :truth(is_among(left, items.value, at))
-    (:plus, :text(a), :text(b)) => :text(a + b)
-    (:plus, :list(a), :list(b)) => list_of(a.value + b.value)
+    (:member, _, :list(items)) => :truth(is_among(left, items.all, at))
+    (:plus, :text(a), :text(b)) => text_of(a.text + b.text)
+    (:plus, :list(a), :list(b)) => joined(a.value, b.value)
     (:divide | :remainder, :number(_), :number(0)) => fail Mistake {
       at,
       message: "this divides by 0",
@@ -109,7 +149,7 @@ pub fn apply(operator: Operator, left: Value, right: Value, at: Size) -> Value {
     (:times, :number(a), :number(b)) => fitted(i128(a) * b, at)
     (:divide, :number(a), :number(b)) => fitted(i128(a) / b, at)
     (:remainder, :number(a), :number(b)) => fitted(i128(a) % b, at)
-    (:item, :list(items), :number(position)) => item_at(items.value, position, at)
+    (:item, :list(items), :number(position)) => item_at(items.all, position, at)
     else => fail Mistake {
       at,
       message: "`{operator.symbol}` doesn't work on {left.kind().described} "
