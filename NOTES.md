@@ -14,9 +14,7 @@
   disagreement takes to report.
 - **Should a procedure's own computing have a limit?** It has none, so no slow run is ever refused.
   But an answer of -1 for the step in `while i < 10 { i = i + step }` is recorded, and then every
-  replay hangs until the procedure is mended. A value that keeps doubling uses up the memory, and
-  showing or comparing a list that's nested a million deep crashes. A limit would make each of those
-  a mistake (exit 3).
+  replay hangs until the procedure is mended. A limit would make that a mistake (exit 3).
 - **Should retiring a version too early be reported?** A run that recorded the old side then gets the
   new steps, and is only told if a completed step stops fitting. So "Pay 10" can turn into "Pay 20".
   A warning would also show when a version is undone, since the journal can't tell the two apart.

@@ -162,7 +162,7 @@ fn Machine.run_statement(edit self, statement: Statement, edit names: Names) {
     :errand(prompt) => _ = @request(prompt, none, statement.at, names)
     :ask(name, wanted, prompt) => {
       question = Question { name, kind: @kind_of(wanted, names) }
-      names[name] = value_of(@request(prompt, question, statement.at, names))
+      names[name] = value_of(@request(prompt, question, statement.at, names), statement.at)
     }
     :say(message) => {
       note = @evaluate(message, names).shown()
@@ -263,7 +263,7 @@ fn Machine.run_parallel_for(edit self, each: Each, collect: Collect?, edit names
   }
 
   @join(fork)
-  if collect is some(wanted) { names[wanted.list_name] = list_of(collected) }
+  if collect is some(wanted) { names[wanted.list_name] = list_of(collected, wanted.at) }
 }
 
 fn Machine.fork(self) -> Fork {
@@ -356,7 +356,7 @@ fn Machine.request(
       and entry.answer == result
   }
 
-  wording = @fill(prompt.wording, names)
+  wording = @fill(prompt.wording, at, names)
   assignee: Text? = if prompt.assignee is some(who) { @evaluate(who, names).shown() } else { none }
   first = Request { place: @place, wording, assignee, question }
   occurrence = (@occurrences.get(first) else 0) + 1
@@ -383,14 +383,14 @@ spec fn stands_for(value: Value, answer: Answer) -> Bool {
   }
 }
 
-fn value_of(answer: Answer) -> Value {
-  claim stands_for(result, answer)
+fn value_of(answer: Answer, at: Size) -> Value {
+  claim if succeeds { stands_for(result, answer) }
 
   match answer {
-    :text(text) => text_of(text)
+    :text(text) => text_of(text, at)
     :number(number) => :number(number)
     :yesno(truth) => :truth(truth)
-    :list(items) => list_of(items.map(item => text_of(item)))
+    :list(items) => list_of(items.map(item => text_of(item, at)), at)
     :done => panic("a journal only holds answers that fit their requests")
   }
 }
@@ -419,8 +419,8 @@ fn Machine.evaluate(edit self, expression: Expression, names: Names) -> Value {
   match expression.form {
     :number(number) => :number(number)
     :truth(truth) => :truth(truth)
-    :text(pieces) => text_of(@fill(pieces, names))
-    :list(items) => list_of(@evaluate_all(items, names))
+    :text(pieces) => text_of(@fill(pieces, at, names), at)
+    :list(items) => list_of(@evaluate_all(items, names), at)
     :name(name) => look_up(names, name)
     :call(call) => @call(call, at, names)
       else fail Mistake { at, message: "`{call.name}` didn't return a value" }
@@ -459,13 +459,15 @@ fn Machine.holds(edit self, condition: Expression, names: Names) -> Bool {
   @evaluate(condition, names).as_truth(condition.at)
 }
 
-fn Machine.fill(edit self, pieces: [Piece], names: Names) -> Text {
+fn Machine.fill(edit self, pieces: [Piece], at: Size, names: Names) -> Text {
   var text = ""
   for piece in pieces {
     match piece {
       :literal(literal) => text.add(literal)
       :hole(inner) => text.add(@evaluate(inner, names).shown())
     }
+
+    values.check_size(text.size, at)
   }
 
   text

@@ -101,9 +101,26 @@ const too_large = "this value is over the limit on size"
 const too_deep = "this list is over the limit on depth"
 
 test "a value that keeps doubling is a mistake" {
-  expect play(`line = "-" i = 0 while i < 25 { line = line + line i = i + 1 } say i`) == too_large
+  doubling = each(
+    `x = "-" while yes { x = x + x }`,
+    `x = "-" while yes { x = "{x}{x}" }`,
+    `x = ["-"] while yes { x = x + x }`,
+    `x = [] while yes { x = [x, x] }`,
+    `x = [] while yes { parallel for n in [1, 2] { y = x } collect y as x }`,
+  )
+  expect play(doubling) == too_large
 }
 
 test "so is a list that's nested ever deeper" {
-  expect play(`xs = [] i = 0 while i < 2000 { xs = [xs] i = i + 1 } say i`) == too_deep
+  wrap = each(`xs = [xs]`, `xs = [1] + [xs]`, `parallel for n in [1] { y = xs } collect y as xs`)
+  expect play("xs = [] i = 0 while i < 2000 \{ {wrap} i = i + 1 } say i") == too_deep
+}
+
+test "a value can be just as large and deep as the limits" {
+  large = `s = "1234567890" for n in [1, 2, 3, 4, 5, 6] { s = "{s}{s}{s}{s}{s}" s = s + s } `
+  expect play(large + `say "ok" s = s + "!"`) == "ok; {too_large}"
+  expect play(large + `say "ok" do "{s}!"`) == "ok; {too_large}"
+
+  deep = `function f(a) { } xs = [7] i = 1 while i < 1000 { xs = [xs] i = i + 1 } `
+  expect play(deep + `f(xs) say xs say xs == xs + [] xs = [xs]`) == "7; yes; {too_deep}"
 }

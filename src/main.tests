@@ -321,3 +321,17 @@ test "so is looking for it in a list of another kind" with scenarios {
     }
   })
 }
+
+test "a value that outgrows its limit is located" with scenarios {
+  with_run(dues, () => {
+    write_file(
+      "p",
+      `line = "-" i = 0 while i < 60 { line = line + line i = i + 1 } do "Draw {line}"`,
+    )
+    expect run_command("start p k") == CommandResult {
+      exit_code: 3,
+      stdout: "Stuck after 0 steps.\n",
+      stderr: "baton: p:1:40: this value is over the limit on size\n",
+    }
+  })
+}

@@ -37,19 +37,22 @@ fn abridged(value: Value) -> Text {
 }
 
 test "equal items are numbered" {
-  labels = of_items("key", [text_of("1"), :number(1), text_of("1")]).map(pair => pair.0)
+  labels = of_items("key", [text_of("1", 0), :number(1), text_of("1", 0)]).map(pair => pair.0)
   expect labels == [`key = "1"`, `key = 1`, `key = "1" #2`]
 }
 
 test "long values stay short and distinct" {
   start = "é".repeat(500)
-  (a, b) = (abridged(text_of("{start}a")), abridged(text_of("{start}b")))
+  (a, b) = (abridged(text_of("{start}a", 0)), abridged(text_of("{start}b", 0)))
   expect a != b and a.char_count() <= longest_spelling
 }
 
 test "labels are spelled as saved journals have them" {
-  expect of_call("f", [:number(-1), :truth(true), values.list_of([text_of("a\"b"), :number(2)])])
-    == `f(-1, yes, ["a\"b", 2])`
-  expect abridged(text_of("x".repeat(58))) == "\"{"x".repeat(58)}\""
-  expect abridged(text_of("x".repeat(59))) == "\"{"x".repeat(35)}…0a5cb5a02a715769a0731029"
+  expect of_call("f", [
+    :number(-1),
+    :truth(true),
+    values.list_of([text_of("a\"b", 0), :number(2)], 0),
+  ]) == `f(-1, yes, ["a\"b", 2])`
+  expect abridged(text_of("x".repeat(58), 0)) == "\"{"x".repeat(58)}\""
+  expect abridged(text_of("x".repeat(59), 0)) == "\"{"x".repeat(35)}…0a5cb5a02a715769a0731029"
 }

@@ -2,7 +2,7 @@
 import json
 import ./syntax { Mistake, Operator }
 
-pub const largest_size = 10_000_000
+const largest_size = 10_000_000
 const size_of_item = 10
 const deepest_list = 1000
 
@@ -30,20 +30,41 @@ fn Value.depth(self) -> Size {
   if self is :list(items) { items.depth } else { 0 }
 }
 
-pub fn text_of(take text: Text) -> Value { :text(Frozen.of(Words { text })) }
+pub fn check_size(size: Int, at: Size) {
+  if size > largest_size {
+    fail Mistake { at, message: "this value is over the limit on size" }
+  }
+}
 
-pub fn list_of(take all: List<Value>) -> Value {
+pub fn text_of(take text: Text, at: Size) -> Value {
+  claim succeeds == (text.size <= largest_size)
+
+  check_size(text.size, at)
+  :text(Frozen.of(Words { text }))
+}
+
+pub fn list_of(take all: List<Value>, at: Size) -> Value {
+  claim succeeds
+    == (all.sum(item => size_of_item + item.size()) <= largest_size
+      and every item in all { item.depth() < deepest_list })
+
   var size = 0, depth = 1
   for item in all {
     size += size_of_item + item.size()
     depth = max(depth, item.depth() + 1)
   }
 
+  check_size(size, at)
+  if depth > deepest_list {
+    fail Mistake { at, message: "this list is over the limit on depth" }
+  }
+
   :list(Frozen.of(Items { size, depth, all }))
 }
 
-fn joined(a: Items, b: Items) -> Value {
+fn joined(a: Items, b: Items, at: Size) -> Value {
   (size, depth) = (a.size + b.size, max(a.depth, b.depth))
+  check_size(size, at)
   :list(Frozen.of(Items { size, depth, all: a.all + b.all }))
 }
 
@@ -138,8 +159,8 @@ pub fn apply(operator: Operator, left: Value, right: Value, at: Size) -> Value {
     (:below, :number(a), :number(b)) => :truth(a < b)
     (:above, :number(a), :number(b)) => :truth(a > b)
     (:member, _, :list(items)) => :truth(is_among(left, items.all, at))
-    (:plus, :text(a), :text(b)) => text_of(a.text + b.text)
-    (:plus, :list(a), :list(b)) => joined(a.value, b.value)
+    (:plus, :text(a), :text(b)) => text_of(a.text + b.text, at)
+    (:plus, :list(a), :list(b)) => joined(a.value, b.value, at)
     (:divide | :remainder, :number(_), :number(0)) => fail Mistake {
       at,
       message: "this divides by 0",

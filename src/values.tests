@@ -2,7 +2,7 @@ fn outcome(left: Value, operator: Operator, right: Value) -> Text {
   apply(operator, left, right, 0).spelled() catch mistake { mistake.message }
 }
 
-fn pair() -> Value { list_of([text_of("a"), :number(2)]) }
+fn pair() -> Value { list_of([text_of("a", 0), :number(2)], 0) }
 
 test "each operator on two numbers" {
   operators = Operator.all.filter(each => each is not :either | :both | :member | :item)
@@ -13,10 +13,10 @@ test "each operator on two numbers" {
 }
 
 test "operators on text and lists" {
-  expect outcome(text_of("a"), :plus, text_of("b")) == `"ab"`
-  expect outcome(pair(), :plus, list_of([:truth(true)])) == `["a", 2, yes]`
+  expect outcome(text_of("a", 0), :plus, text_of("b", 0)) == `"ab"`
+  expect outcome(pair(), :plus, list_of([:truth(true)], 0)) == `["a", 2, yes]`
   expect outcome(:number(2), :member, pair()) == "yes"
-  expect outcome(text_of("2"), :member, pair()) == "no"
+  expect outcome(text_of("2", 0), :member, pair()) == "no"
   expect outcome(pair(), :item, :number(1)) == `"a"`
   expect pair().shown() == "a, 2"
 }
@@ -25,7 +25,7 @@ test "what can't be computed is a mistake" {
   expect outcome(:number(1), each(:divide, :remainder), :number(0)) == "this divides by 0"
   expect outcome(:number(Int.min_value()), each(:plus, :times, :divide), :number(-1))
     == "the result is too large"
-  expect outcome(text_of("a"), :plus, :number(1)) == "`+` doesn't work on text and a number"
+  expect outcome(text_of("a", 0), :plus, :number(1)) == "`+` doesn't work on text and a number"
   position = each(0, 3)
   expect outcome(pair(), :item, :number(position)) == "there's no item {position} in a list of 2"
 }
@@ -37,8 +37,8 @@ fn Sample.value(self) -> Value {
   match self {
     :number(number) => :number(number)
     :truth(truth) => :truth(truth)
-    :text(text) => text_of(text)
-    :list(items) => list_of(items.map(item => item.value()))
+    :text(text) => text_of(text, 0)
+    :list(items) => list_of(items.map(item => item.value()), 0)
   }
 }
 
@@ -49,5 +49,5 @@ test "no operator panics" (left: Sample, operator: Operator, right: Sample) {
 test "different values are spelled differently" (first: Sample, second: Sample) {
   (a, b) = (first.value(), second.value())
   expect (a.spelled() == b.spelled()) == (first == second) and (a == b) == (first == second)
-  expect text_of(a.shown()).spelled() != a.spelled() or a is :text(_)
+  expect text_of(a.shown(), 0).spelled() != a.spelled() or a is :text(_)
 }

@@ -20,7 +20,8 @@ test "$(grep -c ' do  ' out)" = 50000
 "$PROGRAM" done p j "$(awk '/Wave/ { print $1; exit }' out)" > out
 test "$(grep -c ' do  Wave' out)" = 49999
 
-# Watching for a loop that never ends mustn't slow down one that builds a huge value.
-echo 'xs = [] i = 0 while i < 1000000 { xs = [xs] i = i + 1 } do "Rest"' > p
+# Watching for a loop that never ends mustn't slow down one that holds a huge value.
+echo 'xs = [] i = 0 while i < 18 { xs = [xs, xs] i = i + 1 }
+  i = 0 while i < 1000000 { xs = [xs[1], xs[2]] i = i + 1 } do "Rest"' > p
 "$PROGRAM" start p k > out
 grep -q Rest out
