@@ -20,6 +20,7 @@ type Walk {
   met: List<Request> = [],
   open: List<Request> = [],
   mistakes: Int = 0,
+  has_run_away: Bool = false,
   reached: Set<Change> = Set(),
 }
 
@@ -72,8 +73,8 @@ fn Walk.node(edit self, node: Node, edit lane: Lane) fails Stop {
       lane.topic = inner.topic
     }
     :leave => fail :returned
-    :mistake(_) => {
-      @mistakes += 1
+    :mistake(slip) => {
+      if slip is :runaway { @has_run_away = true } else { @mistakes += 1 }
       fail :stuck
     }
     :change(change, after, before) => {
@@ -197,7 +198,7 @@ type World {
   kept: Map<Text, Side> = Map(),  // The sides that the run had reached when a step was done.
 }
 
-data Outlook { open: List<Request>, mistakes: Int, sides: Map<Text, Side> }
+data Outlook { open: List<Request>, mistakes: Int, has_run_away: Bool, sides: Map<Text, Side> }
 
 type Verdict = fits(Outlook) | misfit(Int)
 
@@ -208,7 +209,7 @@ fn World.outlook(self, choice: Choice) -> Outlook {
     ("{change.name}", if choice.made.has(change) { Side.new } else { Side.old })
   })
 
-  Outlook { open: walk.open, mistakes: walk.mistakes, sides }
+  Outlook { open: walk.open, mistakes: walk.mistakes, has_run_away: walk.has_run_away, sides }
 }
 
 // Counts the entries that fit, from the journal's start.
@@ -279,7 +280,13 @@ fn World.is_refused(self) -> Bool {
 
 fn outlook_of(position: Position) -> Outlook {
   open = position.open.map(each => each.request)
-  Outlook { open, mistakes: position.faults.size, sides: position.versions }
+  mistakes = position.faults.count(fault => not fault.mistake.message.contains("on computing"))
+  Outlook {
+    open,
+    mistakes,
+    has_run_away: mistakes < position.faults.size,
+    sides: position.versions,
+  }
 }
 
 fn World.replayed(self) -> Verdict {

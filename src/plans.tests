@@ -22,8 +22,17 @@ pub type Node =
   | parallel_items(Items, List<Node>)
   | call(function: Text, argument: Word, body: List<Node>)
   | leave
-  | mistake(is_endless: Bool)
+  | mistake(Slip)
   | change(Change, after: List<Node>, before: List<Node>)
+
+// The loop that runs away looks in a huge list, which counts as much work but takes little time.
+pub table Slip | source: Str {
+  division     | `say 1 / 0`
+  mixed_kinds  | `say 1 == "1"`
+  circle       | `while yes { }`
+  doubling     | `z = [] while yes { z = [z, z] }`
+  runaway      | `i = 0 z = [] while i < 18 { z = [z, z] i = i + 1 } while 1 in [1, z] { i = i + 1 }`
+}
 
 pub type Items = written(List<Word>) | asked
 
@@ -75,7 +84,7 @@ fn random_leaf(edit rng: Rng, may_return: Bool) -> Node {
   step = Step { word: pick(edit rng, Word.all), shows_topic: rng.below(3) == 0, by }
   kinds: List<Kind> = [:text, :number, :yesno, :list, :one_of(["a", "b"]), :one_of(["b"])]
   match rng.below(40) {
-    0 => :mistake(word == :a)
+    0 => :mistake(pick(edit rng, Slip.all))
     1..=8 if may_return => :leave
     9..=12 => :set(word)
     13..=26 => :question(step, word, pick(edit rng, kinds))
@@ -144,7 +153,7 @@ fn Writer.statement(edit self, node: Node, lane: Int) -> Text {
       "{topic} = {function}({quoted(argument.name)})"
     }
     :leave => "return {topic}"
-    :mistake(is_endless) => if is_endless { `while yes { }` } else { "say 1 / 0" }
+    :mistake(slip) => hidden(slip.source)
     :change(change, after, before) => match @editions[change] {
       :original => @lines(before, lane)
       :undeclared => @lines(after, lane)

@@ -72,3 +72,43 @@ expect_text out 'Count to 1000000$'
 expect_exit 0 done p j "$(first_code)"
 expect_exit 0 next p j
 expect_output '1 step done. Next:' '  e68ef965  do  Print 5000 tickets'
+
+# Defines xs, as a list of 2 to the power $1 items.
+doubled() {
+  echo "xs = [$2] k = 0 while k < $1 { xs = xs + xs k = k + 1 }"
+}
+
+for round in 'j = i' 'if i % 2 == 0 { t = t + i } else { t = t - 1 }' 't = f(i)' 's = "Day {i}"'; do
+  start 0 "function f(n) { return n + 1 } t = 0 i = 0 while i < 1000000 { $round i = i + 1 }"
+done
+
+start 0 'xs = [] while count(xs) < 5000 { xs = xs + [["Member {count(xs)}", yes]] }'
+start 0 "$(doubled 16 0) parallel for x in xs { i = 0 while i < 100 { i = i + 1 } do \"Thank\" }"
+
+# Whatever a runaway does, it's reported in time, and the branch after it goes on.
+runs_away() {
+  start 3 "function f(a) { }
+    function fan(n) {
+      if n == 0 { ${2-} } else { parallel { branch a { fan(n - 1) } branch b { fan(n - 1) } } }
+    }
+    parallel { branch away { $1 } branch keys { do \"Return the keys\" } }"
+  expect_text out 'Return the keys'
+  expect_text err 'p:[0-9]*:[0-9]*: .*limit'
+}
+
+for round in '' 's = s + "x"' 's = "{s}x"' 'ys = ys + [i]' 'say "Day {i}"' 'version v { }' 'f(i)' \
+  'for x in [1, 2] { }' 'parallel { branch a { } }' 'b = xs == zs' 'b = 1 in xs' 's = "{xs}"' \
+  'f(xs)' 'for x in xs { }' 'j = 0 while j < 200 { j = j + 1 }'; do
+  runs_away "$(doubled 18 0) zs = xs + [] s = \"\" ys = [] i = 0 while i < 10 { $round i = i - 1 }"
+done
+
+runs_away "$(doubled 18 0) i = [0] while yes { xs = xs i = [i[1] + 1] }"
+
+for leaf in '' 'do "Knock"' 'say 1 / 0'; do
+  runs_away 'fan(60)' "$leaf"
+  runs_away "$(doubled 16 0) parallel for x in xs { parallel for y in xs { $leaf } }"
+done
+
+for branch in 'i = 0 while i < 10 { i = i - 1 }' 'do "{xs}"' 'ask y: one of xs "Which?"'; do
+  runs_away "$(doubled 16 0) parallel for x in xs { $branch }"
+done

@@ -1,0 +1,150 @@
+// Tests the limit on computing. test/runaway.sh tests that it comes soon enough.
+import ./rehearsal { complete, next, position }
+
+// `burn(n)` does a little over n million units of work. It looks in a huge list whose first item
+// matches, which counts as much work but takes little time.
+const helpers = """
+  function burn(millions) \{
+    huge = [] i = 0
+    while i < 18 \{ huge = [huge, huge] i = i + 1 }
+    while i < 18 + millions * 8 and 1 in [1, huge] \{ i = i + 1 }
+  }
+  function spin() \{ i = 0 while yes \{ burn(1) i = i + 1 } }
+
+  """
+
+const own_limit = "this goes over the limit on computing between steps"
+const shared_limit = "this goes over the limit on computing that parallel branches share"
+
+fn numbers(count: Int) -> Text {
+  "[{List.filled_by(count, index => "{index + 1}").join(", ")}]"
+}
+
+// Each of these runs what's in it at least once.
+fn around(inner: Str) -> Text {
+  each(
+    `INNER`,
+    `for xDEPTH in [1, 2] { INNER }`,
+    `repeat { INNER } until yes`,
+    `version vDEPTH { INNER } else { INNER }`,
+    `parallel { branch a { INNER } branch b { INNER } }`,
+    `parallel for xDEPTH in [1, 2, 3, 4, 5, 6] { INNER }`,
+  )
+    .replace("DEPTH", "{inner.size}")
+    .replace("INNER", inner)
+}
+
+test "wherever computing runs away, it's a mistake, and the other branches go on" {
+  endless = each(
+    `spin()`,
+    `twice(60)`,
+    `fan(60)`,
+    `if yes { i = 0 while yes { i = i + 1 parallel { branch a { burn(9) } } } }`,
+  )
+  source = helpers + """
+    function twice(n) \{ burn(1) if n > 0 \{ twice(n - 1) twice(n - 1) } }
+    function fan(n) \{ burn(1) if n > 0 \{ parallel for x in [1, 2] \{ fan(n - 1) } } }
+    parallel \{
+      branch before \{ burn(1) do "before" }
+      branch away \{ {around(around(endless))} do "never" }
+      branch after \{ burn(25) do "after" do "last" }
+    }
+    """
+  current = position(source, complete(source, ["after"]))
+  expect current.open.map(open => open.request.wording) == ["before", "last"]
+  expect 0 < current.faults.size < 10
+  expect current.faults.all(fault => [own_limit, shared_limit].has(fault.mistake.message))
+}
+
+test "the limit is where README.md says" {
+  expect next(helpers + `burn(47) do "a"`) == "a"
+  expect next(helpers + `burn(48) do "a"`) == own_limit
+}
+
+test "each step starts the count again" {
+  source = helpers + each(
+    `for n in [1, 2, 3, 4] { burn(45) do "{n}" } burn(45) do "end"`,
+    `for n in [1, 2, 3, 4] { parallel for x in [1] { do "{n}" burn(45) } burn(45) } do "end"`,
+    `for n in [1, 2, 3, 4] { burn(45) parallel for x in [1] { burn(45) do "{n}" } } do "end"`,
+    `parallel for n in [1, 2, 3, 4] { do "{n}" burn(45) } burn(45) do "end"`,
+  )
+  expect next(source, complete(source, ["1", "2", "3", "4"])) == "end"
+}
+
+test "a branch keeps its share however many others run away" {
+  source =
+    helpers + "parallel for n in {numbers(20)} \{ if n < 20 \{ spin() } burn(4) do \"last\" }"
+  expect Set.of(next(source).split_text("; ").map(part => "{part}")).keys()
+    == ["last", own_limit, shared_limit]
+}
+
+test "and has the whole limit if only one does" {
+  source = helpers
+    + "parallel for n in {numbers(20)} \{ "
+    + `if n == 1 { spin() } if n == 20 { burn(45) do "last" } }`
+  expect next(source) == "last; {own_limit}"
+}
+
+test "a runaway in a recursion doesn't hold back the branches beside it" {
+  source = helpers + """
+    function visit(depth) \{
+      parallel for n in [1, 2] \{
+        if n == 2 \{ do "\{depth}" } else if depth == 3 \{ spin() } else \{ visit(depth + 1) }
+      }
+    }
+    visit(1)
+    """
+  expect next(source) == "3; 2; 1; {own_limit}"
+}
+
+test "a branch with a completed step leaves the shared limit to the others" {
+  source = helpers + `parallel for n in [1, 2, 3, 4] { burn(40) do "{n}" }`
+  expect next(source) == "1; 2; {shared_limit}"
+  expect next(source, complete(source, ["2"])) == "1; 3; {shared_limit}"
+  expect next(source, complete(source, ["2", "3", "4", "1"])) == ""
+}
+
+// The branches do this many millions before and after their first step.
+type Millions = Int where 0 <= it <= 60
+type Loads = List<(Millions, Millions)> where it.size <= 6
+
+test "whatever the branches compute, doing one step never withdraws another" (
+  loads: Loads,
+  order: [u8],
+) {
+  var branches = ""
+  for index, (before, after) in loads {
+    branches.add("branch b{index} \{ parallel for n in [1, 2] \{ ")
+    branches.add("burn({before}) do \"{index} \{n}\" burn({after}) } do \"{index}\" } ")
+  }
+
+  source = helpers + "parallel \{ {branches}}"
+  var entries = complete(source, [])
+  for choice in order {
+    listed = position(source, entries).open.map(open => open.request)
+    if listed.is_empty() { break }
+    chosen = listed[choice % listed.size]
+    entries = complete(source, [chosen.wording], after: entries)
+    remaining = position(source, entries).open.map(open => open.request)
+    expect listed.all(request => request == chosen or remaining.has(request))
+  }
+}
+
+test "new sides that run away don't strand a branch beside them" {
+  before = helpers + `parallel for n in [1, 2, 3, 4] { if n == 4 { burn(45) do "a" do "b" } EDIT }`
+  entries = complete(before.replace("EDIT", ""), ["a"])
+  expect next(before.replace("EDIT", `version v { spin() }`), entries).starts_with("b; {own_limit}")
+}
+
+test "declaring an edit doesn't take a run over the limit" {
+  declarations = `version v { } version w { } `.repeat(100)
+  counting = `burn(47) i = 0 while i < 5000 { EDIT i = i + 1 } do "a" do "b"`
+  entries = complete(helpers + counting.replace("EDIT", ""), ["a"])
+  expect next(helpers + counting.replace("EDIT", declarations), entries) == "b"
+}
+
+test "an endless old side is named in a disagreement, unless the new side fits" {
+  source = helpers + `version v { } else { spin() } do "a" do "b"`
+  expect next(source, complete(`do "z"`, ["z"])) == "entry 0 isn't [{own_limit}]"
+  expect next(source, complete(`do "a"`, ["a"])) == "b"
+}
