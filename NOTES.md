@@ -12,9 +12,12 @@
   they're then declared under different names, it's told of a disagreement. One name for both works.
   Trying every combination would find the fit, but each new version would double the time that a real
   disagreement takes to report.
-- **Should a procedure's own computing have a limit?** It has none, so no slow run is ever refused.
-  But an answer of -1 for the step in `while i < 10 { i = i + step }` is recorded, and then every
-  replay hangs until the procedure is mended. A limit would make that a mistake (exit 3).
+- **Should parallel branches share a limit on computing?** They do, as well as having their own, since
+  50,000 endless branches would otherwise take hours to report. The price is that after two have run
+  away, a third that needs more than its equal part is stopped too. So is the 17th of 17 that each
+  make a million rounds before their first step, until some of those steps are done.
+- **Should a whole replay have a limit?** It has none, since completed steps mustn't bring a run closer
+  to one. So if 100 branches each run away after a step of their own, reporting takes 100 times as long.
 - **Should retiring a version too early be reported?** A run that recorded the old side then gets the
   new steps, and is only told if a completed step stops fitting. So "Pay 10" can turn into "Pay 20".
   A warning would also show when a version is undone, since the journal can't tell the two apart.
@@ -29,6 +32,7 @@
 5. An edit that's declared as a version branch doesn't strand a run, and a run never changes sides
    once it has recorded one, for as long as the procedure declares that version.
 6. A procedure with two alike questions, which could trade answers, is never run.
+7. Computing without end gives a mistake, never a hang or a crash, and the other branches go on.
 
 ## Other rules
 - A missing, empty or damaged journal is an error, and never a run with nothing done.
@@ -51,7 +55,7 @@
 - An answer that looks like an option, such as `-x`, needs `--` before it.
 - Numbers have 64 bits, and `/` rounds toward 0. Dates are in UTC.
 - Blocks and brackets nest about 100 deep, and calls up to 1,000, counting the blocks that they're in.
-- A loop that comes back to the same values without a step is a mistake. One that never waits, ends
-  or repeats itself runs until it's interrupted. In a side of a version that the run doesn't take,
-  it only holds up a run whose history doesn't fit the old sides. Slow calls on an old side hold up
-  any run that comes to the version before it has recorded a side.
+- A loop that comes back to the same values without a step is reported as never ending, unless it
+  reaches the limit on computing first.
+- Of the branches that the shared limit stops at one point in the procedure, only the first is reported.
+- Declaring a `version` costs no work, so it can't take a run over the limit on computing.

@@ -7,6 +7,7 @@ import ./syntax {
   Call, Collect, Each, Expression, Link, Mistake, Piece, Procedure, Prompt, Statement, Wanted,
 }
 import ./values { Value, list_of, text_of }
+import ./work { Budget }
 
 // The side of each version to take.
 pub data Sides { chosen: Map<Text, Side> = Map(), otherwise: Side = :new }
@@ -32,11 +33,15 @@ type Machine {
   sides: read Sides,
   recorded: Map<Text, Side>,
   patience: Int?,
+  budget: Budget,
+  begun: Set<List<Text>>,  // The places that have a completed step somewhere in them.
+  crowded_out: Set<Mistake> = Set(),
   has_guessed: Bool = false,  // The run has come to a version whose side isn't recorded.
   is_cut_short: Bool = false,
   reached: Map<Text, Side> = Map(),
   passed: Set<Text> = Set(),
   trail: List<Mark> = [],  // What led to this point, and has no completed step after it.
+  marked: Map<Text, Size> = Map(),  // Where each version was last put on the trail.
   occurrences: Map<Request, Int> = Map(),  // The key is a request's first occurrence.
   place: List<Text> = [],
   earliest: Size = 0,           // The index after that of the last entry that led to this point.
@@ -56,6 +61,8 @@ type Fork {
   start: Size,
   end: Size,
   earlier_overflows: Int,
+  budget: Budget,
+  share: Int,
   trail: List<Mark> = [],
   is_waiting: Bool = false,
 }
@@ -82,7 +89,16 @@ pub fn run(procedure: Procedure, entries: [Entry], sides: Sides, patience: Int? 
   claim if entries.is_empty() { result.passed.is_empty() }
 
   recorded = journal.recorded_sides(entries)
-  var machine = Machine { procedure, history: History(entries), sides, recorded, patience }
+  var machine = Machine {
+    procedure,
+    history: History(entries),
+    sides,
+    recorded,
+    patience,
+    budget: Budget(),
+    begun: begun_places(entries),
+  }
+
   var names = Names()
   _ = machine.run_lane(procedure.body, 0, edit names)
   Trace {
@@ -95,6 +111,17 @@ pub fn run(procedure: Procedure, entries: [Entry], sides: Sides, patience: Int? 
   }
 }
 
+fn begun_places(entries: [Entry]) -> Set<List<Text>> {
+  var begun = Set<List<Text>>()
+  for entry in entries {
+    for depth in reverse 0..entry.request.place.size {
+      if not begun.add(copy entry.request.place[..=depth]) { break }
+    }
+  }
+
+  begun
+}
+
 fn note_of(mark: Mark) -> Text? {
   if mark is :note(note) { note } else { none }
 }
@@ -104,10 +131,10 @@ fn Machine.run_lane(edit self, body: [Statement], at: Size, edit names: Names) -
   @run_block(body, edit names) catch stop {
     match stop {
       Waiting(_) => {}
-      Mistake(mistake) => @faults.push(Fault { mistake, place: @place })
+      Mistake(mistake) => @report(mistake)
       TooDeep(_) => {
         mistake = @overflow(at)
-        @faults.push(Fault { mistake, place: @place })
+        @report(mistake)
       }
       Returned(_) => panic("the scope check keeps `return` from leaving a lane")
     }
@@ -116,6 +143,13 @@ fn Machine.run_lane(edit self, body: [Statement], at: Size, edit names: Names) -
   }
 
   true
+}
+
+// Any number of branches may be crowded out at one point, and that's only worth saying once.
+fn Machine.report(edit self, mistake: Mistake) {
+  @budget.count(work.of_listing(@place))
+  if @budget.is_crowded_out() and not @crowded_out.add(mistake) { return }
+  @faults.push(Fault { mistake, place: @place })
 }
 
 fn Machine.overflow(edit self, at: Size) -> Mistake {
@@ -165,7 +199,8 @@ fn Machine.run_statement(edit self, statement: Statement, edit names: Names) {
       names[name] = value_of(@request(prompt, question, statement.at, names), statement.at)
     }
     :say(message) => {
-      note = @evaluate(message, names).shown()
+      note = @show(message, names)
+      @budget.spend(work.of_printing(note), statement.at)
       @trail.push(:note(note))
     }
     :set(name, value) => names[name] = @evaluate(value, names)
@@ -180,7 +215,7 @@ fn Machine.run_statement(edit self, statement: Statement, edit names: Names) {
       side = @sides.of(name)
       if not @recorded.has(name) { @has_guessed = true }
       @reached[name] = side
-      @trail.push(:version(name))
+      @mark_version(name)
       @run_block(if side is :new { new_body } else { old_body }, edit names)
     }
     :while_loop(condition, body) => @run_while(condition, body, edit names)
@@ -192,7 +227,7 @@ fn Machine.run_statement(edit self, statement: Statement, edit names: Names) {
       _ = @place.pop()
     }
     :parallel(branches) => {
-      var fork = @fork()
+      var fork = @fork(branches.size, statement.at)
       for branch in branches {
         @run_branch(edit fork, places.of_branch(branch.name), branch.body, statement.at, edit names)
       }
@@ -204,6 +239,19 @@ fn Machine.run_statement(edit self, statement: Statement, edit names: Names) {
     :leave(none) => fail Returned { value: none }
     :leave(some(result)) => fail Returned { value: @evaluate(result, names) }
   }
+}
+
+// A version costs no work, so that declaring an edit can't take a run over the limit. So a loop
+// mustn't add it to the trail in every round.
+fn Machine.mark_version(edit self, name: Str) {
+  if @marked.get(name) is some(index)
+      and @trail.get(index) is some(:version(last))
+      and last == name {
+    return
+  }
+
+  @marked[name] = @trail.size
+  @trail.push(:version(name))
 }
 
 fn Machine.run_while(edit self, condition: Expression, body: [Statement], edit names: Names) {
@@ -241,19 +289,17 @@ fn Machine.end_round(edit self, edit idling: Idling, at: Size, names: Names) {
 // ones never ends. The checkpoints get ever further apart, so any cycle fits between two of them.
 fn Idling.has_come_back(edit self, names: Names) -> Bool {
   if @rounds % rounds_between_checks != 0 { return false }
-  if @checkpoint is some(earlier) and are_same(earlier, names) { return true }
+
+  // Watching isn't counted as work, so large values are compared that much less often.
+  is_due = (@rounds & -@rounds) >= work.of_comparing(names.values().sum(value => value.size()))
+  if is_due and @checkpoint is some(earlier) and earlier == names { return true }
   if (@rounds & (@rounds - 1)) == 0 { @checkpoint = names }
   false
 }
 
-// A loop's counter usually settles it, so lists, which may be huge, are only compared after that.
-fn are_same(a: Names, b: Names) -> Bool {
-  a.all((name, value) => value is :list(_) or b.get(name) == value) and a == b
-}
-
 fn Machine.run_parallel_for(edit self, each: Each, collect: Collect?, edit names: Names) {
   items = @labeled_items(each, names)
-  var fork = @fork(), collected = List<Value>()
+  var fork = @fork(items.size, each.items.at), collected = List<Value>()
   for (label, item) in items {
     names[each.name] = item
     @run_branch(edit fork, label, each.body, each.items.at, edit names)
@@ -266,8 +312,15 @@ fn Machine.run_parallel_for(edit self, each: Each, collect: Collect?, edit names
   if collect is some(wanted) { names[wanted.list_name] = list_of(collected, wanted.at) }
 }
 
-fn Machine.fork(self) -> Fork {
-  Fork { start: @earliest, end: @earliest, earlier_overflows: @overflows }
+fn Machine.fork(edit self, branches: Int, at: Size) -> Fork {
+  @budget.spend(branches * work.of_branch(@place), at)
+  Fork {
+    start: @earliest,
+    end: @earliest,
+    earlier_overflows: @overflows,
+    budget: @budget,
+    share: @budget.split(branches),
+  }
 }
 
 // Each branch starts from the fork, so the journal may interleave their steps in any way.
@@ -279,38 +332,40 @@ fn Machine.run_branch(
   at: Size,
   edit names: Names,
 ) {
-  if @abandons(fork, label, at) {
+  (depth, inherited) = (@place.size, @trail.size)
+  @place.push(label)
+
+  // Other branches never stop one that has a completed step, or the journal would stop fitting.
+  has_begun = @begun.has(@place)
+  if not has_begun and @abandons(fork, at) {
+    @place.truncate(depth)
     fork.is_waiting = true
     return
   }
 
-  (depth, inherited) = (@place.size, @trail.size)
+  @budget = if has_begun { Budget() } else { fork.budget.for_branch(fork.share) }
   @earliest = fork.start
-  @place.push(label)
   @open_forks.push(at)
   if not @run_lane(body, at, edit names) { fork.is_waiting = true }
   _ = @open_forks.pop()
   @place.truncate(depth)
   fork.end = max(fork.end, @earliest)
+  has_advanced = @earliest > fork.start
+  if not has_advanced { fork.budget.add_branch(@budget) }
 
   // This branch's own marks are set aside, since a step in another branch doesn't follow them.
-  has_advanced = @earliest > fork.start
   fork.trail.append(@trail.split_off(if has_advanced { 0 } else { inherited }))
 }
 
 // An endless recursion through a `parallel` would reach the depth limit once for each path through
-// its branches. So when it has, the inner levels start no more branches. One that has a completed
-// step still runs, or the journal would stop fitting.
-fn Machine.abandons(self, fork: Fork, label: Str, at: Size) -> Bool {
-  if @overflows == fork.earlier_overflows or not @open_forks.has(at) { return false }
-  not @history.entries.any(
-    entry => entry.request.place.get(@place.size) == label
-      and entry.request.place[..@place.size] == @place
-  )
+// its branches. So when it has, the inner levels start no more branches.
+fn Machine.abandons(self, fork: Fork, at: Size) -> Bool {
+  @overflows != fork.earlier_overflows and @open_forks.has(at)
 }
 
 fn Machine.join(edit self, take fork: Fork) {
   @earliest = fork.end
+  @budget = if fork.end > fork.start { Budget() } else { fork.budget }
   @trail.append(fork.trail)
   if fork.is_waiting { fail Waiting {} }
 }
@@ -318,6 +373,7 @@ fn Machine.join(edit self, take fork: Fork) {
 fn Machine.call(edit self, call: Call, at: Size, names: Names) -> Value? {
   function = @procedure.functions.get(call.name) else panic("the scope check found every function")
   arguments = @evaluate_all(call.arguments, names)
+  @budget.spend(work.of_call(arguments), at)
   var locals = Names(), value: Value? = none
   for index, parameter in function.parameters { locals[parameter] = arguments[index] }
 
@@ -337,7 +393,9 @@ fn Machine.call(edit self, call: Call, at: Size, names: Names) -> Value? {
 }
 
 fn Machine.labeled_items(edit self, each: Each, names: Names) -> List<(Text, Value)> {
-  places.of_items(each.name, @evaluate(each.items, names).as_list(each.items.at).all)
+  items = @evaluate(each.items, names).as_list(each.items.at)
+  @budget.spend(work.of_items(items.value), each.items.at)
+  places.of_items(each.name, items.all)
 }
 
 fn Machine.request(
@@ -357,13 +415,15 @@ fn Machine.request(
   }
 
   wording = @fill(prompt.wording, at, names)
-  assignee: Text? = if prompt.assignee is some(who) { @evaluate(who, names).shown() } else { none }
+  assignee: Text? = if prompt.assignee is some(who) { @show(who, names) } else { none }
   first = Request { place: @place, wording, assignee, question }
+  @budget.spend(work.of_request(first), at)
   occurrence = (@occurrences.get(first) else 0) + 1
   @occurrences[first] = occurrence
 
   found = @history.meet(Request { ..first, occurrence }, at, @earliest) else fail Waiting {}
   @earliest = found.index + 1
+  @budget = Budget()
   while @trail.pop() is some(mark) {
     if mark is :version(name) { @passed.add(name) }
   }
@@ -402,7 +462,9 @@ fn Machine.kind_of(edit self, wanted: Wanted, names: Names) -> Kind {
     :yesno => :yesno
     :list => :list
     :one_of(list) => {
-      choices = @evaluate(list, names).as_list(list.at).all.map(choice => choice.shown())
+      offered = @evaluate(list, names)
+      @budget.spend(work.of_showing(offered), list.at)
+      choices = offered.as_list(list.at).all.map(choice => choice.shown())
       if choices.is_empty() {
         fail Mistake { at: list.at, message: "there's nothing to choose from" }
       }
@@ -416,6 +478,7 @@ fn Machine.evaluate(edit self, expression: Expression, names: Names) -> Value {
   max_depth deepest_nesting
 
   at = expression.at
+  @budget.spend(work.of_form(expression.form), at)
   match expression.form {
     :number(number) => :number(number)
     :truth(truth) => :truth(truth)
@@ -449,7 +512,9 @@ fn Machine.evaluate_chain(edit self, first: Expression, links: [Link], names: Na
   for link in links {
     // A chain's operators are all of one level, so the rest of it can't change this result.
     if (link.operator, value) is (:either, :truth(true)) | (:both, :truth(false)) { break }
-    value = values.apply(link.operator, value, @evaluate(link.operand, names), first.at)
+    operand = @evaluate(link.operand, names)
+    @budget.spend(work.of_operator(link.operator, value, operand), first.at)
+    value = values.apply(link.operator, value, operand, first.at)
   }
 
   value
@@ -459,12 +524,21 @@ fn Machine.holds(edit self, condition: Expression, names: Names) -> Bool {
   @evaluate(condition, names).as_truth(condition.at)
 }
 
+fn Machine.show(edit self, expression: Expression, names: Names) -> Text {
+  value = @evaluate(expression, names)
+  @budget.spend(work.of_showing(value), expression.at)
+  value.shown()
+}
+
 fn Machine.fill(edit self, pieces: [Piece], at: Size, names: Names) -> Text {
   var text = ""
   for piece in pieces {
     match piece {
-      :literal(literal) => text.add(literal)
-      :hole(inner) => text.add(@evaluate(inner, names).shown())
+      :literal(literal) => {
+        @budget.spend(work.of_copying(literal), at)
+        text.add(literal)
+      }
+      :hole(inner) => text.add(@show(inner, names))
     }
 
     values.check_size(text.size, at)

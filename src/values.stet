@@ -13,7 +13,7 @@ pub type Words { pub readonly text: Text }
   claim @text.size <= largest_size
 
 // A list that's in another twice counts twice, since it would be shown and compared twice.
-pub type Items { size: Size, depth: Size, pub readonly all: List<Value> }
+pub type Items { pub readonly size: Size, depth: Size, pub readonly all: List<Value> }
   claim @size == @all.sum(item => size_of_item + item.size())
   claim every item in @all { item.depth() < @depth }
   claim @size <= largest_size and @depth <= deepest_list
@@ -65,25 +65,38 @@ pub fn list_of(take all: List<Value>, at: Size) -> Value {
 fn joined(a: Items, b: Items, at: Size) -> Value {
   (size, depth) = (a.size + b.size, max(a.depth, b.depth))
   check_size(size, at)
-  :list(Frozen.of(Items { size, depth, all: a.all + b.all }))
+  :list(Frozen.of(Items { size, depth, all: copy a.all + b.all }))
 }
 
 // Returns the value as it reads in a sentence.
 pub fn Value.shown(self) -> Text {
-  match self {
-    :number(number) => "{number}"
-    :truth(truth) => if truth { "yes" } else { "no" }
-    :text(words) => words.text
-    :list(items) => items.all.map(item => item.shown()).join(", ")
-  }
+  var text = ""
+  @write(edit text, is_spelled: false)
+  text
 }
 
 // Returns the value with its quotes and brackets, so that no two values are spelled alike.
 pub fn Value.spelled(self) -> Text {
+  var text = ""
+  @write(edit text, is_spelled: true)
+  text
+}
+
+// Every level adds to one text, so that the time depends on the value's size and not its depth.
+fn Value.write(self, edit text: Text, is_spelled: Bool) {
   match self {
-    :number(_) | :truth(_) => @shown()
-    :text(words) => json.quote(words.text)
-    :list(items) => "[{items.all.map(item => item.spelled()).join(", ")}]"
+    :number(number) => text.add_int(number)
+    :truth(truth) => text.add(if truth { "yes" } else { "no" })
+    :text(words) => if is_spelled { text.add(json.quote(words.text)) } else { text.add(words.text) }
+    :list(items) => {
+      if is_spelled { text.add("[") }
+      for index, item in items.all {
+        if index > 0 { text.add(", ") }
+        item.write(edit text, is_spelled)
+      }
+
+      if is_spelled { text.add("]") }
+    }
   }
 }
 

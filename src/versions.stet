@@ -4,6 +4,10 @@ import ./journal { Entry }
 import ./machine { Sides, Trace }
 import ./syntax { Procedure }
 
+// A replay may take all that the limit on computing allows, so only a few are spent on finding out
+// that a loop never ends.
+const patience_growth = 4096
+
 // A side that the journal records stands. Any other version was added since the last step, and is
 // old if the run has already gone past it, and new if it hasn't.
 pub fn choose_sides(procedure: Procedure, entries: [Entry]) -> Sides {
@@ -30,7 +34,7 @@ pub fn choose_sides(procedure: Procedure, entries: [Entry]) -> Sides {
     }
 
     if outcome.is_cut_short {
-      patience *= 2
+      patience *= patience_growth
       continue
     }
 
@@ -42,7 +46,7 @@ pub fn choose_sides(procedure: Procedure, entries: [Entry]) -> Sides {
     if switches.first_where(switch => switch.reach == entries.size) is some(switch) {
       sides = copy switch.sides
     } else if switches.any(switch => switch.is_cut_short) {
-      patience *= 2
+      patience *= patience_growth
     } else {
       leads.add(switches.filter(switch => switch.reach > reach(outcome)))
 
