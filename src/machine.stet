@@ -34,7 +34,7 @@ type Machine {
   recorded: Map<Text, Side>,
   patience: Int?,
   budget: Budget,
-  begun: Set<List<Text>>,  // The places that have a completed step somewhere in them.
+  last_steps: Map<List<Text>, Size>,  // The index of the last entry that's anywhere in each place.
   crowded_out: Set<Mistake> = Set(),
   has_guessed: Bool = false,  // The run has come to a version whose side isn't recorded.
   is_cut_short: Bool = false,
@@ -96,7 +96,7 @@ pub fn run(procedure: Procedure, entries: [Entry], sides: Sides, patience: Int? 
     recorded,
     patience,
     budget: Budget(),
-    begun: begun_places(entries),
+    last_steps: last_steps_in(entries),
   }
 
   var names = Names()
@@ -111,15 +111,17 @@ pub fn run(procedure: Procedure, entries: [Entry], sides: Sides, patience: Int? 
   }
 }
 
-fn begun_places(entries: [Entry]) -> Set<List<Text>> {
-  var begun = Set<List<Text>>()
-  for entry in entries {
+fn last_steps_in(entries: [Entry]) -> Map<List<Text>, Size> {
+  var last_steps = Map<List<Text>, Size>()
+  for index, entry in reverse entries {
     for depth in reverse 0..entry.request.place.size {
-      if not begun.add(copy entry.request.place[..=depth]) { break }
+      place = entry.request.place[..=depth]
+      if last_steps.has(place) { break }
+      last_steps[copy place] = index
     }
   }
 
-  begun
+  last_steps
 }
 
 fn note_of(mark: Mark) -> Text? {
@@ -336,7 +338,7 @@ fn Machine.run_branch(
   @place.push(label)
 
   // Other branches never stop one that has a completed step, or the journal would stop fitting.
-  has_begun = @begun.has(@place)
+  has_begun = @last_steps.get(@place) is some(index) and index >= fork.start
   if not has_begun and @abandons(fork, at) {
     @place.truncate(depth)
     fork.is_waiting = true

@@ -104,6 +104,14 @@ test "a branch with a completed step leaves the shared limit to the others" {
   expect next(source, complete(source, ["2", "3", "4", "1"])) == ""
 }
 
+test "a step in an earlier loop over the same items doesn't count as one" {
+  source =
+    helpers + `parallel for n in [1, 2, 3] { do "{n}" } parallel for n in [1, 2, 3] { spin() }`
+
+  // The first leaves less than half of the pool. The others stop at one point, which is named once.
+  expect next(source, complete(source, ["1", "2", "3"])) == "{own_limit}; {shared_limit}"
+}
+
 // The branches do this many millions before and after their first step.
 type Millions = Int where 0 <= it <= 60
 type Loads = List<(Millions, Millions)> where it.size <= 6
