@@ -1,8 +1,8 @@
 // Decides which side of each `version NAME { new } else { old }` a run takes. It takes the same
 // side wherever that name appears, so a step that a version moves is done exactly once.
-import ./journal { Entry }
+import ./journal { Entry, Side }
 import ./machine { Sides, Trace }
-import ./syntax { Procedure }
+import ./syntax { Procedure, Statement }
 
 // A replay may take all that the limit on computing allows, so only a few are spent on finding out
 // that a loop never ends.
@@ -16,9 +16,16 @@ pub fn choose_sides(procedure: Procedure, entries: [Entry]) -> Sides {
   // A run with nothing done takes every new side.
   claim if entries.is_empty() { result.chosen.is_empty() and result.otherwise is :new }
 
+  // With nothing to choose, trying sides would only double the time that a runaway takes to report.
+  recorded = journal.recorded_sides(entries)
+  if not has_unrecorded(procedure.body, recorded)
+      and not procedure.functions.any((_, function) => has_unrecorded(function.body, recorded)) {
+    return Sides { chosen: recorded }
+  }
+
   // A side that the run hasn't gone through may never end. So idle loops get more rounds only while
   // there are entries that they might lead to.
-  var sides = Sides { chosen: journal.recorded_sides(entries), otherwise: :old }, patience = 1
+  var sides = Sides { chosen: recorded, otherwise: :old }, patience = 1
   var leads = Leads {}
   loop {
     invariant every name, side in journal.recorded_sides(entries) { sides.chosen.get(name) == side }
@@ -55,6 +62,21 @@ pub fn choose_sides(procedure: Procedure, entries: [Entry]) -> Sides {
       sides = copy lead.sides
     }
   }
+}
+
+// Says whether there's a version among these statements whose side isn't recorded.
+fn has_unrecorded(body: [Statement], recorded: Map<Text, Side>) -> Bool {
+  body.any(statement => match statement.action {
+    :version(name, new_body, old_body) => not recorded.has(name)
+      or has_unrecorded(new_body, recorded)
+      or has_unrecorded(old_body, recorded)
+    :choose(arms, otherwise) =>
+      arms.any(arm => has_unrecorded(arm.body, recorded)) or has_unrecorded(otherwise, recorded)
+    :while_loop(_, inner) | :repeat_loop(inner, _) => has_unrecorded(inner, recorded)
+    :for_loop(each) | :parallel_for(each, _) => has_unrecorded(each.body, recorded)
+    :parallel(branches) => branches.any(branch => has_unrecorded(branch.body, recorded))
+    :errand(_) | :ask(_, _, _) | :say(_) | :set(_, _) | :call(_) | :leave(_) => false
+  })
 }
 
 // How the history fits with one more version on its new side.
