@@ -1,26 +1,15 @@
 # Notes
 
 ## Open questions
-- **What makes two questions the same?** The spec doesn't say, so the answer is strict: the same
-  wording, name, kind of answer and assignee, in the same branch, loop item and function call. So even
-  mending a typo in a step that's been answered needs a version branch. An edit that changes only what
-  a question means, through a note or an `if` around it, can't be seen.
 - **Can a wrong answer be taken back?** No command does that, since a completed errand would then be
   requested again. The journal is text, and its last line can be deleted by hand.
-- **How far does rule 5 go for edits that are declared late?** Versions are switched one at a time. So
-  if a run has followed two edits that only fit together, such as deleting two steps in a row, and
-  they're then declared under different names, it's told of a disagreement. One name for both works.
-  Trying every combination would find the fit, but each new version would double the time that a real
-  disagreement takes to report.
 - **Should parallel branches share a limit on computing?** They do, as well as having their own, since
   50,000 endless branches would otherwise take hours to report. The price is that after two have run
   away, a third that needs more than its equal part is stopped too. So is the 17th of 17 that each
   make a million rounds before their first step, until some of those steps are done.
 - **Should a whole replay have a limit?** It has none, since completed steps mustn't bring a run closer
   to one. So if 100 branches each run away after a step of their own, reporting takes 100 times as long.
-- **Should retiring a version too early be reported?** A run that recorded the old side then gets the
-  new steps, and is only told if a completed step stops fitting. So "Pay 10" can turn into "Pay 20".
-  A warning would also show when a version is undone, since the journal can't tell the two apart.
+  A disagreement also takes one more replay for each version that the run hasn't recorded.
 
 ## Rules that always hold
 1. Nobody is asked again for an errand that's done, or a question that's answered.
@@ -30,11 +19,16 @@
    is untouched.
 4. What's in the journal is never changed or lost, even in a crash or when two of us answer at once.
 5. An edit that's declared as a version branch doesn't strand a run, and a run never changes sides
-   once it has recorded one, for as long as the procedure declares that version.
+   once it has recorded one, for as long as the procedure declares that version. Edits that a run
+   followed before they were declared, and that only fit together, need one version name.
 6. A procedure with two alike questions, which could trade answers, is never run.
 7. Computing without end gives a mistake, never a hang or a crash, and the other branches go on.
 
 ## Other rules
+- Sameness is strict, as the owner has settled. Even mending a typo in a completed step needs a version.
+  An edit that changes only what a question means, through a note or an `if` around it, can't be seen.
+- Retiring a version too early isn't reported, as the owner has settled. Nor are late edits that only
+  fit together tried under different names: that run is told of a disagreement.
 - A missing, empty or damaged journal is an error, and never a run with nothing done.
 - A code belongs to its request, so one that was read before an edit can't answer a changed question.
 - A reply is kept even if the procedure then hits a mistake. The command says so, and exits with 3.

@@ -69,6 +69,13 @@ test "those aren't spoiled by a version whose new side starts alike, either" {
   expect next(source, complete(`do "a" do "b" do "c" do "d"`, ["a", "b", "c"])) == "d"
 }
 
+test "late edits that only fit together need one name" {
+  entries = complete(`do "c" do "d"`, ["c"])
+  source = `version v { } else { do "a" } version w { } else { do "b" } do "c" do "d"`
+  expect next(source, entries) == "entry 0 isn't [a]"
+  expect next(source.replace("version w", "version v"), entries) == "d"
+}
+
 test "a version can be retired once no run needs its old side" {
   retired = original.replace("old", "new")
   expect next(retired, complete(revised, ["a", "new"])) == "c"
