@@ -1,30 +1,40 @@
 # Notes
 
 ## Open questions
-- **Can a wrong answer be taken back?** No command does that, since a completed errand would then be
-  requested again. The journal is text, and its last line can be deleted by hand.
-- **Should parallel branches share a limit on computing?** They do, as well as having their own, since
-  50,000 endless branches would otherwise take hours to report. The price is that after two have run
-  away, a third that needs more than its equal part is stopped too. So is the 17th of 17 that each
-  make a million rounds before their first step, until some of those steps are done.
-- **Should a whole replay have a limit?** It has none, since completed steps mustn't bring a run closer
-  to one. So if 100 branches each run away after a step of their own, reporting takes 100 times as long.
-  A disagreement also takes one more replay for each version that the run hasn't recorded.
+- **Should `done`, `answer` and `correct` print "Back:" for a step that an edit brought back?** They
+  don't, since it was already counted as done. So a correction that takes it away again needs `--anyway`.
+- **Should the log know that an edit has brought a step back?** It can't, since it doesn't read the
+  procedure. It says "set aside" until the next line is written.
 
 ## Rules that always hold
-1. Nobody is asked again for an errand that's done, or a question that's answered.
+1. Nobody is asked again for a step that's recorded, even one that a correction has set aside.
 2. A recorded answer never goes to a different question, however the procedure is edited. The limit is
    that rounds, repeated calls, and holes that come out the same are told apart only by counting.
 3. If the procedure and the journal disagree, I'm told the first place where they do, and the journal
    is untouched.
-4. What's in the journal is never changed or lost, even in a crash or when two of us answer at once.
+4. What's in the journal is never changed or lost, even by a correction, in a crash, or when two of us
+   answer at once.
 5. An edit that's declared as a version branch doesn't strand a run, and a run never changes sides
    once it has recorded one, for as long as the procedure declares that version. Edits that a run
    followed before they were declared, and that only fit together, need one version name.
 6. A procedure with two alike questions, which could trade answers, is never run.
 7. Computing without end gives a mistake, never a hang or a crash, and the other branches go on.
+8. Correcting an answer, and then correcting it straight back, leaves the same steps done and the same
+   ones open.
+9. A correction changes the side of no version that the run had reached. One that's first reached
+   through a correction is new, and steps that are set aside never hold one on its old side.
 
 ## Other rules
+- An errand can't be taken back, as the owner has settled. Only an answer can be corrected.
+- Parallel branches share a limit on computing, as the owner has settled. So after two have run away, a
+  third that needs more than its equal part is stopped too.
+- A whole replay has no limit on computing, as the owner has settled. So if 100 branches each run away
+  after a step of their own, reporting takes 100 times as long.
+- After a correction, steps keep the order of their numbers wherever the procedure allows it. The first
+  disagreement is the first in that order, so it needn't have the lowest number.
+- An edit can bring a step back between two that are done, and that's no disagreement.
+- A STEP that isn't a whole number is a bad command line. A disagreement comes before any other refusal.
+- The lines under a step in the log are indented by three spaces, however long its number is.
 - Sameness is strict, as the owner has settled. Even mending a typo in a completed step needs a version.
   An edit that changes only what a question means, through a note or an `if` around it, can't be seen.
 - Retiring a version too early isn't reported, as the owner has settled. Nor are late edits that only
