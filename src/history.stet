@@ -1,6 +1,6 @@
 // The journal as a replay sees it. A replay gets every answer, and puts every request to a person,
 // through `meet`, so the claims here hold whatever the procedure says.
-import ./journal { Entry }
+import ./ledger { Step }
 import ./requests { Answer, Request }
 
 // A request that's waiting for a person. `at` is where the procedure makes it.
@@ -9,58 +9,58 @@ pub data Open { request: Request, at: Size }
 pub data Recalled { index: Size, answer: Answer }
 
 pub type History {
-  pub readonly entries: List<Entry>,
+  pub readonly steps: List<Step>,
   pub readonly is_replayed: List<Bool>,
   pub readonly open: List<Open> = [],
   indexes: Map<Request, Size>,
 }
   // Nothing that the journal records is requested again.
   claim every open in @open {
-    every entry in @entries { entry.request != open.request }
+    every step in @steps { step.request != open.request }
   }
-  claim @is_replayed.size == @entries.size
-  claim every entry in @entries { @indexes.has(entry.request) }
+  claim @is_replayed.size == @steps.size
+  claim every step in @steps { @indexes.has(step.request) }
   claim every request, index in @indexes {
-    index < @entries.size and @entries[index].request == request
+    index < @steps.size and @steps[index].request == request
   }
 
-pub fn History.new(entries: [Entry]) -> History {
-  claim result.entries == entries and result.open.is_empty()
+pub fn History.new(steps: [Step]) -> History {
+  claim result.steps == steps and result.open.is_empty()
   claim not result.is_replayed.has(true)
 
   var indexes = Map<Request, Size>()
-  for index, entry in entries {
-    if not indexes.has(entry.request) { indexes[entry.request] = index }
+  for index, step in steps {
+    if not indexes.has(step.request) { indexes[step.request] = index }
   }
 
-  History { entries: copy entries, is_replayed: List.filled(entries.size, false), indexes }
+  History { steps: copy steps, is_replayed: List.filled(steps.size, false), indexes }
 }
 
 // Returns the recorded answer to a request, or none if the replay has to stop there. The steps that
-// lead to it end at `earliest` in the journal, so an entry before that is out of order, and is left
+// lead to it end at `earliest` in the journal, so a step before that is out of order, and is left
 // to be reported as a disagreement.
 pub fn History.meet(edit self, request: Request, at: Size, earliest: Size) -> Recalled? {
   // An answer goes only to the request that it was recorded for, only once and only in order.
   claim if result is some(found) {
-    earliest <= found.index < @entries.size
-      and @entries[found.index].request == request
-      and @entries[found.index].answer == found.answer
+    earliest <= found.index < @steps.size
+      and @steps[found.index].request == request
+      and @steps[found.index].answer == found.answer
       and not (old @is_replayed)[found.index]
   }
 
-  // An entry counts as replayed only when its answer has been handed over.
-  claim every index in 0..@entries.size {
+  // A step counts as replayed only when its answer has been handed over.
+  claim every index in 0..@steps.size {
     @is_replayed[index] == ((old @is_replayed)[index] or result?.index == index)
   }
 
   // Whatever isn't recorded is requested.
-  claim if @entries.any(entry => entry.request == request) {
+  claim if @steps.any(step => step.request == request) {
     @open == old @open
   } else {
     @open == old @open + [Open { request, at }]
   }
 
-  claim @entries == old @entries
+  claim @steps == old @steps
 
   index = @indexes.get(request) else {
     @open.push(Open { request, at })
@@ -69,14 +69,14 @@ pub fn History.meet(edit self, request: Request, at: Size, earliest: Size) -> Re
 
   if index < earliest or @is_replayed[index] { return none }
   @is_replayed[index] = true
-  Recalled { index, answer: @entries[index].answer }
+  Recalled { index, answer: @steps[index].answer }
 }
 
-// Returns the first entry that the replay found no use for.
+// Returns the first step that the replay found no use for.
 pub fn History.first_misfit(self) -> Size? {
   claim (result is none) == @is_replayed.all(each => each)
   claim if result is some(first) {
-    first < @entries.size
+    first < @steps.size
       and not @is_replayed[first]
       and every index in 0..first { @is_replayed[index] }
   }

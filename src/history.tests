@@ -1,7 +1,7 @@
 fn errand(wording: Str) -> Request { Request { wording } }
 
 fn history_of(wordings: [Str]) -> History {
-  History(wordings.map(each => Entry { request: errand(each), answer: :done, at: Moment.epoch() }))
+  History(wordings.map(each => Step { entry: 0, request: errand(each), answer: :done }))
 }
 
 test "a recorded request is answered, and any other is opened" {

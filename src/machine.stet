@@ -1,6 +1,7 @@
 // Runs a procedure from its start, as far as a journal's answers take it.
 import ./history { History }
-import ./journal { Entry, Side }
+import ./journal { Side }
+import ./ledger { Ledger, Step }
 import ./places
 import ./requests { Answer, Kind, Question, Request }
 import ./syntax {
@@ -34,7 +35,7 @@ type Machine {
   recorded: Map<Text, Side>,
   patience: Int?,
   budget: Budget,
-  last_steps: Map<List<Text>, Size>,  // The index of the last entry that's anywhere in each place.
+  last_steps: Map<List<Text>, Size>,  // The index of the last step that's anywhere in each place.
   crowded_out: Set<Mistake> = Set(),
   has_guessed: Bool = false,  // The run has come to a version whose side isn't recorded.
   is_cut_short: Bool = false,
@@ -44,12 +45,12 @@ type Machine {
   marked: Map<Text, Size> = Map(),  // Where each version was last put on the trail.
   occurrences: Map<Request, Int> = Map(),  // The key is a request's first occurrence.
   place: List<Text> = [],
-  earliest: Size = 0,           // The index after that of the last entry that led to this point.
+  earliest: Size = 0,           // The index after that of the last step that led to this point.
   open_forks: List<Size> = [],  // Where each `parallel` around this point is in the procedure.
   overflows: Int = 0,           // How often calls have been nested too deeply.
 }
   claim every name, side in @reached { side == @sides.of(name) }
-  claim @passed.is_empty() or not @history.entries.is_empty()
+  claim @passed.is_empty() or not @history.steps.is_empty()
   claim every method {
     every name, _ in old @reached { @reached.has(name) }
   }
@@ -83,20 +84,19 @@ const rounds_between_checks = 64
 
 // A side that's only a guess may never end. So with `patience`, once the run has made a guess, a
 // loop that goes more rounds than that without a step stops its branch, as if it were waiting.
-pub fn run(procedure: Procedure, entries: [Entry], sides: Sides, patience: Int? = none) -> Trace {
-  claim result.history.entries == entries
+pub fn run(procedure: Procedure, ledger: Ledger, sides: Sides, patience: Int? = none) -> Trace {
+  claim result.history.steps == ledger.steps
   claim every name, side in result.reached { side == sides.of(name) }
-  claim if entries.is_empty() { result.passed.is_empty() }
+  claim if ledger.steps.is_empty() { result.passed.is_empty() }
 
-  recorded = journal.recorded_sides(entries)
   var machine = Machine {
     procedure,
-    history: History(entries),
+    history: History(ledger.steps),
     sides,
-    recorded,
+    recorded: ledger.sides,
     patience,
     budget: Budget(),
-    last_steps: last_steps_in(entries),
+    last_steps: last_steps_in(ledger.steps),
   }
 
   var names = Names()
@@ -111,11 +111,11 @@ pub fn run(procedure: Procedure, entries: [Entry], sides: Sides, patience: Int? 
   }
 }
 
-fn last_steps_in(entries: [Entry]) -> Map<List<Text>, Size> {
+fn last_steps_in(steps: [Step]) -> Map<List<Text>, Size> {
   var last_steps = Map<List<Text>, Size>()
-  for index, entry in reverse entries {
-    for depth in reverse 0..entry.request.place.size {
-      place = entry.request.place[..=depth]
+  for index, step in reverse steps {
+    for depth in reverse 0..step.request.place.size {
+      place = step.request.place[..=depth]
       if last_steps.has(place) { break }
       last_steps[copy place] = index
     }
@@ -170,10 +170,10 @@ fn Machine.run_statement(edit self, statement: Statement, edit names: Names) {
   claim if succeeds and statement.action is :ask(name, _, _) {
     last History.meet(_, asked, _, _) returned some(found)
       and asked.question?.name == name
-      and @history.entries.get(found.index) is some(entry)
-      and entry.request == asked
+      and @history.steps.get(found.index) is some(step)
+      and step.request == asked
       and names.get(name) is some(value)
-      and stands_for(value, entry.answer)
+      and stands_for(value, step.answer)
   }
 
   // No other name changes.
@@ -411,9 +411,9 @@ fn Machine.request(
     last History.meet(_, asked, _, _) returned some(found)
       and asked.question == question
       and asked.place == @place
-      and @history.entries.get(found.index) is some(entry)
-      and entry.request == asked
-      and entry.answer == result
+      and @history.steps.get(found.index) is some(step)
+      and step.request == asked
+      and step.answer == result
   }
 
   wording = @fill(prompt.wording, at, names)

@@ -1,3 +1,4 @@
+import ./journal { Entry }
 import ./parser
 import ./scope
 
@@ -7,7 +8,7 @@ fn play(source: Str, replies: [Str] = []) -> Text {
   procedure = parser.parse(source)
   scope.check_names(procedure)
   var entries = List<Entry>()
-  while run(procedure, entries, Sides {}).history.open.first() is some(open) {
+  while run(procedure, ledger.read(entries), Sides {}).history.open.first() is some(open) {
     asked = entries.count(entry => entry.answer is not :done)
     answer: Answer = if open.request.question is some(question) {
       question.kind.read(replies[asked]) else panic("the reply doesn't fit")
@@ -18,7 +19,7 @@ fn play(source: Str, replies: [Str] = []) -> Text {
     entries.push(Entry { request: open.request, answer, at: Moment.epoch() })
   }
 
-  last = run(procedure, entries, Sides {})
+  last = run(procedure, ledger.read(entries), Sides {})
   expect last.history.first_misfit() is none
   wordings = entries.map(entry => entry.request.wording)
   (wordings + last.notes + last.faults.map(fault => fault.mistake.message)).join("; ")

@@ -4,6 +4,7 @@
 import random { Rng }
 import ./codes
 import ./journal { Entry, Side }
+import ./ledger
 import ./plans { Change, Edition, Items, Node, Step, pick, random_plan, random_words }
 import ./refusal { Refusal }
 import ./replay { Position }
@@ -290,7 +291,10 @@ fn outlook_of(position: Position) -> Outlook {
 }
 
 fn World.replayed(self) -> Verdict {
-  position = replay.replay(@script().procedure, @entries) catch replay.Disagreement(found) {
+  position = replay.replay(
+    @script().procedure,
+    ledger.read(@entries),
+  ) catch replay.Disagreement(found) {
     return :misfit(found.index)
   }
 

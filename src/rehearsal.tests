@@ -1,5 +1,6 @@
 // Helpers for tests that start a run, edit its procedure and replay it.
 import ./journal { Entry }
+import ./ledger
 import ./parser
 import ./replay { Position }
 import ./requests { Answer }
@@ -8,7 +9,7 @@ import ./scope
 pub fn position(source: Str, entries: [Entry]) -> Position {
   procedure = parser.parse(source)
   scope.check_names(procedure)
-  replay.replay(procedure, entries)
+  replay.replay(procedure, ledger.read(entries))
 }
 
 // Completes some steps, each given as an errand's wording or as "question=answer".

@@ -1,6 +1,7 @@
 // Rebuilds a run's position from its journal, or finds where the journal stops fitting.
 import ./history { Open }
 import ./journal { Entry, Side }
+import ./ledger { Ledger, Step }
 import ./machine { Fault, Trace }
 import ./syntax { Procedure }
 import ./versions
@@ -22,32 +23,34 @@ pub fn Position.unrecorded_sides(self, entries: [Entry]) -> Map<Text, Side> {
 
 pub data Disagreement {
   index: Size,
-  entry: Entry,
-  // What the procedure does after the entries before this one, in the part that's nearest to it.
+  step: Step,
+  // What the procedure does after the steps before this one, in the part that's nearest to it.
   open: List<Open>,
   faults: List<Fault>,
 }
 
-pub fn replay(procedure: Procedure, entries: [Entry]) -> Position fails Disagreement {
+pub fn replay(procedure: Procedure, ledger: Ledger) -> Position fails Disagreement {
   // Nothing that's been completed is requested again.
   claim if succeeds {
     every open in result.open {
-      every entry in entries { entry.request != open.request }
+      every step in ledger.steps { step.request != open.request }
     }
   }
 
   // A run never changes sides once it has recorded one.
-  claim if succeeds and journal.is_one_sided(entries) {
-    journal.agrees_with(entries, result.versions)
+  claim if succeeds {
+    every name, side in ledger.sides {
+      not result.versions.has(name) or result.versions.get(name) == side
+    }
   }
 
-  // It succeeds just when every entry was replayed, and otherwise names the first that wasn't.
-  spec chosen = versions.choose_sides(procedure, entries)
-  spec ran = machine.run(procedure, entries, chosen)
+  // It succeeds just when every step was replayed, and otherwise names the first that wasn't.
+  spec chosen = versions.choose_sides(procedure, ledger)
+  spec ran = machine.run(procedure, ledger, chosen)
   spec is_replayed = ran.history.is_replayed
   claim succeeds == is_replayed.all(each => each)
   claim if fails Disagreement(found) {
-    found.entry == entries[found.index] and is_replayed.find(false) == found.index
+    found.step == ledger.steps[found.index] and is_replayed.find(false) == found.index
   }
 
   // No open request or version that the run came to is left out.
@@ -55,10 +58,10 @@ pub fn replay(procedure: Procedure, entries: [Entry]) -> Position fails Disagree
     result.open == ran.history.open and identical(result.versions, ran.reached)
   }
 
-  sides = versions.choose_sides(procedure, entries)
-  outcome = machine.run(procedure, entries, sides)
+  sides = versions.choose_sides(procedure, ledger)
+  outcome = machine.run(procedure, ledger, sides)
   if outcome.history.first_misfit() is some(index) {
-    fail explain(index, entries[index], machine.run(procedure, entries[..index], sides))
+    fail explain(index, ledger.steps[index], machine.run(procedure, ledger.before(index), sides))
   }
 
   Position {
@@ -69,14 +72,14 @@ pub fn replay(procedure: Procedure, entries: [Entry]) -> Position fails Disagree
   }
 }
 
-fn explain(index: Size, entry: Entry, before: Trace) -> Disagreement {
-  place = entry.request.place
+fn explain(index: Size, step: Step, before: Trace) -> Disagreement {
+  place = step.request.place
   depths = before.history.open.map(open => shared_depth(open.request.place, place))
     + before.faults.map(fault => shared_depth(fault.place, place))
   nearest = depths.max()
   Disagreement {
     index,
-    entry,
+    step,
     open: before.history.open.filter(open => shared_depth(open.request.place, place) == nearest),
     faults: before.faults.filter(fault => shared_depth(fault.place, place) == nearest),
   }

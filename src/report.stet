@@ -56,9 +56,9 @@ fn described(margin: Str, request: Request) -> List<Text> {
 pub fn disagreement(found: Disagreement, source: Source, journal_name: Str) -> List<Text> {
   var lines: List<Text> = [
     "the procedure and the journal first disagree at step {found.index + 1}.",
-    "{journal_name}:{journal.line_of(found.index)} records:",
+    "{journal_name}:{journal.line_of(found.step.entry)} records:",
   ]
-  lines.append(described("  ", found.entry.request))
+  lines.append(described("  ", found.step.request))
   for open in found.open {
     lines.push("but {source.locate(open.at)} is waiting for:")
     lines.append(described("  ", open.request))

@@ -1,6 +1,7 @@
 // One run of a procedure: its journal, and the position that the journal leads to.
 import ./codes
 import ./journal { Entry }
+import ./ledger
 import ./refusal { Refusal }
 import ./replay { Position }
 import ./report
@@ -23,11 +24,11 @@ pub fn read_entries(journal_name: Str, saved: [u8]) -> List<Entry> fails Refusal
 pub fn resume(script: Script, journal_name: Str, saved: [u8]) -> Run fails Refusal {
   claim if succeeds { identical(result.entries, journal.parse(saved)) }
   claim if succeeds {
-    identical(result.position, replay.replay(script.procedure, result.entries))
+    identical(result.position, replay.replay(script.procedure, ledger.read(result.entries)))
   }
 
   entries = read_entries(journal_name, saved)
-  position = replay.replay(script.procedure, entries) catch found {
+  position = replay.replay(script.procedure, ledger.read(entries)) catch found {
     fail Refusal {
       reason: :disagreement,
       lines: report.disagreement(found, script.source, journal_name),

@@ -1,3 +1,4 @@
+import ./ledger
 import ./machine { Sides }
 import ./journal { Entry }
 import ./requests { Answer }
@@ -57,7 +58,7 @@ fn placed(question: Str, settings: [Setting]) -> Text {
 fn could_trade_answers(source: Str) -> Bool {
   procedure = parser.parse(source)
   var entries = List<Entry>()
-  while machine.run(procedure, entries, Sides {}).history.open.first() is some(open) {
+  while machine.run(procedure, ledger.read(entries), Sides {}).history.open.first() is some(open) {
     answer: Answer = open.request.question?.kind.read("Al") else :done
     entries.push(Entry { request: open.request, answer, at: Moment.epoch() })
   }

@@ -1,6 +1,7 @@
 // Decides which side of each `version NAME { new } else { old }` a run takes. It takes the same
 // side wherever that name appears, so a step that a version moves is done exactly once.
-import ./journal { Entry, Side }
+import ./journal { Side }
+import ./ledger { Ledger }
 import ./machine { Sides, Trace }
 import ./syntax { Procedure, Statement }
 
@@ -10,32 +11,32 @@ const patience_growth = 4096
 
 // A side that the journal records stands. Any other version was added since the last step, and is
 // old if the run has already gone past it, and new if it hasn't.
-pub fn choose_sides(procedure: Procedure, entries: [Entry]) -> Sides {
-  claim every name, side in journal.recorded_sides(entries) { result.chosen.get(name) == side }
+pub fn choose_sides(procedure: Procedure, ledger: Ledger) -> Sides {
+  claim every name, side in ledger.sides { result.chosen.get(name) == side }
 
   // A run with nothing done takes every new side.
-  claim if entries.is_empty() { result.chosen.is_empty() and result.otherwise is :new }
+  claim if ledger.steps.is_empty() { result.chosen == ledger.sides and result.otherwise is :new }
 
   // With nothing to choose, trying sides would only double the time that a runaway takes to report.
-  recorded = journal.recorded_sides(entries)
+  recorded = ledger.sides
   if not has_unrecorded(procedure.body, recorded)
       and not procedure.functions.any((_, function) => has_unrecorded(function.body, recorded)) {
     return Sides { chosen: recorded }
   }
 
   // A side that the run hasn't gone through may never end. So idle loops get more rounds only while
-  // there are entries that they might lead to.
+  // there are steps that they might lead to.
   var sides = Sides { chosen: recorded, otherwise: :old }, patience = 1
   var leads = Leads {}
   loop {
-    invariant every name, side in journal.recorded_sides(entries) { sides.chosen.get(name) == side }
+    invariant every name, side in ledger.sides { sides.chosen.get(name) == side }
     invariant every lead in leads.found {
-      every name, side in journal.recorded_sides(entries) { lead.sides.chosen.get(name) == side }
+      every name, side in ledger.sides { lead.sides.chosen.get(name) == side }
     }
 
-    outcome = machine.run(procedure, entries, sides, patience)
+    outcome = machine.run(procedure, ledger, sides, patience)
     if outcome.history.first_misfit() is none {
-      // No entry follows the other versions, so making them new can't change what fits.
+      // No step follows the other versions, so making them new can't change what fits.
       for name in outcome.passed { sides.chosen[name] = sides.of(name) }
       return Sides { ..sides, otherwise: :new }
     }
@@ -49,8 +50,8 @@ pub fn choose_sides(procedure: Procedure, entries: [Entry]) -> Sides {
     // stops fitting the old side, and goes further on the new one. Another version's new side may
     // go further too, by chance, so one that makes the whole history fit comes first, and the
     // others are followed in turn.
-    switches = try_switches(procedure, entries, sides, outcome, patience)
-    if switches.first_where(switch => switch.reach == entries.size) is some(switch) {
+    switches = try_switches(procedure, ledger, sides, outcome, patience)
+    if switches.first_where(switch => switch.reach == ledger.steps.size) is some(switch) {
       sides = copy switch.sides
     } else if switches.any(switch => switch.is_cut_short) {
       patience *= patience_growth
@@ -104,7 +105,7 @@ fn Leads.next(edit self) -> Switch? { @found[try @waiting.pop()] }
 // Tries each version that `outcome` reached, unless its side is already chosen.
 fn try_switches(
   procedure: Procedure,
-  entries: [Entry],
+  ledger: Ledger,
   sides: Sides,
   outcome: Trace,
   patience: Int,
@@ -118,14 +119,14 @@ fn try_switches(
     if sides.chosen.has(name) { continue }
     var switched = copy sides
     switched.chosen[name] = :new
-    tried = machine.run(procedure, entries, switched, patience)
+    tried = machine.run(procedure, ledger, switched, patience)
     switches.push(Switch { sides: switched, reach: reach(tried), is_cut_short: tried.is_cut_short })
   }
 
   switches
 }
 
-// Returns how many entries fit, from the journal's start.
+// Returns how many steps fit, from the journal's start.
 fn reach(outcome: Trace) -> Int {
-  outcome.history.first_misfit() else outcome.history.entries.size
+  outcome.history.first_misfit() else outcome.history.steps.size
 }
