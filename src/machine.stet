@@ -4,6 +4,7 @@ import ./journal { Side }
 import ./ledger { Ledger, Step }
 import ./places
 import ./requests { Answer, Kind, Question, Request }
+import ./routes
 import ./syntax {
   Call, Collect, Each, Expression, Link, Mistake, Piece, Procedure, Prompt, Statement, Wanted,
 }
@@ -17,6 +18,7 @@ pub fn Sides.of(self, version: Str) -> Side { @chosen.get(version) else @otherwi
 
 pub data Trace {
   history: History,
+  route: List<Size>,
   faults: List<Fault>,
   notes: List<Text>,         // What the procedure has said that no completed step follows.
   reached: Map<Text, Side>,  // The versions that the run came to.
@@ -30,6 +32,7 @@ pub data Fault { mistake: Mistake, place: List<Text> }
 type Machine {
   procedure: read Procedure,
   history: History,
+  route: List<Size> = [],  // The steps that led to this point.
   faults: List<Fault> = [],
   sides: read Sides,
   recorded: Map<Text, Side>,
@@ -64,14 +67,15 @@ type Fork {
   earlier_overflows: Int,
   budget: Budget,
   share: Int,
+  routes: List<List<Size>> = [],  // One for each branch that has come to a completed step.
   trail: List<Mark> = [],
   is_waiting: Bool = false,
 }
 
 type Names = Map<Text, Value>
 
-// The rounds that a `while` or `repeat` has made with no step in them, since `earliest` last moved.
-type Idling { earliest: Size, rounds: Int = 0, checkpoint: Names? = none }
+// The rounds that a `while` or `repeat` has made with no step in them, since the route last grew.
+type Idling { steps: Size, rounds: Int = 0, checkpoint: Names? = none }
 
 // Unwinds a replay that has reached a request with no answer.
 type Waiting {}
@@ -103,6 +107,7 @@ pub fn run(procedure: Procedure, ledger: Ledger, sides: Sides, patience: Int? = 
   _ = machine.run_lane(procedure.body, 0, edit names)
   Trace {
     history: machine.history,
+    route: machine.route,
     faults: machine.faults,
     notes: machine.trail.filter_map(note_of),
     reached: machine.reached,
@@ -257,7 +262,7 @@ fn Machine.mark_version(edit self, name: Str) {
 }
 
 fn Machine.run_while(edit self, condition: Expression, body: [Statement], edit names: Names) {
-  var idling = Idling { earliest: @earliest }
+  var idling = Idling { steps: @route.size }
   while @holds(condition, names) {
     @run_block(body, edit names)
     @end_round(edit idling, condition.at, names)
@@ -265,7 +270,7 @@ fn Machine.run_while(edit self, condition: Expression, body: [Statement], edit n
 }
 
 fn Machine.run_repeat(edit self, body: [Statement], until: Expression, edit names: Names) {
-  var idling = Idling { earliest: @earliest }
+  var idling = Idling { steps: @route.size }
   loop {
     @run_block(body, edit names)
     if @holds(until, names) { break }
@@ -274,8 +279,8 @@ fn Machine.run_repeat(edit self, body: [Statement], until: Expression, edit name
 }
 
 fn Machine.end_round(edit self, edit idling: Idling, at: Size, names: Names) {
-  if idling.earliest != @earliest {
-    idling = Idling { earliest: @earliest }
+  if idling.steps != @route.size {
+    idling = Idling { steps: @route.size }
     return
   }
 
@@ -334,7 +339,7 @@ fn Machine.run_branch(
   at: Size,
   edit names: Names,
 ) {
-  (depth, inherited) = (@place.size, @trail.size)
+  (depth, steps, inherited) = (@place.size, @route.size, @trail.size)
   @place.push(label)
 
   // Other branches never stop one that has a completed step, or the journal would stop fitting.
@@ -352,8 +357,12 @@ fn Machine.run_branch(
   _ = @open_forks.pop()
   @place.truncate(depth)
   fork.end = max(fork.end, @earliest)
-  has_advanced = @earliest > fork.start
-  if not has_advanced { fork.budget.add_branch(@budget) }
+  has_advanced = @route.size > steps
+  if has_advanced {
+    fork.routes.push(@route.split_off(steps))
+  } else {
+    fork.budget.add_branch(@budget)
+  }
 
   // This branch's own marks are set aside, since a step in another branch doesn't follow them.
   fork.trail.append(@trail.split_off(if has_advanced { 0 } else { inherited }))
@@ -367,7 +376,8 @@ fn Machine.abandons(self, fork: Fork, at: Size) -> Bool {
 
 fn Machine.join(edit self, take fork: Fork) {
   @earliest = fork.end
-  @budget = if fork.end > fork.start { Budget() } else { fork.budget }
+  @budget = if fork.routes.is_empty() { fork.budget } else { Budget() }
+  @route.append(routes.interleaved(fork.routes))
   @trail.append(fork.trail)
   if fork.is_waiting { fail Waiting {} }
 }
@@ -425,6 +435,7 @@ fn Machine.request(
 
   found = @history.meet(Request { ..first, occurrence }, at, @earliest) else fail Waiting {}
   @earliest = found.index + 1
+  @route.push(found.index)
   @budget = Budget()
   while @trail.pop() is some(mark) {
     if mark is :version(name) { @passed.add(name) }

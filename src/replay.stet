@@ -7,6 +7,7 @@ import ./syntax { Procedure }
 import ./versions
 
 pub data Position {
+  done: List<Size>,  // The index of each step that counts as done, in the run's order.
   open: List<Open>,
   faults: List<Fault>,
   notes: List<Text>,
@@ -65,6 +66,7 @@ pub fn replay(procedure: Procedure, ledger: Ledger) -> Position fails Disagreeme
   }
 
   Position {
+    done: outcome.route,
     open: outcome.history.open,
     faults: outcome.faults,
     notes: outcome.notes,

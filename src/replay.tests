@@ -134,3 +134,9 @@ test "a step after the branches has to follow all of them in the journal" {
   late = entries[1].request.wording
   expect next(source, [entries[0], entries[2], entries[1]]) == "entry 1 isn't [{late}]"
 }
+
+test "a replay lists its steps in the journal's order, however the branches took turns" {
+  entries = complete(forked, ["go", "b1", "a1", "a2", "b2", "end"])
+  count = each(0..=6)
+  expect position(forked, entries[..count]).done == List.filled_by(count, index => index)
+}

@@ -17,7 +17,7 @@ pub fn agenda(position: Position, entries: [Entry]) -> List<Text> {
   for note in position.notes { lines.push("Note: {note}") }
   if not lines.is_empty() { lines.push("") }
 
-  done = entries.size.with_noun("step", "steps")
+  done = position.done.size.with_noun("step", "steps")
   if position.open.is_empty() {
     lines.push(
       if position.faults.is_empty() { "Finished after {done}." } else { "Stuck after {done}." }
