@@ -1,18 +1,18 @@
 // The short codes by which people name a request. Each is the start of its fingerprint.
 import ./history { Open }
-import ./journal { Entry }
+import ./ledger { Step }
 import ./requests { Request }
 
 const shortest_code = 8
 
 // Returns a code for each open request, which no other request in the run shares.
-pub fn assign(open: [Open], entries: [Entry]) -> List<Text> {
+pub fn assign(open: [Open], steps: [Step]) -> List<Text> {
   // Each request can be named by the code that's listed beside it.
   claim result.size == open.size
   claim every index, code in result { names(code, open[index].request) }
 
   fingerprints = open.map(each => each.request.fingerprint())
-  size = telling_size(fingerprints + entries.map(entry => entry.request.fingerprint()))
+  size = telling_size(fingerprints + steps.map(step => step.request.fingerprint()))
   fingerprints.map(each => "{each[..size]}")
 }
 

@@ -8,6 +8,8 @@ pub data Open { request: Request, at: Size }
 
 pub data Recalled { index: Size, answer: Answer }
 
+pub data Misfit { index: Size, rank: Size }
+
 pub type History {
   pub readonly steps: List<Step>,
   pub readonly is_replayed: List<Bool>,
@@ -37,12 +39,13 @@ pub fn History.new(steps: [Step]) -> History {
 }
 
 // Returns the recorded answer to a request, or none if the replay has to stop there. The steps that
-// lead to it end at `earliest` in the journal, so a step before that is out of order, and is left
+// lead to it have ranks below `earliest`, so one that does too is out of order, and is left
 // to be reported as a disagreement.
 pub fn History.meet(edit self, request: Request, at: Size, earliest: Size) -> Recalled? {
   // An answer goes only to the request that it was recorded for, only once and only in order.
   claim if result is some(found) {
-    earliest <= found.index < @steps.size
+    found.index < @steps.size
+      and not @steps[found.index].is_before(earliest)
       and @steps[found.index].request == request
       and @steps[found.index].answer == found.answer
       and not (old @is_replayed)[found.index]
@@ -51,6 +54,15 @@ pub fn History.meet(edit self, request: Request, at: Size, earliest: Size) -> Re
   // A step counts as replayed only when its answer has been handed over.
   claim every index in 0..@steps.size {
     @is_replayed[index] == ((old @is_replayed)[index] or result?.index == index)
+  }
+
+  // A step that's set aside comes back, wherever its request is made.
+  claim every index, step in @steps {
+    if step.request == request
+        and step.rank is none
+        and @steps.count(each => each.request == request) == 1 {
+      @is_replayed[index]
+    }
   }
 
   // Whatever isn't recorded is requested.
@@ -67,19 +79,33 @@ pub fn History.meet(edit self, request: Request, at: Size, earliest: Size) -> Re
     return none
   }
 
-  if index < earliest or @is_replayed[index] { return none }
+  if @steps[index].is_before(earliest) or @is_replayed[index] { return none }
   @is_replayed[index] = true
   Recalled { index, answer: @steps[index].answer }
 }
 
-// Returns the first step that the replay found no use for.
-pub fn History.first_misfit(self) -> Size? {
-  claim (result is none) == @is_replayed.all(each => each)
+spec fn History.is_misfit(self, index: Int) -> Bool {
+  0 <= index < @steps.size and @steps[index].rank is not none and not @is_replayed[index]
+}
+
+// Returns the first completed step that the replay found no use for. One that's set aside needs
+// none.
+pub fn History.first_misfit(self) -> Misfit? {
+  claim (result is none) == every index in 0..@steps.size { not @is_misfit(index) }
   claim if result is some(first) {
-    first < @steps.size
-      and not @is_replayed[first]
-      and every index in 0..first { @is_replayed[index] }
+    @is_misfit(first.index)
+      and @steps[first.index].rank == first.rank
+      and every index, step in @steps {
+        if step.is_before(first.rank) { @is_replayed[index] }
+      }
   }
 
-  @is_replayed.find(false)
+  var first: Misfit? = none
+  for index, step in @steps {
+    rank = step.rank else continue
+    if @is_replayed[index] or (first is some(earlier) and earlier.rank <= rank) { continue }
+    first = Misfit { index, rank }
+  }
+
+  first
 }

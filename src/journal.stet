@@ -1,17 +1,23 @@
-// The journal's format: a header, and then a line of JSON for each step that's been completed.
+// The journal's format: a header, and then a line of JSON for each step that's been completed,
+// and for each correction of an answer.
 import json { Json }
 import ./requests { Answer, Request }
 
 // The header keeps an empty file, or someone else's, from passing for a run with nothing done.
 data Header { baton_run_started: Moment }
 
+// A step has a `request`. A correction has a step's number in `corrects`, and its new answer.
 pub data Entry {
-  request: Request,
+  request: Request? = none,
+  corrects: Int? = none,
   answer: Answer,
   at: Moment,
   by: Text? = none,
   // The versions that the run had reached by this step, apart from those in earlier entries.
   versions: Map<Text, Side> = Map(),
+  set_aside: List<Int> = [],  // The numbers of the steps that no longer count as done.
+  // Those of the steps that come back or move. They now follow all others, in this order.
+  order: List<Int> = [],
 }
 
 pub type Side = old | new
@@ -60,7 +66,8 @@ pub fn parse(saved: [u8]) -> List<Entry> fails Damage {
   // Each line after the header gives one entry, in order, and its answer fits its request.
   claim if succeeds {
     result.size == lines_of(saved).size - 1 and every index, entry in result {
-      is_read_from(entry, lines_of(saved)[index + 1]) and entry.request.accepts(entry.answer)
+      is_read_from(entry, lines_of(saved)[index + 1])
+        and if entry.request is some(request) { request.accepts(entry.answer) }
     }
   }
 
@@ -80,7 +87,7 @@ pub fn parse(saved: [u8]) -> List<Entry> fails Damage {
 
     line = line_of(index)
     entry = json.decode_saved<Entry>(text) catch e { fail Damage { line, reason: "{e}" } }
-    if not entry.request.accepts(entry.answer) {
+    if entry.request is some(request) and not request.accepts(entry.answer) {
       fail Damage { line, reason: "the answer doesn't fit its request" }
     }
 

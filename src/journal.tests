@@ -16,6 +16,21 @@ test "the format stays as it was first written" {
   expect extended("{header}\n", sample()).utf8() == "{header}\n{step}\n"
 }
 
+test "so does a correction's" {
+  line = `{"corrects":1,"answer":{"yesno":false},"at":"1970-01-01T00:00:00.000Z",`
+    + `"set_aside":[2],"order":[4,3]}`
+  entry = Entry {
+    corrects: 1,
+    answer: :yesno(false),
+    at: Moment.epoch(),
+    set_aside: [2],
+    order: [4, 3],
+  }
+
+  expect extended("{header}\n", entry).utf8() == "{header}\n{line}\n"
+  expect parse("{header}\n{line}\n") == [entry]
+}
+
 test "what's added reads back" (request: Request, name: Text, items: List<Text>, by: Text?) {
   question = Question { name, kind: :list }
   entry = Entry { ..sample(), request: Request { ..request, question }, answer: :list(items), by }

@@ -1,33 +1,67 @@
 // What a journal's lines add up to, which is all that a replay needs of them.
-import ./journal { Entry, Side }
+import ./journal { Damage, Entry, Side }
 import ./requests { Answer, Request }
 
 pub data Step {
   entry: Size,  // The index of the entry that recorded it.
   request: Request,
-  answer: Answer,
+  answer: Answer,  // The latest.
+  // A replay has to come to completed steps in the order of their ranks. One that's set aside has
+  // none, so a replay may come to it at any point, or not at all.
+  rank: Size?,
 }
+
+pub fn Step.is_before(self, end: Size) -> Bool { @rank is some(rank) and rank < end }
 
 pub data Ledger {
   steps: List<Step>,  // A step's number in the log is its index plus 1.
   sides: Map<Text, Side>,
 }
 
-pub fn read(entries: [Entry]) -> Ledger {
-  claim identical(result.sides, journal.recorded_sides(entries))
+pub fn read(entries: [Entry]) -> Ledger fails Damage {
+  claim if succeeds { identical(result.sides, journal.recorded_sides(entries)) }
 
-  // Every step that was recorded is there, and no other.
-  claim result.steps.map(step => step.request) == entries.map(entry => entry.request)
+  // Every step that was recorded is there, and no other, whatever corrections follow it.
+  claim if succeeds {
+    result.steps.map(step => step.request) == entries.filter_map(entry => entry.request)
+  }
 
-  var steps = List<Step>()
+  var steps = List<Step>(), next_rank: Size = 0
   for index, entry in entries {
-    steps.push(Step { entry: index, request: entry.request, answer: entry.answer })
+    match (entry.request, entry.corrects) {
+      (some(request), none) => {
+        steps.push(Step { entry: index, request, answer: entry.answer, rank: next_rank })
+        next_rank += 1
+      }
+      (none, some(number)) => {
+        edit step = steps[index_of(number, steps.size, index)]
+        if step.request.question is none or not step.request.accepts(entry.answer) {
+          fail damage(index, "the correction doesn't fit step {number}")
+        }
+
+        step.answer = entry.answer
+      }
+      else => fail damage(index, "a line has to be either a step or a correction")
+    }
+
+    for number in entry.set_aside { steps[index_of(number, steps.size, index)].rank = none }
+    for number in entry.order {
+      steps[index_of(number, steps.size, index)].rank = next_rank
+      next_rank += 1
+    }
   }
 
   Ledger { steps, sides: journal.recorded_sides(entries) }
 }
 
-// Leaves out this step and those that follow it.
-pub fn Ledger.before(self, index: Size) -> Ledger {
-  Ledger { steps: copy @steps[..index], sides: @sides }
+fn index_of(number: Int, steps: Size, entry: Size) -> Size fails Damage {
+  if not (1 <= number <= steps) { fail damage(entry, "there's no step {number} by then") }
+  number - 1
+}
+
+fn damage(entry: Size, reason: Str) -> Damage { Damage { line: journal.line_of(entry), reason } }
+
+// Leaves out the completed steps from this rank on.
+pub fn Ledger.before(self, end: Size) -> Ledger {
+  Ledger { steps: @steps.filter(step => step.rank is none or step.is_before(end)), sides: @sides }
 }

@@ -38,7 +38,7 @@ type Machine {
   recorded: Map<Text, Side>,
   patience: Int?,
   budget: Budget,
-  last_steps: Map<List<Text>, Size>,  // The index of the last step that's anywhere in each place.
+  last_steps: Map<List<Text>, Size>,  // The rank of the last step that's anywhere in each place.
   crowded_out: Set<Mistake> = Set(),
   has_guessed: Bool = false,  // The run has come to a version whose side isn't recorded.
   is_cut_short: Bool = false,
@@ -48,7 +48,7 @@ type Machine {
   marked: Map<Text, Size> = Map(),  // Where each version was last put on the trail.
   occurrences: Map<Request, Int> = Map(),  // The key is a request's first occurrence.
   place: List<Text> = [],
-  earliest: Size = 0,           // The index after that of the last step that led to this point.
+  earliest: Size = 0,           // The rank after that of the last step that led to this point.
   open_forks: List<Size> = [],  // Where each `parallel` around this point is in the procedure.
   overflows: Int = 0,           // How often calls have been nested too deeply.
 }
@@ -118,11 +118,12 @@ pub fn run(procedure: Procedure, ledger: Ledger, sides: Sides, patience: Int? = 
 
 fn last_steps_in(steps: [Step]) -> Map<List<Text>, Size> {
   var last_steps = Map<List<Text>, Size>()
-  for index, step in reverse steps {
+  for step in reverse steps {
+    rank = step.rank else continue
     for depth in reverse 0..step.request.place.size {
       place = step.request.place[..=depth]
-      if last_steps.has(place) { break }
-      last_steps[copy place] = index
+      if last_steps.get(place) is some(last) and last > rank { break }
+      last_steps[copy place] = rank
     }
   }
 
@@ -343,7 +344,7 @@ fn Machine.run_branch(
   @place.push(label)
 
   // Other branches never stop one that has a completed step, or the journal would stop fitting.
-  has_begun = @last_steps.get(@place) is some(index) and index >= fork.start
+  has_begun = @last_steps.get(@place) is some(rank) and rank >= fork.start
   if not has_begun and @abandons(fork, at) {
     @place.truncate(depth)
     fork.is_waiting = true
@@ -434,7 +435,7 @@ fn Machine.request(
   @occurrences[first] = occurrence
 
   found = @history.meet(Request { ..first, occurrence }, at, @earliest) else fail Waiting {}
-  @earliest = found.index + 1
+  if @history.steps[found.index].rank is some(rank) { @earliest = rank + 1 }
   @route.push(found.index)
   @budget = Budget()
   while @trail.pop() is some(mark) {

@@ -21,7 +21,7 @@ fn play(source: Str, replies: [Str] = []) -> Text {
 
   last = run(procedure, ledger.read(entries), Sides {})
   expect last.history.first_misfit() is none
-  wordings = entries.map(entry => entry.request.wording)
+  wordings = entries.filter_map(entry => entry.request?.wording)
   (wordings + last.notes + last.faults.map(fault => fault.mistake.message)).join("; ")
 }
 

@@ -94,7 +94,10 @@ fn perform(command: Command) {
     :answer(procedure, file, code, typed, signature) => {
       record(load(procedure), file, Reply { code, typed, by: signature.by })
     }
-    :log(file) => print(report.log(runs.read_entries(file.text(), io.read(file.path()))))
+    :log(file) => {
+      (entries, ledger) = runs.read_journal(file.text(), io.read(file.path()))
+      print(report.log(entries, ledger.steps))
+    }
   }
 }
 
@@ -133,7 +136,7 @@ fn record(script: Script, file: cli.File, reply: Reply) {
 }
 
 fn show(script: Script, run: Run) {
-  print(report.agenda(run.position, run.entries))
+  print(report.agenda(run.position, run.ledger.steps))
   lines = run.position.faults.map(fault => script.source.describe(fault.mistake))
   if not lines.is_empty() { fail Refusal { reason: :mistake, lines } }
 }

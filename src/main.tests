@@ -335,3 +335,34 @@ test "a value that outgrows its limit is located" with scenarios {
     }
   })
 }
+
+const corrected_journal = [
+  `{"baton_run_started":"2027-01-04T09:00:00Z"}`,
+  `{"request":{"wording":"Who?","question":{"name":"chair","kind":"text"}},"answer":{"text":"Zeo"},`
+    + `"at":"2027-01-05T09:00:00Z","by":"Ann"}`,
+  `{"request":{"wording":"Greet Zeo"},"answer":"done","at":"2027-01-05T09:00:00Z"}`,
+  `{"corrects":1,"answer":{"text":"Zoe"},"at":"2027-01-06T09:00:00Z","set_aside":[2]}`,
+  `{"corrects":1,"answer":{"text":"Zoë"},"at":"2027-01-08T09:00:00Z","by":"Bo"}`,
+  `{"request":{"wording":"Greet Zoë"},"answer":"done","at":"2027-01-08T09:00:00Z"}`,
+].join("\n")
+
+test "a journal's corrections are logged under their steps, and a replay follows them"
+    with scenarios {
+  stdout = """
+    1. Who? -> Zeo (2027-01-05; by Ann)
+       corrected to Zoe (2027-01-06)
+       corrected to Zoë (2027-01-08; by Bo)
+    2. Greet Zeo -> done (2027-01-05)
+       set aside
+    3. Greet Zoë -> done (2027-01-08)
+
+    """
+  source = `ask chair: text "Who?" do "Greet {chair}"`
+  with_run(source, () => {
+    write_file("j", corrected_journal)
+    expect run_command("log j") == CommandResult { stdout }
+    expect run_command("next p j") == CommandResult { stdout: "Finished after 2 steps.\n" }
+    write_file("p", source.replace("Greet", "Thank"))
+    expect run_command("next p j").stderr.contains("at step 3.\nj:6 records:\n  do  Greet Zoë\n")
+  })
+}

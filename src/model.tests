@@ -216,7 +216,9 @@ fn World.outlook(self, choice: Choice) -> Outlook {
 // Counts the entries that fit, from the journal's start.
 fn World.reach(self, choice: Choice) -> Int {
   for index, entry in @entries {
-    if not walked(@plan, choice, @entries[..index]).open.has(entry.request) { return index }
+    if not walked(@plan, choice, @entries[..index]).open.any(request => request == entry.request) {
+      return index
+    }
   }
 
   @entries.size
@@ -324,7 +326,7 @@ fn World.work(edit self, edit rng: Rng, choice: Choice, count: Int) {
     index = rng.below(outlook.open.size)
     answer = random_answer(edit rng, outlook.open[index])
     reply = Reply {
-      code: codes.assign(run.position.open, run.entries)[index],
+      code: codes.assign(run.position.open, run.ledger.steps)[index],
       typed: if answer is :done { none } else { typed(answer) },
       by: none,
     }

@@ -45,13 +45,19 @@ pub fn replay(procedure: Procedure, ledger: Ledger) -> Position fails Disagreeme
     }
   }
 
-  // It succeeds just when every step was replayed, and otherwise names the first that wasn't.
+  // It succeeds just when every completed step was replayed, and otherwise names the first that
+  // wasn't.
   spec chosen = versions.choose_sides(procedure, ledger)
   spec ran = machine.run(procedure, ledger, chosen)
   spec is_replayed = ran.history.is_replayed
-  claim succeeds == is_replayed.all(each => each)
+  claim succeeds == every index, step in ledger.steps { step.rank is none or is_replayed[index] }
   claim if fails Disagreement(found) {
-    found.step == ledger.steps[found.index] and is_replayed.find(false) == found.index
+    found.step == ledger.steps[found.index]
+      and not is_replayed[found.index]
+      and found.step.rank is some(rank)
+      and every index, step in ledger.steps {
+        if step.is_before(rank) { is_replayed[index] }
+      }
   }
 
   // No open request or version that the run came to is left out.
@@ -61,8 +67,9 @@ pub fn replay(procedure: Procedure, ledger: Ledger) -> Position fails Disagreeme
 
   sides = versions.choose_sides(procedure, ledger)
   outcome = machine.run(procedure, ledger, sides)
-  if outcome.history.first_misfit() is some(index) {
-    fail explain(index, ledger.steps[index], machine.run(procedure, ledger.before(index), sides))
+  if outcome.history.first_misfit() is some(misfit) {
+    before = machine.run(procedure, ledger.before(misfit.rank), sides)
+    fail explain(misfit.index, ledger.steps[misfit.index], before)
   }
 
   Position {

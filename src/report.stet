@@ -2,11 +2,12 @@
 import time
 import ./codes
 import ./journal { Entry }
+import ./ledger { Step }
 import ./replay { Disagreement, Position }
-import ./requests { Request }
+import ./requests { Answer, Request }
 import ./script { Source }
 
-pub fn agenda(position: Position, entries: [Entry]) -> List<Text> {
+pub fn agenda(position: Position, steps: [Step]) -> List<Text> {
   var lines = List<Text>()
   for name, side in position.versions {
     if side is :old {
@@ -26,7 +27,7 @@ pub fn agenda(position: Position, entries: [Entry]) -> List<Text> {
   }
 
   lines.push("{done} done. Next:")
-  for index, code in codes.assign(position.open, entries) {
+  for index, code in codes.assign(position.open, steps) {
     lines.append(described("  {code}  ", position.open[index].request))
   }
 
@@ -78,24 +79,48 @@ pub fn disagreement(found: Disagreement, source: Source, journal_name: Str) -> L
   ]
 }
 
-pub fn log(entries: [Entry]) -> List<Text> {
-  if entries.is_empty() { return ["Nothing has been done yet."] }
-  List.filled_by(entries.size, index => "{index + 1}. {entry_line(entries[index])}")
+pub fn log(entries: [Entry], steps: [Step]) -> List<Text> {
+  if steps.is_empty() { return ["Nothing has been done yet."] }
+  var corrections = List.filled(steps.size, List<Text>())
+  for entry in entries {
+    number = entry.corrects else continue
+    corrections[number - 1].push("   corrected to {spelled(entry.answer)} ({details_of(entry)})")
+  }
+
+  var lines = List<Text>()
+  for index, step in steps {
+    lines.push("{index + 1}. {entry_line(entries[step.entry])}")
+    lines.append(corrections[index])
+    if step.rank is none { lines.push("   set aside") }
+  }
+
+  lines
 }
 
+// Shows a step as it was first recorded.
 pub fn entry_line(entry: Entry) -> Text {
-  answer: Text = match entry.answer {
+  request = entry.request else panic("a step's entry has its request")
+  "{request.wording} -> {spelled(entry.answer)} ({details_of(entry)})"
+}
+
+fn spelled(answer: Answer) -> Text {
+  match answer {
     :done => "done"
     :text(text) => text
     :number(number) => "{number}"
     :yesno(truth) => if truth { "yes" } else { "no" }
     :list(items) => "[{items.join(", ")}]"
   }
+}
 
+fn details_of(entry: Entry) -> Text {
   var details: List<Text> = ["{time.date(entry.at)}"]
   if entry.by is some(name) { details.push("by {name}") }
-  if not entry.request.place.is_empty() { details.push(place_of(entry.request)) }
-  "{entry.request.wording} -> {answer} ({details.join("; ")})"
+  if entry.request is some(request) and not request.place.is_empty() {
+    details.push(place_of(request))
+  }
+
+  details.join("; ")
 }
 
 fn place_of(request: Request) -> Text { "in {request.place.join(" > ")}" }

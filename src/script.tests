@@ -63,7 +63,7 @@ fn could_trade_answers(source: Str) -> Bool {
     entries.push(Entry { request: open.request, answer, at: Moment.epoch() })
   }
 
-  entries.any(entry => entry.request.occurrence > 1)
+  entries.any(entry => entry.request?.occurrence != 1)
 }
 
 test "two questions are refused just when they could trade answers" {

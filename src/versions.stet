@@ -9,6 +9,8 @@ import ./syntax { Procedure, Statement }
 // that a loop never ends.
 const patience_growth = 4096
 
+const whole_history = Int.max_value()
+
 // A side that the journal records stands. Any other version was added since the last step, and is
 // old if the run has already gone past it, and new if it hasn't.
 pub fn choose_sides(procedure: Procedure, ledger: Ledger) -> Sides {
@@ -51,7 +53,7 @@ pub fn choose_sides(procedure: Procedure, ledger: Ledger) -> Sides {
     // go further too, by chance, so one that makes the whole history fit comes first, and the
     // others are followed in turn.
     switches = try_switches(procedure, ledger, sides, outcome, patience)
-    if switches.first_where(switch => switch.reach == ledger.steps.size) is some(switch) {
+    if switches.first_where(switch => switch.reach == whole_history) is some(switch) {
       sides = copy switch.sides
     } else if switches.any(switch => switch.is_cut_short) {
       patience *= patience_growth
@@ -126,7 +128,5 @@ fn try_switches(
   switches
 }
 
-// Returns how many steps fit, from the journal's start.
-fn reach(outcome: Trace) -> Int {
-  outcome.history.first_misfit() else outcome.history.steps.size
-}
+// Returns the rank up to which the steps fit.
+fn reach(outcome: Trace) -> Int { outcome.history.first_misfit()?.rank else whole_history }
