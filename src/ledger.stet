@@ -65,3 +65,30 @@ fn damage(entry: Size, reason: Str) -> Damage { Damage { line: journal.line_of(e
 pub fn Ledger.before(self, end: Size) -> Ledger {
   Ledger { steps: @steps.filter(step => step.rank is none or step.is_before(end)), sides: @sides }
 }
+
+// Lets a replay come to each step in any order, or not at all.
+pub fn Ledger.unordered(self) -> Ledger {
+  Ledger { steps: @steps.map(step => Step { ..step, rank: none }), sides: @sides }
+}
+
+// Returns the numbers of the completed steps that aren't on the route.
+pub fn Ledger.left_off(self, route: [Size]) -> List<Int> {
+  reached = Set.of(route)
+  var numbers = List<Int>()
+  for index, step in @steps {
+    if step.rank is not none and not reached.has(index) { numbers.push(index + 1) }
+  }
+
+  numbers
+}
+
+// Returns the numbers of the steps that have to go last, for the ranks to be in the route's order.
+pub fn Ledger.moves_for(self, route: [Size]) -> List<Int> {
+  var kept = 0, earliest = 0
+  while kept < route.size and @steps[route[kept]].rank is some(rank) and rank >= earliest {
+    earliest = rank + 1
+    kept += 1
+  }
+
+  route[kept..].map(index => index + 1)
+}

@@ -7,7 +7,7 @@ import ./journal
 import ./refusal { Refusal }
 import ./replay
 import ./report
-import ./runs { Reply, Run }
+import ./runs { Correction, Reply, Run }
 import ./script { Script }
 
 // A journal is only ever added to, and never once a replay has found a disagreement.
@@ -19,14 +19,18 @@ claim before file_changes.Snapshot.replace_if_unchanged(_, _, _, _) {
   replay.replay returned _ and replay.replay never failed
 }
 
-// What's added is the entry for a reply, which was judged against the journal as it now stands.
+// What's added is the entry for a reply or a correction, which was judged against the journal as it
+// now stands.
 claim before file_changes.Snapshot.replace_if_unchanged(seen, _, bytes, _) {
   seen.bytes is some(saved)
     and last runs.resume(_, _, replayed) returned run
     and replayed == saved
-    and last runs.Run.entry_for(judge, _, _) returned entry
-    and identical(judge, run)
-    and bytes == journal.extended(saved, entry)
+    and ((last runs.Run.entry_for(judge, _, _) returned entry
+        and identical(judge, run)
+        and bytes == journal.extended(saved, entry))
+      or (last runs.Run.correction_for(corrector, _, _) returned correction
+        and identical(corrector, run)
+        and bytes == journal.extended(saved, correction)))
 }
 
 // That reply is the one on the command line.
@@ -44,6 +48,14 @@ spec fn is_reply_of(reply: Reply, command: Command) -> Bool {
   }
 }
 
+// So is that correction.
+claim before runs.Run.correction_for(_, correction, _) {
+  any cli.read<Command>(_, _, _, _, _) returned command {
+    command is :correct(_, _, step, typed, options)
+      and correction == Correction { step, typed, by: options.by, may_set_aside: options.anyway }
+  }
+}
+
 // There's no other way to write, except to make a file that doesn't exist.
 claim never uses files except [files.read, io.save_new, file_changes.Snapshot.replace_if_unchanged]
 
@@ -56,14 +68,24 @@ type Command =
   | done(procedure: cli.File, journal: cli.File, code: Text, Signature)
   // record the answer to a question
   | answer(procedure: cli.File, journal: cli.File, code: Text, answer: Text, Signature)
+  // change the answer to a question, by its number in the log
+  | correct(procedure: cli.File, journal: cli.File, step: Int, answer: Text, CorrectOptions)
   | log(journal: cli.File)  // list what has been done
 
 data Signature {
   by: Text?,  // your name, for the log
 }
 
+data CorrectOptions {
+  by: Text?,     // your name, for the log
+  anyway: Bool,  // go ahead even if completed steps would be set aside
+}
+
 Command is cli.Cli
+CorrectOptions is cli.Cli { by as "--by NAME" }
 Signature is cli.Cli { by as "--by NAME" }
+
+type Addition = reply(Reply) | correction(Correction)
 
 fn main() -> u8 {
   command = cli.read<Command>("baton") catch e { return cli.report(e) }
@@ -89,10 +111,14 @@ fn perform(command: Command) {
       show(loaded, runs.resume(loaded, file.text(), io.read(file.path())))
     }
     :done(procedure, file, code, signature) => {
-      record(load(procedure), file, Reply { code, typed: none, by: signature.by })
+      record(load(procedure), file, :reply(Reply { code, typed: none, by: signature.by }))
     }
     :answer(procedure, file, code, typed, signature) => {
-      record(load(procedure), file, Reply { code, typed, by: signature.by })
+      record(load(procedure), file, :reply(Reply { code, typed, by: signature.by }))
+    }
+    :correct(procedure, file, step, typed, options) => {
+      correction = Correction { step, typed, by: options.by, may_set_aside: options.anyway }
+      record(load(procedure), file, :correction(correction))
     }
     :log(file) => {
       (entries, ledger) = runs.read_journal(file.text(), io.read(file.path()))
@@ -110,8 +136,8 @@ fn start(script: Script, file: cli.File) {
   show(script, run)
 }
 
-fn record(script: Script, file: cli.File, reply: Reply) {
-  // Nobody is told that a step is recorded until it is, and it's only recorded once.
+fn record(script: Script, file: cli.File, addition: Addition) {
+  // Nobody is told that a line is recorded until it is, and it's only recorded once.
   claim before print(_) { file_changes.Snapshot.replace_if_unchanged returned _ }
   claim if succeeds { file_changes.Snapshot.replace_if_unchanged returned _ }
   claim before file_changes.Snapshot.replace_if_unchanged(_, _, _, _) {
@@ -121,17 +147,24 @@ fn record(script: Script, file: cli.File, reply: Reply) {
   loop {
     seen = file_changes.snapshot(file.path())
     saved = seen.bytes else fail io.error(file.path(), :missing)
-    entry = runs.resume(script, file.text(), saved).entry_for(reply, Clock.now())
+    before = runs.resume(script, file.text(), saved)
+    entry = match addition {
+      :reply(reply) => before.entry_for(reply, Clock.now())
+      :correction(correction) => before.correction_for(correction, Clock.now())
+    }
+
     extended = journal.extended(saved, entry)
 
-    // If someone else has recorded a step meanwhile, the reply has to be judged again.
+    // If someone else has recorded something meanwhile, this has to be judged again.
     seen.replace_if_unchanged(file.path(), extended) catch io.Error { reason: :changed, .. } {
       continue
     }
 
-    // The step is saved first, so that it stays done whatever is wrong with the steps after it.
-    print(["Recorded: {report.entry_line(entry)}", ""])
-    return show(script, runs.resume(script, file.text(), extended))
+    // The line is saved first, so that it's kept whatever is wrong with the steps after it.
+    print([report.recorded(entry, before.ledger.steps)])
+    after = runs.resume(script, file.text(), extended)
+    print(report.changes(before.ledger.steps, before.position.done, after.position.done) + [""])
+    return show(script, after)
   }
 }
 

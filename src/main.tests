@@ -245,7 +245,14 @@ test "every command refuses a procedure with two alike questions" with scenarios
   with_run(`ask ok: yesno "Close it?"`, () => {
     (code, before) = (code_of("Close it?"), read_file("j"))
     write_file("p", closing)
-    command = each("check p", "start p k", "next p j", "done p j {code}", "answer p j {code} yes")
+    command = each(
+      "check p",
+      "start p k",
+      "next p j",
+      "done p j {code}",
+      "answer p j {code} yes",
+      "correct p j 1 no",
+    )
     expect run_command(command) == refused(
       3,
       "p:4:1: this question and the one at p:2:1 are alike, so they could trade answers. "
@@ -364,5 +371,174 @@ test "a journal's corrections are logged under their steps, and a replay follows
     expect run_command("next p j") == CommandResult { stdout: "Finished after 2 steps.\n" }
     write_file("p", source.replace("Greet", "Thank"))
     expect run_command("next p j").stderr.contains("at step 3.\nj:6 records:\n  do  Greet Zoë\n")
+  })
+}
+
+const handover = """
+  ask chair: text "Who is the new chair?"
+  parallel \{
+    branch binder \{
+      do "Walk \{chair} through the binder"
+      do "Shred the old binder"
+    }
+    branch keys \{ do "Return the keys" }
+  }
+  do "Tell the union about \{chair}"
+  """
+
+// Starts a run and completes some steps, each given as an errand's wording or as "question=answer".
+fn with_steps(source: Str, steps: [Str], scene: fn()) {
+  with_run(source, () => {
+    for step in steps {
+      command = match step.cut('=') {
+        (wording, some(typed)) => "answer p j {code_of(wording)} '{typed}'"
+        (wording, none) => "done p j {code_of(wording)}"
+      }
+
+      expect run_command(command).stdout.starts_with("Recorded: ")
+    }
+
+    scene()
+  })
+}
+
+fn with_handover(scene: fn()) {
+  with_steps(handover, ["chair?=Zeo", "the binder", "the keys", "old binder"], scene)
+}
+
+test "a correction sets steps aside, and correcting it back restores them" with scenarios {
+  warning = """
+    that would set aside 2 steps:
+      2. Walk Zeo through the binder -> done
+      4. Shred the old binder -> done
+    Steps that are set aside can come back, whenever the run makes the same request again.
+    Nothing was recorded. To go ahead, add --anyway.
+    """
+  there = """
+    Corrected: 1. Who is the new chair? -> Zoë (was Zeo)
+    Set aside: 2. Walk Zeo through the binder -> done
+    Set aside: 4. Shred the old binder -> done
+
+    2 steps done. Next:
+      7907c35d  do  Walk Zoë through the binder
+                    (in branch binder)
+
+    """
+  back = """
+    Corrected: 1. Who is the new chair? -> Zeo (was Zoë)
+    Back: 2. Walk Zeo through the binder -> done
+    Back: 4. Shred the old binder -> done
+
+    4 steps done. Next:
+      37a50fe6  do  Tell the union about Zeo
+
+    """
+  with_handover(() => {
+    before = read_file("j") else panic("the run has begun")
+    expect run_command("correct p j 1 Zoë") == refused(1, warning) and read_file("j") == before
+    expect run_command("correct p j 1 Zoë --by Bo --anyway") == CommandResult { stdout: there }
+    expect read_file("j")?.strip_prefix(before)?.count("\n") == 1
+    expect run_command("log j").stdout.contains("to Zoë ({time.date(Clock.now())}; by Bo)\n2. ")
+    expect run_command("correct p j 1 Zeo") == CommandResult { stdout: back }
+    expect not run_command("log j").stdout.contains("set aside")
+
+    write_file("p", handover.replace("Shred", "Burn"))
+    (outcome, saved) = (run_command(each("next p j", "correct p j 1 Al --anyway")), read_file("j"))
+    expect outcome.exit_code == 4 and outcome.stdout == "" and saved?.count("\n") == 7
+    expect outcome.stderr.contains("at step 4.\nj:5 records:")
+  })
+}
+
+test "steps stay done in another order" with scenarios {
+  source = """
+    ask roles: list "Which roles change hands?"
+    for role in roles \{ do "Hand over the \{role}'s binder" }
+    """
+  stdout = """
+    Corrected: 1. Which roles change hands? -> [treasurer, chair, secretary] (was [chair, treasurer])
+
+    3 steps done. Next:
+      03c4b085  do  Hand over the secretary's binder
+                    (in role = "secretary")
+
+    """
+  with_steps(source, ["hands?=chair, treasurer", "chair's binder", "treasurer's binder"], () => {
+    expect run_command("correct p j 1 'treasurer, chair, secretary'") == CommandResult { stdout }
+    expect run_command("correct p j 2 no --anyway")
+      == refused(1, "step 2 is an errand, and only an answer can be corrected")
+
+    // The new order is the one that edits are held to.
+    write_file("p", source.replace("in roles", `in ["chair", "treasurer"]`))
+    expect run_command("next p j").stderr.contains("at step 3.\nj:4 records:")
+  })
+}
+
+test "a correction that's refused leaves the journal alone" with scenarios {
+  (operands, message) = each(
+    ("0 5", "there's no step 0. See `baton log`"),
+    ("3 5", "there's no step 3. See `baton log`"),
+    ("-9223372036854775808 5", "there's no step -9223372036854775808. See `baton log`"),
+    ("2 ten", "the answer has to be a whole number"),
+    ("2 ' +020'", "step 2 already has that answer"),
+  )
+  with_steps(dues, ["ledger", "dues?=10"], () => {
+    expect run_command("correct p j 2 20").exit_code == 0
+    before = read_file("j")
+    expect run_command("correct p j {operands} --anyway") == refused(1, message)
+    expect read_file("j") == before
+  })
+}
+
+test "a correction can free a run that's stuck, and is kept if it leads to a mistake"
+    with scenarios {
+  source = "ask members: number \"How many members are there?\"\n"
+    + `do "Charge each member {120 / members}"`
+  stdout = """
+    Corrected: 1. How many members are there? -> 10 (was 0)
+
+    1 step done. Next:
+      de739286  do  Charge each member 12
+
+    """
+  with_steps(source, ["there?=0"], () => {
+    expect run_command("correct p j 1 10") == CommandResult { stdout }
+    expect run_command("correct p j 1 0") == CommandResult {
+      exit_code: 3,
+      stdout: "Corrected: 1. How many members are there? -> 0 (was 10)\n\nStuck after 1 step.\n",
+      stderr: "baton: p:2:25: this divides by 0\n",
+    }
+
+    expect run_command("next p j").exit_code == 3
+  })
+}
+
+test "an answer can be corrected while it's set aside, but not given again" with scenarios {
+  with_run(`ask lent: yesno "Lent?" if lent { ask keys: number "Keys?" say keys }`, () => {
+    expect run_command("answer p j {code_of("Lent?")} yes").exit_code == 0
+    (code, today) = (code_of("Keys?"), time.date(Clock.now()))
+    expect run_command("answer p j {code} 3").exit_code == 0
+    expect run_command("correct p j 1 no --anyway").exit_code == 0
+    expect run_command("correct p j 2 4").stdout
+      == "Corrected: 2. Keys? -> 4 (was 3)\n\nFinished after 1 step.\n"
+    expect run_command("answer p j {code} 5") == refused(
+      1,
+      "that's already recorded: Keys? -> 3 ({today})\n   corrected to 4 ({today})\n   set aside",
+    )
+    expect run_command("correct p j 1 y").stdout
+      .ends_with("\nBack: 2. Keys? -> 4\n\nNote: 4\n\nFinished after 2 steps.\n")
+  })
+}
+
+test "a correction and another command at once are each judged on what the other left"
+    with scenarios {
+  with_steps(handover, ["chair?=Zeo"], () => {
+    other = each("done p j {code_of("the binder")}", "correct p j 1 Zoë", "correct p j 1 Al")
+    check_concurrent("correct p j 1 Zoë", other, reads: ["log j", "next p j"])
+  })
+}
+
+test "whatever fails, a correction is recorded whole or not at all" with scenarios {
+  with_handover(() => {
+    check_all_or_nothing("correct p j 1 Zoë --anyway", reads: ["log j", "next p j"])
   })
 }

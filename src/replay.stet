@@ -2,7 +2,7 @@
 import ./history { Open }
 import ./journal { Entry, Side }
 import ./ledger { Ledger, Step }
-import ./machine { Fault, Trace }
+import ./machine { Fault, Sides, Trace }
 import ./syntax { Procedure }
 import ./versions
 
@@ -72,6 +72,18 @@ pub fn replay(procedure: Procedure, ledger: Ledger) -> Position fails Disagreeme
     fail explain(misfit.index, ledger.steps[misfit.index], before)
   }
 
+  position_of(outcome)
+}
+
+// Returns where a line that's about to be written leads. That line records the side of every
+// version that the run has reached, so any other is reached through it, and is new.
+pub fn look_ahead(procedure: Procedure, ledger: Ledger) -> Position {
+  claim every name, side in result.versions { side == (ledger.sides.get(name) else Side.new) }
+
+  position_of(machine.run(procedure, ledger, Sides { chosen: ledger.sides }))
+}
+
+fn position_of(take outcome: Trace) -> Position {
   Position {
     done: outcome.route,
     open: outcome.history.open,

@@ -5,6 +5,7 @@ import ./journal { Entry }
 import ./ledger { Step }
 import ./replay { Disagreement, Position }
 import ./requests { Answer, Request }
+import ./routes
 import ./script { Source }
 
 pub fn agenda(position: Position, steps: [Step]) -> List<Text> {
@@ -81,24 +82,65 @@ pub fn disagreement(found: Disagreement, source: Source, journal_name: Str) -> L
 
 pub fn log(entries: [Entry], steps: [Step]) -> List<Text> {
   if steps.is_empty() { return ["Nothing has been done yet."] }
-  var corrections = List.filled(steps.size, List<Text>())
+  var corrections = List.filled(steps.size, List<Entry>())
   for entry in entries {
-    number = entry.corrects else continue
-    corrections[number - 1].push("   corrected to {spelled(entry.answer)} ({details_of(entry)})")
+    if entry.corrects is some(number) { corrections[number - 1].push(entry) }
   }
 
   var lines = List<Text>()
   for index, step in steps {
     lines.push("{index + 1}. {entry_line(entries[step.entry])}")
-    lines.append(corrections[index])
-    if step.rank is none { lines.push("   set aside") }
+    lines.append(lines_under(step, corrections[index]))
   }
 
   lines
 }
 
+pub fn already_recorded(entries: [Entry], steps: [Step], index: Size) -> List<Text> {
+  corrections = entries.filter(entry => entry.corrects == index + 1)
+  var lines: List<Text> = ["that's already recorded: {entry_line(entries[steps[index].entry])}"]
+  lines + lines_under(steps[index], corrections)
+}
+
+fn lines_under(step: Step, corrections: [Entry]) -> List<Text> {
+  var lines =
+    corrections.map(entry => "   corrected to {spelled(entry.answer)} ({details_of(entry)})")
+  if step.rank is none { lines.push("   set aside") }
+  lines
+}
+
+// Confirms the entry that's been added after these steps.
+pub fn recorded(entry: Entry, steps: [Step]) -> Text {
+  number = entry.corrects else return "Recorded: {entry_line(entry)}"
+  (step, answer) = (steps[number - 1], entry.answer)
+  "Corrected: {number}. {step.request.wording} -> {spelled(answer)} (was {spelled(step.answer)})"
+}
+
+// Says which steps went and which came back, between two routes. A step that was just recorded
+// isn't among `steps`, and did neither.
+pub fn changes(steps: [Step], before: [Size], after: [Size]) -> List<Text> {
+  listed("Set aside: ", steps, routes.only_in(before, after))
+    + listed("Back: ", steps, routes.only_in(after, before).filter(index => index < steps.size))
+}
+
+pub fn would_set_aside(steps: [Step], indexes: [Size]) -> List<Text> {
+  var lines: List<Text> = ["that would set aside {indexes.size.with_noun("step", "steps")}:"]
+  lines.append(listed("  ", steps, indexes))
+  lines.push(
+    "Steps that are set aside can come back, whenever the run makes the same request again."
+  )
+  lines.push("Nothing was recorded. To go ahead, add --anyway.")
+  lines
+}
+
+fn listed(margin: Str, steps: [Step], indexes: [Size]) -> List<Text> {
+  indexes.map(index => {
+    "{margin}{index + 1}. {steps[index].request.wording} -> {spelled(steps[index].answer)}"
+  })
+}
+
 // Shows a step as it was first recorded.
-pub fn entry_line(entry: Entry) -> Text {
+fn entry_line(entry: Entry) -> Text {
   request = entry.request else panic("a step's entry has its request")
   "{request.wording} -> {spelled(entry.answer)} ({details_of(entry)})"
 }

@@ -17,6 +17,12 @@ pub fn interleaved(routes: [List<Size>]) -> List<Size> {
   turns.map(turn => turn.1)
 }
 
+// Returns the steps that only the first route has, by number.
+pub fn only_in(route: [Size], other: [Size]) -> List<Size> {
+  others = Set.of(other)
+  route.filter(index => not others.has(index)).sorted()
+}
+
 test "branches are merged in the journal's order, as far as their own allows" {
   expect interleaved([]).is_empty()
   expect interleaved([[1, 3], [0, 2, 4]]) == [0, 1, 2, 3, 4]

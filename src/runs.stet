@@ -5,10 +5,13 @@ import ./ledger { Ledger }
 import ./refusal { Refusal }
 import ./replay { Position }
 import ./report
-import ./requests { Answer, Request }
+import ./requests { Answer, Kind, Request }
+import ./routes
 import ./script { Script }
+import ./syntax { Procedure }
 
 pub type Run {
+  procedure: Procedure,
   pub readonly entries: List<Entry>,
   pub readonly ledger: Ledger,
   pub readonly position: Position,
@@ -18,6 +21,9 @@ pub type Run {
 
 // What a person reports. `typed` is none if they say that an errand is done.
 pub data Reply { code: Text, typed: Text?, by: Text? }
+
+// `step` is a question's number in the log.
+pub data Correction { step: Int, typed: Text, by: Text?, may_set_aside: Bool }
 
 pub fn read_journal(journal_name: Str, saved: [u8]) -> (List<Entry>, Ledger) fails Refusal {
   {
@@ -43,7 +49,7 @@ pub fn resume(script: Script, journal_name: Str, saved: [u8]) -> Run fails Refus
     }
   }
 
-  Run { entries, ledger: recorded, position }
+  Run { procedure: script.procedure, entries, ledger: recorded, position }
 }
 
 pub fn Run.entry_for(self, reply: Reply, now: Moment) -> Entry fails Refusal {
@@ -98,8 +104,9 @@ pub fn Run.entry_for(self, reply: Reply, now: Moment) -> Entry fails Refusal {
 }
 
 fn Run.open_request(self, code: Str) -> Request {
-  if @ledger.steps.first_where(step => codes.names(code, step.request)) is some(step) {
-    fail Refusal(:bad_reply, "that's already recorded: {report.entry_line(@entries[step.entry])}")
+  if @ledger.steps.find_where(step => codes.names(code, step.request)) is some(index) {
+    lines = report.already_recorded(@entries, @ledger.steps, index)
+    fail Refusal { reason: :bad_reply, lines }
   }
 
   match @position.open.filter(open => codes.names(code, open.request)) {
@@ -114,7 +121,66 @@ fn read_answer(request: Request, reply: Reply) -> Answer {
     (none, none) => :done
     (none, some(_)) => fail Refusal(:bad_reply, "that's an errand, so use `baton done`")
     (some(_), none) => fail Refusal(:bad_reply, "that's a question, so use `baton answer`")
-    (some(question), some(typed)) => question.kind.read(typed)
-      else fail Refusal(:bad_reply, "the answer has to be {question.kind.described()}")
+    (some(question), some(typed)) => read_typed(question.kind, typed)
   }
+}
+
+fn read_typed(kind: Kind, typed: Str) -> Answer {
+  kind.read(typed) else fail Refusal(:bad_reply, "the answer has to be {kind.described()}")
+}
+
+pub fn Run.correction_for(self, correction: Correction, now: Moment) -> Entry fails Refusal {
+  // It's only accepted for a question in the log and another answer that suits it, and with
+  // --anyway it always is.
+  spec is_sound = @ledger.steps.get(correction.step - 1) is some(step)
+    and step.request.question is some(question)
+    and question.kind.read(correction.typed) is some(answer)
+    and answer != step.answer
+  claim if succeeds { is_sound } else { not is_sound or not correction.may_set_aside }
+
+  // The entry holds the correction itself.
+  claim if succeeds {
+    result.request is none
+      and result.corrects == correction.step
+      and result.by == correction.by
+      and result.at == now
+      and @ledger.steps[correction.step - 1].request.question is some(question)
+      and question.kind.read(correction.typed) == result.answer
+  }
+
+  answer = @corrected_answer(correction)
+  versions = @position.unrecorded_sides(@entries)
+  var entry = Entry { corrects: correction.step, answer, at: now, by: correction.by, versions }
+  ahead = replay.look_ahead(@procedure, @ledger_with(entry).unordered())
+  lost = routes.only_in(@position.done, ahead.done)
+  if not lost.is_empty() and not correction.may_set_aside {
+    fail Refusal { reason: :bad_reply, lines: report.would_set_aside(@ledger.steps, lost) }
+  }
+
+  // If these weren't recorded, the steps that follow them would make them old.
+  for name, side in ahead.unrecorded_sides(@entries) { entry.versions[name] = side }
+  entry.set_aside = @ledger.left_off(ahead.done)
+  entry.order = @ledger.moves_for(ahead.done)
+  entry
+}
+
+fn Run.corrected_answer(self, correction: Correction) -> Answer {
+  number = correction.step
+  if not (1 <= number <= @ledger.steps.size) {
+    fail Refusal(:bad_reply, "there's no step {number}. See `baton log`")
+  }
+
+  step = @ledger.steps[number - 1]
+  question = step.request.question
+    else fail Refusal(:bad_reply, "step {number} is an errand, and only an answer can be corrected")
+  answer = read_typed(question.kind, correction.typed)
+  if answer == step.answer {
+    fail Refusal(:bad_reply, "step {number} already has that answer")
+  }
+
+  answer
+}
+
+fn Run.ledger_with(self, entry: Entry) -> Ledger {
+  ledger.read(@entries + [entry]) catch _ { panic("a new entry fits the steps before it") }
 }
