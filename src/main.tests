@@ -512,6 +512,33 @@ test "a correction can free a run that's stuck, and is kept if it leads to a mis
   })
 }
 
+test "a step waits behind a new one, and comes back when that's done" with scenarios {
+  source = """
+    ask paid: yesno "Have the dues been paid?"
+    if paid \{ } else \{
+      version email \{ do "Email a reminder" } else \{ }
+    }
+    ask keys: number "How many keys came back?"
+    do "Give the porter \{keys} keys"
+    """
+  stdout = """
+    Corrected: 1. Have the dues been paid? -> no (was yes)
+    Set aside: 2. How many keys came back? -> 3
+
+    1 step done. Next:
+      0cf773bf  do  Email a reminder
+
+    """
+  with_steps(source, ["paid?=yes", "back?=3"], () => {
+    expect run_command("correct p j 1 N --anyway") == CommandResult { stdout }
+    expect run_command("done p j 0cf773bf").stdout.starts_with(
+      "Recorded: Email a reminder -> done ({time.date(Clock.now())})\n"
+        + "Back: 2. How many keys came back? -> 3\n\n3 steps done. Next:\n"
+    )
+    expect not run_command("log j").stdout.contains("set aside")
+  })
+}
+
 test "an answer can be corrected while it's set aside, but not given again" with scenarios {
   with_run(`ask lent: yesno "Lent?" if lent { ask keys: number "Keys?" say keys }`, () => {
     expect run_command("answer p j {code_of("Lent?")} yes").exit_code == 0

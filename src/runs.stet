@@ -85,7 +85,8 @@ pub fn Run.entry_for(self, reply: Reply, now: Moment) -> Entry fails Refusal {
     result.request is some(request) and request.accepts(result.answer)
   }
 
-  // With the new entry, the journal records each side that the run has reached, and no other.
+  // With the new entry, the journal records each side that the run has reached. Any other that it
+  // records is new, and only if the reply brings steps back.
   claim if succeeds {
     every name, side in @position.versions {
       journal.records(@entries, name, side) or result.versions.get(name) == side
@@ -93,14 +94,35 @@ pub fn Run.entry_for(self, reply: Reply, now: Moment) -> Entry fails Refusal {
   }
 
   claim if succeeds {
-    every name, side in result.versions { @position.versions.get(name) == side }
+    every name, side in result.versions {
+      @position.versions.get(name) == side
+        or (side is :new and not @position.versions.has(name) and not result.order.is_empty())
+    }
   }
 
   claim if succeeds { journal.is_one_sided(@entries + [result]) }
 
   request = @open_request(reply.code)
   versions = @position.unrecorded_sides(@entries)
-  Entry { request, answer: read_answer(request, reply), at: now, by: reply.by, versions }
+  var entry = Entry {
+    request,
+    answer: read_answer(request, reply),
+    at: now,
+    by: reply.by,
+    versions,
+  }
+
+  if @ledger.steps.all(step => step.rank is not none) { return entry }
+
+  // Steps may come back through this reply, or may have through an edit since the last line.
+  longer = @ledger_with(entry)
+  ahead = replay.look_ahead(@procedure, longer)
+  if ahead.done.any(index => longer.steps[index].rank is none) {
+    entry.order = longer.moves_for(ahead.done)
+    if ahead.done.size > @position.done.size + 1 { @add_sides(edit entry, ahead) }
+  }
+
+  entry
 }
 
 fn Run.open_request(self, code: Str) -> Request {
@@ -157,8 +179,7 @@ pub fn Run.correction_for(self, correction: Correction, now: Moment) -> Entry fa
     fail Refusal { reason: :bad_reply, lines: report.would_set_aside(@ledger.steps, lost) }
   }
 
-  // If these weren't recorded, the steps that follow them would make them old.
-  for name, side in ahead.unrecorded_sides(@entries) { entry.versions[name] = side }
+  @add_sides(edit entry, ahead)
   entry.set_aside = @ledger.left_off(ahead.done)
   entry.order = @ledger.moves_for(ahead.done)
   entry
@@ -179,6 +200,12 @@ fn Run.corrected_answer(self, correction: Correction) -> Answer {
   }
 
   answer
+}
+
+// Records the versions that are first reached through an entry. Otherwise the completed steps that
+// follow them would make them old.
+fn Run.add_sides(self, edit entry: Entry, ahead: Position) {
+  for name, side in ahead.unrecorded_sides(@entries) { entry.versions[name] = side }
 }
 
 fn Run.ledger_with(self, entry: Entry) -> Ledger {

@@ -1,0 +1,120 @@
+// Tests how corrections, replies and edits bear on each other, through the journal's bytes.
+
+type Desk { source: Text, saved: List<u8> = journal.new(Moment.epoch()) }
+
+fn Desk.new(source: Str, steps: [Str]) -> Desk {
+  var desk = Desk { source }
+  for step in steps { desk.complete(step) }
+  desk
+}
+
+fn Desk.run(self) -> Run { resume(Script("p", @source), "j", @saved) }
+
+// The step is an errand's wording, or "question=answer".
+fn Desk.complete(edit self, step: Str) {
+  (wording, typed) = step.cut('=')
+  run = @run()
+  open =
+    run.position.open.first_where(each => each.request.wording == wording) else panic("not open")
+  reply = Reply { code: open.request.fingerprint(), typed, by: none }
+  @saved = journal.extended(@saved, run.entry_for(reply, Moment.epoch()))
+}
+
+fn Desk.correct(edit self, step: Int, typed: Str, may_set_aside: Bool = true) {
+  correction = Correction { step, typed, by: none, may_set_aside }
+  @saved = journal.extended(@saved, @run().correction_for(correction, Moment.epoch()))
+}
+
+// Gives the numbers of the steps that are done, in order, and then what's open. Or else it names
+// the step that disagrees.
+fn Desk.state(self) -> Text {
+  (_, recorded) = read_journal("j", @saved)
+  position = replay.replay(
+    Script("p", @source).procedure,
+    recorded,
+  ) catch replay.Disagreement(found) {
+    return "step {found.index + 1} disagrees"
+  }
+
+  open = position.open.map(each => each.request.wording)
+  "{position.done.map(index => index + 1)} {open.join("; ")}".trim()
+}
+
+fn Desk.state_under(self, source: Str) -> Text { Desk { ..self, source }.state() }
+
+const gated = `ask ok: yesno "Ok?" if not ok { do "new" } `
+
+test "steps that a reply brings back are held to their wording and order at once" {
+  var desk = Desk(gated + `do "a" do "b"`, ["Ok?=yes", "a", "b"])
+  desk.correct(1, "no")
+  expect desk.state_under(gated + `do "b" do "c"`) == "[1] new"
+  desk.complete("new")
+  expect desk.state() == "[1, 4, 2, 3]"
+  expect desk.state_under(gated + `do "a" do "B"`) == "step 3 disagrees"
+  expect desk.state_under(gated + `do "b" do "a"`) == "step 2 disagrees"
+  expect desk.state_under(`ask ok: yesno "Ok?" do "a" do "b" do "new"`) == "step 4 disagrees"
+}
+
+test "one that an edit brings back is only held to them once a line is written" {
+  asking = `ask ok: yesno "Ok?" ask n: number "N?" `
+  var desk = Desk(asking + `if ok { do "a" } do "b" do "c"`, ["Ok?=yes", "N?=1", "a", "b"])
+  desk.correct(1, "no")
+  (steps, state) = each((`do "a" do "b" `, "[1, 2, 3, 4]"), (`do "b" do "a" `, "[1, 2, 4, 3]"))
+  desk.source = asking + steps + `do "c"`
+  expect desk.state() == "{state} c"
+  expect desk.state_under(asking + `do "b" do "c"`) == "[1, 2, 4] c"
+
+  if each(true, false) { desk.complete("c") } else { desk.correct(2, "2", may_set_aside: false) }
+  expect desk.state().starts_with(state.trim_suffix("]"))
+  expect desk.state_under(asking + `do "b" do "c"`) == "step 3 disagrees"
+}
+
+test "a correction needs --anyway to take away a step that an edit brought back" {
+  var desk = Desk(`ask x: text "X?" do "{x}"`, ["X?=a", "a"])
+  desk.correct(1, "b")
+  desk.source = `ask x: text "X?" if x == "b" { do "a" }`
+  expect desk.correct(1, "c", may_set_aside: false) fails Refusal { reason: :bad_reply, .. }
+}
+
+test "steps that only counting tells apart are matched by counting" {
+  source = `repeat { do "Call" ask ok: yesno "Ok?" } until ok do "End"`
+  var desk = Desk(source, ["Call", "Ok?=no", "Call", "Ok?=yes", "End"])
+  desk.correct(2, "yes")
+  expect desk.state() == "[1, 2, 5]"
+  desk.correct(4, "no")
+  desk.correct(2, "no")
+  expect desk.state() == "[1, 2, 3, 4] Call"
+}
+
+test "a long loop whose steps come back isn't taken for one that never ends" {
+  var desk = Desk(gated + `repeat { ask more: yesno "More?" } until not more`, ["Ok?=yes"])
+  for _ in 0..140 { desk.complete("More?=yes") }
+  desk.correct(1, "no")
+  desk.complete("new")
+  expect desk.run().position.done.size == 142 and desk.state().ends_with("More?")
+}
+
+const fees = `version v { fee = 20 } else { fee = 10 } do "a" do "Pay {fee}"`
+
+test "a correction keeps a side that the run had reached, even if no line had recorded it" {
+  var desk = Desk(gated + `do "a"`, ["Ok?=yes", "a"])
+  desk.source = gated + fees
+  desk.correct(1, "no")
+  if each(true, false) { desk.complete("new") } else { desk.correct(1, "yes") }
+  expect desk.state().ends_with("Pay 10")
+}
+
+test "a version that's first reached with steps that come back stays new" {
+  var desk = Desk(gated + `do "a"`, ["Ok?=yes", "a"])
+  desk.correct(1, "no")
+  desk.source = gated + fees
+  if each(true, false) { desk.complete("new") } else { desk.correct(1, "yes") }
+  expect desk.state().ends_with("Pay 20")
+}
+
+test "so does one that a correction puts before steps that stay done" {
+  source = `ask ok: yesno "Ok?" fee = 0 if ok { ` + fees.replace(` do "a"`, ` } do "a"`)
+  var desk = Desk(source, ["Ok?=no", "a"])
+  desk.correct(1, "yes", may_set_aside: false)
+  expect desk.state() == "[1, 2] Pay 20"
+}
