@@ -32,7 +32,8 @@
   after a step of their own, reporting takes 100 times as long.
 - After a correction, steps keep the order of their numbers wherever the procedure allows it. The first
   disagreement is the first in that order, so it needn't have the lowest number.
-- An edit can bring a step back between two that are done, and that's no disagreement.
+- An edit can bring a step back between two that are done, and that's no disagreement. Versions'
+  sides are chosen without the steps that are set aside, unless the rest only fit with such a step.
 - A STEP that isn't a whole number is a bad command line. A disagreement comes before any other refusal.
 - The lines under a step in the log are indented by three spaces, however long its number is.
 - Sameness is strict, as the owner has settled. Even mending a typo in a completed step needs a version.

@@ -66,6 +66,12 @@ pub fn Ledger.before(self, end: Size) -> Ledger {
   Ledger { steps: @steps.filter(step => step.rank is none or step.is_before(end)), sides: @sides }
 }
 
+pub fn Ledger.has_set_aside(self) -> Bool { @steps.any(step => step.rank is none) }
+
+pub fn Ledger.without_set_aside(self) -> Ledger {
+  Ledger { steps: @steps.filter(step => step.rank is not none), sides: @sides }
+}
+
 // Lets a replay come to each step in any order, or not at all.
 pub fn Ledger.unordered(self) -> Ledger {
   Ledger { steps: @steps.map(step => Step { ..step, rank: none }), sides: @sides }

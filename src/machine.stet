@@ -22,7 +22,7 @@ pub data Trace {
   faults: List<Fault>,
   notes: List<Text>,         // What the procedure has said that no completed step follows.
   reached: Map<Text, Side>,  // The versions that the run came to.
-  passed: Set<Text>,         // Those that a completed step follows.
+  passed: Set<Text>,         // Those that a completed step follows, unless it's set aside.
   is_cut_short: Bool,        // A loop was stopped for want of patience.
 }
 
@@ -44,7 +44,8 @@ type Machine {
   is_cut_short: Bool = false,
   reached: Map<Text, Side> = Map(),
   passed: Set<Text> = Set(),
-  trail: List<Mark> = [],  // What led to this point, and has no completed step after it.
+  notes: List<Text> = [],  // What was said on the way to this point, and has no step after it.
+  trail: List<Text> = [],  // The versions on the way here that aren't passed yet.
   marked: Map<Text, Size> = Map(),  // Where each version was last put on the trail.
   occurrences: Map<Request, Int> = Map(),  // The key is a request's first occurrence.
   place: List<Text> = [],
@@ -53,12 +54,10 @@ type Machine {
   overflows: Int = 0,           // How often calls have been nested too deeply.
 }
   claim every name, side in @reached { side == @sides.of(name) }
-  claim @passed.is_empty() or not @history.steps.is_empty()
+  claim @passed.is_empty() or @history.steps.any(step => step.rank is not none)
   claim every method {
     every name, _ in old @reached { @reached.has(name) }
   }
-
-type Mark = note(Text) | version(Text)
 
 // What the parallel branches that have run so far leave for the steps after them.
 type Fork {
@@ -68,7 +67,8 @@ type Fork {
   budget: Budget,
   share: Int,
   routes: List<List<Size>> = [],  // One for each branch that has come to a completed step.
-  trail: List<Mark> = [],
+  notes: List<Text> = [],
+  trail: List<Text> = [],
   is_waiting: Bool = false,
 }
 
@@ -91,7 +91,7 @@ const rounds_between_checks = 64
 pub fn run(procedure: Procedure, ledger: Ledger, sides: Sides, patience: Int? = none) -> Trace {
   claim result.history.steps == ledger.steps
   claim every name, side in result.reached { side == sides.of(name) }
-  claim if ledger.steps.is_empty() { result.passed.is_empty() }
+  claim if ledger.steps.all(step => step.rank is none) { result.passed.is_empty() }
 
   var machine = Machine {
     procedure,
@@ -109,7 +109,7 @@ pub fn run(procedure: Procedure, ledger: Ledger, sides: Sides, patience: Int? = 
     history: machine.history,
     route: machine.route,
     faults: machine.faults,
-    notes: machine.trail.filter_map(note_of),
+    notes: machine.notes,
     reached: machine.reached,
     passed: machine.passed,
     is_cut_short: machine.is_cut_short,
@@ -128,10 +128,6 @@ fn last_steps_in(steps: [Step]) -> Map<List<Text>, Size> {
   }
 
   last_steps
-}
-
-fn note_of(mark: Mark) -> Text? {
-  if mark is :note(note) { note } else { none }
 }
 
 // Runs statements until they end, wait or go wrong, and returns whether they ended.
@@ -209,7 +205,7 @@ fn Machine.run_statement(edit self, statement: Statement, edit names: Names) {
     :say(message) => {
       note = @show(message, names)
       @budget.spend(work.of_printing(note), statement.at)
-      @trail.push(:note(note))
+      @notes.push(note)
     }
     :set(name, value) => names[name] = @evaluate(value, names)
     :choose(arms, otherwise) => {
@@ -252,14 +248,9 @@ fn Machine.run_statement(edit self, statement: Statement, edit names: Names) {
 // A version costs no work, so that declaring an edit can't take a run over the limit. So a loop
 // mustn't add it to the trail in every round.
 fn Machine.mark_version(edit self, name: Str) {
-  if @marked.get(name) is some(index)
-      and @trail.get(index) is some(:version(last))
-      and last == name {
-    return
-  }
-
+  if @marked.get(name) is some(index) and @trail.get(index) == name { return }
   @marked[name] = @trail.size
-  @trail.push(:version(name))
+  @trail.push(name)
 }
 
 fn Machine.run_while(edit self, condition: Expression, body: [Statement], edit names: Names) {
@@ -340,7 +331,7 @@ fn Machine.run_branch(
   at: Size,
   edit names: Names,
 ) {
-  (depth, steps, inherited) = (@place.size, @route.size, @trail.size)
+  (depth, steps, notes, versions) = (@place.size, @route.size, @notes.size, @trail.size)
   @place.push(label)
 
   // Other branches never stop one that has a completed step, or the journal would stop fitting.
@@ -365,8 +356,10 @@ fn Machine.run_branch(
     fork.budget.add_branch(@budget)
   }
 
-  // This branch's own marks are set aside, since a step in another branch doesn't follow them.
-  fork.trail.append(@trail.split_off(if has_advanced { 0 } else { inherited }))
+  // This branch's own notes and versions are held back, since a step in another doesn't follow
+  // them.
+  fork.notes.append(@notes.split_off(if has_advanced { 0 } else { notes }))
+  fork.trail.append(@trail.split_off(if @earliest > fork.start { 0 } else { versions }))
 }
 
 // An endless recursion through a `parallel` would reach the depth limit once for each path through
@@ -379,6 +372,7 @@ fn Machine.join(edit self, take fork: Fork) {
   @earliest = fork.end
   @budget = if fork.routes.is_empty() { fork.budget } else { Budget() }
   @route.append(routes.interleaved(fork.routes))
+  @notes.append(fork.notes)
   @trail.append(fork.trail)
   if fork.is_waiting { fail Waiting {} }
 }
@@ -435,11 +429,12 @@ fn Machine.request(
   @occurrences[first] = occurrence
 
   found = @history.meet(Request { ..first, occurrence }, at, @earliest) else fail Waiting {}
-  if @history.steps[found.index].rank is some(rank) { @earliest = rank + 1 }
   @route.push(found.index)
   @budget = Budget()
-  while @trail.pop() is some(mark) {
-    if mark is :version(name) { @passed.add(name) }
+  @notes.clear()
+  if @history.steps[found.index].rank is some(rank) {
+    @earliest = rank + 1
+    while @trail.pop() is some(name) { @passed.add(name) }
   }
 
   found.answer

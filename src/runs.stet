@@ -112,7 +112,7 @@ pub fn Run.entry_for(self, reply: Reply, now: Moment) -> Entry fails Refusal {
     versions,
   }
 
-  if @ledger.steps.all(step => step.rank is not none) { return entry }
+  if not @ledger.has_set_aside() { return entry }
 
   // Steps may come back through this reply, or may have through an edit since the last line.
   longer = @ledger_with(entry)

@@ -118,3 +118,26 @@ test "so does one that a correction puts before steps that stay done" {
   desk.correct(1, "yes", may_set_aside: false)
   expect desk.state() == "[1, 2] Pay 20"
 }
+
+const asked = `ask ok: yesno "Ok?" `
+
+test "a step that's set aside doesn't hold a version on its old side" {
+  var desk = Desk(asked + `if ok { do "a" } do "b"`, ["Ok?=yes", "a", "b"])
+  desk.correct(1, "no")
+  expect desk.state_under(asked + `do "b" version v { do "new" } else { do "a" }`) == "[1, 3] new"
+  expect desk.state_under(asked + `do "b" ` + fees) == "[1, 3, 2] Pay 20"
+  expect desk.state_under(asked + `version v { } else { do "a" } do "b"`) == "[1, 3]"
+}
+
+test "nor when an edit has brought another back between completed ones" {
+  var desk = Desk(asked + `if ok { do "z" do "a" } do "b"`, ["Ok?=yes", "z", "a", "b"])
+  desk.correct(1, "no")
+  expect desk.state_under(asked + `do "z" do "b" ` + fees) == "[1, 2, 4, 3] Pay 20"
+}
+
+test "but a completed step does, even beyond or beside one that comes back" {
+  steps = each(`do "a" do "b"`, `parallel { branch x { do "a" } branch y { do "b" } }`)
+  var desk = Desk(asked + steps.replace(`do "a"`, `if ok { do "a" }`), ["Ok?=yes", "a", "b"])
+  desk.correct(1, "no")
+  expect desk.state_under(asked + fees.replace(`do "a"`, steps)) == "[1, 2, 3] Pay 10"
+}

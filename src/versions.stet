@@ -16,8 +16,10 @@ const whole_history = Int.max_value()
 pub fn choose_sides(procedure: Procedure, ledger: Ledger) -> Sides {
   claim every name, side in ledger.sides { result.chosen.get(name) == side }
 
-  // A run with nothing done takes every new side.
-  claim if ledger.steps.is_empty() { result.chosen == ledger.sides and result.otherwise is :new }
+  // A run with nothing done takes every new side that it can, whatever is set aside.
+  claim if ledger.steps.all(step => step.rank is none) {
+    result.chosen == ledger.sides and result.otherwise is :new
+  }
 
   // With nothing to choose, trying sides would only double the time that a runaway takes to report.
   recorded = ledger.sides
@@ -26,9 +28,26 @@ pub fn choose_sides(procedure: Procedure, ledger: Ledger) -> Sides {
     return Sides { chosen: recorded }
   }
 
+  // Steps that are set aside have no say, unless the completed ones only fit with some in between.
+  if ledger.has_set_aside() {
+    found = search(procedure, ledger.without_set_aside())
+    if found.fits { return found.sides }
+  }
+
+  search(procedure, ledger).sides
+}
+
+data Found { sides: Sides, fits: Bool }
+
+fn search(procedure: Procedure, ledger: Ledger) -> Found {
+  claim every name, side in ledger.sides { result.sides.chosen.get(name) == side }
+  claim if ledger.steps.is_empty() {
+    result.fits and result.sides.chosen == ledger.sides and result.sides.otherwise is :new
+  }
+
   // A side that the run hasn't gone through may never end. So idle loops get more rounds only while
   // there are steps that they might lead to.
-  var sides = Sides { chosen: recorded, otherwise: :old }, patience = 1
+  var sides = Sides { chosen: ledger.sides, otherwise: :old }, patience = 1
   var leads = Leads {}
   loop {
     invariant every name, side in ledger.sides { sides.chosen.get(name) == side }
@@ -40,7 +59,7 @@ pub fn choose_sides(procedure: Procedure, ledger: Ledger) -> Sides {
     if outcome.history.first_misfit() is none {
       // No step follows the other versions, so making them new can't change what fits.
       for name in outcome.passed { sides.chosen[name] = sides.of(name) }
-      return Sides { ..sides, otherwise: :new }
+      return Found { sides: Sides { ..sides, otherwise: :new }, fits: true }
     }
 
     if outcome.is_cut_short {
@@ -61,7 +80,11 @@ pub fn choose_sides(procedure: Procedure, ledger: Ledger) -> Sides {
       leads.add(switches.filter(switch => switch.reach > reach(outcome)))
 
       // If every lead comes to a dead end, the disagreement is where the furthest one stopped.
-      lead = leads.next() else return leads.found.max_by(each => each.reach)?.sides else sides
+      lead = leads.next() else {
+        furthest = leads.found.max_by(each => each.reach)?.sides else sides
+        return Found { sides: furthest, fits: false }
+      }
+
       sides = copy lead.sides
     }
   }
