@@ -1,6 +1,11 @@
 # Notes
 
 ## Open questions
+- **How long should a correction look for steps in branches that run away?** Rule 8 wants every branch
+  with a recorded step let off the shared limit, but with thousands of runaways that would break rule 7.
+  So it's done until five runaways' worth of work has found nothing. After that, a step whose branch
+  needs more than its equal part is set aside. Rule 8 can only fail in a run that was already stopped
+  by the shared limit, or had five such runaways, before the first correction.
 - **Should `done`, `answer` and `correct` print "Back:" for a step that an edit brought back?** They
   don't, since it was already counted as done. So a correction that takes it away again needs `--anyway`.
 - **Should the log know that an edit has brought a step back?** It can't, since it doesn't read the
@@ -34,6 +39,7 @@
   disagreement is the first in that order, so it needn't have the lowest number.
 - An edit can bring a step back between two that are done, and that's no disagreement. Versions'
   sides are chosen without the steps that are set aside, unless the rest only fit with such a step.
+- A step that's set aside doesn't leave its branch out of the shared limit, unless it comes back.
 - A STEP that isn't a whole number is a bad command line. A disagreement comes before any other refusal.
 - The lines under a step in the log are indented by three spaces, however long its number is.
 - Sameness is strict, as the owner has settled. Even mending a typo in a completed step needs a version.

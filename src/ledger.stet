@@ -72,9 +72,11 @@ pub fn Ledger.without_set_aside(self) -> Ledger {
   Ledger { steps: @steps.filter(step => step.rank is not none), sides: @sides }
 }
 
-// Lets a replay come to each step in any order, or not at all.
-pub fn Ledger.unordered(self) -> Ledger {
-  Ledger { steps: @steps.map(step => Step { ..step, rank: none }), sides: @sides }
+// Counts just the route's steps as completed, and in its order.
+pub fn Ledger.following(self, route: [Size]) -> Ledger {
+  var steps = @steps.map(step => Step { ..step, rank: none })
+  for rank, index in route { steps[index].rank = rank }
+  Ledger { steps, sides: @sides }
 }
 
 // Returns the numbers of the completed steps that aren't on the route.

@@ -39,6 +39,8 @@ type Machine {
   patience: Int?,
   budget: Budget,
   last_steps: Map<List<Text>, Size>,  // The rank of the last step that's anywhere in each place.
+  hopes: Set<List<Text>>,             // The places that are searched for a step that's set aside.
+  in_vain: Int = 0,                   // The work of the branches where that search found none.
   crowded_out: Set<Mistake> = Set(),
   has_guessed: Bool = false,  // The run has come to a version whose side isn't recorded.
   is_cut_short: Bool = false,
@@ -88,7 +90,16 @@ const rounds_between_checks = 64
 
 // A side that's only a guess may never end. So with `patience`, once the run has made a guess, a
 // loop that goes more rounds than that without a step stops its branch, as if it were waiting.
-pub fn run(procedure: Procedure, ledger: Ledger, sides: Sides, patience: Int? = none) -> Trace {
+//
+// With `is_hopeful`, a branch is let off the shared limit for a step that's set aside, as it will
+// be if that step comes back.
+pub fn run(
+  procedure: Procedure,
+  ledger: Ledger,
+  sides: Sides,
+  patience: Int? = none,
+  is_hopeful: Bool = false,
+) -> Trace {
   claim result.history.steps == ledger.steps
   claim every name, side in result.reached { side == sides.of(name) }
   claim if ledger.steps.all(step => step.rank is none) { result.passed.is_empty() }
@@ -101,6 +112,7 @@ pub fn run(procedure: Procedure, ledger: Ledger, sides: Sides, patience: Int? = 
     patience,
     budget: Budget(),
     last_steps: last_steps_in(ledger.steps),
+    hopes: if is_hopeful { places_set_aside(ledger.steps) } else { Set() },
   }
 
   var names = Names()
@@ -128,6 +140,18 @@ fn last_steps_in(steps: [Step]) -> Map<List<Text>, Size> {
   }
 
   last_steps
+}
+
+fn places_set_aside(steps: [Step]) -> Set<List<Text>> {
+  var found = Set<List<Text>>()
+  for step in steps {
+    if step.rank is not none { continue }
+    for depth in reverse 0..step.request.place.size {
+      if not found.add(copy step.request.place[..=depth]) { break }
+    }
+  }
+
+  found
 }
 
 // Runs statements until they end, wait or go wrong, and returns whether they ended.
@@ -336,13 +360,16 @@ fn Machine.run_branch(
 
   // Other branches never stop one that has a completed step, or the journal would stop fitting.
   has_begun = @last_steps.get(@place) is some(rank) and rank >= fork.start
-  if not has_begun and @abandons(fork, at) {
+  in_vain = @in_vain
+  is_hoped_for = not has_begun and in_vain < work.most_in_vain and @hopes.has(@place)
+  is_exempt = has_begun or is_hoped_for
+  if not is_exempt and @abandons(fork, at) {
     @place.truncate(depth)
     fork.is_waiting = true
     return
   }
 
-  @budget = if has_begun { Budget() } else { fork.budget.for_branch(fork.share) }
+  @budget = if is_exempt { Budget() } else { fork.budget.for_branch(fork.share) }
   @earliest = fork.start
   @open_forks.push(at)
   if not @run_lane(body, at, edit names) { fork.is_waiting = true }
@@ -354,6 +381,7 @@ fn Machine.run_branch(
     fork.routes.push(@route.split_off(steps))
   } else {
     fork.budget.add_branch(@budget)
+    if is_hoped_for { @in_vain = in_vain + @budget.used() }
   }
 
   // This branch's own notes and versions are held back, since a step in another doesn't follow

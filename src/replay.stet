@@ -80,7 +80,16 @@ pub fn replay(procedure: Procedure, ledger: Ledger) -> Position fails Disagreeme
 pub fn look_ahead(procedure: Procedure, ledger: Ledger) -> Position {
   claim every name, side in result.versions { side == (ledger.sides.get(name) else Side.new) }
 
-  position_of(machine.run(procedure, ledger, Sides { chosen: ledger.sides }))
+  sides = Sides { chosen: ledger.sides }
+  var route = machine.run(procedure, ledger, sides, is_hopeful: true).route
+
+  // A later replay only lets a branch off the shared limit for a completed step. What it wouldn't
+  // reach has to be left out, or the journal would disagree with the procedure.
+  loop {
+    outcome = machine.run(procedure, ledger.following(route), sides)
+    if outcome.history.first_misfit() is none { return position_of(outcome) }
+    route.retain(index => outcome.history.is_replayed[index])
+  }
 }
 
 fn position_of(take outcome: Trace) -> Position {

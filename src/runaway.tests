@@ -1,4 +1,5 @@
 // Tests the limit on computing. test/runaway.sh tests that it comes soon enough.
+import ./desk { Desk }
 import ./rehearsal { complete, next, position }
 
 // `burn(n)` does a little over n million units of work. It looks in a huge list whose first item
@@ -155,4 +156,35 @@ test "an endless old side is named in a disagreement, unless the new side fits" 
   source = helpers + `version v { } else { spin() } do "a" do "b"`
   expect next(source, complete(`do "z"`, ["z"])) == "entry 0 isn't [{own_limit}]"
   expect next(source, complete(`do "a"`, ["a"])) == "b"
+}
+
+test "a correction leaves a completed step done when branches beside it run away" {
+  source = helpers
+    + `ask x: text "X?" parallel for n in [1, 2, 3, 4] { `
+    + `if n < 4 and x != "a" { spin() } burn(40) if x != "c" { do "{n}" } }`
+  var desk = Desk(source, ["X?=a", "1", "2", "3", "4"])
+  desk.correct(1, "b")
+  expect desk.state() == "[1, 5]"
+  desk.correct(1, "c")
+  expect desk.state() == "[1]"
+  desk.correct(1, "b")
+  expect desk.state() == "[1, 5]"
+  desk.correct(1, "a")
+  expect desk.state() == "[1, 2, 3, 4, 5]"
+}
+
+test "a step that's set aside doesn't let its branch off the shared limit" {
+  source = helpers + `ask x: text "X?" parallel for n in [1, 2, 3] { burn(40) do "{x}{n}" }`
+  var desk = Desk(source, ["X?=a", "a1", "a2", "a3"])
+  desk.correct(1, "b")
+  expect desk.state() == "[1] b1; b2"
+}
+
+test "a step that now waits for a crowded-out branch is set aside, and doesn't disagree" {
+  source = helpers
+    + `ask x: text "X?" `
+    + `parallel for n in [1, 2, 3, 4] { if x == "a" or n == 4 { do "{n}" } else { burn(40) } } do "end"`
+  var desk = Desk(source, ["X?=a", "1", "2", "3", "4", "end"])
+  desk.correct(1, "b")
+  expect desk.state() == "[1, 5]"
 }

@@ -118,6 +118,7 @@ pub fn Run.entry_for(self, reply: Reply, now: Moment) -> Entry fails Refusal {
   longer = @ledger_with(entry)
   ahead = replay.look_ahead(@procedure, longer)
   if ahead.done.any(index => longer.steps[index].rank is none) {
+    entry.set_aside = longer.left_off(ahead.done)
     entry.order = longer.moves_for(ahead.done)
     if ahead.done.size > @position.done.size + 1 { @add_sides(edit entry, ahead) }
   }
@@ -173,7 +174,7 @@ pub fn Run.correction_for(self, correction: Correction, now: Moment) -> Entry fa
   answer = @corrected_answer(correction)
   versions = @position.unrecorded_sides(@entries)
   var entry = Entry { corrects: correction.step, answer, at: now, by: correction.by, versions }
-  ahead = replay.look_ahead(@procedure, @ledger_with(entry).unordered())
+  ahead = replay.look_ahead(@procedure, @ledger_with(entry).following([]))
   lost = routes.only_in(@position.done, ahead.done)
   if not lost.is_empty() and not correction.may_set_aside {
     fail Refusal { reason: :bad_reply, lines: report.would_set_aside(@ledger.steps, lost) }

@@ -8,6 +8,10 @@ import ./values { Items, Value }
 const most_between_steps = 50_000_000
 const most_among_branches = 100_000_000
 
+// How much work a look for recorded steps may spend outside the shared limit, on branches that turn
+// out not to reach one. Thousands of them may have been made to run away by one correction.
+pub const most_in_vain = 5 * most_between_steps
+
 // What a branch has computed since its last step, and how much it may.
 //
 // Each branch has a limit of its own, so that one which runs away doesn't stop the next. But there
@@ -39,6 +43,8 @@ pub fn Budget.count(edit self, work: Int) {
   @own += work
   @total += work
 }
+
+pub fn Budget.used(self) -> Int { @total }
 
 pub fn Budget.is_crowded_out(self) -> Bool { @total > @pool and @total > @share }
 

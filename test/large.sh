@@ -20,6 +20,22 @@ test "$(grep -c ' do  ' out)" = 50000
 "$PROGRAM" done p j "$(awk '/Wave/ { print $1; exit }' out)" > out
 test "$(grep -c ' do  Wave' out)" = 49999
 
+# All those steps can be set aside together, and come back by a reply or by a correction.
+echo 'ask gate: yesno "Wait?" if gate { do "Wait" }' | cat - p > gated
+"$PROGRAM" start gated g > out
+"$PROGRAM" answer gated g "$(awk '/Wait/ { print $1; exit }' out)" no > out
+tail -n +2 j >> g
+"$PROGRAM" correct gated g 1 yes --anyway > out
+test "$(grep -c '^Set aside: ' out)" = 50002
+code=$(awk '/ do  Wait/ { print $1 }' out)
+"$PROGRAM" log g > out
+test "$(grep -c '^   set aside' out)" = 50002
+cp g h
+"$PROGRAM" done gated g "$code" > out
+test "$(grep -c '^Back: ' out)" = 50002
+"$PROGRAM" correct gated h 1 no > out
+test "$(grep -c '^Back: ' out)" = 50002
+
 # Watching for a loop that never ends mustn't slow down one that holds a huge value.
 echo 'xs = [] i = 0 while i < 18 { xs = [xs, xs] i = i + 1 }
   i = 0 while i < 1000000 { xs = [xs[1], xs[2]] i = i + 1 } do "Rest"' > p

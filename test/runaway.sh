@@ -50,6 +50,22 @@ expect_exit 3 next p j
 expect_output '1 step done. Next:' '  74bde53c  do  Return the keys' '                (in branch keys)'
 expect_text err '^baton: p:6:.*limit'
 
+# So is a correction, however many branches with a completed step it makes run away.
+start 0 'ask step: number "Step?"
+xs = [] while count(xs) < 2000 { xs = xs + [count(xs)] }
+parallel for x in xs { i = 0 while i < 10 { i = i + step } do "Thank" }'
+expect_exit 0 answer p j "$(first_code)" 1
+awk 'BEGIN {
+  for (n = 0; n < 2000; n++) {
+    printf "{\"request\":{\"place\":[\"x = %d\"],\"wording\":\"Thank\"},", n
+    printf "\"answer\":\"done\",\"at\":\"2027-01-01T00:00:00Z\"}\n"
+  }
+}' >> j
+expect_exit 3 correct p j 1 -1 --anyway
+expect_text out 'Stuck after 1 step'
+expect_exit 0 correct p j 1 1
+expect_text out 'Finished after 2,001 steps'
+
 # An endless old side is named in a disagreement.
 start 0 'do "Sweep"'
 expect_exit 0 done p j "$(first_code)"
