@@ -1,24 +1,28 @@
-// Compares replay with a plain model, on random procedures, histories and edits. The model knows
-// nothing of order or of guessing sides. It only lists what's open once some steps are done, and a
-// journal fits if each entry was open after the ones before it.
+// Compares replay with a plain model, on random procedures, histories, corrections and edits. The
+// model knows nothing of ranks or of guessing sides. It only lists what's open once some steps are
+// done, and a history fits if each step was open after the ones before it and those that are set
+// aside.
 import random { Rng }
 import ./codes
-import ./journal { Entry, Side }
+import ./journal { Side }
 import ./ledger
 import ./plans { Change, Edition, Items, Node, Step, pick, random_plan, random_words }
 import ./refusal { Refusal }
 import ./replay { Position }
 import ./requests { Answer, Kind, Question, Request }
-import ./runs { Reply }
+import ./runs { Correction, Reply }
 import ./script { Script }
 
 // `made` has the changes that apply. Nothing gets past one that's `blocked`.
 data Choice { made: List<Change>, blocked: Change? = none }
 
+data Recorded { number: Int, request: Request, answer: Answer }
+
 type Walk {
   choice: Choice,
-  entries: [Entry],
+  steps: [Recorded],
   met: List<Request> = [],
+  used: Set<Int> = Set(),
   open: List<Request> = [],
   mistakes: Int = 0,
   has_run_away: Bool = false,
@@ -124,7 +128,11 @@ fn Walk.ask(edit self, name: Str, kind: Kind, wording: Str, lane: Lane) -> Answe
 fn Walk.answer(edit self, first: Request) -> Answer fails Stop {
   @met.push(first)
   request = Request { ..first, occurrence: @met.count(each => each == first) }
-  if @entries.first_where(entry => entry.request == request) is some(entry) { return entry.answer }
+  if @steps.first_where(step => step.request == request) is some(step) {
+    @used.add(step.number)
+    return step.answer
+  }
+
   @open.push(request)
   fail :stuck
 }
@@ -140,8 +148,8 @@ fn typed(answer: Answer) -> Text {
   }
 }
 
-fn walked(plan: [Node], choice: Choice, entries: [Entry]) -> Walk {
-  var walk = Walk { choice, entries }, lane = Lane { topic: "a" }
+fn walked(plan: [Node], choice: Choice, steps: [Recorded]) -> Walk {
+  var walk = Walk { choice, steps }, lane = Lane { topic: "a" }
   walk.block(plan, edit lane) catch _ {}
   walk
 }
@@ -195,39 +203,52 @@ type World {
   plan: List<Node>,
   editions: Map<Change, Edition> = Map.of(Change.all, change => (change, Edition.original)),
   saved: List<u8> = journal.new(Moment.epoch()),
-  entries: List<Entry> = [],
-  kept: Map<Text, Side> = Map(),  // The sides that the run had reached when a step was done.
+  done: List<Recorded> = [],  // In the order that edits have to keep.
+  aside: List<Recorded> = [],
+  makes_corrections: Bool = false,
+  kept: Map<Text, Side> = Map(),  // The sides that the run had reached when a line was written.
 }
 
-data Outlook { open: List<Request>, mistakes: Int, has_run_away: Bool, sides: Map<Text, Side> }
+data Outlook {
+  done: Set<Int>,
+  open: List<Request>,
+  mistakes: Int,
+  has_run_away: Bool,
+  sides: Map<Text, Side>,
+}
 
 type Verdict = fits(Outlook) | misfit(Int)
 
 fn World.outlook(self, choice: Choice) -> Outlook {
-  walk = walked(@plan, choice, @entries)
+  steps = @done + @aside
+  walk = walked(@plan, choice, steps)
   declared = walk.reached.keys().filter(change => @editions[change] is :declared)
   sides = Map.of(declared, change => {
     ("{change.name}", if choice.made.has(change) { Side.new } else { Side.old })
   })
 
-  Outlook { open: walk.open, mistakes: walk.mistakes, has_run_away: walk.has_run_away, sides }
+  Outlook {
+    done: walk.used,
+    open: walk.open,
+    mistakes: walk.mistakes,
+    has_run_away: walk.has_run_away,
+    sides,
+  }
 }
 
-// Counts the entries that fit, from the journal's start.
+// Counts the completed steps that fit, from the first.
 fn World.reach(self, choice: Choice) -> Int {
-  for index, entry in @entries {
-    if not walked(@plan, choice, @entries[..index]).open.any(request => request == entry.request) {
-      return index
-    }
+  for index, step in @done {
+    if not walked(@plan, choice, @aside + @done[..index]).open.has(step.request) { return index }
   }
 
-  @entries.size
+  @done.size
 }
 
-fn World.fits(self, choice: Choice) -> Bool { @reach(choice) == @entries.size }
+fn World.fits(self, choice: Choice) -> Bool { @reach(choice) == @done.size }
 
 fn World.modeled(self, choice: Choice) -> Verdict {
-  if @fits(choice) { :fits(@outlook(choice)) } else { :misfit(@reach(choice)) }
+  if @fits(choice) { :fits(@outlook(choice)) } else { :misfit(@done[@reach(choice)].number) }
 }
 
 // Returns the versions whose side isn't kept yet.
@@ -250,6 +271,12 @@ fn World.supposing(self, late: [Change]) -> Choice {
 // Returns the choices that the rules allow. There are only several if the run may have followed
 // more than one change before it was declared.
 fn World.allowed_choices(self) -> List<Choice> {
+  if not @aside.is_empty() {
+    bare = World { ..self, aside: [] }
+    fitting = bare.allowed_choices().filter(choice => bare.fits(choice))
+    if not fitting.is_empty() { return fitting }
+  }
+
   singles = @undecided().map(change => @supposing([change])).filter(single => @fits(single))
   if not @fits(@supposing([])) and not singles.is_empty() { return singles }
 
@@ -285,6 +312,7 @@ fn outlook_of(position: Position) -> Outlook {
   open = position.open.map(each => each.request)
   mistakes = position.faults.count(fault => not fault.mistake.message.contains("on computing"))
   Outlook {
+    done: Set.of(position.done.map(index => index + 1)),
     open,
     mistakes,
     has_run_away: mistakes < position.faults.size,
@@ -295,9 +323,9 @@ fn outlook_of(position: Position) -> Outlook {
 fn World.replayed(self) -> Verdict {
   position = replay.replay(
     @script().procedure,
-    ledger.read(@entries),
+    ledger.read(journal.parse(@saved)),
   ) catch replay.Disagreement(found) {
-    return :misfit(found.index)
+    return :misfit(found.index + 1)
   }
 
   :fits(outlook_of(position))
@@ -321,6 +349,11 @@ fn World.work(edit self, edit rng: Rng, choice: Choice, count: Int) {
   for _ in 0..count {
     (run, outlook) = (runs.resume(script, "j", @saved), @outlook(choice))
     expect outlook_of(run.position) == outlook
+    if @makes_corrections and rng.below(3) == 0 {
+      @correct_at_random(edit rng, choice)
+      continue
+    }
+
     if outlook.open.is_empty() { return }
 
     index = rng.below(outlook.open.size)
@@ -332,14 +365,88 @@ fn World.work(edit self, edit rng: Rng, choice: Choice, count: Int) {
     }
 
     @saved = journal.extended(@saved, run.entry_for(reply, Moment.epoch()))
-    @entries = journal.parse(@saved)
-    for name, side in outlook.sides { @kept[name] = side }
-
-    [.., added] = @entries else panic("an entry was added")
-    expect @entries == run.entries + [added]
-    expect added.request == outlook.open[index] and added.answer == answer
-    expect journal.recorded_sides(@entries) == @kept
+    number = @done.size + @aside.size + 1
+    @done.push(Recorded { number, request: outlook.open[index], answer })
+    @keep(outlook)
+    after = @outlook(choice)
+    if after.done.size > outlook.done.size + 1 { @keep(after) }
+    if after.done.size > @done.size { @start_over(choice) }
+    @expect_one_more_than(run.entries)
   }
+}
+
+fn World.keep(edit self, outlook: Outlook) {
+  for name, side in outlook.sides { @kept[name] = side }
+}
+
+// Goes through the run again, always taking the first recorded step that's open.
+fn World.start_over(edit self, choice: Choice) {
+  @aside = (@done + @aside).sorted_by(step => step.number)
+  @done = []
+  loop {
+    open = walked(@plan, choice, @done).open
+    index = @aside.find_where(step => open.has(step.request)) else return
+    @done.push(@aside.remove(index))
+  }
+}
+
+// The journal has gained one line, and now says what the model does.
+fn World.expect_one_more_than(self, earlier: [journal.Entry]) {
+  entries = journal.parse(@saved)
+  expect entries[..entries.size - 1] == earlier and journal.recorded_sides(entries) == @kept
+
+  steps = ledger.read(entries).steps
+  all = List.filled_by(steps.size, index => {
+    Recorded { number: index + 1, request: steps[index].request, answer: steps[index].answer }
+  })
+
+  done = all.filter(each => steps[each.number - 1].rank is not none)
+  expect all == (@done + @aside).sorted_by(step => step.number)
+  expect done.sorted_by(each => steps[each.number - 1].rank else 0) == @done
+}
+
+// Corrects some answer, and may correct it straight back.
+fn World.correct_at_random(edit self, edit rng: Rng, choice: Choice) {
+  questions = (@done + @aside).filter(step => step.request.question is not none)
+  if questions.is_empty() { return }
+  step = pick(edit rng, questions)
+  (answer, before) = (random_answer(edit rng, step.request), @outlook(choice))
+  if answer == step.answer { return }
+  @correct(choice, step.number, answer)
+  if rng.below(3) == 0 {
+    @correct(choice, step.number, step.answer)
+    expect @replayed() == :fits(before)
+  }
+}
+
+fn World.correct(edit self, choice: Choice, number: Int, answer: Answer) {
+  (run, before) = (runs.resume(@script(), "j", @saved), @outlook(choice))
+  for edit step in @done {
+    if step.number == number { step.answer = answer }
+  }
+
+  for edit step in @aside {
+    if step.number == number { step.answer = answer }
+  }
+
+  after = @outlook(choice)
+
+  // --anyway is needed just when a step would be set aside.
+  may_set_aside = not after.done.has_all(before.done)
+  correction = Correction { step: number, typed: typed(answer), by: none, may_set_aside }
+  if may_set_aside {
+    expect run.correction_for(
+      Correction { ..correction, may_set_aside: false },
+      Moment.epoch(),
+    ) fails Refusal { reason: :bad_reply, .. }
+  }
+
+  @saved = journal.extended(@saved, run.correction_for(correction, Moment.epoch()))
+  @keep(before)
+  @keep(after)
+  @start_over(choice)
+  @expect_one_more_than(run.entries)
+  expect @replayed() == :fits(after)
 }
 
 // Edits the procedure, and then works on. An edit that's refused or doesn't fit is undone.
@@ -359,6 +466,15 @@ fn World.revise(edit self, edit rng: Rng, editions: Map<Change, Edition>, steps:
       and (before[change] is not :original or not @undecided().has(change))
   )
   @editions = before
+}
+
+fn World.revise_at_random(edit self, edit rng: Rng) {
+  var editions = copy @editions
+  for _ in 0..=rng.below(2) {
+    editions[pick(edit rng, Change.all)] = pick(edit rng, Edition.all)
+  }
+
+  @revise(edit rng, editions, rng.below(4))
 }
 
 fn started(edit rng: Rng) -> World {
@@ -389,14 +505,18 @@ test "and as changes are made, declared late, retired and undone in any order" (
   var rng = random.new(seed)
   for _ in 0..10 {
     var world = started(edit rng)
-    for _ in 0..12 {
-      var editions = copy world.editions
-      for _ in 0..=rng.below(2) {
-        editions[pick(edit rng, Change.all)] = pick(edit rng, Edition.all)
-      }
+    for _ in 0..12 { world.revise_at_random(edit rng) }
+  }
+}
 
-      world.revise(edit rng, editions, rng.below(4))
-    }
+test "and as answers are corrected among those edits" (seed: u32) {
+  var rng = random.new(seed)
+  for _ in 0..10 {
+    plan = plans.steered(edit rng) + plans.steered(edit rng)
+    var world = World { plan, makes_corrections: true }
+    if world.is_refused() { continue }
+    world.work(edit rng, Choice { made: [] }, rng.below(20))
+    for _ in 0..12 { world.revise_at_random(edit rng) }
   }
 }
 

@@ -49,6 +49,15 @@ pub fn random_plan(edit rng: Rng, depth: Int, may_return: Bool = false) -> List<
   plan
 }
 
+// Has an answer choose between steps that often look alike, so that a correction matters.
+pub fn steered(edit rng: Rng) -> List<Node> {
+  step = Step { word: pick(edit rng, Word.all), shows_topic: false, by: none }
+  var plan: List<Node> = [:question(step, pick(edit rng, Word.all), :text)]
+  plan.push(:choice(random_errands(edit rng), random_plan(edit rng, 1)))
+  plan.push(pick(edit rng, random_row(edit rng)))
+  plan + random_plan(edit rng, 2)
+}
+
 // Makes each change in turn to a few plain errands, so that one's steps often pass for another's.
 pub fn random_row(edit rng: Rng) -> List<Node> {
   Change.all.map(change => Node.change(change, random_errands(edit rng), random_errands(edit rng)))
