@@ -18,16 +18,40 @@ pub data Ledger {
   sides: Map<Text, Side>,
 }
 
+spec fn has_latest_answer(step: Step, number: Int, entries: [Entry]) -> Bool {
+  step.entry < entries.size
+    and entries[step.entry].request == step.request
+    and step.answer == latest_answer(step.entry, number, entries)
+}
+
+spec fn latest_answer(recorded: Int, number: Int, entries: [Entry]) -> Answer? {
+  last = try entries.last()
+  if entries.size - 1 == recorded or last.corrects == number { return last.answer }
+  latest_answer(recorded, number, entries[..entries.size - 1])
+}
+
 pub fn read(entries: [Entry]) -> Ledger fails Damage {
   claim if succeeds { identical(result.sides, journal.recorded_sides(entries)) }
+  claim if succeeds and journal.is_one_sided(entries) {
+    every entry in entries {
+      every name, side in entry.versions { result.sides.get(name) == side }
+    }
+  }
 
   // Every step that was recorded is there, and no other, whatever corrections follow it.
   claim if succeeds {
     result.steps.map(step => step.request) == entries.filter_map(entry => entry.request)
   }
 
+  // A step's answer is from the last line about it, which is its own or a correction of its number.
+  claim if succeeds {
+    every index, step in result.steps { has_latest_answer(step, index + 1, entries) }
+  }
+
   var steps = List<Step>(), next_rank: Size = 0
   for index, entry in entries {
+    invariant every at, step in steps { has_latest_answer(step, at + 1, entries[..index]) }
+
     match (entry.request, entry.corrects) {
       (some(request), none) => {
         steps.push(Step { entry: index, request, answer: entry.answer, rank: next_rank })
@@ -92,6 +116,10 @@ pub fn Ledger.left_off(self, route: [Size]) -> List<Int> {
 
 // Returns the numbers of the steps that have to go last, for the ranks to be in the route's order.
 pub fn Ledger.moves_for(self, route: [Size]) -> List<Int> {
+  claim if route.any(index => @steps.get(index) is some(step) and step.rank is none) {
+    not result.is_empty()
+  }
+
   var kept = 0, earliest = 0
   while kept < route.size and @steps[route[kept]].rank is some(rank) and rank >= earliest {
     earliest = rank + 1

@@ -16,6 +16,14 @@ pub data Position {
 
 // Returns the sides that the next entry has to record, so that later replays take them too.
 pub fn Position.unrecorded_sides(self, entries: [Entry]) -> Map<Text, Side> {
+  claim every name, side in result {
+    @versions.get(name) == side and every entry in entries { not entry.versions.has(name) }
+  }
+
+  claim every name, _ in @versions {
+    result.has(name) or any entry in entries { entry.versions.has(name) }
+  }
+
   recorded = journal.recorded_sides(entries)
   var sides = copy @versions
   sides.retain((name, _) => not recorded.has(name))

@@ -1,6 +1,6 @@
 // One run of a procedure: its journal, and the position that the journal leads to.
 import ./codes
-import ./journal { Entry }
+import ./journal { Entry, Side }
 import ./ledger { Ledger }
 import ./refusal { Refusal }
 import ./replay { Position }
@@ -52,6 +52,18 @@ pub fn resume(script: Script, journal_name: Str, saved: [u8]) -> Run fails Refus
   Run { procedure: script.procedure, entries, ledger: recorded, position }
 }
 
+// With this entry, the journal records each side that the run has reached. Any other that the entry
+// records is new, and no earlier entry has it.
+spec fn Run.keeps_sides(self, added: Entry) -> Bool {
+  (every name, side in @position.versions {
+    journal.records(@entries, name, side) or added.versions.get(name) == side
+  })
+    and every name, side in added.versions {
+      side == (@position.versions.get(name) else Side.new)
+        and every entry in @entries { not entry.versions.has(name) }
+    }
+}
+
 pub fn Run.entry_for(self, reply: Reply, now: Moment) -> Entry fails Refusal {
   // A reply is only recorded against an open request that has its code.
   claim if succeeds {
@@ -85,19 +97,11 @@ pub fn Run.entry_for(self, reply: Reply, now: Moment) -> Entry fails Refusal {
     result.request is some(request) and request.accepts(result.answer)
   }
 
-  // With the new entry, the journal records each side that the run has reached. Any other that it
-  // records is new, and only if the reply brings steps back.
-  claim if succeeds {
-    every name, side in @position.versions {
-      journal.records(@entries, name, side) or result.versions.get(name) == side
-    }
-  }
+  claim if succeeds { @keeps_sides(result) }
 
-  claim if succeeds {
-    every name, side in result.versions {
-      @position.versions.get(name) == side
-        or (side is :new and not @position.versions.has(name) and not result.order.is_empty())
-    }
+  // It only records a side that the run hasn't reached if the reply brings steps back.
+  claim if succeeds and result.order.is_empty() {
+    every name, side in result.versions { @position.versions.get(name) == side }
   }
 
   claim if succeeds { journal.is_one_sided(@entries + [result]) }
@@ -171,6 +175,10 @@ pub fn Run.correction_for(self, correction: Correction, now: Moment) -> Entry fa
       and question.kind.read(correction.typed) == result.answer
   }
 
+  claim if succeeds {
+    @keeps_sides(result) and journal.is_one_sided(@entries + [result])
+  }
+
   answer = @corrected_answer(correction)
   versions = @position.unrecorded_sides(@entries)
   var entry = Entry { corrects: correction.step, answer, at: now, by: correction.by, versions }
@@ -206,7 +214,12 @@ fn Run.corrected_answer(self, correction: Correction) -> Answer {
 // Records the versions that are first reached through an entry. Otherwise the completed steps that
 // follow them would make them old.
 fn Run.add_sides(self, edit entry: Entry, ahead: Position) {
-  for name, side in ahead.unrecorded_sides(@entries) { entry.versions[name] = side }
+  claim if @keeps_sides(old entry) { @keeps_sides(entry) }
+  claim identical(entry, Entry { ..old entry, versions: entry.versions })
+
+  for name, _ in ahead.unrecorded_sides(@entries) {
+    if not entry.versions.has(name) { entry.versions[name] = :new }
+  }
 }
 
 fn Run.ledger_with(self, entry: Entry) -> Ledger {
