@@ -18,6 +18,10 @@ pub type Run {
 }
   // A run takes every side that its journal records.
   claim journal.is_one_sided(@entries) and journal.agrees_with(@entries, @position.versions)
+  // No line's request is open, whatever has been corrected or set aside since.
+  claim every open in @position.open {
+    every entry in @entries { entry.request != open.request }
+  }
 
 // What a person reports. `typed` is none if they say that an errand is done.
 pub data Reply { code: Text, typed: Text?, by: Text? }
@@ -173,6 +177,11 @@ pub fn Run.correction_for(self, correction: Correction, now: Moment) -> Entry fa
       and result.at == now
       and @ledger.steps[correction.step - 1].request.question is some(question)
       and question.kind.read(correction.typed) == result.answer
+  }
+
+  // Without --anyway, it sets aside no step that counts as done.
+  claim if succeeds and not correction.may_set_aside {
+    every index in @position.done { not result.set_aside.has(index + 1) }
   }
 
   claim if succeeds {
