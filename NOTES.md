@@ -40,6 +40,7 @@
 - An edit can bring a step back between two that are done, and that's no disagreement. Versions'
   sides are chosen without the steps that are set aside, unless the rest only fit with such a step.
 - A step that's set aside doesn't leave its branch out of the shared limit, unless it comes back.
+- Replying to a recorded step is refused with its lines from the log, even if it's set aside.
 - A STEP that isn't a whole number is a bad command line. A disagreement comes before any other refusal.
 - The lines under a step in the log are indented by three spaces, however long its number is.
 - Sameness is strict, as the owner has settled. Even mending a typo in a completed step needs a version.
@@ -48,7 +49,8 @@
   fit together tried under different names: that run is told of a disagreement.
 - A missing, empty or damaged journal is an error, and never a run with nothing done.
 - A code belongs to its request, so one that was read before an edit can't answer a changed question.
-- A reply is kept even if the procedure then hits a mistake. The command says so, and exits with 3.
+- A reply or a correction is kept even if the procedure then hits a mistake. The command says so, and
+  exits with 3.
 - A mistake that shows as the procedure runs stops only its own parallel branch. The exception is calls
   that nest too deeply within a `parallel` that a recursion has entered again. That one's later
   branches are then held back too, unless they have a completed step.
