@@ -4,8 +4,8 @@
 - **How long should a correction look for steps in branches that run away?** Rule 8 wants every branch
   with a recorded step let off the shared limit, but with thousands of runaways that would break rule 7.
   So it's done until five runaways' worth of work has found nothing. After that, a step whose branch
-  needs more than its equal part is set aside. Rule 8 can only fail in a run that was already stopped
-  by the shared limit, or had five such runaways, before the first correction.
+  needs more than its equal part is set aside. So rule 8 can fail, but only in a run whose branches were
+  over the shared limit before the first of the two corrections.
 - **Should `done`, `answer` and `correct` print "Back:" for a step that an edit brought back?** They
   don't, since it was already counted as done. So a correction that takes it away again needs `--anyway`.
 - **Should the log know that an edit has brought a step back?** It can't, since it doesn't read the
