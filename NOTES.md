@@ -1,15 +1,11 @@
 # Notes
 
 ## Open questions
-- **How long should a correction look for steps in branches that run away?** Rule 8 wants every branch
-  with a recorded step let off the shared limit, but with thousands of runaways that would break rule 7.
-  So it's done until five runaways' worth of work has found nothing. After that, a step whose branch
-  needs more than its equal part is set aside. So rule 8 can fail, but only in a run whose branches were
-  over the shared limit before the first of the two corrections.
-- **Should `done`, `answer` and `correct` print "Back:" for a step that an edit brought back?** They
-  don't, since it was already counted as done. So a correction that takes it away again needs `--anyway`.
-- **Should the log know that an edit has brought a step back?** It can't, since it doesn't read the
-  procedure. It says "set aside" until the next line is written.
+- **Should a `stop` set aside what's been done in other branches, when a correction or an edit leads to
+  it?** It doesn't, since branches go on in any order. Those steps stay done and are counted, and one
+  that's set aside still comes back there, as rule 8 needs.
+- **Is a call to a function that always stops "a path that stops"?** Not for the check on names, which
+  doesn't look inside calls. So that path has to set the name, or have a `stop` of its own.
 
 ## Rules that always hold
 1. Nobody is asked again for a step that's recorded, even one that a correction has set aside.
@@ -25,9 +21,10 @@
 6. A procedure with two alike questions, which could trade answers, is never run.
 7. Computing without end gives a mistake, never a hang or a crash, and the other branches go on.
 8. Correcting an answer, and then correcting it straight back, leaves the same steps done and the same
-   ones open.
+   ones open. The limit is a run whose branches were over the shared limit on computing beforehand.
 9. A correction changes the side of no version that the run had reached. One that's first reached
    through a correction is new, and steps that are set aside never hold one on its old side.
+10. While a run is stopped, nobody is asked for anything.
 
 ## Other rules
 - An errand can't be taken back, as the owner has settled. Only an answer can be corrected.
@@ -35,6 +32,12 @@
   third that needs more than its equal part is stopped too.
 - A whole replay has no limit on computing, as the owner has settled. So if 100 branches each run away
   after a step of their own, reporting takes 100 times as long.
+- A correction's search in runaway branches is bounded, as the owner has settled. Branches with a
+  recorded step are let off the shared limit until five runaways' worth of work has found nothing. After
+  that, a step whose branch needs more than its equal part is set aside.
+- A step that an edit brought back gets no "Back:" line, as the owner has settled. It already counts as
+  done, so a correction that takes it away again needs `--anyway`.
+- The log calls such a step set aside until the next line is written, as the owner has settled.
 - After a correction, steps keep the order of their numbers wherever the procedure allows it. The first
   disagreement is the first in that order, so it needn't have the lowest number.
 - An edit can bring a step back between two that are done, and that's no disagreement. Versions'
@@ -50,7 +53,7 @@
 - A missing, empty or damaged journal is an error, and never a run with nothing done.
 - A code belongs to its request, so one that was read before an edit can't answer a changed question.
 - A reply or a correction is kept even if the procedure then hits a mistake. The command says so, and
-  exits with 3.
+  exits with 3, unless another branch has stopped the run.
 - A mistake that shows as the procedure runs stops only its own parallel branch. The exception is calls
   that nest too deeply within a `parallel` that a recursion has entered again. That one's later
   branches are then held back too, unless they have a completed step.
@@ -62,7 +65,13 @@
 - Steps that are added at the end of a procedure reopen a finished run.
 - Only one pair of alike questions is named at a time. Brackets around a single value, and a backslash
   that isn't needed, count as layout. A function's questions count even if only an old side calls it.
-- A name has to be set on every path that leads to where it's read.
+- A name has to be set on every path that leads to where it's read. A path ends at a `return`, a `stop`
+  or a `parallel` with a `branch` that always stops. What follows is still checked, as if it could run.
+- `stop` isn't reserved, so a procedure that uses it as a name still works. A reason may be `""`.
+- A run isn't stopped until its reason is worked out, so a hole may wait for a step or be a mistake. A
+  branch that a limit holds back hasn't reached its `stop`.
+- A note on the way to a `stop` still goes once a step after it is done, in any branch.
+- An edit that puts a `stop` before a completed step is a disagreement, which names that `stop`.
 - An answer is one line. Text can't be blank, `""` is an empty list, and `one of` gives text.
 - An answer can't hold a tab, a control code or a direction mark, even to pick a choice that has one.
 - An answer that looks like an option, such as `-x`, needs `--` before it.
