@@ -6,7 +6,7 @@ import ./syntax { Branch, Call, Each, Expression, Mistake, Piece, Procedure, Pro
 type Scope {
   procedure: read Procedure,
   may_return: Bool,
-  has_returned: Bool = false,  // No path reaches this point.
+  has_ended: Bool = false,     // No path through this block reaches this point.
   known: Set<Text> = Set(),    // The names that are set on every path to this point.
   written: Set<Text> = Set(),  // The names that are set on some path.
   fixed: Set<Text> = Set(),    // The names that other parallel branches can read.
@@ -78,7 +78,7 @@ fn Scope.check_statement(edit self, statement: Statement) {
       }
 
       if result is some(value) { @check_expression(value) }
-      @has_returned = true
+      @has_ended = true
     }
   }
 }
@@ -95,7 +95,9 @@ fn Scope.set(edit self, name: Str, at: Size) {
   @written.add(name)
 }
 
+// A block is checked as if it could be reached, even if it follows the end of every path.
 fn Scope.after(take self, body: [Statement]) -> Scope {
+  @has_ended = false
   @check_block(body)
   self
 }
@@ -126,13 +128,16 @@ fn Scope.check_branches(edit self, branches: [Branch]) {
 
 // Goes on from a choice at which exactly one of these paths was taken.
 fn Scope.merge_paths(edit self, paths: [Scope]) {
-  @has_returned = true
+  have_all_ended = paths.all(path => path.has_ended)
+  var is_first = true
   for path in paths {
     @written.add_all(path.written)
-    if path.has_returned { continue }
-    @known = if @has_returned { path.known } else { @known.intersection(path.known) }
-    @has_returned = false
+    if path.has_ended and not have_all_ended { continue }
+    @known = if is_first { path.known } else { @known.intersection(path.known) }
+    is_first = false
   }
+
+  if have_all_ended { @has_ended = true }
 }
 
 fn Scope.check_prompt(self, prompt: Prompt) {

@@ -50,6 +50,18 @@ test "a path that returns needn't set a name" {
     == "`x` isn't always set at this point"
 }
 
+test "what follows the end of every path is checked as if it could run" {
+  (start, end) = (`function f() { return 0 `, ` say x }`)
+  sound = each(
+    `if yes { x = 1 } else { x = 2 }`,
+    `if yes { x = 1 } else { return }`,
+    `if yes { x = 1 return } else { x = 2 return }`,
+  )
+  expect verdict(start + sound + end) == "ok"
+  expect verdict(start + end) == "`x` isn't set at this point"
+  expect verdict(start + `if yes { x = 1 }` + end) == "`x` isn't always set at this point"
+}
+
 test "parallel branches can't affect each other" {
   expect verdict(`parallel { branch a { x = 1 } branch b { y = 2 } } say x + y`) == "ok"
   expect verdict(`parallel { branch a { x = 1 } branch b { say x } }`)
