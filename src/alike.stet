@@ -78,7 +78,7 @@ fn gather(body: [Statement], under: [Text], edit found: List<Asking>) {
       }
       // The old side is left out, so that a run under way can reword a question by declaring it.
       :version(_, new_body, _) => gather(new_body, under, edit found)
-      :errand(_) | :say(_) | :set(_, _) | :call(_) | :leave(_) => {}
+      :errand(_) | :say(_) | :set(_, _) | :call(_) | :leave(_) | :stop(_) => {}
     }
   }
 }

@@ -20,6 +20,7 @@ pub data Trace {
   history: History,
   route: List<Size>,
   faults: List<Fault>,
+  stops: List<Stop>,         // In the order that their branches are listed.
   notes: List<Text>,         // What the procedure has said that no completed step follows.
   reached: Map<Text, Side>,  // The versions that the run came to.
   passed: Set<Text>,         // Those that a completed step follows, unless it's set aside.
@@ -29,11 +30,16 @@ pub data Trace {
 // A mistake that showed as the procedure ran.
 pub data Fault { mistake: Mistake, place: List<Text> }
 
+// A `stop` that was reached. The machine still runs the other branches, since the steps that
+// they've completed have to fit. It's the replay's position that leaves out what they wait for.
+pub data Stop { at: Size, reason: Text, place: List<Text> }
+
 type Machine {
   procedure: read Procedure,
   history: History,
   route: List<Size> = [],  // The steps that led to this point.
   faults: List<Fault> = [],
+  stops: List<Stop> = [],
   sides: read Sides,
   recorded: Map<Text, Side>,
   patience: Int?,
@@ -79,7 +85,7 @@ type Names = Map<Text, Value>
 // The rounds that a `while` or `repeat` has made with no step in them, since the route last grew.
 type Idling { steps: Size, rounds: Int = 0, checkpoint: Names? = none }
 
-// Unwinds a replay that has reached a request with no answer.
+// Unwinds a branch that has reached a request with no answer, or a `stop`.
 type Waiting {}
 
 // Unwinds to the function's call.
@@ -121,6 +127,7 @@ pub fn run(
     history: machine.history,
     route: machine.route,
     faults: machine.faults,
+    stops: machine.stops,
     notes: machine.notes,
     reached: machine.reached,
     passed: machine.passed,
@@ -156,8 +163,8 @@ fn places_set_aside(steps: [Step]) -> Set<List<Text>> {
 
 // Runs statements until they end, wait or go wrong, and returns whether they ended.
 fn Machine.run_lane(edit self, body: [Statement], at: Size, edit names: Names) -> Bool {
-  @run_block(body, edit names) catch stop {
-    match stop {
+  @run_block(body, edit names) catch cause {
+    match cause {
       Waiting(_) => {}
       Mistake(mistake) => @report(mistake)
       TooDeep(_) => {
@@ -266,6 +273,13 @@ fn Machine.run_statement(edit self, statement: Statement, edit names: Names) {
     :call(call) => _ = @call(call, statement.at, names)
     :leave(none) => fail Returned { value: none }
     :leave(some(result)) => fail Returned { value: @evaluate(result, names) }
+    :stop(pieces) => {
+      reason = @fill(pieces, statement.at, names)
+      @budget.spend(work.of_printing(reason), statement.at)
+      @budget.count(work.of_listing(@place))
+      @stops.push(Stop { at: statement.at, reason, place: @place })
+      fail Waiting {}
+    }
   }
 }
 
@@ -414,8 +428,8 @@ fn Machine.call(edit self, call: Call, at: Size, names: Names) -> Value? {
 
   depth = @place.size
   @place.push(places.of_call(call.name, arguments))
-  @run_block(function.body, edit locals) catch stop {
-    match stop {
+  @run_block(function.body, edit locals) catch cause {
+    match cause {
       Returned(returned) => value = returned.value
       TooDeep(_) => fail @overflow(at)
       Waiting(waiting) => fail waiting

@@ -569,3 +569,75 @@ test "whatever fails, a correction is recorded whole or not at all" with scenari
     check_all_or_nothing("correct p j 1 Zoë --anyway", reads: ["log j", "next p j"])
   })
 }
+
+const meeting = """
+  ask present: number "How many members came?"
+  if present < 10 \{
+    say "Call another meeting."
+    stop "Only \{present} came"
+  }
+  do "Hold the vote"
+  """
+
+test "a run that's stopped says why, and goes on once the `stop` is edited out" with scenarios {
+  with_steps(meeting, ["came?=7"], () => {
+    expect run_command("next p j") == CommandResult {
+      stdout: "Note: Call another meeting.\n\nStopped after 1 step: Only 7 came\n",
+    }
+
+    expect read_file("j")?.count("\n") == 2
+    write_file("p", meeting.replace("stop", "say"))
+    expect run_command("next p j").stdout.ends_with("do  Hold the vote\n")
+  })
+}
+
+test "a correction can stop a run, and another can let it go on" with scenarios {
+  stdout = """
+    Corrected: 1. How many members came? -> 2 (was 12)
+    Set aside: 2. Hold the vote -> done
+
+    Note: Call another meeting.
+
+    Stopped after 1 step: Only 2 came
+
+    """
+  with_steps(meeting, ["came?=12", "the vote"], () => {
+    expect run_command("correct p j 1 2").exit_code == 1
+    expect run_command("correct p j 1 2 --anyway") == CommandResult { stdout }
+    expect run_command("correct p j 1 12").stdout
+      .ends_with("\nBack: 2. Hold the vote -> done\n\nFinished after 2 steps.\n")
+  })
+}
+
+test "the first branch to stop gives the reason, and another's mistake isn't reported"
+    with scenarios {
+  tables = """
+    parallel for n in [0, 20, 3, 2] \{
+      if 60 / n > 10 \{ stop "A table of \{n} is too small" }
+      do "Lay a table for \{n}"
+    }
+    """
+  with_run(tables, () => {
+    expect run_command("start p k")
+      == CommandResult { stdout: "Stopped after 0 steps: A table of 3 is too small\n" }
+  })
+}
+
+test "a path that stops needn't set a name, but has to give a reason" with scenarios {
+  source = """
+    ask free: yesno "Is the hall free?"
+    if free \{ ask fee: number "What does it cost?" } else \{
+      stop "No hall"
+      say "Never shown"
+    }
+    do "Pay \{fee} for the hall"
+    """
+  with_run(source, () => {
+    expect run_command("check p") == CommandResult { stdout: "No mistakes found.\n" }
+    write_file(
+      "p",
+      "ask free: yesno \"Is the hall free?\"\nif not free \{ stop }\ndo \"Pay for the hall\"\n",
+    )
+    expect run_command("check p") == refused(3, "p:2:20: expected text in quotes")
+  })
+}

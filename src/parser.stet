@@ -88,6 +88,9 @@ fn parse_action(edit input: Scanner) -> Action {
   name = parse_name(edit input, "a statement")
   if eat(edit input, "(") { return :call(parse_call(edit input, name)) }
   if eat(edit input, "=") { return :set(name, parse_expression(edit input)) }
+
+  // This isn't a keyword, since a run under way may have recorded it as a name.
+  if name == "stop" { return :stop(parse_text(edit input)) }
   fail Mistake { at, message: "expected a statement, such as `do`, `ask` or `{name} = …`" }
 }
 

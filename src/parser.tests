@@ -32,6 +32,15 @@ test "a mistake says where it is" {
   expect complaint(`Do "a"`) == "0: expected a statement, such as `do`, `ask` or `Do = …`"
 }
 
+test "`stop` needs a reason in quotes, and can still be a name" {
+  expect only_action(`stop "No {x}"`) is :stop([:literal("No "), :hole(_)])
+  expect complaint(each(`stop`, `stop}`)) == "4: expected text in quotes"
+  expect complaint(each(`stop why`, `stop 1`, `stop do "a"`)) == "5: expected text in quotes"
+  expect only_action(`stop = stop`) is :set("stop", _)
+  expect only_action(`stop("a")`) is :call(_)
+  expect only_action(`ask stop: yesno "Stop?"`) is :ask("stop", _, _)
+}
+
 test "deep nesting is a mistake like any other" {
   source = each("if a \{".repeat(5000), "x = " + "(".repeat(5000))
   expect complaint(source).ends_with("this is nested too deeply")

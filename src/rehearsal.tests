@@ -40,5 +40,7 @@ pub fn next(source: Str, entries: [Entry] = []) -> Text {
   }
 
   wordings = current.open.map(open => open.request.wording)
-  (current.notes + wordings + current.faults.map(fault => fault.mistake.message)).join("; ")
+  var parts = current.notes + wordings + current.faults.map(fault => fault.mistake.message)
+  if current.stop_reason is some(reason) { parts.push("stopped: {reason}") }
+  parts.join("; ")
 }

@@ -12,6 +12,7 @@ pub data Position {
   faults: List<Fault>,
   notes: List<Text>,
   versions: Map<Text, Side>,
+  stop_reason: Text?,  // This is none unless the run is stopped.
 }
 
 // Returns the sides that the next entry has to record, so that later replays take them too.
@@ -68,9 +69,10 @@ pub fn replay(procedure: Procedure, ledger: Ledger) -> Position fails Disagreeme
       }
   }
 
-  // No open request or version that the run came to is left out.
+  // No version that the run came to is left out, and nor is an open request, unless it's stopped.
   claim if succeeds {
-    result.open == ran.history.open and identical(result.versions, ran.reached)
+    identical(result.versions, ran.reached)
+      and if ran.stops.is_empty() { result.open == ran.history.open }
   }
 
   sides = versions.choose_sides(procedure, ledger)
@@ -101,12 +103,14 @@ pub fn look_ahead(procedure: Procedure, ledger: Ledger) -> Position {
 }
 
 fn position_of(take outcome: Trace) -> Position {
+  stop_reason = outcome.stops.first()?.reason
   Position {
     done: outcome.route,
-    open: outcome.history.open,
-    faults: outcome.faults,
+    open: if stop_reason is none { outcome.history.open } else { [] },
+    faults: if stop_reason is none { outcome.faults } else { [] },
     notes: outcome.notes,
     versions: outcome.reached,
+    stop_reason,
   }
 }
 

@@ -140,3 +140,42 @@ test "a replay lists its steps in the journal's order, however the branches took
   count = each(0..=6)
   expect position(forked, entries[..count]).done == List.filled_by(count, index => index)
 }
+
+// Puts `inner` in each kind of statement, with more to do after it.
+fn within(inner: Str) -> Text {
+  each(
+    `INNER`,
+    `if yes { INNER }`,
+    `repeat { INNER } until no`,
+    `for xDEPTH in [1, 2] { INNER }`,
+    `version v { INNER }`,
+    `parallel { branch a { do "a" } branch b { INNER } branch c { say 1 / 0 } }`,
+    `parallel for xDEPTH in [1, 2] { INNER } collect xDEPTH as ys`,
+  )
+    .replace("DEPTH", "{inner.size}")
+    .replace("INNER", inner + ` say "never" do "never"`)
+}
+
+test "a `stop` ends the whole run, from anywhere" {
+  stopping = each(`stop "No {1 + 1}"`, `do "{f()}"`, `stop "Not {f()}"`)
+  expect next(`function f() { stop "No 2" } ` + within(within(stopping))) == "stopped: No 2"
+}
+
+test "a run isn't stopped until its reason is worked out" {
+  source = `function why() { ask x: text "Why?" return x } stop "{why()}"`
+  expect next(source) == "Why?"
+  expect next(source, complete(source, ["Why?=Rain"])) == "stopped: Rain"
+  expect next(`stop "{1 / 0}"`) == "this divides by 0"
+}
+
+test "steps that other branches completed before a `stop` still fit, and are counted" {
+  source = `parallel for x in [1, 2, 3] { do "{x}" if x == 2 { stop "No" } do "more" }`
+  entries = complete(source, ["3", "more", "1", "2"])
+  expect next(source, entries) == "stopped: No" and position(source, entries).done == [0, 1, 2, 3]
+}
+
+test "of several stops, the first to be listed gives the reason, whichever step came first" {
+  source = `parallel for x in [1, 2] { do "{x}" parallel for y in [1, 2] { } }`
+  entries = complete(source, each(["1", "2"], ["2", "1"]))
+  expect next(source.replace(`{ }`, `{ stop "{x}{y}" }`), entries) == "stopped: 11"
+}

@@ -20,6 +20,11 @@ pub fn agenda(position: Position, steps: [Step]) -> List<Text> {
   if not lines.is_empty() { lines.push("") }
 
   done = position.done.size.with_noun("step", "steps")
+  if position.stop_reason is some(reason) {
+    lines.push("Stopped after {done}: {reason}")
+    return lines
+  }
+
   if position.open.is_empty() {
     lines.push(
       if position.faults.is_empty() { "Finished after {done}." } else { "Stuck after {done}." }

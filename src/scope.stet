@@ -80,6 +80,10 @@ fn Scope.check_statement(edit self, statement: Statement) {
       if result is some(value) { @check_expression(value) }
       @has_ended = true
     }
+    :stop(reason) => {
+      @check_text(reason)
+      @has_ended = true
+    }
   }
 }
 
@@ -120,6 +124,7 @@ fn Scope.check_branches(edit self, branches: [Branch]) {
   for branch in branches { lanes.push(@fork().after(branch.body)) }
   for lane in lanes {
     @written.add_all(lane.written)
+    if lane.has_ended { @has_ended = true }
     for name in lane.known {
       if lanes.count(other => other.written.has(name)) == 1 { @known.add(name) }
     }

@@ -12,6 +12,7 @@ test "a name has to be set before it's read" {
     `x = x`,
     `do "{x}"`,
     `do "a" by x`,
+    `stop "{x}"`,
     `ask x: one of x "?"`,
     `ask x: text "{x}"`,
     `if no { } else if x { }`,
@@ -47,6 +48,33 @@ test "a path that returns needn't set a name" {
   expect verdict(`function f() { if yes { x = 1 } else { return } say x }`) == "ok"
   expect verdict(`function f() { if yes { return } else { x = 1 } say x }`) == "ok"
   expect verdict(`function f() { if yes { x = 1 return } say x }`)
+    == "`x` isn't always set at this point"
+}
+
+test "nor need one that stops" {
+  stopping = each(
+    `stop "No"`,
+    `stop "No" say 1`,
+    `repeat { stop "No" } until yes`,
+    `version v { stop "No" } else { stop "Never" }`,
+    `parallel { branch a { } branch b { stop "No" } }`,
+  )
+  expect verdict("if yes \{ x = 1 } else \{ {stopping} } say x") == "ok"
+  expect verdict("{stopping} if yes \{ x = 1 } else \{ x = 2 } say x") == "ok"
+  expect verdict(`parallel for n in [] { if yes { x = 1 } else { stop "No" } } collect x as xs`)
+    == "ok"
+}
+
+test "but one that only might stop has to" {
+  doubtful = each(
+    `if no { stop "No" }`,
+    `while no { stop "No" }`,
+    `for n in [] { stop "No" }`,
+    `parallel for n in [] { stop "No" }`,
+    `parallel { branch a { if no { stop "No" } } }`,
+    `version v { stop "No" }`,
+  )
+  expect verdict("if yes \{ x = 1 } else \{ {doubtful} } say x")
     == "`x` isn't always set at this point"
 }
 

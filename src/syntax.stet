@@ -64,6 +64,7 @@ pub type Action =
   | call(Call)
   | version(name: Text, new_body: List<Statement>, old_body: List<Statement>)
   | leave(result: Expression?)
+  | stop(reason: List<Piece>)
 
 pub data Prompt { wording: List<Piece>, assignee: Expression? }
 

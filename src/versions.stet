@@ -101,7 +101,7 @@ fn has_unrecorded(body: [Statement], recorded: Map<Text, Side>) -> Bool {
     :while_loop(_, inner) | :repeat_loop(inner, _) => has_unrecorded(inner, recorded)
     :for_loop(each) | :parallel_for(each, _) => has_unrecorded(each.body, recorded)
     :parallel(branches) => branches.any(branch => has_unrecorded(branch.body, recorded))
-    :errand(_) | :ask(_, _, _) | :say(_) | :set(_, _) | :call(_) | :leave(_) => false
+    :errand(_) | :ask(_, _, _) | :say(_) | :set(_, _) | :call(_) | :leave(_) | :stop(_) => false
   })
 }
 
