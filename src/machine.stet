@@ -386,6 +386,7 @@ fn Machine.run_branch(
   @budget = if is_exempt { Budget() } else { fork.budget.for_branch(fork.share) }
   @earliest = fork.start
   @open_forks.push(at)
+  follows_stop = not @stops.is_empty()
   if not @run_lane(body, at, edit names) { fork.is_waiting = true }
   _ = @open_forks.pop()
   @place.truncate(depth)
@@ -400,8 +401,15 @@ fn Machine.run_branch(
 
   // This branch's own notes and versions are held back, since a step in another doesn't follow
   // them.
-  fork.notes.append(@notes.split_off(if has_advanced { 0 } else { notes }))
+  own_notes = @notes.split_off(if has_advanced { 0 } else { notes })
   fork.trail.append(@trail.split_off(if @earliest > fork.start { 0 } else { versions }))
+
+  // Once a branch stops the run, no other's notes are shown.
+  if @stops.is_empty() {
+    fork.notes.append(own_notes)
+  } else if not follows_stop {
+    fork.notes = own_notes
+  }
 }
 
 // An endless recursion through a `parallel` would reach the depth limit once for each path through

@@ -179,3 +179,24 @@ test "of several stops, the first to be listed gives the reason, whichever step 
   entries = complete(source, each(["1", "2"], ["2", "1"]))
   expect next(source.replace(`{ }`, `{ stop "{x}{y}" }`), entries) == "stopped: 11"
 }
+
+test "the only notes are those on the way to the `stop`" {
+  beside = each(`say "other"`, `say "other" do "x"`, `parallel for n in [1] { say "other" do "x" }`)
+  source = """
+    say "top" parallel for n in [1, 2] \{ say "joined \{n}" }
+    parallel \{
+      branch a \{ {beside} }
+      branch b \{ say "outer" parallel for m in [1, 2, 3] \{ say m if m > 1 \{ stop "No \{m}" } } }
+      branch c \{ {beside} }
+      branch d \{ say "later" stop "Later" }
+    }
+    """
+  expect next(source) == "top; joined 1; joined 2; outer; 2; stopped: No 2"
+}
+
+test "and one of those still goes once a step after it is done, in any branch" {
+  source = `say "top" parallel for x in [1, 2, 3] { say x do "{x}" say "after {x}" }`
+  stopping = source.replace(`say x`, `say x if x == 2 { stop "No" }`)
+  expect next(stopping) == "top; 2; stopped: No"
+  expect next(stopping, complete(source, [each("1", "3")])) == "2; stopped: No"
+}
