@@ -641,3 +641,68 @@ test "a path that stops needn't set a name, but has to give a reason" with scena
     expect run_command("check p") == refused(3, "p:2:20: expected text in quotes")
   })
 }
+
+const party = """
+  function book(day) \{
+    ask free: yesno "Is the hall free on \{day}?"
+    if not free \{ stop "No hall on \{day}" }
+  }
+  parallel \{
+    branch posters \{
+      say "The printer is slow."
+      do "Print the posters"
+    }
+    branch hall \{
+      for day in ["Thursday", "Friday", "Saturday"] \{ book(day) }
+    }
+    branch food \{ do "Order the food" }
+  }
+  do "Hold the party"
+  """
+
+test "no branch of a stopped run takes a reply, until a correction lets it go on" with scenarios {
+  stdout = """
+    Corrected: 2. Is the hall free on Friday? -> yes (was no)
+
+    Note: The printer is slow.
+
+    2 steps done. Next:
+      e8f63531  do  Print the posters
+                    (in branch posters)
+      938bfb1d  ask Is the hall free on Saturday?
+                    (free: yes or no; in branch hall > day = "Saturday" > book("Saturday"))
+      3f9c9a84  do  Order the food
+                    (in branch food)
+
+    """
+  stopped = "Stopped after 2 steps: No hall on Friday\n"
+  with_steps(party, ["Thursday?=yes"], () => {
+    friday = code_of("Friday?")
+    outcome = run_command("answer p j {friday} no")
+    expect outcome.exit_code == 0 and outcome.stdout.ends_with(")\n\n{stopped}")
+    expect run_command("next p j") == CommandResult { stdout: stopped }
+
+    before = read_file("j")
+    for reply in [
+      "done p j e8f63531",
+      "done p j 3f9c9a84",
+      "answer p j 938bfb1d no",
+      "done p j x",
+    ] {
+      expect run_command(reply) == refused(1, "this run is stopped: No hall on Friday")
+    }
+
+    again = run_command("answer p j {friday} yes")
+    expect again.exit_code == 1 and again.stderr.starts_with("baton: that's already recorded: ")
+    expect read_file("j") == before
+    expect run_command("correct p j 2 yes") == CommandResult { stdout }
+  })
+}
+
+test "a reply at the same time as one that stops the run comes before it, or is refused"
+    with scenarios {
+  with_steps(party, ["Thursday?=yes"], () => {
+    stopping = each("answer p j {code_of("Friday?")} no", "correct p j 1 no")
+    check_concurrent(stopping, "done p j {code_of("the food")}", reads: ["log j", "next p j"])
+  })
+}

@@ -140,6 +140,10 @@ fn Run.open_request(self, code: Str) -> Request {
     fail Refusal { reason: :bad_reply, lines }
   }
 
+  if @position.stop_reason is some(reason) {
+    fail Refusal(:bad_reply, "this run is stopped: {reason}")
+  }
+
   match @position.open.filter(open => codes.names(code, open.request)) {
     [only] => only.request
     [] => fail Refusal(:bad_reply, "nothing open has the code {code}. See `baton next`")

@@ -100,3 +100,22 @@ test "but a completed step does, even beyond or beside one that comes back" {
   desk.correct(1, "no")
   expect desk.state_under(asked + fees.replace(`do "a"`, steps)) == "[1, 2, 3] Pay 10"
 }
+
+test "a correction that stops the run leaves other branches' steps done, and they can come back" {
+  source = gated + """
+    parallel \{
+      branch a \{ do "a" }
+      branch hall \{ ask free: yesno "Free?" if not free \{ stop "No hall" } do "Pay" }
+      branch b \{ do "b" do "c" }
+    }
+    """
+  var desk = Desk(source, ["Ok?=yes", "Free?=yes", "a", "Pay", "b"])
+  desk.correct(2, "no")
+  expect desk.state() == "[1, 2, 3, 5]" and desk.run().position.stop_reason == "No hall"
+  desk.correct(1, "no")
+  expect desk.state() == "[1] new"
+  desk.correct(1, "yes")
+  expect desk.state() == "[1, 2, 3, 5]"
+  desk.correct(2, "yes")
+  expect desk.state() == "[1, 2, 3, 4, 5] c"
+}
