@@ -158,19 +158,21 @@ test "a disagreement is named, and the journal is untouched" with scenarios {
   })
 }
 
-test "a disagreement tells rounds apart, and says if the procedure ends or goes wrong"
+test "a disagreement tells rounds apart, and says if the procedure ends, stops or goes wrong"
     with scenarios {
   with_run(`do "Knock" do "Knock"`, () => {
     for _ in 0..2 {
       expect run_command("done p j {code_of("Knock")}").exit_code == 0
     }
 
-    (rest, instead) =
-      each(("", "has finished by then."), ("say 1 / 0", "stops at p:1:16: this divides by 0"))
-    write_file("p", `do "Knock" ` + rest)
-    expect run_command("next p j").stderr.contains(
-      "step 2.\nj:3 records:\n  do  Knock\n      (round 2)\nbut the procedure {instead}\nThe journal"
+    (rest, instead) = each(
+      ("", "the procedure has finished by then."),
+      ("say 1 / 0", "the procedure stops at p:1:16: this divides by 0"),
+      (`stop "Nobody home" do "Knock"`, "the run is stopped at p:1:12: Nobody home"),
     )
+    write_file("p", `do "Knock" ` + rest)
+    expect run_command("next p j").stderr
+      .contains("step 2.\nj:3 records:\n  do  Knock\n      (round 2)\nbut {instead}\nThe journal")
   })
 }
 

@@ -36,6 +36,7 @@ pub fn next(source: Str, entries: [Entry] = []) -> Text {
   current = position(source, entries) catch replay.Disagreement(found) {
     instead = found.open.map(open => open.request.wording)
       + found.faults.map(fault => fault.mistake.message)
+      + found.stops.map(stop => "stopped: {stop.reason}")
     return "entry {found.index} isn't [{instead.join("; ")}]"
   }
 

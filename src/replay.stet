@@ -2,7 +2,7 @@
 import ./history { Open }
 import ./journal { Entry, Side }
 import ./ledger { Ledger, Step }
-import ./machine { Fault, Sides, Trace }
+import ./machine { Fault, Sides, Stop, Trace }
 import ./syntax { Procedure }
 import ./versions
 
@@ -37,6 +37,7 @@ pub data Disagreement {
   // What the procedure does after the steps before this one, in the part that's nearest to it.
   open: List<Open>,
   faults: List<Fault>,
+  stops: List<Stop>,
 }
 
 pub fn replay(procedure: Procedure, ledger: Ledger) -> Position fails Disagreement {
@@ -118,12 +119,14 @@ fn explain(index: Size, step: Step, before: Trace) -> Disagreement {
   place = step.request.place
   depths = before.history.open.map(open => shared_depth(open.request.place, place))
     + before.faults.map(fault => shared_depth(fault.place, place))
+    + before.stops.map(stop => shared_depth(stop.place, place))
   nearest = depths.max()
   Disagreement {
     index,
     step,
     open: before.history.open.filter(open => shared_depth(open.request.place, place) == nearest),
     faults: before.faults.filter(fault => shared_depth(fault.place, place) == nearest),
+    stops: before.stops.filter(stop => shared_depth(stop.place, place) == nearest),
   }
 }
 

@@ -200,3 +200,12 @@ test "and one of those still goes once a step after it is done, in any branch" {
   expect next(stopping) == "top; 2; stopped: No"
   expect next(stopping, complete(source, [each("1", "3")])) == "2; stopped: No"
 }
+
+test "a `stop` doesn't hide a disagreement, and is named if it's the cause" {
+  entries = complete(forked, ["go", "b1"])
+  stopped = forked.replace(`do "a1"`, `stop "A"`)
+  expect next(stopped, entries) == "stopped: A"
+  expect next(stopped.replace("b1", "b0"), entries) == "entry 1 isn't [b0]"
+  expect next(stopped.replace(`do "b1"`, `stop "B" do "b1"`), entries)
+    == "entry 1 isn't [stopped: B]"
+}

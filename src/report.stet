@@ -75,7 +75,11 @@ pub fn disagreement(found: Disagreement, source: Source, journal_name: Str) -> L
     lines.push("but the procedure stops at {source.describe(fault.mistake)}")
   }
 
-  if found.open.is_empty() and found.faults.is_empty() {
+  for stop in found.stops {
+    lines.push("but the run is stopped at {source.locate(stop.at)}: {stop.reason}")
+  }
+
+  if found.open.is_empty() and found.faults.is_empty() and found.stops.is_empty() {
     lines.push("but the procedure has finished by then.")
   }
 

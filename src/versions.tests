@@ -140,3 +140,15 @@ test "a run that's past a comparison of two kinds goes on once an old side says 
   expect next(mended, entries) == "Rest"
   expect next(mended, entries[..1]) == "Send the receipt"
 }
+
+test "a declared `stop` only stops a run that hasn't gone past it" {
+  added = original.replace(`do "old"`, `version v { stop "Off" } do "old"`)
+  expect next(added, complete(original, ["a"])) == "stopped: Off"
+  expect next(added, complete(original, ["a", "old"])) == "c"
+}
+
+test "a run that an old side had stopped takes the new one, whatever other branches have done" {
+  before = `parallel { branch x { do "x" stop "Off" } branch y { do "y" do "z" } }`
+  after = before.replace(`stop "Off"`, `version v { do "new" } else { stop "Off" }`)
+  expect next(after, complete(before, ["y", "x"])) == "new; z"
+}
