@@ -23,7 +23,8 @@ type Walk {
   steps: [Recorded],
   met: List<Request> = [],
   used: Set<Int> = Set(),
-  open: List<Request> = [],
+  open: List<Request> = [],  // What each branch waits for, even if another has stopped the run.
+  stop_reasons: List<Text> = [],
   mistakes: Int = 0,
   has_run_away: Bool = false,
   reached: Set<Change> = Set(),
@@ -78,6 +79,10 @@ fn Walk.node(edit self, node: Node, edit lane: Lane) fails Stop {
       lane.topic = inner.topic
     }
     :leave => fail :returned
+    :stop(word) => {
+      @stop_reasons.push("{word.name} {lane.topic}")
+      fail :stuck
+    }
     :mistake(slip) => {
       if slip is :runaway { @has_run_away = true } else { @mistakes += 1 }
       fail :stuck
@@ -166,7 +171,7 @@ fn Survey.block(edit self, plan: [Node], under: List<Text>?, lane: Int) {
 
 fn Survey.node(edit self, node: Node, under: List<Text>?, lane: Int) {
   match node {
-    :errand(_) | :set(_) | :leave | :mistake(_) => {}
+    :errand(_) | :set(_) | :leave | :stop(_) | :mistake(_) => {}
     :question(step, name, kind) => @add(under, name.name, kind, step)
     :choice(if_first, otherwise) => @block(if_first + otherwise, under, lane)
     :twice(body) => @block(body, under, lane)
@@ -211,10 +216,11 @@ type World {
 
 data Outlook {
   done: Set<Int>,
-  open: List<Request>,
-  mistakes: Int,
-  has_run_away: Bool,
+  open: List<Request> = [],
+  mistakes: Int = 0,
+  has_run_away: Bool = false,
   sides: Map<Text, Side>,
+  stop_reason: Text? = none,
 }
 
 type Verdict = fits(Outlook) | misfit(Int)
@@ -226,6 +232,10 @@ fn World.outlook(self, choice: Choice) -> Outlook {
   sides = Map.of(declared, change => {
     ("{change.name}", if choice.made.has(change) { Side.new } else { Side.old })
   })
+
+  if walk.stop_reasons.first() is some(stop_reason) {
+    return Outlook { done: walk.used, sides, stop_reason }
+  }
 
   Outlook {
     done: walk.used,
@@ -317,6 +327,7 @@ fn outlook_of(position: Position) -> Outlook {
     mistakes,
     has_run_away: mistakes < position.faults.size,
     sides: position.versions,
+    stop_reason: position.stop_reason,
   }
 }
 
@@ -349,6 +360,7 @@ fn World.work(edit self, edit rng: Rng, choice: Choice, count: Int) {
   for _ in 0..count {
     (run, outlook) = (runs.resume(script, "j", @saved), @outlook(choice))
     expect outlook_of(run.position) == outlook
+    if outlook.stop_reason is some(reason) { @expect_refusals(run, choice, reason) }
     if @makes_corrections and rng.below(3) == 0 {
       @correct_at_random(edit rng, choice)
       continue
@@ -372,6 +384,19 @@ fn World.work(edit self, edit rng: Rng, choice: Choice, count: Int) {
     if after.done.size > outlook.done.size + 1 { @keep(after) }
     if after.done.size > @done.size { @start_over(choice) }
     @expect_one_more_than(run.entries)
+  }
+}
+
+// A stopped run takes no reply, even for what a branch would otherwise be waiting for.
+fn World.expect_refusals(self, run: runs.Run, choice: Choice, reason: Str) {
+  for request in walked(@plan, choice, @done + @aside).open {
+    reply = Reply { code: request.fingerprint(), typed: none, by: none }
+    _ = run.entry_for(reply, Moment.epoch()) catch refused {
+      expect refused == Refusal(:bad_reply, "this run is stopped: {reason}")
+      continue
+    }
+
+    panic("a stopped run took a reply")
   }
 }
 
@@ -509,14 +534,26 @@ test "and as changes are made, declared late, retired and undone in any order" (
   }
 }
 
+fn correct_among_edits(edit rng: Rng, plan: [Node]) {
+  var world = World { plan: copy plan, makes_corrections: true }
+  if world.is_refused() { return }
+  world.work(edit rng, Choice { made: [] }, rng.below(20))
+  for _ in 0..12 { world.revise_at_random(edit rng) }
+}
+
 test "and as answers are corrected among those edits" (seed: u32) {
   var rng = random.new(seed)
   for _ in 0..10 {
     plan = plans.steered(edit rng) + plans.steered(edit rng)
-    var world = World { plan, makes_corrections: true }
-    if world.is_refused() { continue }
-    world.work(edit rng, Choice { made: [] }, rng.below(20))
-    for _ in 0..12 { world.revise_at_random(edit rng) }
+    correct_among_edits(edit rng, plan)
+  }
+}
+
+test "and as those stop the run and let it go on" (seed: u32) {
+  var rng = random.new(seed)
+  for _ in 0..10 {
+    plan = plans.stoppable(edit rng)
+    correct_among_edits(edit rng, plan)
   }
 }
 

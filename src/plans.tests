@@ -22,6 +22,7 @@ pub type Node =
   | parallel_items(Items, List<Node>)
   | call(function: Text, argument: Word, body: List<Node>)
   | leave
+  | stop(Word)
   | mistake(Slip)
   | change(Change, after: List<Node>, before: List<Node>)
 
@@ -58,6 +59,17 @@ pub fn steered(edit rng: Rng) -> List<Node> {
   plan + random_plan(edit rng, 2)
 }
 
+// Has an answer stop the run, between branches that have steps of their own.
+pub fn stoppable(edit rng: Rng) -> List<Node> {
+  step = Step { word: pick(edit rng, Word.all), shows_topic: false, by: :a }
+  stop = Node.stop(pick(edit rng, Word.all))
+  stopping = pick(edit rng, [stop, :change(:u, [stop], []), :change(:v, [], [stop])])
+  var deciding: List<Node> = [:question(step, :a, :text), :choice([], [stopping])]
+  deciding.append(random_plan(edit rng, 1))
+  inner = Node.fork(deciding, random_plan(edit rng, 2))
+  steered(edit rng) + [:fork(random_plan(edit rng, 2), [inner])] + random_errands(edit rng)
+}
+
 // Makes each change in turn to a few plain errands, so that one's steps often pass for another's.
 pub fn random_row(edit rng: Rng) -> List<Node> {
   Change.all.map(change => Node.change(change, random_errands(edit rng), random_errands(edit rng)))
@@ -92,11 +104,12 @@ fn random_leaf(edit rng: Rng, may_return: Bool) -> Node {
   by: Word? = if rng.below(4) == 0 { pick(edit rng, Word.all) } else { none }
   step = Step { word: pick(edit rng, Word.all), shows_topic: rng.below(3) == 0, by }
   kinds: List<Kind> = [:text, :number, :yesno, :list, :one_of(["a", "b"]), :one_of(["b"])]
-  match rng.below(40) {
+  match rng.below(41) {
     0 => :mistake(pick(edit rng, Slip.all))
     1..=8 if may_return => :leave
     9..=12 => :set(word)
     13..=26 => :question(step, word, pick(edit rng, kinds))
+    40 => :stop(word)
     else => :errand(step)
   }
 }
@@ -162,6 +175,7 @@ fn Writer.statement(edit self, node: Node, lane: Int) -> Text {
       "{topic} = {function}({quoted(argument.name)})"
     }
     :leave => "return {topic}"
+    :stop(word) => "stop {quoted("{word.name} \{{topic}}")}"
     :mistake(slip) => hidden(slip.source)
     :change(change, after, before) => match @editions[change] {
       :original => @lines(before, lane)
