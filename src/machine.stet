@@ -66,6 +66,10 @@ type Machine {
   claim every method {
     every name, _ in old @reached { @reached.has(name) }
   }
+  // Nothing that runs later takes back the first `stop`, or changes its reason.
+  claim every method {
+    (old @stops).is_empty() or @stops.first() == (old @stops).first()
+  }
 
 // What the parallel branches that have run so far leave for the steps after them.
 type Fork {
@@ -226,6 +230,9 @@ fn Machine.run_statement(edit self, statement: Statement, edit names: Names) {
   }
 
   claim if statement.action is :version(name, _, _) { @reached.has(name) }
+
+  // A branch never gets past a `stop`.
+  claim if statement.action is :stop(_) { fails }
 
   match statement.action {
     :errand(prompt) => _ = @request(prompt, none, statement.at, names)

@@ -76,6 +76,12 @@ pub fn replay(procedure: Procedure, ledger: Ledger) -> Position fails Disagreeme
       and if ran.stops.is_empty() { result.open == ran.history.open }
   }
 
+  // It's stopped just when the machine found a `stop`, and then has no request or mistake to show.
+  claim if succeeds {
+    result.stop_reason == ran.stops.first()?.reason
+      and if result.stop_reason is not none { result.open.is_empty() and result.faults.is_empty() }
+  }
+
   sides = versions.choose_sides(procedure, ledger)
   outcome = machine.run(procedure, ledger, sides)
   if outcome.history.first_misfit() is some(misfit) {

@@ -22,6 +22,8 @@ pub type Run {
   claim every open in @position.open {
     every entry in @entries { entry.request != open.request }
   }
+  // While it's stopped, nobody is asked for anything.
+  claim @position.stop_reason is none or @position.open.is_empty()
 
 // What a person reports. `typed` is none if they say that an errand is done.
 pub data Reply { code: Text, typed: Text?, by: Text? }
@@ -100,6 +102,9 @@ pub fn Run.entry_for(self, reply: Reply, now: Moment) -> Entry fails Refusal {
   claim if succeeds {
     result.request is some(request) and request.accepts(result.answer)
   }
+
+  // A stopped run takes none.
+  claim if @position.stop_reason is not none { fails Refusal { reason: :bad_reply, .. } }
 
   claim if succeeds { @keeps_sides(result) }
 
