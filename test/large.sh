@@ -17,6 +17,14 @@ awk -v count=50000 -v at='"at":"2027-01-01T00:00:00Z"' 'BEGIN {
 
 "$PROGRAM" next p j > out
 test "$(grep -c ' do  ' out)" = 50000
+
+# One branch can stop all the others, whose steps still count, and so can all but one at once.
+for condition in 'who == "m2"' 'who != "m1"'; do
+  sed "s/say who/& if $condition { stop \"No {who}\" }/" p > stopped
+  "$PROGRAM" next stopped j > stopped_out
+  printf 'Note: m2\n\nStopped after 50,001 steps: No m2\n' | diff - stopped_out
+done
+
 "$PROGRAM" done p j "$(awk '/Wave/ { print $1; exit }' out)" > out
 test "$(grep -c ' do  Wave' out)" = 49999
 

@@ -128,3 +128,14 @@ done
 for branch in 'i = 0 while i < 10 { i = i - 1 }' 'do "{xs}"' 'ask y: one of xs "Which?"'; do
   runs_away "$(doubled 16 0) parallel for x in xs { $branch }"
 done
+
+# No runaway keeps a `stop` from ending the run, and nor do endless branches that each reach one.
+for away in 'i = 0 while yes { i = i + 1 }' \
+  "$(doubled 16 0) parallel for x in xs { parallel for y in xs { say 1 / 0 } }"; do
+  start 0 "parallel { branch away { $away } branch hall { stop \"No hall\" } }"
+  expect_output 'Stopped after 0 steps: No hall'
+done
+
+start 0 'function fan(n) { if n == 0 { stop "No hall" } parallel for x in [1, 2] { fan(n - 1) } }
+fan(60)'
+expect_output 'Stopped after 0 steps: No hall'
