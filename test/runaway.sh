@@ -50,10 +50,12 @@ expect_exit 3 next p j
 expect_output '1 step done. Next:' '  74bde53c  do  Return the keys' '                (in branch keys)'
 expect_text err '^baton: p:6:.*limit'
 
-# So is a correction, however many branches with a completed step it makes run away.
+# So is a correction, however many branches with a completed step it makes run away. Looking in
+# `few` counts as work but takes little time. A whole limit for each branch would still take minutes.
 start 0 'ask step: number "Step?"
 xs = [] while count(xs) < 2000 { xs = xs + [count(xs)] }
-parallel for x in xs { i = 0 while i < 10 { i = i + step } do "Thank" }'
+few = [] while count(few) < 200 { few = few + [0] }
+parallel for x in xs { i = 0 while i < 10 and 0 in few { i = i + step } do "Thank" }'
 expect_exit 0 answer p j "$(first_code)" 1
 awk 'BEGIN {
   for (n = 0; n < 2000; n++) {
