@@ -86,3 +86,83 @@ Each of these was seen. The notes allow or settle most of them, but they could h
   was given up after 100 s. With 14 and seven calls it takes 3 s. That's unlikely to happen.
 - **A journal that loses whole lines from its end looks sound,** as after an old copy is put back, so
   those steps are asked for again. A hard link to a journal becomes such an old copy at the next reply.
+
+## 2027-01-08, a second look at the same code (f0e5bf3)
+
+### What was tried
+This looked where the review above didn't, and doesn't repeat its findings. All of it was done with the
+built program, and only what's listed further down went wrong.
+- About 8,000 random runs with declared edits, in which each question checks that its answer was typed
+  for that very statement. Without corrections none went astray. With them one did, as in bug 1.
+- 6,000 random expressions against Python, 20,000 random procedures that try to read an unset name, and
+  10,000 mangled procedures and journals. There was no wrong value and no crash.
+- A write that fails, output that's full or closed, 300 replies killed at random moments, a journal's
+  owner and mode, odd file names, and odd options and `--by` names.
+- 50,000 mistakes or misfits at once, 150,000 open requests, and lists 1,000 deep in 980 calls.
+
+### Bugs, worst first
+Bugs 1 and 2 are kin to bug 1 above. But here every edit is declared, and no run changes sides.
+
+**1. After a declared edit, an answer that's set aside comes back to a different question.**
+```
+ask venue: one of ["hall", "pub"] "Where?"
+if venue == "hall" { ask deposit: number "Deposit?" do "Pay {deposit} to the hall" }
+```
+Answer `hall` and `500`, and then `correct` step 1 to `pub` with `--anyway`. Now replace line 2 with
+this, and run `next`:
+```
+version pub { if venue == "pub" { ask deposit: number "Deposit?" do "Pay {deposit} to the pub" } }
+else { if venue == "hall" { ask deposit: number "Deposit?" do "Pay {deposit} to the hall" } }
+```
+- Right: the pub's deposit is asked for, or the procedure is refused, since both questions stand in it.
+  SPEC.md says that an answer is never handed to a different question after an edit, and there's no
+  round, call or hole here for rule 2's limit to cover. The ticket on corrections does say that a step
+  comes back whenever its request is made again, so the owner's two rules collide here.
+- Seen: exit 0, "2 steps done", and `do Pay 500 to the pub`, with no warning and no "Back:" line. `done`
+  records it, and the log then shows the hall's 500 as an ordinary step.
+
+**2. A correction hands an old side's answer to a different question, without `--anyway`.**
+```
+ask bank: yesno "Is there a bank account?"
+if bank { say "About the bank account" ask ok: yesno "Close it?" }
+```
+Answer `yes` twice. Then add a question about the mailing list, and reword the bank's as README.md
+advises for alike questions:
+```
+ask bank: yesno "Is there a bank account?"
+if bank {
+  version named { ask ok: yesno "Close the account?" } else { ask ok: yesno "Close it?" }
+}
+say "About the mailing list"
+ask ok: yesno "Close it?"
+if ok { do "Close the mailing list" }
+```
+`next` rightly asks "Close it?" about the list. Now `correct` step 1 to `no`.
+- Right: a refusal, because step 2 is in an arm that's no longer taken, and would be set aside. Nobody
+  has answered about the list. The ticket lets a correction match by counting, but rule 2 and README.md
+  limit that to rounds, repeated calls, holes and errands, and these are two `ask` statements.
+- Seen: exit 0, no "Set aside:" or "Back:" line, and `do Close the mailing list`.
+
+**3. A comment swallows the steps after it, if lines end in a bare CR.** Such files are rare. Save
+`printf '# Party\rdo "Book the hall"\rdo "Order food"\r'` as the procedure, and start a run.
+- Right: "Book the hall" is listed, as it is without the comment, or else the file is refused.
+- Seen: exit 0, and "Finished after 0 steps." `check` says "No mistakes found."
+
+### For the owner to decide
+Each of these was seen.
+- **Deleting a journal's line can move a correction to another question.** An errand can't be taken
+  back, so someone may well delete its line. Do an errand in one branch. In another, answer `Zeo` for
+  the chair and `Bo` for the treasurer, and correct the chair to `Zoë`. Delete the errand's line, and
+  with exit 0 the chair is Zeo again and the treasurer is Zoë. Should that count as a damaged journal?
+- **Questions whose `by` comes out the same are told apart only by counting.** Take
+  `ask ok: yesno "Do you approve?" by chair`, and then the same `by treasurer`, when Ann is both. She
+  answers the first, it's deleted, and the run is finished, though she was never asked the second. Rule
+  2 gives this limit only for holes.
+- **A `for` overwrites a name without a word.** After `chair = "Ann"` and
+  `for chair in ["Old1", "Old2"] { … }`, `do "Give the keys to {chair}"` gives them to Old2. A
+  `parallel for` can't do that. README.md doesn't say that the item's name outlasts its loop.
+- **A mistake in a `parallel for` doesn't name its item.** `parallel for n in [3, 0, 2, 0]` with
+  `60 / n` prints "this divides by 0" twice, with the same position. In a long list, that leaves no easy
+  way to tell whose answer to correct.
+- **A list that's built through a function stops before 5,000 items,** the size that a ticket asked
+  for. With `xs = add(xs, i)` in place of `xs = xs + [i]`, 4,000 items work, and 4,500 go over the limit.
