@@ -708,3 +708,22 @@ test "a reply at the same time as one that stops the run comes before it, or is 
     check_concurrent(stopping, "done p j {code_of("the food")}", reads: ["log j", "next p j"])
   })
 }
+
+test "a correction can't hand an old side's answer to an alike question" with scenarios {
+  original = `ask bank: yesno "Is there an account?" if bank { ask ok: yesno "Close it?" }`
+  edited = """
+    ask bank: yesno "Is there an account?"
+    if bank \{
+      version named \{ ask ok: yesno "Close the account?" } else \{ ask ok: yesno "Close it?" }
+    }
+    ask ok: yesno "Close it?"
+    if ok \{ do "Close the mailing list" }
+    """
+  with_steps(original, ["account?=yes", "Close it?=yes"], () => {
+    before = read_file("j")
+    write_file("p", edited)
+    outcome = run_command("correct p j 1 no")
+    expect outcome.exit_code == 3 and outcome.stdout == "" and read_file("j") == before
+    expect outcome.stderr.starts_with("baton: p:5:1: this question and the one at p:3:63 are alike")
+  })
+}
