@@ -264,9 +264,9 @@ test "every command refuses a procedure with two alike questions" with scenarios
   })
 }
 
-test "a run under way can reword one of two alike questions by declaring it" with scenarios {
+test "a run under way can reword two alike questions by declaring both" with scenarios {
   mended = """
-    ask ok: yesno "Close it?"
+    version named \{ ask ok: yesno "Close the account?" } else \{ ask ok: yesno "Close it?" }
     do "Tell the committee"
     version named \{ ask ok: yesno "Close the mailing list?" } else \{ ask ok: yesno "Close it?" }
     do "Tell the committee"
@@ -291,6 +291,33 @@ test "a run under way can reword one of two alike questions by declaring it" wit
       expect run_command("done p j {code_of("committee")}").exit_code == 0
     }
 
+    write_file("p", mended)
+    expect run_command("next p j") == CommandResult { stdout }
+
+    // Declaring just the second isn't enough.
+    write_file("p", `ask ok: yesno "Close it?" ` + mended.lines()[1..].join("\n"))
+    outcome = run_command("next p j")
+    expect outcome.exit_code == 3 and outcome.stderr.contains("alike")
+  })
+}
+
+test "so can one that has already recorded a version of just one of them" with scenarios {
+  named =
+    `version named { ask ok: yesno "Close the mailing list?" } else { ask ok: yesno "Close it?" }`
+  mended = """
+    version apart \{ ask ok: yesno "Close the account?" } else \{ ask ok: yesno "Close it?" }
+    version apart \{ ask ok: yesno "Close the mailing list?" } else \{ {named} }
+    if ok \{ do "Close the mailing list" }
+    """
+  stdout = """
+    This run keeps the steps from before version apart.
+
+    2 steps done. Next:
+      8b4ccd07  do  Close the mailing list
+
+    """
+  earlier = `ask ok: yesno "Close it?" version named { ask ok: yesno "Close the mailing list?" }`
+  with_steps(earlier, ["Close it?=no", "list?=yes"], () => {
     write_file("p", mended)
     expect run_command("next p j") == CommandResult { stdout }
   })

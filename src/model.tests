@@ -162,45 +162,75 @@ fn walked(plan: [Node], choice: Choice, steps: [Recorded]) -> Walk {
 // An `ask` statement, with the function and the `branch` and `for` names that it stands under.
 data Asking { under: List<Text>, name: Text, kind: Kind, step: Step? = none }
 
-type Survey { editions: Map<Change, Edition>, askings: List<Asking> = [] }
+// `sides` has the side of each declared change that a statement stands within.
+data Spot { under: List<Text> = [], lane: Int = 0, sides: List<(Change, Side)> = [] }
 
-// `under` is none on an old side, where nothing counts.
-fn Survey.block(edit self, plan: [Node], under: List<Text>?, lane: Int) {
-  for node in plan { @node(node, under, lane) }
+fn Spot.inside(self, name: Text, lane: Int) -> Spot {
+  Spot { ..self, under: @under + [name], lane }
 }
 
-fn Survey.node(edit self, node: Node, under: List<Text>?, lane: Int) {
+fn Spot.on(self, change: Change, side: Side) -> Spot {
+  Spot { ..self, sides: @sides + [(change, side)] }
+}
+
+type Survey { editions: Map<Change, Edition>, askings: List<(Asking, Spot)> = [] }
+
+fn Survey.block(edit self, plan: [Node], spot: Spot) {
+  for node in plan { @node(node, spot) }
+}
+
+fn Survey.node(edit self, node: Node, spot: Spot) {
   match node {
     :errand(_) | :set(_) | :leave | :stop(_) | :mistake(_) => {}
-    :question(step, name, kind) => @add(under, name.name, kind, step)
-    :choice(if_first, otherwise) => @block(if_first + otherwise, under, lane)
-    :twice(body) => @block(body, under, lane)
+    :question(step, name, kind) => @add(spot, name.name, kind, step)
+    :choice(if_first, otherwise) => @block(if_first + otherwise, spot)
+    :twice(body) => @block(body, spot)
     :until_no(body) => {
-      @block(body, under, lane)
-      @add(under, "again", :yesno)
+      @block(body, spot)
+      @add(spot, "again", :yesno)
     }
-    :items(items, body) => @items(items, body, under, lane)
-    :parallel_items(items, body) => @items(items, body, under, lane + 1)
+    :items(items, body) => @items(items, body, spot, spot.lane)
+    :parallel_items(items, body) => @items(items, body, spot, spot.lane + 1)
     :fork(left, right) => {
-      @block(left, under.map(names => names + ["branch l"]), lane + 1)
-      @block(right, under.map(names => names + ["branch r"]), lane + 1)
+      @block(left, spot.inside("branch l", spot.lane + 1))
+      @block(right, spot.inside("branch r", spot.lane + 1))
     }
-    :call(function, _, body) => @block(body, [function], 0)
-    :change(change, after, before) => {
-      edition = @editions[change]
-      @block(if edition is :original { before } else { after }, under, lane)
-      if edition is :declared { @block(before, none, lane) }
+    :call(function, _, body) => @block(body, Spot { under: [function] })
+    :change(change, after, before) => match @editions[change] {
+      :original => @block(before, spot)
+      :undeclared => @block(after, spot)
+      :declared => {
+        @block(after, spot.on(change, :new))
+        @block(before, spot.on(change, :old))
+      }
     }
   }
 }
 
-fn Survey.items(edit self, items: Items, body: [Node], under: List<Text>?, lane: Int) {
-  if items is :asked { @add(under, "xs", :list) }
-  @block(body, under.map(names => names + ["for x{lane}"]), lane)
+fn Survey.items(edit self, items: Items, body: [Node], spot: Spot, lane: Int) {
+  if items is :asked { @add(spot, "xs", :list) }
+  @block(body, spot.inside("for x{lane}", lane))
 }
 
-fn Survey.add(edit self, under: List<Text>?, name: Str, kind: Kind, step: Step? = none) {
-  if under is some(names) { @askings.push(Asking { under: names, name, kind, step }) }
+fn Survey.add(edit self, spot: Spot, name: Str, kind: Kind, step: Step? = none) {
+  @askings.push((Asking { under: spot.under, name, kind, step }, spot))
+}
+
+// Both stand within versions of one name, and at least one is on that name's old side.
+fn is_allowed(a: Spot, b: Spot) -> Bool {
+  a.sides.any(first => b.sides.any(second => {
+    first.0 == second.0 and (first.1 is :old or second.1 is :old)
+  }))
+}
+
+fn Survey.has_bad_pair(self) -> Bool {
+  for index, (asking, spot) in @askings {
+    if @askings[..index].any(other => other.0 == asking and not is_allowed(other.1, spot)) {
+      return true
+    }
+  }
+
+  false
 }
 
 // A run, whose procedure is edited as it goes.
@@ -309,11 +339,11 @@ fn World.improvements(self, late: [Change]) -> List<Choice> {
 
 fn World.script(self) -> Script { Script("p", plans.source(@plan, @editions)) }
 
-// A procedure is refused just when it has two alike questions.
+// A procedure is refused just when it has two alike questions that no version name allows.
 fn World.is_refused(self) -> Bool {
   var survey = Survey { editions: @editions }
-  survey.block(@plan, [], 0)
-  if Set.of(survey.askings).size == survey.askings.size { return false }
+  survey.block(@plan, Spot {})
+  if not survey.has_bad_pair() { return false }
   expect @script() fails Refusal { reason: :mistake, .. }
   true
 }

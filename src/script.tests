@@ -137,15 +137,62 @@ test "questions are alike even if no run comes to both" {
     `function unused() { ASK return 1 ASK }`,
     `for x in [1] { ASK } for x in [2] { ASK }`,
     `version v { ASK } version w { ASK }`,
+    `ASK version v { } else { ASK }`,
+    `version v { ASK } else { ASK } version w { ASK } else { ASK }`,
     `function f() { ASK ASK } version v { } else { f() }`,
     `ask x: text "a}" ask x: text "a\}"`,
   )
   expect is_refused_as_alike(source.replace("ASK", questions[0]))
 }
 
-test "old sides, other functions, rounds, repeated calls and errands aren't refused" {
+data Within { version: Version, is_old: Bool }
+type Version = u | v | w
+type Nest = List<Within> where it.size <= 3
+type Nests = List<Nest> where it.size <= 5
+
+fn nested(nest: [Within]) -> Text {
+  var source = copy questions[0]
+  for within in nest {
+    skipped = if within.is_old { `{ } else ` } else { "" }
+    source = "version {within.version.name} {skipped}\{ {source} }"
+  }
+
+  source
+}
+
+fn is_allowed(first: [Within], second: [Within]) -> Bool {
+  first.any(a => second.any(b => a.version == b.version and (a.is_old or b.is_old)))
+}
+
+test "a pair is allowed just within versions of one name, with one of them on its old side" {
+  sides = Version.all.flat_map(version => [true, false].map(is_old => Within { version, is_old }))
+  var nests: List<List<Within>> = [[]]
+  for outer in sides {
+    nests.push([outer])
+    for inner in sides { nests.push([inner, outer]) }
+  }
+
+  for first in nests {
+    for second in nests {
+      expect is_refused_as_alike("{nested(first)} {nested(second)}") != is_allowed(first, second)
+    }
+  }
+}
+
+test "among more alike questions, every pair has to be allowed" (nests: Nests, shared: Within) {
+  // Without a version that they all stand in, few would be.
+  all = nests.map(nest => if nest.size == 2 { nest } else { nest + [shared] })
+  var has_bad_pair = false
+  for index, second in all {
+    if all[..index].any(first => not is_allowed(first, second)) { has_bad_pair = true }
+  }
+
+  expect is_refused_as_alike(all.map(nest => nested(nest)).join("\n")) == has_bad_pair
+}
+
+test "one version's sides, other functions, rounds, repeated calls and errands aren't refused" {
   source = each(
-    `ASK version v { } else { ASK ASK }`,
+    `version v { ASK } version v { } else { ASK ASK }`,
     `version v { ASK } else { version w { ASK } else { ASK } }`,
     `ASK function f() { ASK } function g() { ASK } f() f() g()`,
     `repeat { ASK } until a == "Al"`,
