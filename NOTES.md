@@ -10,7 +10,8 @@
 ## Rules that always hold
 1. Nobody is asked again for a step that's recorded, even one that a correction has set aside.
 2. A recorded answer never goes to a different question, however the procedure is edited. The limit is
-   that rounds, repeated calls, and holes that come out the same are told apart only by counting.
+   that rounds, repeated calls, and holes that come out the same are told apart only by counting. Also,
+   a pair that rule 6 allows can still share an answer, even one that's set aside.
 3. If the procedure and the journal disagree, I'm told the first place where they do, and the journal
    is untouched.
 4. What's in the journal is never changed or lost, even by a correction, in a crash, or when two of us
@@ -18,7 +19,8 @@
 5. An edit that's declared as a version branch doesn't strand a run, and a run never changes sides
    once it has recorded one, for as long as the procedure declares that version. Edits that a run
    followed before they were declared, and that only fit together, need one version name.
-6. A procedure with two alike questions, which could trade answers, is never run.
+6. Two alike questions are never run, unless one version name allows them: both stand within versions
+   of that name, and at least one is on its old side.
 7. Computing without end gives a mistake, never a hang or a crash, and the other branches go on.
 8. Correcting an answer, and then correcting it straight back, leaves the same steps done and the same
    ones open. The limit is a run whose branches were over the shared limit on computing beforehand.
@@ -64,7 +66,8 @@
   needs a new name.
 - Steps that are added at the end of a procedure reopen a finished run.
 - Only one pair of alike questions is named at a time. Brackets around a single value, and a backslash
-  that isn't needed, count as layout. A function's questions count even if only an old side calls it.
+  that isn't needed, count as layout. A function's questions count even if only an old side calls it,
+  and don't stand within a version that's around the call.
 - A name has to be set on every path that leads to where it's read. A path ends at a `return`, a `stop`
   or a `parallel` with a `branch` that always stops. What follows is still checked, as if it could run.
 - `stop` isn't reserved, so a procedure that uses it as a name still works. A reason may be `""`.

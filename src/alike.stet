@@ -1,5 +1,6 @@
 // Finds questions that a journal could only tell apart by counting. If the first of two such
 // questions were deleted, its answer would go to the second.
+import ./journal { Side }
 import ./syntax { Expression, Piece, Procedure, Statement, Wanted }
 
 // Where two alike `ask` statements are, in the order that they're written.
@@ -9,50 +10,78 @@ pub data Pair { first: Size, second: Size }
 // loops that it stands in.
 data Likeness { under: List<Text>, name: Text, kind: Text, wording: Text, assignee: Text? }
 
-data Asking { at: Size, likeness: Likeness }
+// The versions that a statement stands within. One is old if any side of it around there is.
+type Within = Map<Text, Side>
+
+data Asking { at: Size, likeness: Likeness, within: Within }
 
 pub fn find_pair(procedure: Procedure) -> Pair? {
   var found = List<Asking>()
-  gather(procedure.body, [], edit found)
+  gather(procedure.body, [], Within(), edit found)
   for name, function in procedure.functions {
-    gather(function.body, ["function {name}"], edit found)
+    gather(function.body, ["function {name}"], Within(), edit found)
   }
 
   first_pair(found)
 }
 
+// Alike questions are only allowed within versions of one name, with one or both on its old side.
+// That's how a run under way can reword them.
+spec fn clash(a: Asking, b: Asking) -> Bool {
+  a.likeness == b.likeness and every name, side in a.within {
+    not b.within.has(name) or (side is :new and b.within.get(name) == Side.new)
+  }
+}
+
 fn first_pair(askings: [Asking]) -> Pair? {
   claim if result is none {
     every second in 0..askings.size {
-      every first in 0..second { askings[first].likeness != askings[second].likeness }
+      every first in 0..second { not clash(askings[first], askings[second]) }
     }
   }
 
   claim if result is some(pair) {
     any second in 0..askings.size {
       askings[second].at == pair.second and any first in 0..second {
-        askings[first].at == pair.first and askings[first].likeness == askings[second].likeness
+        askings[first].at == pair.first and clash(askings[first], askings[second])
       }
     }
   }
 
-  var seen = Map<Likeness, Size>()
+  // Of those that stand within just the same versions, only the first needs comparing with others.
+  var seen = Map<Likeness, List<Size>>()
   for index, asking in askings {
-    invariant every likeness, earlier in seen {
-      earlier < index and askings[earlier].likeness == likeness
+    invariant every likeness, kept in seen {
+      every earlier in kept { earlier < index and askings[earlier].likeness == likeness }
     }
 
-    if seen.get(asking.likeness) is some(earlier) {
-      return Pair { first: askings[earlier].at, second: asking.at }
+    invariant every past in 0..index {
+      seen.get(askings[past].likeness) is some(kept)
+        and any earlier in kept { askings[earlier].within == askings[past].within }
     }
 
-    seen[asking.likeness] = index
+    invariant every second in 0..index {
+      every first in 0..second { not clash(askings[first], askings[second]) }
+    }
+
+    edit alike = seen.get_or_insert(asking.likeness, [])
+    for earlier in alike {
+      if not is_allowed(askings[earlier].within, asking.within) {
+        return Pair { first: askings[earlier].at, second: asking.at }
+      }
+    }
+
+    if not alike.any(earlier => askings[earlier].within == asking.within) { alike.push(index) }
   }
 
   none
 }
 
-fn gather(body: [Statement], under: [Text], edit found: List<Asking>) {
+fn is_allowed(a: Within, b: Within) -> Bool {
+  a.any((name, side) => b.get(name) is some(other) and (side is :old or other is :old))
+}
+
+fn gather(body: [Statement], under: [Text], within: Within, edit found: List<Asking>) {
   for statement in body {
     match statement.action {
       :ask(name, wanted, prompt) => {
@@ -64,20 +93,25 @@ fn gather(body: [Statement], under: [Text], edit found: List<Asking>) {
           assignee: prompt.assignee.map(spelled),
         }
 
-        found.push(Asking { at: statement.at, likeness })
+        found.push(Asking { at: statement.at, likeness, within: copy within })
       }
       :choose(arms, otherwise) => {
-        for arm in arms { gather(arm.body, under, edit found) }
-        gather(otherwise, under, edit found)
+        for arm in arms { gather(arm.body, under, within, edit found) }
+        gather(otherwise, under, within, edit found)
       }
-      :while_loop(_, inner) | :repeat_loop(inner, _) => gather(inner, under, edit found)
+      :while_loop(_, inner) | :repeat_loop(inner, _) => gather(inner, under, within, edit found)
       :for_loop(each) | :parallel_for(each, _) =>
-        gather(each.body, copy under + ["for {each.name}"], edit found)
+        gather(each.body, copy under + ["for {each.name}"], within, edit found)
       :parallel(branches) => for branch in branches {
-        gather(branch.body, copy under + ["branch {branch.name}"], edit found)
+        gather(branch.body, copy under + ["branch {branch.name}"], within, edit found)
       }
-      // The old side is left out, so that a run under way can reword a question by declaring it.
-      :version(_, new_body, _) => gather(new_body, under, edit found)
+      :version(name, new_body, old_body) => {
+        var inner = copy within
+        if not inner.has(name) { inner[name] = :new }
+        gather(new_body, under, inner, edit found)
+        inner[name] = :old
+        gather(old_body, under, inner, edit found)
+      }
       :errand(_) | :say(_) | :set(_, _) | :call(_) | :leave(_) | :stop(_) => {}
     }
   }

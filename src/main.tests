@@ -258,7 +258,7 @@ test "every command refuses a procedure with two alike questions" with scenarios
     expect run_command(command) == refused(
       3,
       "p:4:1: this question and the one at p:2:1 are alike, so they could trade answers. "
-        + "Reword one of them",
+        + "Reword one of them, or for a run under way, declare both under one new version name",
     )
     expect read_file("j") == before and read_file("k") is none
   })

@@ -7,7 +7,7 @@ import ./scope
 import ./syntax { Mistake, Procedure }
 
 pub type Script { pub readonly procedure: Procedure, pub readonly source: Source }
-  // Every command runs its procedure from a Script, so one with alike questions is never run.
+  // Every command runs its procedure from a Script, so alike questions only run if they're allowed.
   claim alike.find_pair(@procedure) is none
 
 pub type Source { file_name: Text, text: Text }
@@ -29,7 +29,8 @@ fn parse_and_check(source: Source) -> Procedure {
     fail Mistake {
       at: pair.second,
       message: "this question and the one at {source.locate(pair.first)} are alike, so they could "
-        + "trade answers. Reword one of them",
+        + "trade answers. Reword one of them, or for a run under way, declare both under one "
+        + "new version name",
     }
   }
 
