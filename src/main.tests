@@ -754,3 +754,35 @@ test "a correction can't hand an old side's answer to an alike question" with sc
     expect outcome.stderr.starts_with("baton: p:5:1: this question and the one at p:3:63 are alike")
   })
 }
+
+const roles = """
+  parallel \{
+    branch keys \{ do "Return the keys" }
+    branch roles \{
+      ask chair: text "Who is the chair?"
+      ask treasurer: text "Who is the treasurer?"
+      do "Tell the union about \{chair} and \{treasurer}"
+    }
+  }
+  """
+
+fn journal_without(word: Str) -> Text {
+  saved = read_file("j") else panic("the run has begun")
+  saved.lines().filter(line => not line.contains(word)).join("\n")
+}
+
+test "every command refuses a journal that has lost a line above a correction" with scenarios {
+  with_steps(roles, ["the keys", "chair?=Zeo", "treasurer?=Bo"], () => {
+    expect run_command("correct p j 2 Zoë").exit_code == 0
+    (code, damaged) = (code_of("Zoë and Bo"), journal_without("keys"))
+    write_file("j", damaged)
+    command =
+      each("next p j", "log j", "done p j {code}", "answer p j {code} x", "correct p j 1 Al")
+    expect run_command(command) == refused(
+      2,
+      "j:4: can't be read: this correction was written as line 5, so a line above it has been "
+        + "deleted or added",
+    )
+    expect read_file("j") == damaged
+  })
+}
