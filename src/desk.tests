@@ -4,7 +4,7 @@ import ./replay
 import ./runs { Correction, Reply, Run }
 import ./script { Script }
 
-pub type Desk { pub source: Text, saved: List<u8> = journal.new(Moment.epoch()) }
+pub type Desk { pub source: Text, pub saved: List<u8> = journal.new(Moment.epoch()) }
 
 pub fn Desk.new(source: Str, steps: [Str]) -> Desk {
   var desk = Desk { source }
