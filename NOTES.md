@@ -27,6 +27,8 @@
 9. A correction changes the side of no version that the run had reached. One that's first reached
    through a correction is new, and steps that are set aside never hold one on its old side.
 10. While a run is stopped, nobody is asked for anything.
+11. A new correction never moves to another question. If a line above it is deleted, the journal is
+    damaged. The limit is that corrections which earlier releases wrote are read as before.
 
 ## Other rules
 - An errand can't be taken back, as the owner has settled. Only an answer can be corrected.
@@ -53,6 +55,8 @@
 - Retiring a version too early isn't reported, as the owner has settled. Nor are late edits that only
   fit together tried under different names: that run is told of a disagreement.
 - A missing, empty or damaged journal is an error, and never a run with nothing done.
+- A line above a correction that's changed by hand, or swapped for another, isn't taken for a deleted
+  one, so long as the correction's step is still its question.
 - A code belongs to its request, so one that was read before an edit can't answer a changed question.
 - A reply or a correction is kept even if the procedure then hits a mistake. The command says so, and
   exits with 3, unless another branch has stopped the run.

@@ -18,7 +18,12 @@ pub data Entry {
   set_aside: List<Int> = [],  // The numbers of the steps that no longer count as done.
   // Those of the steps that come back or move. They now follow all others, in this order.
   order: List<Int> = [],
+  anchor: Anchor? = none,  // Each correction has one, unless an earlier release wrote it.
 }
+
+// The line that a correction was written as, and the question that it's for. A step's number only
+// counts the lines above it, so it would name another step if those were changed.
+pub data Anchor { line: Int, request: Request }
 
 pub type Side = old | new
 

@@ -29,6 +29,12 @@ test "so does a correction's" {
 
   expect extended("{header}\n", entry).utf8() == "{header}\n{line}\n"
   expect parse("{header}\n{line}\n") == [entry]
+
+  anchored = Entry { ..entry, anchor: Anchor { line: 7, request: Request { wording: "Open?" } } }
+  longer = line.trim_suffix("}")
+    + `,"anchor":{"line":7,"request":{"place":[],"wording":"Open?","occurrence":1}}}`
+  expect extended("{header}\n", anchored).utf8() == "{header}\n{longer}\n"
+  expect parse("{header}\n{longer}\n") == [anchored]
 }
 
 test "what's added reads back" (request: Request, name: Text, items: List<Text>, by: Text?) {

@@ -1,5 +1,5 @@
 // What a journal's lines add up to, which is all that a replay needs of them.
-import ./journal { Damage, Entry, Side }
+import ./journal { Anchor, Damage, Entry, Side }
 import ./requests { Answer, Request }
 
 pub data Step {
@@ -48,16 +48,29 @@ pub fn read(entries: [Entry]) -> Ledger fails Damage {
     every index, step in result.steps { has_latest_answer(step, index + 1, entries) }
   }
 
+  // A correction with an anchor is on the line that it was written as, and goes to its own
+  // question.
+  claim if succeeds {
+    every index, entry in entries {
+      if entry.anchor is some(anchor) {
+        anchor.line == index + 2
+          and entry.corrects is some(number)
+          and result.steps.get(number - 1)?.request == anchor.request
+      }
+    }
+  }
+
   var steps = List<Step>(), next_rank: Size = 0
   for index, entry in entries {
     invariant every at, step in steps { has_latest_answer(step, at + 1, entries[..index]) }
 
     match (entry.request, entry.corrects) {
-      (some(request), none) => {
+      (some(request), none) if entry.anchor is none => {
         steps.push(Step { entry: index, request, answer: entry.answer, rank: next_rank })
         next_rank += 1
       }
       (none, some(number)) => {
+        if entry.anchor is some(anchor) { check_anchor(anchor, number, steps, index) }
         edit step = steps[index_of(number, steps.size, index)]
         if step.request.question is none or not step.request.accepts(entry.answer) {
           fail damage(index, "the correction doesn't fit step {number}")
@@ -76,6 +89,19 @@ pub fn read(entries: [Entry]) -> Ledger fails Damage {
   }
 
   Ledger { steps, sides: journal.recorded_sides(entries) }
+}
+
+fn check_anchor(anchor: Anchor, number: Int, steps: [Step], entry: Size) fails Damage {
+  if anchor.line != journal.line_of(entry) {
+    fail damage(
+      entry,
+      "this correction was written as line {anchor.line}, so a line above it has been deleted or added",
+    )
+  }
+
+  if steps[index_of(number, steps.size, entry)].request != anchor.request {
+    fail damage(entry, "step {number} is no longer the question that this corrects")
+  }
 }
 
 fn index_of(number: Int, steps: Size, entry: Size) -> Size fails Damage {

@@ -36,6 +36,11 @@ test "a line that doesn't fit the steps before it is damage" {
     Entry { ..errand(), order: [Int.min_value()] },
     Entry { ..question(), corrects: 1 },
     Entry { ..errand(), request: none },
+    Entry { ..errand(), anchor: Anchor { line: 4, request: Request { wording: "Sweep" } } },
+    Entry {
+      ..correction(1, :number(2)),
+      anchor: Anchor { line: 4, request: Request { wording: "?" } },
+    },
   )
   expect read([question(), errand(), line, question()]) fails Damage { line: 4, .. }
 }

@@ -786,3 +786,22 @@ test "every command refuses a journal that has lost a line above a correction" w
     expect read_file("j") == damaged
   })
 }
+
+test "a correction that an earlier release wrote is read as before" with scenarios {
+  stdout = """
+    3 steps done. Next:
+      b902309e  do  Tell the union about Zoë and Bo
+                    (in branch roles)
+
+    """
+  with_steps(roles, ["the keys", "chair?=Zeo", "treasurer?=Bo"], () => {
+    saved = read_file("j") else panic("the run has begun")
+    write_file("j", saved + `{"corrects":2,"answer":{"text":"Zoë"},"at":"2027-01-06T09:00:00Z"}`)
+    expect run_command("next p j") == CommandResult { stdout }
+
+    // A new correction below it guards it too.
+    expect run_command("correct p j 3 Cy").exit_code == 0
+    write_file("j", journal_without(each("keys", "Zoë")))
+    expect run_command("log j").exit_code == 2
+  })
+}

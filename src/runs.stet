@@ -1,6 +1,6 @@
 // One run of a procedure: its journal, and the position that the journal leads to.
 import ./codes
-import ./journal { Entry, Side }
+import ./journal { Anchor, Entry, Side }
 import ./ledger { Ledger }
 import ./refusal { Refusal }
 import ./replay { Position }
@@ -188,6 +188,13 @@ pub fn Run.correction_for(self, correction: Correction, now: Moment) -> Entry fa
       and question.kind.read(correction.typed) == result.answer
   }
 
+  // It's anchored to that question, and to the line after the header and the earlier entries.
+  claim if succeeds {
+    result.anchor is some(anchor)
+      and anchor.request == @ledger.steps[correction.step - 1].request
+      and anchor.line == @entries.size + 2
+  }
+
   // Without --anyway, it sets aside no step that counts as done.
   claim if succeeds and not correction.may_set_aside {
     every index in @position.done { not result.set_aside.has(index + 1) }
@@ -199,7 +206,16 @@ pub fn Run.correction_for(self, correction: Correction, now: Moment) -> Entry fa
 
   answer = @corrected_answer(correction)
   versions = @position.unrecorded_sides(@entries)
-  var entry = Entry { corrects: correction.step, answer, at: now, by: correction.by, versions }
+  request = @ledger.steps[correction.step - 1].request
+  var entry = Entry {
+    corrects: correction.step,
+    answer,
+    at: now,
+    by: correction.by,
+    versions,
+    anchor: Anchor { line: journal.line_of(@entries.size), request },
+  }
+
   ahead = replay.look_ahead(@procedure, @ledger_with(entry).following([]))
   lost = routes.only_in(@position.done, ahead.done)
   if not lost.is_empty() and not correction.may_set_aside {
