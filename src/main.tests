@@ -805,3 +805,29 @@ test "a correction that an earlier release wrote is read as before" with scenari
     expect run_command("log j").exit_code == 2
   })
 }
+
+test "what's on the line after a `return` doesn't run" with scenarios {
+  source = """
+    function order() \{ do "Order food" return 1 }
+    function party() \{
+      do "Ask for the hall"
+      return
+      order()
+    }
+    function posters() \{
+      return  # Not this year.
+      do "Print the posters"
+    }
+    function fee() \{
+      return 10 +
+        20
+    }
+    party()
+    posters()
+    do "Pay \{fee()}"
+    """
+  with_steps(each(source.replace(`do "Print the posters"`, ""), source), ["the hall"], () => {
+    expect run_command("next p j")
+      == CommandResult { stdout: "1 step done. Next:\n  68bb1559  do  Pay 30\n" }
+  })
+}
