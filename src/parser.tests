@@ -45,3 +45,52 @@ test "deep nesting is a mistake like any other" {
   source = each("if a \{".repeat(5000), "x = " + "(".repeat(5000))
   expect complaint(source).ends_with("this is nested too deeply")
 }
+
+// There's one for each way that a statement can start or end.
+const statements: List<Text> = [
+  `do "a"`,
+  `do "a" by x`,
+  `ask x: text "a"`,
+  `say x`,
+  `say 1`,
+  `x = f()`,
+  `x = [1]`,
+  `byline = yes`,
+  `inside = no`,
+  `f()`,
+  `f(x)`,
+  `if x { }`,
+  `if x { } else { }`,
+  `while x { }`,
+  `repeat { } until x`,
+  `for x in x { }`,
+  `parallel { }`,
+  `parallel for x in x { }`,
+  `parallel for x in x { } collect x as y`,
+  `version v { }`,
+  `version v { } else { }`,
+  `return`,
+  `return x`,
+  `return f()`,
+  `stop "a"`,
+  `stop = 1`,
+]
+
+fn body_of(lines: Str) -> List<Statement> { parse("function f() \{{lines}}").functions["f"].body }
+
+test "a statement means the same whatever statement is on the next line" {
+  line_break = each("\n", "\r\n", "\r", " \t\n\n  ", "# Skip it.\n", "\n# Skip it.\n")
+  for first in statements {
+    for second in statements {
+      margin = " ".repeat(first.size + line_break.size)
+      expect body_of(first + line_break + second) == body_of(first) + body_of(margin + second)
+    }
+  }
+}
+
+test "a `return`'s value has to begin on its line, but may go on" {
+  source = each("return\t1", "return(1)", "return 1 +\n2", "return 1\n+ 2", "return [\n]")
+  expect only_action(source) is :leave(some(_))
+  expect complaint("return\n1") == "7: expected a statement"
+  expect complaint(`return do "a"`) == "7: expected a value, not the keyword `do`"
+}
