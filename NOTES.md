@@ -74,6 +74,8 @@
   and don't stand within a version that's around the call.
 - A name has to be set on every path that leads to where it's read. A path ends at a `return`, a `stop`
   or a `parallel` with a `branch` that always stops. What follows is still checked, as if it could run.
+- Anything but `}` or a comment on the rest of a `return`'s line is read as its value, so
+  `return do "x"` is a mistake. A bare CR ends that line too.
 - `stop` isn't reserved, so a procedure that uses it as a name still works. A reason may be `""`.
 - A run isn't stopped until its reason is worked out, so a hole may wait for a step or be a mistake. A
   branch that a limit holds back hasn't reached its `stop`.

@@ -80,9 +80,7 @@ fn parse_action(edit input: Scanner) -> Action {
     return :repeat_loop(body, parse_expression(edit input))
   }
 
-  if eat(edit input, "return") {
-    return :leave(if input.skip_to_token() == '}' { none } else { parse_expression(edit input) })
-  }
+  if eat(edit input, "return") { return parse_return(edit input) }
 
   at = next_offset(edit input)
   name = parse_name(edit input, "a statement")
@@ -92,6 +90,15 @@ fn parse_action(edit input: Scanner) -> Action {
   // This isn't a keyword, since a run under way may have recorded it as a name.
   if name == "stop" { return :stop(parse_text(edit input)) }
   fail Mistake { at, message: "expected a statement, such as `do`, `ask` or `{name} = …`" }
+}
+
+// This is the one place where a line break matters. A call on the next line could pass for a value.
+fn parse_return(edit input: Scanner) -> Action {
+  end = input.offset()
+  next = input.skip_to_token()
+  gap = input.text_since(end)
+  if next == '}' or gap.has('\n') or gap.has('\r') { return :leave(none) }
+  :leave(parse_expression(edit input))
 }
 
 fn parse_prompt(edit input: Scanner) -> Prompt {
