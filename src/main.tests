@@ -831,3 +831,36 @@ test "what's on the line after a `return` doesn't run" with scenarios {
       == CommandResult { stdout: "1 step done. Next:\n  68bb1559  do  Pay 30\n" }
   })
 }
+
+test "a question can be moved under one version name, and its answer used" with scenarios {
+  moved = """
+    version m \{ ask who: text "Who?" }
+    do "Book"
+    version m \{ } else \{ ask who: text "Who?" }
+    do "Tell \{who}"
+    """
+  stdout = """
+    This run keeps the steps from before version m.
+
+    2 steps done. Next:
+      5f3e55b0  do  Tell Ann
+
+    """
+  with_steps(`do "Book" ask who: text "Who?" do "Tell {who}"`, ["Book", "Who?=Ann"], () => {
+    write_file("p", moved)
+    expect run_command("next p j") == CommandResult { stdout }
+    expect run_command("start p k").stdout.contains("ask Who?")
+
+    write_file(
+      "p",
+      """
+        ask late: yesno "Is it late?"
+        version m \{ ask who: text "Who?" }
+        do "Book"
+        if late \{ version m \{ } else \{ ask who: text "Who?" } }
+        do "Tell \{who}"
+        """,
+    )
+    expect run_command("check p") == refused(3, "p:5:11: `who` isn't always set at this point")
+  })
+}
