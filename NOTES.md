@@ -29,6 +29,7 @@
 10. While a run is stopped, nobody is asked for anything.
 11. A new correction never moves to another question. If a line above it is deleted, the journal is
     damaged. The limit is that corrections which earlier releases wrote are read as before.
+12. A procedure that's accepted never reads a name that isn't set.
 
 ## Other rules
 - An errand can't be taken back, as the owner has settled. Only an answer can be corrected.
@@ -72,8 +73,9 @@
 - Only one pair of alike questions is named at a time. Brackets around a single value, and a backslash
   that isn't needed, count as layout. A function's questions count even if only an old side calls it,
   and don't stand within a version that's around the call.
-- A name has to be set on every path that leads to where it's read. A path ends at a `return`, a `stop`
-  or a `parallel` with a `branch` that always stops. What follows is still checked, as if it could run.
+- For the check on names, a path ends at a `return`, a `stop` or a `parallel` with a `branch` that
+  always stops. What follows is still checked, as if it could run. But every name counts as set at a
+  point that could only be reached by taking both sides of one version.
 - Anything but `}` or a comment on the rest of a `return`'s line is read as its value, so
   `return do "x"` is a mistake. A bare CR ends that line too.
 - `stop` isn't reserved, so a procedure that uses it as a name still works. A reason may be `""`.

@@ -1,24 +1,28 @@
 // Checks a procedure's names without running it, so that a misspelling is found today and not three
 // weeks into the handover.
+import ./changes { Case, Changes }
+import ./known { Known }
 import ./syntax { Branch, Call, Each, Expression, Mistake, Piece, Procedure, Prompt, Statement }
 
 // What holds at one point in a procedure.
 type Scope {
   procedure: read Procedure,
   may_return: Bool,
+  known: Known,
   has_ended: Bool = false,     // No path through this block reaches this point.
-  known: Set<Text> = Set(),    // The names that are set on every path to this point.
   written: Set<Text> = Set(),  // The names that are set on some path.
-  fixed: Set<Text> = Set(),    // The names that other parallel branches can read.
+  fixed: Set<Text> = Set(),    // The names that parallel branches here can't change.
+  // The names that only versions had set before a branch changed them, and where it did.
+  spoiled: Map<Text, Size> = Map(),
 }
 
 pub fn check_names(procedure: Procedure) fails Mistake {
   for _, function in procedure.functions {
-    known = Set.of(function.parameters)
+    known = Known(function.parameters)
     _ = Scope { procedure, may_return: true, known }.after(function.body)
   }
 
-  _ = Scope { procedure, may_return: false }.after(procedure.body)
+  _ = Scope { procedure, may_return: false, known: Known([]) }.after(procedure.body)
 }
 
 fn Scope.check_block(edit self, body: [Statement]) {
@@ -49,7 +53,10 @@ fn Scope.check_statement(edit self, statement: Statement) {
       paths.push(@after(otherwise))
       @merge_paths(paths)
     }
-    :version(_, new_body, old_body) => @merge_paths([@after(new_body), @after(old_body)])
+    :version(version, new_body, old_body) => @merge_paths([
+      @after_side(Case { version, side: :new }, new_body),
+      @after_side(Case { version, side: :old }, old_body),
+    ])
     :while_loop(condition, body) => {
       @check_expression(condition)
       @written = @after(body).written
@@ -58,9 +65,16 @@ fn Scope.check_statement(edit self, statement: Statement) {
       @check_block(body)
       @check_expression(until)
     }
-    :for_loop(each) => @written = @after_item(each, at).written
+    :for_loop(each) => {
+      @check_expression(each.items)
+      @written = @after_item(each, at).written
+    }
     :parallel(branches) => @check_branches(branches)
     :parallel_for(each, collect) => {
+      @fork().check_expression(each.items)
+      var changed = Changes(each.body)
+      changed.add(each.name, at)
+      @spoil(changed)
       lane = @fork().after_item(each, at)
       @written.add_all(lane.written)
       if collect is some(wanted) {
@@ -88,15 +102,13 @@ fn Scope.check_statement(edit self, statement: Statement) {
 }
 
 fn Scope.set(edit self, name: Str, at: Size) {
-  if @fixed.has(name) {
-    fail Mistake {
-      at,
-      message: "`{name}` is set before this parallel branch, which can't change it",
-    }
-  }
-
+  if @fixed.has(name) { fail changed_in_branch(name, at) }
   @known.add(name)
   @written.add(name)
+}
+
+fn changed_in_branch(name: Str, at: Size) -> Mistake {
+  Mistake { at, message: "`{name}` is set before this parallel branch, which can't change it" }
 }
 
 // A block is checked as if it could be reached, even if it follows the end of every path.
@@ -106,8 +118,12 @@ fn Scope.after(take self, body: [Statement]) -> Scope {
   self
 }
 
+fn Scope.after_side(take self, case: Case, body: [Statement]) -> Scope {
+  @known.enter(case)
+  @after(body)
+}
+
 fn Scope.after_item(take self, each: Each, at: Size) -> Scope {
-  @check_expression(each.items)
   @set(each.name, at)
   @after(each.body)
 }
@@ -115,20 +131,34 @@ fn Scope.after_item(take self, each: Each, at: Size) -> Scope {
 // A parallel branch can't change anything that another reads. So the order in which people work
 // makes no difference, and a replay can run the branches one after another.
 fn Scope.fork(take self) -> Scope {
-  Scope { ..self, may_return: false, fixed: @known, written: Set() }
+  Scope { ..self, may_return: false, fixed: @known.always, written: Set() }
+}
+
+// A branch may change a name that only versions have set, but then nothing can rely on that value.
+fn Scope.spoil(edit self, changed: Changes) {
+  for name, change in changed.by_name {
+    was_known = @known.has(name)
+    @known.keep_only_in(name, change.spared)
+    if was_known and not @known.has(name) { @spoiled[name] = change.at }
+  }
 }
 
 // A name outlasts its branch unless another branch sets it too.
 fn Scope.check_branches(edit self, branches: [Branch]) {
+  changed = branches.map(branch => Changes(branch.body))
+  for each in changed { @spoil(each) }
+
   var lanes = List<Scope>()
   for branch in branches { lanes.push(@fork().after(branch.body)) }
   for lane in lanes {
     @written.add_all(lane.written)
     if lane.has_ended { @has_ended = true }
-    for name in lane.known {
+    for name in lane.known.always {
       if lanes.count(other => other.written.has(name)) == 1 { @known.add(name) }
     }
   }
+
+  @known.join_cases(lanes.map(lane => lane.known), changed)
 }
 
 // Goes on from a choice at which exactly one of these paths was taken.
@@ -138,7 +168,7 @@ fn Scope.merge_paths(edit self, paths: [Scope]) {
   for path in paths {
     @written.add_all(path.written)
     if path.has_ended and not have_all_ended { continue }
-    @known = if is_first { path.known } else { @known.intersection(path.known) }
+    @known = if is_first { path.known } else { @known.merged(path.known) }
     is_first = false
   }
 
@@ -173,6 +203,7 @@ fn Scope.check_expression(self, expression: Expression) {
 
 fn Scope.check_known(self, name: Str, at: Size) {
   if @known.has(name) { return }
+  if @spoiled.get(name) is some(change) { fail changed_in_branch(name, change) }
   problem = if @written.has(name) { "isn't always set" } else { "isn't set" }
   fail Mistake { at, message: "`{name}` {problem} at this point" }
 }

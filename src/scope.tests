@@ -109,3 +109,56 @@ test "other mistakes in parallel branches" {
   expect verdict(`function f() { parallel for x in [] { return } }`)
     .starts_with("`return` can only")
 }
+
+fn moved(statement: Str) -> Text {
+  "version m \{ {statement} } version m \{ } else \{ {statement} } "
+}
+
+test "a name counts as set if both sides of one version name set it" {
+  source = each(
+    moved(`x = 1`) + `say x`,
+    moved(`x = 1 y = 2`) + `parallel for n in [x] { say x + y }`,
+    `version m { x = 1 } do "a" version m { say x }`,
+    `version m { stop "No" } version m { } else { x = 1 } say x`,
+    `function f() { version m { x = 1 } version m { } else { return } say x }`,
+    `stop "No" ` + moved(`x = 1`) + `say x`,
+    `parallel for n in [1] { ` + moved(`x = 1`) + `} collect x as xs`,
+    `version m { x = 1 } parallel { branch a { version m { } else { x = 2 } } } say x`,
+    `parallel { branch a { version m { x = 1 } } branch b { version m { } else { x = 2 } } } say x`,
+    `parallel { branch a { version m { stop "No" } } } version m { } else { x = 1 } say x`,
+    `parallel { branch a { x = 1 } branch b { version m { x = 2 } } } version m { x = 3 } say x`,
+    moved(`x = 1`) + `parallel for n in [1] { say x } collect n as x say x`,
+  )
+  expect verdict(source) == "ok"
+}
+
+test "but not if it takes two version names, or a look inside a call" {
+  source = each(
+    `version m { x = 1 } version n { } else { x = 2 }`,
+    `version m { x = 1 } version m { } else { y = 2 }`,
+    "if yes \{ {moved(`x = 1`)} } else \{ {moved(`x = 1`).replace(" m ", " n ")} }",
+    `version m { x = 1 } f() function f() { version m { } else { stop "No" } }`,
+    `version m { x = 1 stop "No" } else { stop "Never" }`,
+  )
+  expect verdict("{source} say x") == "`x` isn't always set at this point"
+}
+
+test "a branch can only change a name that versions have set if nothing relies on that" {
+  change = each(
+    `x = 2`,
+    `ask x: text "?"`,
+    `for x in [] { }`,
+    `parallel for x in [] { }`,
+    `parallel for n in [] { } collect n as x`,
+  )
+  expect verdict(moved(`x = 1`) + "parallel \{ branch a \{ {change} } }") == "ok"
+  relying = each(
+    `parallel { branch a { CHANGE } branch b { say x } }`,
+    `parallel { branch a { say x } branch b { CHANGE } }`,
+    `parallel for i in [1, 2] { say x CHANGE }`,
+    `parallel { branch a { if no { CHANGE } } } say x`,
+    `parallel for x in [x] { } say x`,
+  )
+  expect verdict(moved(`x = 1`) + relying.replace("CHANGE", change))
+    == "`x` is set before this parallel branch, which can't change it"
+}
