@@ -864,3 +864,28 @@ test "a question can be moved under one version name, and its answer used" with 
     expect run_command("check p") == refused(3, "p:5:11: `who` isn't always set at this point")
   })
 }
+
+test "a mistyped loop shows only its first ten notes" with scenarios {
+  source = """
+    say "The rota is on the board."
+    parallel \{
+      branch rota \{ i = 0 while i < 10 \{ say "at \{i}" i = i - 1 } }
+      branch keys \{
+        k = 0
+        while k < 11 \{ say "key \{k}" k = k + 1 }
+        do "Return the keys"
+      }
+    }
+    """
+  stdout = "Note: The rota is on the board.\n"
+    + List.filled_by(10, i => "Note: at {-i}\n").join("")
+    + "Note: (later notes are left out)\n"
+    + List.filled_by(11, k => "Note: key {k}\n").join("")
+    + "\n0 steps done. Next:\n  74bde53c  do  Return the keys\n                (in branch keys)\n"
+  with_run(dues, () => {
+    write_file("p", source)
+    outcome = run_command("start p k")
+    expect outcome.stdout.size == stdout.size and outcome.stdout == stdout
+    expect outcome.exit_code == 3 and outcome.stderr.contains("limit")
+  })
+}
