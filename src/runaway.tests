@@ -1,5 +1,6 @@
 // Tests the limit on computing. test/runaway.sh tests that it comes soon enough.
 import ./desk { Desk }
+import ./plans { Slip }
 import ./rehearsal { complete, next, position }
 
 // `burn(n)` does a little over n million units of work. It looks in a huge list whose first item
@@ -187,4 +188,65 @@ test "a step that now waits for a crowded-out branch is set aside, and doesn't d
   var desk = Desk(source, ["X?=a", "1", "2", "3", "4", "end"])
   desk.correct(1, "b")
   expect desk.state() == "[1, 5]"
+}
+
+const left_out = "(later notes are left out)"
+
+fn saying(word: Str, count: Int) -> Text {
+  "for n{word} in {numbers(count)} \{ say \"{word} \{n{word}}\" }"
+}
+
+fn said(word: Str, count: Int) -> List<Text> {
+  List.filled_by(count, index => "{word} {index + 1}")
+}
+
+test "whatever mistake stops a branch, it shows its first ten notes, and all others are kept" {
+  mistake = each(Slip.all.map(slip => "{slip.source}") + ["dive()"])
+  (before, beside) = (saying("before", 12), saying("beside", 12))
+  (around_it, earlier, later) = each<(Text, List<Text>, List<Text>)>(
+    ("OWN", [], []),
+    ("f() function f() \{ OWN }", [], []),
+    ("{before} do \"a\" OWN", [], []),
+    ("{before} parallel \{ branch a \{ OWN } }", said("before", 12), []),
+    ("{before} parallel \{ branch a \{ say 0 do \"a\" OWN } }", [], []),
+    (
+      "parallel \{ branch a \{ {before} } branch b \{ OWN } branch c \{ {beside} do \"c\" } }",
+      said("before", 12),
+      said("beside", 12),
+    ),
+    (
+      "{before} parallel for x in [1] \{ {beside} parallel \{ branch a \{ OWN } } }",
+      said("before", 12) + said("beside", 12),
+      [],
+    ),
+    (
+      "{before} parallel \{ branch a \{ parallel for x in [1] \{ do \"a\" } OWN } "
+        + "branch b \{ {beside} } }",
+      [],
+      said("beside", 12),
+    ),
+  )
+
+  // The notes of branches that it started, and that have ended, count as its own.
+  manner = each("", "parallel ")
+  for count in [0, 9, 10, 11, 30] {
+    own = manner + saying("own", count)
+    source = `function dive() { dive() } ` + around_it.replace("OWN", "{own} {mistake}")
+    current = position(source, complete(source, if source.contains(`do "a"`) { ["a"] } else { [] }))
+    shown = if count <= 10 { said("own", count) } else { said("own", 10) + [left_out] }
+    expect current.faults.size == 1 and current.notes == earlier + shown + later
+  }
+}
+
+test "so does each branch that the shared limit stops, though only one is reported" {
+  source = helpers + "parallel for x in {numbers(5)} \{ {saying("own", 11)} spin() }"
+  current = position(source, [])
+  expect current.faults.size == 2
+  expect current.notes == List.filled(5, said("own", 10) + [left_out]).flat_map(notes => notes)
+}
+
+test "a branch that waits, ends or stops the run shows all of its notes" {
+  own = saying("own", 30) + each(` do "a"`, "", ` stop "No"`)
+  source = each("OWN", `parallel { branch a { say 1 / 0 } branch b { OWN } }`).replace("OWN", own)
+  expect position(source, []).notes == said("own", 30)
 }

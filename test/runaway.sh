@@ -112,6 +112,7 @@ runs_away() {
     parallel { branch away { $1 } branch keys { do \"Return the keys\" } }"
   expect_text out 'Return the keys'
   expect_text err 'p:[0-9]*:[0-9]*: .*limit'
+  test "$(grep -c '^Note: ' out)" -le 11
 }
 
 for round in '' 's = s + "x"' 's = "{s}x"' 'ys = ys + [i]' 'say "Day {i}"' 'version v { }' 'f(i)' \
