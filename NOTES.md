@@ -64,6 +64,8 @@
 - A mistake that shows as the procedure runs stops only its own parallel branch. The exception is calls
   that nest too deeply within a `parallel` that a recursion has entered again. That one's later
   branches are then held back too, unless they have a completed step.
+- The ten notes that a branch with a mistake shows are counted from its last step. Those of branches
+  that it started, and that have all ended, count as its own. The same goes for the run as a whole.
 - If a run followed an edit before it was declared as a version, it takes the new side, provided that
   switching that one version lets more of its history fit. One that makes all of it fit comes first,
   and the others are tried in turn. If none leads to a fit, the furthest disagreement is named.

@@ -97,6 +97,7 @@ type Returned { value: Value? }
 
 const deepest_nesting = 1000
 const rounds_between_checks = 64
+const most_notes_before_mistake = 10
 
 // A side that's only a guess may never end. So with `patience`, once the run has made a guess, a
 // loop that goes more rounds than that without a step stops its branch, as if it were waiting.
@@ -167,9 +168,10 @@ fn places_set_aside(steps: [Step]) -> Set<List<Text>> {
 
 // Runs statements until they end, wait or go wrong, and returns whether they ended.
 fn Machine.run_lane(edit self, body: [Statement], at: Size, edit names: Names) -> Bool {
+  (steps, notes) = (@route.size, @notes.size)
   @run_block(body, edit names) catch cause {
     match cause {
-      Waiting(_) => {}
+      Waiting(_) => return false
       Mistake(mistake) => @report(mistake)
       TooDeep(_) => {
         mistake = @overflow(at)
@@ -178,10 +180,19 @@ fn Machine.run_lane(edit self, body: [Statement], at: Size, edit names: Names) -
       Returned(_) => panic("the scope check keeps `return` from leaving a lane")
     }
 
+    // A step clears the notes from before this lane, so any that are left are its own.
+    @shorten_notes(if @route.size > steps { 0 } else { notes })
     return false
   }
 
   true
+}
+
+// A loop that runs away may have said something in every round.
+fn Machine.shorten_notes(edit self, first: Size) {
+  if @notes.size - first <= most_notes_before_mistake { return }
+  @notes.truncate(first + most_notes_before_mistake)
+  @notes.push("(later notes are left out)")
 }
 
 // Any number of branches may be crowded out at one point, and that's only worth saying once.
