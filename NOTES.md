@@ -1,27 +1,34 @@
 # Notes
 
 ## Open questions
-- **Should a `stop` set aside what's been done in other branches, when a correction or an edit leads to
-  it?** It doesn't, since branches go on in any order. Those steps stay done and are counted, and one
-  that's set aside still comes back there, as rule 8 needs.
-- **Is a call to a function that always stops "a path that stops"?** Not for the check on names, which
-  doesn't look inside calls. So that path has to set the name, or have a `stop` of its own.
+- **Should a branch be refused for changing a name that only versions have set?** It's only refused
+  once that name is read without being set again. Such a procedure was accepted before, and refusing it
+  could strand its runs.
+- **Should notes be cut short when a loop's mistake comes in a `parallel` inside it?** They aren't, since
+  they're from before that branch's `parallel`. So a mistyped loop around
+  `parallel for x in [1, 2, 3] { say x }` can still print a million.
 
 ## Rules that always hold
-1. Nobody is asked again for a step that's recorded, even one that a correction has set aside.
-2. A recorded answer never goes to a different question, however the procedure is edited. The limit is
-   that rounds, repeated calls, and holes that come out the same are told apart only by counting. Also,
-   a pair that rule 6 allows can still share an answer, even one that's set aside.
+1. Nobody is asked again for a step that's recorded, even one that a correction has set aside. The
+   limit is that a journal which has lost whole lines from its end looks sound.
+2. A recorded answer never goes to a different question, however the procedure is edited. The limits:
+   - Rounds, repeated calls, and holes, choices or a `by` that come out the same are told apart only by
+     counting.
+   - A pair that rule 6 allows can still share an answer, even one that's set aside.
+   - If a question is removed, as by retiring a version too early, an alike one that's left or is added
+     can get its answer.
 3. If the procedure and the journal disagree, I'm told the first place where they do, and the journal
    is untouched.
 4. What's in the journal is never changed or lost, even by a correction, in a crash, or when two of us
-   answer at once.
+   answer at once. A hard link to it isn't kept up to date.
 5. An edit that's declared as a version branch doesn't strand a run, and a run never changes sides
    once it has recorded one, for as long as the procedure declares that version. Edits that a run
-   followed before they were declared, and that only fit together, need one version name.
+   followed before they were declared, and that only fit together, need one version name. A
+   version's block counts toward the limit on nesting, so it can strand a run that's deep in a recursion.
 6. Two alike questions are never run, unless one version name allows them: both stand within versions
    of that name, and at least one is on its old side.
-7. Computing without end gives a mistake, never a hang or a crash, and the other branches go on.
+7. Computing without end gives a mistake, never a hang or a crash, and the other branches go on. The
+   limit is that a whole replay can take minutes, with many runaways or many alike versions declared late.
 8. Correcting an answer, and then correcting it straight back, leaves the same steps done and the same
    ones open. The limit is a run whose branches were over the shared limit on computing beforehand.
 9. A correction changes the side of no version that the run had reached. One that's first reached
@@ -55,7 +62,8 @@
   An edit that changes only what a question means, through a note or an `if` around it, can't be seen.
 - Retiring a version too early isn't reported, as the owner has settled. Nor are late edits that only
   fit together tried under different names: that run is told of a disagreement.
-- A missing, empty or damaged journal is an error, and never a run with nothing done.
+- A missing, empty or damaged journal is an error, and never a run with nothing done. But one that has
+  lost whole lines from its end, even all but its first, isn't seen as damaged.
 - A line above a correction that's changed by hand, or swapped for another, isn't taken for a deleted
   one, so long as the correction's step is still its question.
 - A code belongs to its request, so one that was read before an edit can't answer a changed question.
@@ -80,6 +88,10 @@
   point that could only be reached by taking both sides of one version.
 - Anything but `}` or a comment on the rest of a `return`'s line is read as its value, so
   `return do "x"` is a mistake. A bare CR ends that line too.
+- The check on names doesn't look inside calls, as the owner has settled. So a path that calls a function
+  which always stops has to set the name, or have a `stop` of its own.
+- A `stop` sets nothing aside in other branches, as the owner has settled, even if a correction or an
+  edit leads to it. Those steps stay done and are counted, and one that's set aside still comes back.
 - `stop` isn't reserved, so a procedure that uses it as a name still works. A reason may be `""`.
 - A run isn't stopped until its reason is worked out, so a hole may wait for a step or be a mistake. A
   branch that a limit holds back hasn't reached its `stop`.
@@ -90,6 +102,9 @@
 - An answer that looks like an option, such as `-x`, needs `--` before it.
 - Numbers have 64 bits, and `/` rounds toward 0. Dates are in UTC.
 - Blocks and brackets nest about 100 deep, and calls up to 1,000, counting the blocks that they're in.
+  Expressions have a limit of 1,000 too, so a call in one, as in `return n + sum(n - 1)`, may reach only
+  500 or fewer.
+- A mistake in a `parallel for` doesn't name its item.
 - A loop that comes back to the same values without a step is reported as never ending, unless it
   reaches the limit on computing first.
 - Of the branches that the shared limit stops at one point in the procedure, only the first is reported.
