@@ -49,3 +49,15 @@ echo 'xs = [] i = 0 while i < 18 { xs = [xs, xs] i = i + 1 }
   i = 0 while i < 1000000 { xs = [xs[1], xs[2]] i = i + 1 } do "Rest"' > p
 "$PROGRAM" start p k > out
 grep -q Rest out
+
+# Checking stays quick with many alike questions on an old side, and with many that have moved.
+awk 'BEGIN {
+  print "version apart { } else {"
+  for (n = 0; n < 50000; n++) print "ask ok: yesno \"Close it?\""
+  print "}"
+  for (n = 0; n < 1000; n++) printf "version m%d { ask who%d: text \"Who?\" }\n", n, n
+  for (n = 0; n < 1000; n++) {
+    printf "version m%d { } else { ask who%d: text \"Who?\" } say who%d\n", n, n, n
+  }
+}' > p
+timeout 30 "$PROGRAM" check p > out
