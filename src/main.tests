@@ -889,3 +889,134 @@ test "a mistyped loop shows only its first ten notes" with scenarios {
     expect outcome.exit_code == 3 and outcome.stderr.contains("limit")
   })
 }
+
+const greeting = """
+  parallel \{
+    branch keys \{ do "Return the keys" }
+    branch roles \{
+      ask chair: text "Who is the chair?"
+      do "Greet \{chair}"
+    }
+  }
+  """
+
+const chair_request = `{"place":["branch roles"],"wording":"Who is the chair?",`
+  + `"question":{"name":"chair","kind":"text"},"occurrence":1}`
+
+const greeting_journal = [
+  `{"baton_run_started":"2027-01-04T09:00:00Z"}`,
+  `{"request":{"place":["branch keys"],"wording":"Return the keys","occurrence":1},`
+    + `"answer":"done","at":"2027-01-05T09:00:00Z"}`,
+  `{"request":` + chair_request + `,"answer":{"text":"Zeo"},"at":"2027-01-05T09:00:00Z"}`,
+  `{"request":{"place":["branch roles"],"wording":"Greet Zeo","occurrence":1},`
+    + `"answer":"done","at":"2027-01-05T09:00:00Z"}`,
+  `{"corrects":2,"answer":{"text":"Zoë"},"at":"2027-01-06T09:00:00Z","by":"Bo","set_aside":[3],`
+    + `"anchor":{"line":5,"request":`
+    + chair_request
+    + "}}\n",
+].join("\n")
+
+fn with_greeting(scene: fn()) {
+  with_run(greeting, () => {
+    write_file("j", greeting_journal)
+    scene()
+  })
+}
+
+test "the log gives a step's branch on its own line, and not on its correction's" with scenarios {
+  stdout = """
+    1. Return the keys -> done (2027-01-05; in branch keys)
+    2. Who is the chair? -> Zeo (2027-01-05; in branch roles)
+       corrected to Zoë (2027-01-06; by Bo)
+    3. Greet Zeo -> done (2027-01-05; in branch roles)
+       set aside
+
+    """
+  with_greeting(() => { expect run_command("log j") == CommandResult { stdout } })
+}
+
+test "a saved correction is refused once a line above it is deleted" with scenarios {
+  with_greeting(() => {
+    write_file("j", journal_without("keys"))
+    outcome = run_command("next p j")
+    expect outcome.exit_code == 2 and outcome.stdout == "" and outcome.stderr.contains("j:4:")
+  })
+}
+
+test "an errand that's set aside can't be done again" with scenarios {
+  with_greeting(() => {
+    expect run_command("done p j e1836e5b") == refused(
+      1,
+      "that's already recorded: Greet Zeo -> done (2027-01-05; in branch roles)\n   set aside",
+    )
+  })
+}
+
+test "a step that an edit brings back is counted, with no \"Back:\" line" with scenarios {
+  stdout = """
+    3 steps done. Next:
+      94a07363  do  Greet Zoë
+                    (in branch roles)
+
+    """
+  with_greeting(() => {
+    write_file("p", greeting.replace(`do "Greet`, `do "Greet Zeo" do "Greet`))
+    expect run_command("next p j") == CommandResult { stdout }
+  })
+}
+
+test "a branch may change a name that only versions have set, unless another reads it"
+    with scenarios {
+  source = """
+    version m \{ fee = 20 }
+    version m \{ } else \{ fee = 10 }
+    parallel \{
+      branch hall \{ fee = 30 do "Pay \{fee}" }
+      branch keys \{ do "Return the keys" }
+    }
+    """
+  stdout = """
+    0 steps done. Next:
+      4e9ef292  do  Pay 30
+                    (in branch hall)
+      74bde53c  do  Return the keys
+                    (in branch keys)
+
+    """
+  with_run(source, () => {
+    expect run_command("start p k") == CommandResult { stdout }
+    write_file("p", source.replace("the keys", `the keys and {fee}`))
+    expect run_command("check p")
+      == refused(3, "p:4:17: `fee` is set before this parallel branch, which can't change it")
+  })
+}
+
+test "a loop's notes are all shown if its mistake comes in a branch inside it" with scenarios {
+  source = """
+    for n in [11, 10, 9, 8, 7, 6, 5, 4, 3, 2, 1, 0] \{
+      say "Table of \{n}"
+      parallel \{ branch cost \{ each = 60 / n } }
+    }
+    """
+  notes = List.filled_by(12, index => "Note: Table of {11 - index}\n").join("")
+  with_run(dues, () => {
+    write_file("p", source)
+    expect run_command("start p k") == CommandResult {
+      exit_code: 3,
+      stdout: "{notes}\nStuck after 0 steps.\n",
+      stderr: "baton: p:3:35: this divides by 0\n",
+    }
+  })
+}
+
+test "a run that followed an edit before it was declared is told of no old side" with scenarios {
+  declared = """
+    version drive \{ do "Share the drive" } else \{ do "Hand over the binder" }
+    do "Tell the union"
+    """
+  with_steps(`do "Share the drive"`, ["the drive"], () => {
+    write_file("p", declared)
+    expect run_command("next p j")
+      == CommandResult { stdout: "1 step done. Next:\n  7a295fde  do  Tell the union\n" }
+  })
+}
