@@ -2,6 +2,7 @@
 import ./history { History }
 import ./journal { Side }
 import ./ledger { Ledger, Step }
+import ./notes { Notes }
 import ./places
 import ./requests { Answer, Kind, Question, Request }
 import ./routes
@@ -52,9 +53,9 @@ type Machine {
   is_cut_short: Bool = false,
   reached: Map<Text, Side> = Map(),
   passed: Set<Text> = Set(),
-  notes: List<Text> = [],  // What was said on the way to this point, and has no step after it.
-  trail: List<Text> = [],  // The versions on the way here that aren't passed yet.
-  marked: Map<Text, Size> = Map(),  // Where each version was last put on the trail.
+  notes: Notes,
+  trail: List<Text> = [],                  // The versions on the way here that aren't passed yet.
+  marked: Map<Text, Size> = Map(),         // Where each version was last put on the trail.
   occurrences: Map<Request, Int> = Map(),  // The key is a request's first occurrence.
   place: List<Text> = [],
   earliest: Size = 0,           // The rank after that of the last step that led to this point.
@@ -79,7 +80,6 @@ type Fork {
   budget: Budget,
   share: Int,
   routes: List<List<Size>> = [],  // One for each branch that has come to a completed step.
-  notes: List<Text> = [],
   trail: List<Text> = [],
   is_waiting: Bool = false,
 }
@@ -97,7 +97,6 @@ type Returned { value: Value? }
 
 const deepest_nesting = 1000
 const rounds_between_checks = 64
-const most_notes_before_mistake = 10
 
 // A side that's only a guess may never end. So with `patience`, once the run has made a guess, a
 // loop that goes more rounds than that without a step stops its branch, as if it were waiting.
@@ -121,6 +120,7 @@ pub fn run(
     sides,
     recorded: ledger.sides,
     patience,
+    notes: Notes(),
     budget: Budget(),
     last_steps: last_steps_in(ledger.steps),
     hopes: if is_hopeful { places_set_aside(ledger.steps) } else { Set() },
@@ -133,7 +133,7 @@ pub fn run(
     route: machine.route,
     faults: machine.faults,
     stops: machine.stops,
-    notes: machine.notes,
+    notes: machine.notes.shown(),
     reached: machine.reached,
     passed: machine.passed,
     is_cut_short: machine.is_cut_short,
@@ -168,7 +168,6 @@ fn places_set_aside(steps: [Step]) -> Set<List<Text>> {
 
 // Runs statements until they end, wait or go wrong, and returns whether they ended.
 fn Machine.run_lane(edit self, body: [Statement], at: Size, edit names: Names) -> Bool {
-  (steps, notes) = (@route.size, @notes.size)
   @run_block(body, edit names) catch cause {
     match cause {
       Waiting(_) => return false
@@ -180,19 +179,11 @@ fn Machine.run_lane(edit self, body: [Statement], at: Size, edit names: Names) -
       Returned(_) => panic("the scope check keeps `return` from leaving a lane")
     }
 
-    // A step clears the notes from before this lane, so any that are left are its own.
-    @shorten_notes(if @route.size > steps { 0 } else { notes })
+    @notes.reach_mistake()
     return false
   }
 
   true
-}
-
-// A loop that runs away may have said something in every round.
-fn Machine.shorten_notes(edit self, first: Size) {
-  if @notes.size - first <= most_notes_before_mistake { return }
-  @notes.truncate(first + most_notes_before_mistake)
-  @notes.push("(later notes are left out)")
 }
 
 // Any number of branches may be crowded out at one point, and that's only worth saying once.
@@ -254,7 +245,7 @@ fn Machine.run_statement(edit self, statement: Statement, edit names: Names) {
     :say(message) => {
       note = @show(message, names)
       @budget.spend(work.of_printing(note), statement.at)
-      @notes.push(note)
+      @notes.say(note)
     }
     :set(name, value) => names[name] = @evaluate(value, names)
     :choose(arms, otherwise) => {
@@ -296,6 +287,7 @@ fn Machine.run_statement(edit self, statement: Statement, edit names: Names) {
       @budget.spend(work.of_printing(reason), statement.at)
       @budget.count(work.of_listing(@place))
       @stops.push(Stop { at: statement.at, reason, place: @place })
+      @notes.reach_stop()
       fail Waiting {}
     }
   }
@@ -369,6 +361,7 @@ fn Machine.run_parallel_for(edit self, each: Each, collect: Collect?, edit names
 
 fn Machine.fork(edit self, branches: Int, at: Size) -> Fork {
   @budget.spend(branches * work.of_branch(@place), at)
+  @notes.fork()
   Fork {
     start: @earliest,
     end: @earliest,
@@ -387,7 +380,7 @@ fn Machine.run_branch(
   at: Size,
   edit names: Names,
 ) {
-  (depth, steps, notes, versions) = (@place.size, @route.size, @notes.size, @trail.size)
+  (depth, steps, versions) = (@place.size, @route.size, @trail.size)
   @place.push(label)
 
   // Other branches never stop one that has a completed step, or the journal would stop fitting.
@@ -404,30 +397,21 @@ fn Machine.run_branch(
   @budget = if is_exempt { Budget() } else { fork.budget.for_branch(fork.share) }
   @earliest = fork.start
   @open_forks.push(at)
-  follows_stop = not @stops.is_empty()
   if not @run_lane(body, at, edit names) { fork.is_waiting = true }
   _ = @open_forks.pop()
   @place.truncate(depth)
   fork.end = max(fork.end, @earliest)
-  has_advanced = @route.size > steps
-  if has_advanced {
+  if @route.size > steps {
     fork.routes.push(@route.split_off(steps))
   } else {
     fork.budget.add_branch(@budget)
     if is_hoped_for { @in_vain = in_vain + @budget.used() }
   }
 
-  // This branch's own notes and versions are held back, since a step in another doesn't follow
-  // them.
-  own_notes = @notes.split_off(if has_advanced { 0 } else { notes })
-  fork.trail.append(@trail.split_off(if @earliest > fork.start { 0 } else { versions }))
+  @notes.end_branch()
 
-  // Once a branch stops the run, no other's notes are shown.
-  if @stops.is_empty() {
-    fork.notes.append(own_notes)
-  } else if not follows_stop {
-    fork.notes = own_notes
-  }
+  // This branch's own versions are held back, since a step in another doesn't follow them.
+  fork.trail.append(@trail.split_off(if @earliest > fork.start { 0 } else { versions }))
 }
 
 // An endless recursion through a `parallel` would reach the depth limit once for each path through
@@ -440,7 +424,7 @@ fn Machine.join(edit self, take fork: Fork) {
   @earliest = fork.end
   @budget = if fork.routes.is_empty() { fork.budget } else { Budget() }
   @route.append(routes.interleaved(fork.routes))
-  @notes.append(fork.notes)
+  @notes.join()
   @trail.append(fork.trail)
   if fork.is_waiting { fail Waiting {} }
 }
@@ -499,7 +483,7 @@ fn Machine.request(
   found = @history.meet(Request { ..first, occurrence }, at, @earliest) else fail Waiting {}
   @route.push(found.index)
   @budget = Budget()
-  @notes.clear()
+  @notes.reach_step()
   if @history.steps[found.index].rank is some(rank) {
     @earliest = rank + 1
     while @trail.pop() is some(name) { @passed.add(name) }
