@@ -9,13 +9,9 @@ import ./routes
 import ./syntax {
   Call, Collect, Each, Expression, Link, Mistake, Piece, Procedure, Prompt, Statement, Wanted,
 }
+import ./trail { Sides, Trail }
 import ./values { Value, list_of, text_of }
 import ./work { Budget }
-
-// The side of each version to take.
-pub data Sides { chosen: Map<Text, Side> = Map(), otherwise: Side = :new }
-
-pub fn Sides.of(self, version: Str) -> Side { @chosen.get(version) else @otherwise }
 
 pub data Trace {
   history: History,
@@ -42,30 +38,25 @@ type Machine {
   faults: List<Fault> = [],
   stops: List<Stop> = [],
   sides: read Sides,
-  recorded: Map<Text, Side>,
   patience: Int?,
   budget: Budget,
   last_steps: Map<List<Text>, Size>,  // The rank of the last step that's anywhere in each place.
   hopes: Set<List<Text>>,             // The places that are searched for a step that's set aside.
   in_vain: Int = 0,                   // The work of the branches where that search found none.
   crowded_out: Set<Mistake> = Set(),
-  has_guessed: Bool = false,  // The run has come to a version whose side isn't recorded.
   is_cut_short: Bool = false,
-  reached: Map<Text, Side> = Map(),
-  passed: Set<Text> = Set(),
   notes: Notes,
-  trail: List<Text> = [],                  // The versions on the way here that aren't passed yet.
-  marked: Map<Text, Size> = Map(),         // Where each version was last put on the trail.
+  trail: Trail,
   occurrences: Map<Request, Int> = Map(),  // The key is a request's first occurrence.
   place: List<Text> = [],
   earliest: Size = 0,           // The rank after that of the last step that led to this point.
   open_forks: List<Size> = [],  // Where each `parallel` around this point is in the procedure.
   overflows: Int = 0,           // How often calls have been nested too deeply.
 }
-  claim every name, side in @reached { side == @sides.of(name) }
-  claim @passed.is_empty() or @history.steps.any(step => step.rank is not none)
+  claim every name, side in @trail.reached { side == @sides.of(name) }
+  claim @trail.passed.is_empty() or @history.steps.any(step => step.rank is not none)
   claim every method {
-    every name, _ in old @reached { @reached.has(name) }
+    every name, _ in old @trail.reached { @trail.reached.has(name) }
   }
   // Nothing that runs later takes back the first `stop`, or changes its reason.
   claim every method {
@@ -80,7 +71,6 @@ type Fork {
   budget: Budget,
   share: Int,
   routes: List<List<Size>> = [],  // One for each branch that has come to a completed step.
-  trail: List<Text> = [],
   is_waiting: Bool = false,
 }
 
@@ -118,7 +108,7 @@ pub fn run(
     procedure,
     history: History(ledger.steps),
     sides,
-    recorded: ledger.sides,
+    trail: Trail(ledger.sides),
     patience,
     notes: Notes(),
     budget: Budget(),
@@ -134,8 +124,8 @@ pub fn run(
     faults: machine.faults,
     stops: machine.stops,
     notes: machine.notes.shown(),
-    reached: machine.reached,
-    passed: machine.passed,
+    reached: machine.trail.reached,
+    passed: machine.trail.passed,
     is_cut_short: machine.is_cut_short,
   }
 }
@@ -231,7 +221,7 @@ fn Machine.run_statement(edit self, statement: Statement, edit names: Names) {
     }
   }
 
-  claim if statement.action is :version(name, _, _) { @reached.has(name) }
+  claim if statement.action is :version(name, _, _) { @trail.reached.has(name) }
 
   // A branch never gets past a `stop`.
   claim if statement.action is :stop(_) { fails }
@@ -257,9 +247,7 @@ fn Machine.run_statement(edit self, statement: Statement, edit names: Names) {
     }
     :version(name, new_body, old_body) => {
       side = @sides.of(name)
-      if not @recorded.has(name) { @has_guessed = true }
-      @reached[name] = side
-      @mark_version(name)
+      @trail.reach_version(name, side)
       @run_block(if side is :new { new_body } else { old_body }, edit names)
     }
     :while_loop(condition, body) => @run_while(condition, body, edit names)
@@ -293,14 +281,6 @@ fn Machine.run_statement(edit self, statement: Statement, edit names: Names) {
   }
 }
 
-// A version costs no work, so that declaring an edit can't take a run over the limit. So a loop
-// mustn't add it to the trail in every round.
-fn Machine.mark_version(edit self, name: Str) {
-  if @marked.get(name) is some(index) and @trail.get(index) == name { return }
-  @marked[name] = @trail.size
-  @trail.push(name)
-}
-
 fn Machine.run_while(edit self, condition: Expression, body: [Statement], edit names: Names) {
   var idling = Idling { steps: @route.size }
   while @holds(condition, names) {
@@ -326,7 +306,7 @@ fn Machine.end_round(edit self, edit idling: Idling, at: Size, names: Names) {
 
   idling.rounds += 1
   if idling.has_come_back(names) { fail Mistake { at, message: "this loop never ends" } }
-  if @has_guessed and @patience is some(most) and idling.rounds > most {
+  if @trail.has_guessed and @patience is some(most) and idling.rounds > most {
     @is_cut_short = true
     fail Waiting {}
   }
@@ -362,6 +342,7 @@ fn Machine.run_parallel_for(edit self, each: Each, collect: Collect?, edit names
 fn Machine.fork(edit self, branches: Int, at: Size) -> Fork {
   @budget.spend(branches * work.of_branch(@place), at)
   @notes.fork()
+  @trail.fork()
   Fork {
     start: @earliest,
     end: @earliest,
@@ -380,7 +361,7 @@ fn Machine.run_branch(
   at: Size,
   edit names: Names,
 ) {
-  (depth, steps, versions) = (@place.size, @route.size, @trail.size)
+  (depth, steps) = (@place.size, @route.size)
   @place.push(label)
 
   // Other branches never stop one that has a completed step, or the journal would stop fitting.
@@ -409,9 +390,7 @@ fn Machine.run_branch(
   }
 
   @notes.end_branch()
-
-  // This branch's own versions are held back, since a step in another doesn't follow them.
-  fork.trail.append(@trail.split_off(if @earliest > fork.start { 0 } else { versions }))
+  @trail.end_branch()
 }
 
 // An endless recursion through a `parallel` would reach the depth limit once for each path through
@@ -425,7 +404,7 @@ fn Machine.join(edit self, take fork: Fork) {
   @budget = if fork.routes.is_empty() { fork.budget } else { Budget() }
   @route.append(routes.interleaved(fork.routes))
   @notes.join()
-  @trail.append(fork.trail)
+  @trail.join()
   if fork.is_waiting { fail Waiting {} }
 }
 
@@ -483,10 +462,13 @@ fn Machine.request(
   found = @history.meet(Request { ..first, occurrence }, at, @earliest) else fail Waiting {}
   @route.push(found.index)
   @budget = Budget()
+
+  // A step that was set aside counts as done once it's reached, so the notes before it go. But it
+  // has no rank, so it says nothing about order, and mustn't hold a version on its old side.
   @notes.reach_step()
   if @history.steps[found.index].rank is some(rank) {
     @earliest = rank + 1
-    while @trail.pop() is some(name) { @passed.add(name) }
+    @trail.reach_completed_step()
   }
 
   found.answer

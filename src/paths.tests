@@ -3,12 +3,13 @@
 import random { Rng }
 import ./journal { Entry, Side }
 import ./ledger
-import ./machine { Sides }
+import ./machine
 import ./parser
 import ./plans { pick }
 import ./requests { Answer }
 import ./scope
 import ./syntax { Procedure }
+import ./trail { Sides }
 
 type Version = u | v
 

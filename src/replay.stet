@@ -2,8 +2,9 @@
 import ./history { Open }
 import ./journal { Entry, Side }
 import ./ledger { Ledger, Step }
-import ./machine { Fault, Sides, Stop, Trace }
+import ./machine { Fault, Stop, Trace }
 import ./syntax { Procedure }
+import ./trail { Sides }
 import ./versions
 
 pub data Position {

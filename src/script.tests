@@ -1,7 +1,8 @@
 import ./ledger
-import ./machine { Sides }
+import ./machine
 import ./journal { Entry }
 import ./requests { Answer }
+import ./trail { Sides }
 
 fn verdict(source: Str) -> Text {
   _ = Script("p", source) catch refused { return refused.lines.join("\n") }

@@ -2,8 +2,9 @@
 // side wherever that name appears, so a step that a version moves is done exactly once.
 import ./journal { Side }
 import ./ledger { Ledger }
-import ./machine { Sides, Trace }
+import ./machine { Trace }
 import ./syntax { Procedure, Statement }
+import ./trail { Sides }
 
 // A replay may take all that the limit on computing allows, so only a few are spent on finding out
 // that a loop never ends.
