@@ -2,6 +2,7 @@
 import ./history { History }
 import ./journal { Side }
 import ./ledger { Ledger, Step }
+import ./loops { Idling }
 import ./notes { Notes }
 import ./places
 import ./requests { Answer, Kind, Question, Request }
@@ -10,7 +11,7 @@ import ./syntax {
   Call, Collect, Each, Expression, Link, Mistake, Piece, Procedure, Prompt, Statement, Wanted,
 }
 import ./trail { Sides, Trail }
-import ./values { Value, list_of, text_of }
+import ./values { Names, Value, list_of, text_of }
 import ./work { Budget }
 
 pub data Trace {
@@ -74,11 +75,6 @@ type Fork {
   is_waiting: Bool = false,
 }
 
-type Names = Map<Text, Value>
-
-// The rounds that a `while` or `repeat` has made with no step in them, since the route last grew.
-type Idling { steps: Size, rounds: Int = 0, checkpoint: Names? = none }
-
 // Unwinds a branch that has reached a request with no answer, or a `stop`.
 type Waiting {}
 
@@ -86,7 +82,6 @@ type Waiting {}
 type Returned { value: Value? }
 
 const deepest_nesting = 1000
-const rounds_between_checks = 64
 
 // A side that's only a guess may never end. So with `patience`, once the run has made a guess, a
 // loop that goes more rounds than that without a step stops its branch, as if it were waiting.
@@ -282,7 +277,7 @@ fn Machine.run_statement(edit self, statement: Statement, edit names: Names) {
 }
 
 fn Machine.run_while(edit self, condition: Expression, body: [Statement], edit names: Names) {
-  var idling = Idling { steps: @route.size }
+  var idling = Idling(@route.size)
   while @holds(condition, names) {
     @run_block(body, edit names)
     @end_round(edit idling, condition.at, names)
@@ -290,7 +285,7 @@ fn Machine.run_while(edit self, condition: Expression, body: [Statement], edit n
 }
 
 fn Machine.run_repeat(edit self, body: [Statement], until: Expression, edit names: Names) {
-  var idling = Idling { steps: @route.size }
+  var idling = Idling(@route.size)
   loop {
     @run_block(body, edit names)
     if @holds(until, names) { break }
@@ -299,29 +294,14 @@ fn Machine.run_repeat(edit self, body: [Statement], until: Expression, edit name
 }
 
 fn Machine.end_round(edit self, edit idling: Idling, at: Size, names: Names) {
-  if idling.steps != @route.size {
-    idling = Idling { steps: @route.size }
-    return
+  match idling.end_round(@route.size, names) {
+    :had_step => {}
+    :circling => fail Mistake { at, message: "this loop never ends" }
+    :idle => if @trail.has_guessed and @patience is some(most) and idling.rounds > most {
+      @is_cut_short = true
+      fail Waiting {}
+    }
   }
-
-  idling.rounds += 1
-  if idling.has_come_back(names) { fail Mistake { at, message: "this loop never ends" } }
-  if @trail.has_guessed and @patience is some(most) and idling.rounds > most {
-    @is_cut_short = true
-    fail Waiting {}
-  }
-}
-
-// With no step in a round, its names decide all that it does, so a loop that comes back to the same
-// ones never ends. The checkpoints get ever further apart, so any cycle fits between two of them.
-fn Idling.has_come_back(edit self, names: Names) -> Bool {
-  if @rounds % rounds_between_checks != 0 { return false }
-
-  // Watching isn't counted as work, so large values are compared that much less often.
-  is_due = (@rounds & -@rounds) >= work.of_comparing(names.values().sum(value => value.size()))
-  if is_due and @checkpoint is some(earlier) and earlier == names { return true }
-  if (@rounds & (@rounds - 1)) == 0 { @checkpoint = names }
-  false
 }
 
 fn Machine.run_parallel_for(edit self, each: Each, collect: Collect?, edit names: Names) {

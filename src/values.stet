@@ -9,6 +9,9 @@ const deepest_list = 1000
 // Text and lists are shared, so that a value is copied in a moment however large it is.
 pub type Value = number(Int) | truth(Bool) | text(Frozen<Words>) | list(Frozen<Items>)
 
+// What each name has been set to.
+pub type Names = Map<Text, Value>
+
 pub type Words { pub readonly text: Text }
   claim @text.size <= largest_size
 
