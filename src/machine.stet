@@ -1,12 +1,13 @@
 // Runs a procedure from its start, as far as a journal's answers take it.
 import ./history { History }
 import ./journal { Side }
-import ./ledger { Ledger, Step }
+import ./ledger { Ledger }
 import ./loops { Idling }
 import ./notes { Notes }
 import ./places
 import ./requests { Answer, Kind, Question, Request }
 import ./routes
+import ./sharing { Pool, Sharing, Terms }
 import ./syntax {
   Call, Collect, Each, Expression, Link, Mistake, Piece, Procedure, Prompt, Statement, Wanted,
 }
@@ -34,25 +35,26 @@ pub data Stop { at: Size, reason: Text, place: List<Text> }
 
 type Machine {
   procedure: read Procedure,
-  history: History,
-  route: List<Size> = [],  // The steps that led to this point.
-  faults: List<Fault> = [],
-  stops: List<Stop> = [],
   sides: read Sides,
   patience: Int?,
+
+  // Where the running branch has come to.
+  place: List<Text> = [],
+  route: List<Size> = [],  // The steps that led to this point.
+  earliest: Size = 0,      // The rank after that of the last of those.
   budget: Budget,
-  last_steps: Map<List<Text>, Size>,  // The rank of the last step that's anywhere in each place.
-  hopes: Set<List<Text>>,             // The places that are searched for a step that's set aside.
-  in_vain: Int = 0,                   // The work of the branches where that search found none.
-  crowded_out: Set<Mistake> = Set(),
+
+  // What has been found so far, in any branch.
+  history: History,
+  occurrences: Map<Request, Int> = Map(),  // The key is a request's first occurrence.
+  faults: List<Fault> = [],
+  stops: List<Stop> = [],
   is_cut_short: Bool = false,
+
+  // These have rules of their own, and are only told what happens.
   notes: Notes,
   trail: Trail,
-  occurrences: Map<Request, Int> = Map(),  // The key is a request's first occurrence.
-  place: List<Text> = [],
-  earliest: Size = 0,           // The rank after that of the last step that led to this point.
-  open_forks: List<Size> = [],  // Where each `parallel` around this point is in the procedure.
-  overflows: Int = 0,           // How often calls have been nested too deeply.
+  sharing: Sharing,
 }
   claim every name, side in @trail.reached { side == @sides.of(name) }
   claim @trail.passed.is_empty() or @history.steps.any(step => step.rank is not none)
@@ -66,12 +68,11 @@ type Machine {
 
 // What the parallel branches that have run so far leave for the steps after them.
 type Fork {
-  start: Size,
-  end: Size,
-  earlier_overflows: Int,
-  budget: Budget,
-  share: Int,
-  routes: List<List<Size>> = [],  // One for each branch that has come to a completed step.
+  at: Size,
+  start: Size,  // The earliest rank that a step in any of the branches may have.
+  end: Size,    // The earliest that one after them may have.
+  pool: Pool,
+  routes: List<List<Size>> = [],  // One for each branch that has come to a step.
   is_waiting: Bool = false,
 }
 
@@ -85,9 +86,7 @@ const deepest_nesting = 1000
 
 // A side that's only a guess may never end. So with `patience`, once the run has made a guess, a
 // loop that goes more rounds than that without a step stops its branch, as if it were waiting.
-//
-// With `is_hopeful`, a branch is let off the shared limit for a step that's set aside, as it will
-// be if that step comes back.
+// `Sharing.new` explains `is_hopeful`.
 pub fn run(
   procedure: Procedure,
   ledger: Ledger,
@@ -101,18 +100,17 @@ pub fn run(
 
   var machine = Machine {
     procedure,
-    history: History(ledger.steps),
     sides,
-    trail: Trail(ledger.sides),
     patience,
-    notes: Notes(),
     budget: Budget(),
-    last_steps: last_steps_in(ledger.steps),
-    hopes: if is_hopeful { places_set_aside(ledger.steps) } else { Set() },
+    history: History(ledger.steps),
+    notes: Notes(),
+    trail: Trail(ledger.sides),
+    sharing: Sharing(ledger.steps, is_hopeful),
   }
 
   var names = Names()
-  _ = machine.run_lane(procedure.body, 0, edit names)
+  _ = machine.try_block(procedure.body, 0, edit names)
   Trace {
     history: machine.history,
     route: machine.route,
@@ -125,34 +123,8 @@ pub fn run(
   }
 }
 
-fn last_steps_in(steps: [Step]) -> Map<List<Text>, Size> {
-  var last_steps = Map<List<Text>, Size>()
-  for step in reverse steps {
-    rank = step.rank else continue
-    for depth in reverse 0..step.request.place.size {
-      place = step.request.place[..=depth]
-      if last_steps.get(place) is some(last) and last > rank { break }
-      last_steps[copy place] = rank
-    }
-  }
-
-  last_steps
-}
-
-fn places_set_aside(steps: [Step]) -> Set<List<Text>> {
-  var found = Set<List<Text>>()
-  for step in steps {
-    if step.rank is not none { continue }
-    for depth in reverse 0..step.request.place.size {
-      if not found.add(copy step.request.place[..=depth]) { break }
-    }
-  }
-
-  found
-}
-
 // Runs statements until they end, wait or go wrong, and returns whether they ended.
-fn Machine.run_lane(edit self, body: [Statement], at: Size, edit names: Names) -> Bool {
+fn Machine.try_block(edit self, body: [Statement], at: Size, edit names: Names) -> Bool {
   @run_block(body, edit names) catch cause {
     match cause {
       Waiting(_) => return false
@@ -161,25 +133,25 @@ fn Machine.run_lane(edit self, body: [Statement], at: Size, edit names: Names) -
         mistake = @overflow(at)
         @report(mistake)
       }
-      Returned(_) => panic("the scope check keeps `return` from leaving a lane")
+      Returned(_) => panic("the scope check keeps `return` in its function, and out of branches")
     }
 
-    @notes.reach_mistake()
     return false
   }
 
   true
 }
 
-// Any number of branches may be crowded out at one point, and that's only worth saying once.
 fn Machine.report(edit self, mistake: Mistake) {
   @budget.count(work.of_listing(@place))
-  if @budget.is_crowded_out() and not @crowded_out.add(mistake) { return }
-  @faults.push(Fault { mistake, place: @place })
+  @notes.reach_mistake()
+  if @sharing.is_worth_reporting(mistake, @budget) {
+    @faults.push(Fault { mistake, place: @place })
+  }
 }
 
 fn Machine.overflow(edit self, at: Size) -> Mistake {
-  @overflows += 1
+  @sharing.count_overflow()
   Mistake { at, message: "calls are nested too deeply here" }
 }
 
@@ -256,7 +228,7 @@ fn Machine.run_statement(edit self, statement: Statement, edit names: Names) {
     :parallel(branches) => {
       var fork = @fork(branches.size, statement.at)
       for branch in branches {
-        @run_branch(edit fork, places.of_branch(branch.name), branch.body, statement.at, edit names)
+        @run_branch(edit fork, places.of_branch(branch.name), branch.body, edit names)
       }
 
       @join(fork)
@@ -309,7 +281,7 @@ fn Machine.run_parallel_for(edit self, each: Each, collect: Collect?, edit names
   var fork = @fork(items.size, each.items.at), collected = List<Value>()
   for (label, item) in items {
     names[each.name] = item
-    @run_branch(edit fork, label, each.body, each.items.at, edit names)
+    @run_branch(edit fork, label, each.body, edit names)
     if not fork.is_waiting and collect is some(wanted) {
       collected.push(look_up(names, wanted.name))
     }
@@ -323,66 +295,48 @@ fn Machine.fork(edit self, branches: Int, at: Size) -> Fork {
   @budget.spend(branches * work.of_branch(@place), at)
   @notes.fork()
   @trail.fork()
-  Fork {
-    start: @earliest,
-    end: @earliest,
-    earlier_overflows: @overflows,
-    budget: @budget,
-    share: @budget.split(branches),
-  }
+  Fork { at, start: @earliest, end: @earliest, pool: @sharing.pool_for(branches, @budget, at) }
 }
 
-// Each branch starts from the fork, so the journal may interleave their steps in any way.
 fn Machine.run_branch(
   edit self,
   edit fork: Fork,
   label: Str,
   body: [Statement],
-  at: Size,
   edit names: Names,
 ) {
   (depth, steps) = (@place.size, @route.size)
   @place.push(label)
-
-  // Other branches never stop one that has a completed step, or the journal would stop fitting.
-  has_begun = @last_steps.get(@place) is some(rank) and rank >= fork.start
-  in_vain = @in_vain
-  is_hoped_for = not has_begun and in_vain < work.most_in_vain and @hopes.has(@place)
-  is_exempt = has_begun or is_hoped_for
-  if not is_exempt and @abandons(fork, at) {
-    @place.truncate(depth)
-    fork.is_waiting = true
-    return
-  }
-
-  @budget = if is_exempt { Budget() } else { fork.budget.for_branch(fork.share) }
-  @earliest = fork.start
-  @open_forks.push(at)
-  if not @run_lane(body, at, edit names) { fork.is_waiting = true }
-  _ = @open_forks.pop()
-  @place.truncate(depth)
-  fork.end = max(fork.end, @earliest)
-  if @route.size > steps {
-    fork.routes.push(@route.split_off(steps))
+  if @sharing.terms_for(fork.pool, @place, fork.start) is some(terms) {
+    @start_branch(fork, terms)
+    if not @try_block(body, fork.at, edit names) { fork.is_waiting = true }
+    @end_branch(edit fork, terms, steps)
   } else {
-    fork.budget.add_branch(@budget)
-    if is_hoped_for { @in_vain = in_vain + @budget.used() }
+    fork.is_waiting = true
   }
 
+  @place.truncate(depth)
+}
+
+// Each branch starts from the fork, so the journal may interleave their steps in any way.
+fn Machine.start_branch(edit self, fork: Fork, terms: Terms) {
+  @earliest = fork.start
+  @budget = @sharing.start_branch(fork.pool, terms)
+}
+
+fn Machine.end_branch(edit self, edit fork: Fork, terms: Terms, earlier_steps: Size) {
+  has_step = @route.size > earlier_steps
+  if has_step { fork.routes.push(@route.split_off(earlier_steps)) }
+  fork.end = max(fork.end, @earliest)
+  @sharing.end_branch(edit fork.pool, terms, @budget, has_step)
   @notes.end_branch()
   @trail.end_branch()
 }
 
-// An endless recursion through a `parallel` would reach the depth limit once for each path through
-// its branches. So when it has, the inner levels start no more branches.
-fn Machine.abandons(self, fork: Fork, at: Size) -> Bool {
-  @overflows != fork.earlier_overflows and @open_forks.has(at)
-}
-
 fn Machine.join(edit self, take fork: Fork) {
-  @earliest = fork.end
-  @budget = if fork.routes.is_empty() { fork.budget } else { Budget() }
   @route.append(routes.interleaved(fork.routes))
+  @earliest = fork.end
+  @budget = fork.pool.budget_after()
   @notes.join()
   @trail.join()
   if fork.is_waiting { fail Waiting {} }
