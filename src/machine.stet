@@ -1,4 +1,6 @@
 // Runs a procedure from its start, as far as a journal's answers take it.
+part branches, evaluation
+
 import ./history { History }
 import ./journal { Side }
 import ./ledger { Ledger }
@@ -9,7 +11,8 @@ import ./requests { Answer, Kind, Question, Request }
 import ./routes
 import ./sharing { Pool, Sharing, Terms }
 import ./syntax {
-  Call, Collect, Each, Expression, Link, Mistake, Piece, Procedure, Prompt, Statement, Wanted,
+  Branch, Call, Collect, Each, Expression, Link, Mistake, Piece, Procedure, Prompt, Statement,
+  Wanted,
 }
 import ./trail { Sides, Trail }
 import ./values { Names, Value, list_of, text_of }
@@ -65,16 +68,6 @@ type Machine {
   claim every method {
     (old @stops).is_empty() or @stops.first() == (old @stops).first()
   }
-
-// What the parallel branches that have run so far leave for the steps after them.
-type Fork {
-  at: Size,
-  start: Size,  // The earliest rank that a step in any of the branches may have.
-  end: Size,    // The earliest that one after them may have.
-  pool: Pool,
-  routes: List<List<Size>> = [],  // One for each branch that has come to a step.
-  is_waiting: Bool = false,
-}
 
 // Unwinds a branch that has reached a request with no answer, or a `stop`.
 type Waiting {}
@@ -225,14 +218,7 @@ fn Machine.run_statement(edit self, statement: Statement, edit names: Names) {
       @run_block(each.body, edit names)
       _ = @place.pop()
     }
-    :parallel(branches) => {
-      var fork = @fork(branches.size, statement.at)
-      for branch in branches {
-        @run_branch(edit fork, places.of_branch(branch.name), branch.body, edit names)
-      }
-
-      @join(fork)
-    }
+    :parallel(branches) => @run_parallel(branches, statement.at, edit names)
     :parallel_for(each, collect) => @run_parallel_for(each, collect, edit names)
     :call(call) => _ = @call(call, statement.at, names)
     :leave(none) => fail Returned { value: none }
@@ -274,72 +260,6 @@ fn Machine.end_round(edit self, edit idling: Idling, at: Size, names: Names) {
       fail Waiting {}
     }
   }
-}
-
-fn Machine.run_parallel_for(edit self, each: Each, collect: Collect?, edit names: Names) {
-  items = @labeled_items(each, names)
-  var fork = @fork(items.size, each.items.at), collected = List<Value>()
-  for (label, item) in items {
-    names[each.name] = item
-    @run_branch(edit fork, label, each.body, edit names)
-    if not fork.is_waiting and collect is some(wanted) {
-      collected.push(look_up(names, wanted.name))
-    }
-  }
-
-  @join(fork)
-  if collect is some(wanted) { names[wanted.list_name] = list_of(collected, wanted.at) }
-}
-
-fn Machine.fork(edit self, branches: Int, at: Size) -> Fork {
-  @budget.spend(branches * work.of_branch(@place), at)
-  @notes.fork()
-  @trail.fork()
-  Fork { at, start: @earliest, end: @earliest, pool: @sharing.pool_for(branches, @budget, at) }
-}
-
-fn Machine.run_branch(
-  edit self,
-  edit fork: Fork,
-  label: Str,
-  body: [Statement],
-  edit names: Names,
-) {
-  (depth, steps) = (@place.size, @route.size)
-  @place.push(label)
-  if @sharing.terms_for(fork.pool, @place, fork.start) is some(terms) {
-    @start_branch(fork, terms)
-    if not @try_block(body, fork.at, edit names) { fork.is_waiting = true }
-    @end_branch(edit fork, terms, steps)
-  } else {
-    fork.is_waiting = true
-  }
-
-  @place.truncate(depth)
-}
-
-// Each branch starts from the fork, so the journal may interleave their steps in any way.
-fn Machine.start_branch(edit self, fork: Fork, terms: Terms) {
-  @earliest = fork.start
-  @budget = @sharing.start_branch(fork.pool, terms)
-}
-
-fn Machine.end_branch(edit self, edit fork: Fork, terms: Terms, earlier_steps: Size) {
-  has_step = @route.size > earlier_steps
-  if has_step { fork.routes.push(@route.split_off(earlier_steps)) }
-  fork.end = max(fork.end, @earliest)
-  @sharing.end_branch(edit fork.pool, terms, @budget, has_step)
-  @notes.end_branch()
-  @trail.end_branch()
-}
-
-fn Machine.join(edit self, take fork: Fork) {
-  @route.append(routes.interleaved(fork.routes))
-  @earliest = fork.end
-  @budget = fork.pool.budget_after()
-  @notes.join()
-  @trail.join()
-  if fork.is_waiting { fail Waiting {} }
 }
 
 fn Machine.call(edit self, call: Call, at: Size, names: Names) -> Value? {
@@ -449,77 +369,4 @@ fn Machine.kind_of(edit self, wanted: Wanted, names: Names) -> Kind {
       :one_of(choices)
     }
   }
-}
-
-fn Machine.evaluate(edit self, expression: Expression, names: Names) -> Value {
-  max_depth deepest_nesting
-
-  at = expression.at
-  @budget.spend(work.of_form(expression.form), at)
-  match expression.form {
-    :number(number) => :number(number)
-    :truth(truth) => :truth(truth)
-    :text(pieces) => text_of(@fill(pieces, at, names), at)
-    :list(items) => list_of(@evaluate_all(items, names), at)
-    :name(name) => look_up(names, name)
-    :call(call) => @call(call, at, names)
-      else fail Mistake { at, message: "`{call.name}` didn't return a value" }
-    :count(inner) => :number(@evaluate(inner, names).as_list(inner.at).all.size)
-    :opposite(inner) => :truth(not @holds(inner, names))
-    :negative(inner) => {
-      number = @evaluate(inner, names).as_number(inner.at)
-      values.apply(:minus, :number(0), :number(number), at)
-    }
-    :chain(first, links) => @evaluate_chain(first, links, names)
-  }
-}
-
-fn look_up(names: Names, name: Str) -> Value {
-  names.get(name) else panic("the scope check found that every name is set")
-}
-
-fn Machine.evaluate_all(edit self, expressions: [Expression], names: Names) -> List<Value> {
-  var results = List<Value>()
-  for expression in expressions { results.push(@evaluate(expression, names)) }
-  results
-}
-
-fn Machine.evaluate_chain(edit self, first: Expression, links: [Link], names: Names) -> Value {
-  var value = @evaluate(first, names)
-  for link in links {
-    // A chain's operators are all of one level, so the rest of it can't change this result.
-    if (link.operator, value) is (:either, :truth(true)) | (:both, :truth(false)) { break }
-    operand = @evaluate(link.operand, names)
-    @budget.spend(work.of_operator(link.operator, value, operand), first.at)
-    value = values.apply(link.operator, value, operand, first.at)
-  }
-
-  value
-}
-
-fn Machine.holds(edit self, condition: Expression, names: Names) -> Bool {
-  @evaluate(condition, names).as_truth(condition.at)
-}
-
-fn Machine.show(edit self, expression: Expression, names: Names) -> Text {
-  value = @evaluate(expression, names)
-  @budget.spend(work.of_showing(value), expression.at)
-  value.shown()
-}
-
-fn Machine.fill(edit self, pieces: [Piece], at: Size, names: Names) -> Text {
-  var text = ""
-  for piece in pieces {
-    match piece {
-      :literal(literal) => {
-        @budget.spend(work.of_copying(literal), at)
-        text.add(literal)
-      }
-      :hole(inner) => text.add(@show(inner, names))
-    }
-
-    values.check_size(text.size, at)
-  }
-
-  text
 }
