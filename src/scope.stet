@@ -1,6 +1,7 @@
 // Checks a procedure's names without running it, so that a misspelling is found today and not three
 // weeks into the handover.
-import ./changes { Case, Changes }
+import ./assignments { Assignments }
+import ./cases { Case }
 import ./known { Known }
 import ./syntax { Branch, Call, Each, Expression, Mistake, Piece, Procedure, Prompt, Statement }
 
@@ -72,7 +73,7 @@ fn Scope.check_statement(edit self, statement: Statement) {
     :parallel(branches) => @check_branches(branches)
     :parallel_for(each, collect) => {
       @fork().check_expression(each.items)
-      var changed = Changes(each.body)
+      var changed = Assignments(each.body)
       changed.add(each.name, at)
       @spoil(changed)
       lane = @fork().after_item(each, at)
@@ -135,17 +136,17 @@ fn Scope.fork(take self) -> Scope {
 }
 
 // A branch may change a name that only versions have set, but then nothing can rely on that value.
-fn Scope.spoil(edit self, changed: Changes) {
-  for name, change in changed.by_name {
+fn Scope.spoil(edit self, changed: Assignments) {
+  for name, assignment in changed.by_name {
     was_known = @known.has(name)
-    @known.keep_only_in(name, change.spared)
-    if was_known and not @known.has(name) { @spoiled[name] = change.at }
+    @known.forget(name, assignment)
+    if was_known and not @known.has(name) { @spoiled[name] = assignment.at }
   }
 }
 
 // A name outlasts its branch unless another branch sets it too.
 fn Scope.check_branches(edit self, branches: [Branch]) {
-  changed = branches.map(branch => Changes(branch.body))
+  changed = branches.map(branch => Assignments(branch.body))
   for each in changed { @spoil(each) }
 
   var lanes = List<Scope>()
