@@ -15,10 +15,6 @@ pub fn Assignments.new(body: [Statement]) -> Assignments {
   assignments
 }
 
-pub fn Assignments.may_set(self, name: Str, case: Case) -> Bool {
-  @by_name.get(name) is some(assignment) and case.can_reach(assignment.stands_on)
-}
-
 pub fn Assignments.add(edit self, name: Str, at: Size, stands_on: Set<Case> = Set()) {
   if edit @by_name.get(name) is some(assignment) {
     assignment.stands_on.retain(case => stands_on.has(case))

@@ -67,19 +67,61 @@ fn Known.add_shared(edit self, first: Known, second: Known) {
   }
 }
 
-// Goes on from parallel branches, given what each knows at its end and what it may set. In any one
-// case, a name outlasts its branch unless another branch sets it too.
-pub fn Known.join_cases(edit self, lanes: [Known], assigned: [Assignments]) {
-  for index, lane in lanes {
-    @stands_on.add_all(lane.stands_on)
+// A parallel branch that may set some name, and what's known at its end.
+type Setter { assignment: read Assignment, end: read Known }
+
+// Goes on from parallel branches, given what each may set and what's known at its end.
+pub fn Known.join(edit self, assigned: [Assignments], ends: [Known]) {
+  var by_name = Map<Text, List<Setter>>()
+  for index, end in ends {
+    @stands_on.add_all(end.stands_on)
     for name, assignment in assigned[index].by_name {
-      for case in Set.of(assignment.stands_on.map(side => side.opposite()))
-          .union(lane.in_cases.get(name) else Set()) {
-        if lanes.any(each => each.is_set_in(name, case))
-            and assigned.count(each => each.may_set(name, case)) <= 1 {
-          @add_in(name, case)
-        }
-      }
+      by_name.get_or_insert(name, []).push(Setter { assignment, end })
     }
   }
+
+  for name, setters in by_name {
+    if outlasts(name, setters, :all) {
+      @add(name)
+      continue
+    }
+
+    for case in telling_cases(name, setters) {
+      if outlasts(name, setters, :only(case)) { @add_in(name, case) }
+    }
+  }
+}
+
+type Paths = all | only(Case)
+
+// A name outlasts its branch unless another branch may set it too.
+fn outlasts(name: Str, setters: [Setter], paths: Paths) -> Bool {
+  setters.any(setter => setter.surely_sets(name, paths))
+    and setters.count(setter => setter.may_set(paths)) <= 1
+}
+
+fn Setter.surely_sets(self, name: Str, paths: Paths) -> Bool {
+  match paths {
+    :all => @end.always.has(name)
+    :only(case) => @end.is_set_in(name, case)
+  }
+}
+
+fn Setter.may_set(self, paths: Paths) -> Bool {
+  match paths {
+    :all => true
+    :only(case) => case.can_reach(@assignment.stands_on)
+  }
+}
+
+// Returns the cases in which some branch is sure to set the name, or sure not to. In any other,
+// the name fares as it does on all paths.
+fn telling_cases(name: Str, setters: [Setter]) -> Set<Case> {
+  var found = Set<Case>()
+  for setter in setters {
+    if setter.end.in_cases.get(name) is some(cases) { found.add_all(cases) }
+    for side in setter.assignment.stands_on { found.add(side.opposite()) }
+  }
+
+  found
 }

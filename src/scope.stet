@@ -73,13 +73,13 @@ fn Scope.check_statement(edit self, statement: Statement) {
     :parallel(branches) => @check_branches(branches)
     :parallel_for(each, collect) => {
       @fork().check_expression(each.items)
-      var changed = Assignments(each.body)
-      changed.add(each.name, at)
-      @spoil(changed)
-      lane = @fork().after_item(each, at)
-      @written.add_all(lane.written)
+      var assigned = Assignments(each.body)
+      assigned.add(each.name, at)
+      @spoil(assigned)
+      end = @fork().after_item(each, at)
+      @written.add_all(end.written)
       if collect is some(wanted) {
-        lane.check_known(wanted.name, wanted.at)
+        end.check_known(wanted.name, wanted.at)
         @set(wanted.list_name, wanted.at)
       }
     }
@@ -136,30 +136,22 @@ fn Scope.fork(take self) -> Scope {
 }
 
 // A branch may change a name that only versions have set, but then nothing can rely on that value.
-fn Scope.spoil(edit self, changed: Assignments) {
-  for name, assignment in changed.by_name {
+fn Scope.spoil(edit self, assigned: Assignments) {
+  for name, assignment in assigned.by_name {
     was_known = @known.has(name)
     @known.forget(name, assignment)
     if was_known and not @known.has(name) { @spoiled[name] = assignment.at }
   }
 }
 
-// A name outlasts its branch unless another branch sets it too.
 fn Scope.check_branches(edit self, branches: [Branch]) {
-  changed = branches.map(branch => Assignments(branch.body))
-  for each in changed { @spoil(each) }
+  assigned = branches.map(branch => Assignments(branch.body))
+  for each in assigned { @spoil(each) }
 
-  var lanes = List<Scope>()
-  for branch in branches { lanes.push(@fork().after(branch.body)) }
-  for lane in lanes {
-    @written.add_all(lane.written)
-    if lane.has_ended { @has_ended = true }
-    for name in lane.known.always {
-      if lanes.count(other => other.written.has(name)) == 1 { @known.add(name) }
-    }
-  }
-
-  @known.join_cases(lanes.map(lane => lane.known), changed)
+  ends = branches.map(branch => @fork().after(branch.body))
+  if ends.any(end => end.has_ended) { @has_ended = true }
+  for each in assigned { @written.extend(each.by_name.keys()) }
+  @known.join(assigned, ends.map(end => end.known))
 }
 
 // Goes on from a choice at which exactly one of these paths was taken.
