@@ -3,19 +3,26 @@
 import ./assignments { Assignments }
 import ./cases { Case }
 import ./known { Known }
-import ./syntax { Branch, Call, Each, Expression, Mistake, Piece, Procedure, Prompt, Statement }
+import ./syntax {
+  Branch, Call, Collect, Each, Expression, Mistake, Piece, Procedure, Prompt, Statement,
+}
 
 // What holds at one point in a procedure.
 type Scope {
   procedure: read Procedure,
   may_return: Bool,
   known: Known,
-  has_ended: Bool = false,     // No path through this block reaches this point.
-  written: Set<Text> = Set(),  // The names that are set on some path.
-  fixed: Set<Text> = Set(),    // The names that parallel branches here can't change.
-  // The names that only versions had set before a branch changed them, and where it did.
-  spoiled: Map<Text, Size> = Map(),
+  has_ended: Bool = false,  // No path through this block reaches this point.
+  conflicts: Map<Text, Conflict> = Map(),
+  // The statements that lead here from the start of this branch or function, block by block.
+  earlier: List<[Statement]> = [],
 }
+
+// A parallel branch may set a name that's set before it. This says when that's a mistake.
+type Conflict =
+  | when_set
+  // Only versions had set the name, so the branch may change it, but nothing may rely on it.
+  | when_read(set_at: Size)
 
 pub fn check_names(procedure: Procedure) fails Mistake {
   for _, function in procedure.functions {
@@ -27,10 +34,19 @@ pub fn check_names(procedure: Procedure) fails Mistake {
 }
 
 fn Scope.check_block(edit self, body: [Statement]) {
-  for statement in body { @check_statement(statement) }
+  from body
+
+  outer = @earlier.size
+  for index, statement in body {
+    @check_statement(statement)
+    @earlier.truncate(outer)
+    @earlier.push(body[..=index])
+  }
 }
 
 fn Scope.check_statement(edit self, statement: Statement) {
+  from statement
+
   at = statement.at
   match statement.action {
     :errand(prompt) => @check_prompt(prompt)
@@ -60,7 +76,7 @@ fn Scope.check_statement(edit self, statement: Statement) {
     ])
     :while_loop(condition, body) => {
       @check_expression(condition)
-      @written = @after(body).written
+      _ = @after(body)
     }
     :repeat_loop(body, until) => {
       @check_block(body)
@@ -68,21 +84,10 @@ fn Scope.check_statement(edit self, statement: Statement) {
     }
     :for_loop(each) => {
       @check_expression(each.items)
-      @written = @after_item(each, at).written
+      _ = @after_item(each, at)
     }
     :parallel(branches) => @check_branches(branches)
-    :parallel_for(each, collect) => {
-      @fork().check_expression(each.items)
-      var assigned = Assignments(each.body)
-      assigned.add(each.name, at)
-      @spoil(assigned)
-      end = @fork().after_item(each, at)
-      @written.add_all(end.written)
-      if collect is some(wanted) {
-        end.check_known(wanted.name, wanted.at)
-        @set(wanted.list_name, wanted.at)
-      }
-    }
+    :parallel_for(each, collect) => @check_parallel_for(each, collect, at)
     :call(call) => @check_call(call, at)
     :leave(result) => {
       if not @may_return {
@@ -103,12 +108,11 @@ fn Scope.check_statement(edit self, statement: Statement) {
 }
 
 fn Scope.set(edit self, name: Str, at: Size) {
-  if @fixed.has(name) { fail changed_in_branch(name, at) }
+  if @conflicts.get(name) is some(:when_set) { fail conflict(name, at) }
   @known.add(name)
-  @written.add(name)
 }
 
-fn changed_in_branch(name: Str, at: Size) -> Mistake {
+fn conflict(name: Str, at: Size) -> Mistake {
   Mistake { at, message: "`{name}` is set before this parallel branch, which can't change it" }
 }
 
@@ -131,27 +135,42 @@ fn Scope.after_item(take self, each: Each, at: Size) -> Scope {
 
 // A parallel branch can't change anything that another reads. So the order in which people work
 // makes no difference, and a replay can run the branches one after another.
-fn Scope.fork(take self) -> Scope {
-  Scope { ..self, may_return: false, fixed: @known.always, written: Set() }
-}
+fn Scope.fork(take self) -> Scope { Scope { ..self, may_return: false, earlier: [] } }
 
-// A branch may change a name that only versions have set, but then nothing can rely on that value.
-fn Scope.spoil(edit self, assigned: Assignments) {
+// This has to see every branch before any is checked, since one may read what a later one sets.
+fn Scope.find_conflicts(edit self, assigned: Assignments) {
   for name, assignment in assigned.by_name {
+    if @known.always.has(name) {
+      @conflicts[name] = :when_set
+      continue
+    }
+
     was_known = @known.has(name)
     @known.forget(name, assignment)
-    if was_known and not @known.has(name) { @spoiled[name] = assignment.at }
+    if was_known and not @known.has(name) { @conflicts[name] = :when_read(assignment.at) }
   }
 }
 
 fn Scope.check_branches(edit self, branches: [Branch]) {
   assigned = branches.map(branch => Assignments(branch.body))
-  for each in assigned { @spoil(each) }
+  for each in assigned { @find_conflicts(each) }
 
   ends = branches.map(branch => @fork().after(branch.body))
   if ends.any(end => end.has_ended) { @has_ended = true }
-  for each in assigned { @written.extend(each.by_name.keys()) }
   @known.join(assigned, ends.map(end => end.known))
+}
+
+fn Scope.check_parallel_for(edit self, each: Each, collect: Collect?, at: Size) {
+  @fork().check_expression(each.items)
+  var assigned = Assignments(each.body)
+  assigned.add(each.name, at)
+  @find_conflicts(assigned)
+
+  end = @fork().after_item(each, at)
+  if collect is some(wanted) {
+    end.check_known(wanted.name, wanted.at)
+    @set(wanted.list_name, wanted.at)
+  }
 }
 
 // Goes on from a choice at which exactly one of these paths was taken.
@@ -159,7 +178,6 @@ fn Scope.merge_paths(edit self, paths: [Scope]) {
   have_all_ended = paths.all(path => path.has_ended)
   var is_first = true
   for path in paths {
-    @written.add_all(path.written)
     if path.has_ended and not have_all_ended { continue }
     @known = if is_first { path.known } else { @known.merged(path.known) }
     is_first = false
@@ -196,8 +214,9 @@ fn Scope.check_expression(self, expression: Expression) {
 
 fn Scope.check_known(self, name: Str, at: Size) {
   if @known.has(name) { return }
-  if @spoiled.get(name) is some(change) { fail changed_in_branch(name, change) }
-  problem = if @written.has(name) { "isn't always set" } else { "isn't set" }
+  if @conflicts.get(name) is some(:when_read(set_at)) { fail conflict(name, set_at) }
+  may_be_set = @earlier.any(statements => Assignments(statements).by_name.has(name))
+  problem = if may_be_set { "isn't always set" } else { "isn't set" }
   fail Mistake { at, message: "`{name}` {problem} at this point" }
 }
 
