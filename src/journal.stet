@@ -6,10 +6,9 @@ import ./requests { Answer, Request }
 // The header keeps an empty file, or someone else's, from passing for a run with nothing done.
 data Header { baton_run_started: Moment }
 
-// A step has a `request`. A correction has a step's number in `corrects`, and its new answer.
+// What one line after the header says.
 pub data Entry {
-  request: Request? = none,
-  corrects: Int? = none,
+  subject: Subject,
   answer: Answer,
   at: Moment,
   by: Text? = none,
@@ -18,7 +17,13 @@ pub data Entry {
   set_aside: List<Int> = [],  // The numbers of the steps that no longer count as done.
   // Those of the steps that come back or move. They now follow all others, in this order.
   order: List<Int> = [],
-  anchor: Anchor? = none,  // Each correction has one, unless an earlier release wrote it.
+}
+
+// What an entry's answer is for. A correction has an anchor, unless an earlier release wrote it.
+pub type Subject = step(Request) | correction(number: Int, anchor: Anchor?)
+
+pub spec fn Entry.request(self) -> Request? {
+  if @subject is :step(request) { request } else { none }
 }
 
 // The line that a correction was written as, and the question that it's for. A step's number only
@@ -27,14 +32,53 @@ pub data Anchor { line: Int, request: Request }
 
 pub type Side = old | new
 
+// An entry as its line spells it. A step has a `request`, and a correction has `corrects`.
+data SavedEntry {
+  request: Request? = none,
+  corrects: Int? = none,
+  answer: Answer,
+  at: Moment,
+  by: Text? = none,
+  versions: Map<Text, Side> = Map(),
+  set_aside: List<Int> = [],
+  order: List<Int> = [],
+  anchor: Anchor? = none,
+}
+
 Header is Json { is_saved = true }
 
-Entry is Json {
+SavedEntry is Json {
   is_saved = true
   omits_defaults = true
 }
 
+fn Entry.to_saved(self) -> SavedEntry {
+  Entry { subject, answer, at, by, versions, set_aside, order } = self
+  common = SavedEntry { answer, at, by, versions, set_aside, order }
+  match subject {
+    :step(request) => SavedEntry { ..common, request }
+    :correction(number, anchor) => SavedEntry { ..common, corrects: number, anchor }
+  }
+}
+
+// Returns none if the line is neither a step nor a correction, or has parts of both.
+fn SavedEntry.to_entry(take self) -> Entry? {
+  claim if result is some(entry) { identical(entry.to_saved(), old self) }
+
+  SavedEntry { request, corrects, answer, at, by, versions, set_aside, order, anchor } = take self
+  subject: Subject = match take (request, corrects, anchor) {
+    (some(asked), none, none) => :step(asked)
+    (none, some(number), anchored) => :correction(number, anchored)
+    else => return none
+  }
+
+  Entry { subject, answer, at, by, versions, set_aside, order }
+}
+
 pub data Damage { line: Int, reason: Text }
+
+// The line after these entries is neither a step nor a correction.
+pub data Unclear { above: List<Entry> }
 
 pub fn new(now: Moment) -> List<u8> {
   concat([json.encode(Header { baton_run_started: now }), "\n"])
@@ -62,17 +106,17 @@ spec fn lines_of(saved: [u8]) -> [[u8]] { (saved.strip_suffix("\n") else saved).
 
 // The line means this entry, and nothing else.
 spec fn is_read_from(entry: Entry, line: [u8]) -> Bool {
-  json.means_as_saved(json.unmarked(line), entry) and every meant: Entry {
-    if json.means_as_saved(json.unmarked(line), meant) { entry == meant }
+  json.means_as_saved(json.unmarked(line), entry.to_saved()) and every meant: SavedEntry {
+    if json.means_as_saved(json.unmarked(line), meant) { entry.to_saved() == meant }
   }
 }
 
-pub fn parse(saved: [u8]) -> List<Entry> fails Damage {
+pub fn parse(saved: [u8]) -> List<Entry> fails Damage | Unclear {
   // Each line after the header gives one entry, in order, and its answer fits its request.
   claim if succeeds {
     result.size == lines_of(saved).size - 1 and every index, entry in result {
       is_read_from(entry, lines_of(saved)[index + 1])
-        and if entry.request is some(request) { request.accepts(entry.answer) }
+        and if entry.subject is :step(request) { request.accepts(entry.answer) }
     }
   }
 
@@ -84,14 +128,20 @@ pub fn parse(saved: [u8]) -> List<Entry> fails Damage {
     fail Damage { line: 1, reason: "this isn't the start of a journal" }
   }
 
-  var entries = List<Entry>(), sides = Map<Text, Side>()
+  var entries = List<Entry>(), sides = Map<Text, Side>(), is_clear = true
   for index, text in lines[1..] {
+    invariant entries.size <= index and if is_clear { entries.size == index }
+    invariant every at, earlier in entries { is_read_from(earlier, lines[at + 1]) }
+    invariant every earlier in entries {
+      if earlier.subject is :step(request) { request.accepts(earlier.answer) }
+    }
+
     invariant every earlier in entries {
       every name, side in earlier.versions { sides.get(name) == side }
     }
 
     line = line_of(index)
-    entry = json.decode_saved<Entry>(text) catch e { fail Damage { line, reason: "{e}" } }
+    entry = json.decode_saved<SavedEntry>(text) catch e { fail Damage { line, reason: "{e}" } }
     if entry.request is some(request) and not request.accepts(entry.answer) {
       fail Damage { line, reason: "the answer doesn't fit its request" }
     }
@@ -102,9 +152,16 @@ pub fn parse(saved: [u8]) -> List<Entry> fails Damage {
       }
     }
 
-    entries.push(entry)
+    // The lines after an unclear one are still checked, and their damage is named before it.
+    if is_clear and entry.to_entry() is some(clear) {
+      prove every name, side in clear.versions { sides.get(name) == side }
+      entries.push(clear)
+    } else {
+      is_clear = false
+    }
   }
 
+  if not is_clear { fail Unclear { above: entries } }
   entries
 }
 
@@ -114,11 +171,12 @@ pub fn extended(saved: [u8], entry: Entry) -> List<u8> {
   // What's added is one whole line, which says the entry.
   spec start = saved.size + if saved.ends_with("\n") { 0 } else { 1 }
   claim start < result.size and result[start - 1] == '\n' and result.last() == '\n'
-  claim json.spells(result[start..result.size - 1], entry)
+  claim json.spells(result[start..result.size - 1], entry.to_saved())
   claim lines_of(result) == lines_of(saved) + [result[start..result.size - 1]]
 
   // An editor may have dropped the last line break.
-  concat([saved, if saved.ends_with("\n") { "" } else { "\n" }, json.encode(entry), "\n"])
+  line_break = if saved.ends_with("\n") { "" } else { "\n" }
+  concat([saved, line_break, json.encode(entry.to_saved()), "\n"])
 }
 
 // Adding an entry doesn't change how the earlier ones read, and it reads back as it was.

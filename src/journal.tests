@@ -9,7 +9,7 @@ const step =
 fn sample() -> Entry {
   question = Question { name: "open", kind: :yesno }
   request = Request { place: ["branch bank"], wording: "Open?", question, occurrence: 2 }
-  Entry { request, answer: :yesno(true), at: Moment.epoch(), by: "Ann" }
+  Entry { subject: :step(request), answer: :yesno(true), at: Moment.epoch(), by: "Ann" }
 }
 
 test "the format stays as it was first written" {
@@ -20,7 +20,7 @@ test "so does a correction's" {
   line = `{"corrects":1,"answer":{"yesno":false},"at":"1970-01-01T00:00:00.000Z",`
     + `"set_aside":[2],"order":[4,3]}`
   entry = Entry {
-    corrects: 1,
+    subject: :correction(1, none),
     answer: :yesno(false),
     at: Moment.epoch(),
     set_aside: [2],
@@ -30,7 +30,8 @@ test "so does a correction's" {
   expect extended("{header}\n", entry).utf8() == "{header}\n{line}\n"
   expect parse("{header}\n{line}\n") == [entry]
 
-  anchored = Entry { ..entry, anchor: Anchor { line: 7, request: Request { wording: "Open?" } } }
+  anchor = Anchor { line: 7, request: Request { wording: "Open?" } }
+  anchored = Entry { ..entry, subject: :correction(1, anchor) }
   longer = line.trim_suffix("}")
     + `,"anchor":{"line":7,"request":{"place":[],"wording":"Open?","occurrence":1}}}`
   expect extended("{header}\n", anchored).utf8() == "{header}\n{longer}\n"
@@ -39,7 +40,8 @@ test "so does a correction's" {
 
 test "what's added reads back" (request: Request, name: Text, items: List<Text>, by: Text?) {
   question = Question { name, kind: :list }
-  entry = Entry { ..sample(), request: Request { ..request, question }, answer: :list(items), by }
+  subject = Subject.step(Request { ..request, question })
+  entry = Entry { ..sample(), subject, answer: :list(items), by }
   expect parse(extended(extended(new(Moment.epoch()), entry), sample())) == [entry, sample()]
 }
 

@@ -20,14 +20,26 @@ pub data Ledger {
 
 spec fn has_latest_answer(step: Step, number: Int, entries: [Entry]) -> Bool {
   step.entry < entries.size
-    and entries[step.entry].request == step.request
+    and entries[step.entry].request() == step.request
     and step.answer == latest_answer(step.entry, number, entries)
 }
 
 spec fn latest_answer(recorded: Int, number: Int, entries: [Entry]) -> Answer? {
   last = try entries.last()
-  if entries.size - 1 == recorded or last.corrects == number { return last.answer }
+  corrects_it = last.subject is :correction(corrected, _) and corrected == number
+  if entries.size - 1 == recorded or corrects_it { return last.answer }
   latest_answer(recorded, number, entries[..entries.size - 1])
+}
+
+// Returns a journal's entries, and what they add up to.
+pub fn load(saved: [u8]) -> (List<Entry>, Ledger) fails Damage {
+  entries = journal.parse(saved) catch journal.Unclear(unclear) {
+    _ = read(unclear.above)  // If a line above doesn't fit, that one is named.
+    fail damage(unclear.above.size, "a line has to be either a step or a correction")
+  }
+
+  recorded = read(entries)
+  (entries, recorded)
 }
 
 pub fn read(entries: [Entry]) -> Ledger fails Damage {
@@ -40,7 +52,7 @@ pub fn read(entries: [Entry]) -> Ledger fails Damage {
 
   // Every step that was recorded is there, and no other, whatever corrections follow it.
   claim if succeeds {
-    result.steps.map(step => step.request) == entries.filter_map(entry => entry.request)
+    result.steps.map(step => step.request) == entries.filter_map(entry => entry.request())
   }
 
   // A step's answer is from the last line about it, which is its own or a correction of its number.
@@ -52,25 +64,24 @@ pub fn read(entries: [Entry]) -> Ledger fails Damage {
   // question.
   claim if succeeds {
     every index, entry in entries {
-      if entry.anchor is some(anchor) {
-        anchor.line == index + 2
-          and entry.corrects is some(number)
-          and result.steps.get(number - 1)?.request == anchor.request
+      if entry.subject is :correction(number, some(anchor)) {
+        anchor.line == index + 2 and result.steps.get(number - 1)?.request == anchor.request
       }
     }
   }
 
   var steps = List<Step>(), next_rank: Size = 0
+  steps.reserve(entries.size)
   for index, entry in entries {
     invariant every at, step in steps { has_latest_answer(step, at + 1, entries[..index]) }
 
-    match (entry.request, entry.corrects) {
-      (some(request), none) if entry.anchor is none => {
+    match entry.subject {
+      :step(request) => {
         steps.push(Step { entry: index, request, answer: entry.answer, rank: next_rank })
         next_rank += 1
       }
-      (none, some(number)) => {
-        if entry.anchor is some(anchor) { check_anchor(anchor, number, steps, index) }
+      :correction(number, anchor) => {
+        if anchor is some(written) { check_anchor(written, number, steps, index) }
         edit step = steps[index_of(number, steps.size, index)]
         if step.request.question is none or not step.request.accepts(entry.answer) {
           fail damage(index, "the correction doesn't fit step {number}")
@@ -78,7 +89,6 @@ pub fn read(entries: [Entry]) -> Ledger fails Damage {
 
         step.answer = entry.answer
       }
-      else => fail damage(index, "a line has to be either a step or a correction")
     }
 
     for number in entry.set_aside { steps[index_of(number, steps.size, index)].rank = none }

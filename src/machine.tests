@@ -16,12 +16,12 @@ fn play(source: Str, replies: [Str] = []) -> Text {
       :done
     }
 
-    entries.push(Entry { request: open.request, answer, at: Moment.epoch() })
+    entries.push(Entry { subject: :step(open.request), answer, at: Moment.epoch() })
   }
 
   last = run(procedure, ledger.read(entries), Sides {})
   expect last.history.first_misfit() is none
-  wordings = entries.filter_map(entry => entry.request?.wording)
+  wordings = last.history.steps.map(step => step.request.wording)
   (wordings + last.notes + last.faults.map(fault => fault.mistake.message)).join("; ")
 }
 

@@ -204,7 +204,7 @@ fn work_through(edit rng: Rng, procedure: Procedure, sides: Sides) {
     if history.open.is_empty() { return }
     request = pick(edit rng, history.open).request
     answer: Answer = if request.question is none { :done } else { :yesno(rng.below(3) == 0) }
-    entries.push(Entry { request, answer, at: Moment.epoch() })
+    entries.push(Entry { subject: :step(request), answer, at: Moment.epoch() })
   }
 }
 

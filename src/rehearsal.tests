@@ -25,7 +25,7 @@ pub fn complete(source: Str, steps: [Str], after: [Entry] = []) -> List<Entry> {
     }
 
     versions = current.unrecorded_sides(entries)
-    entries.push(Entry { request: open.request, answer, at: Moment.epoch(), versions })
+    entries.push(Entry { subject: :step(open.request), answer, at: Moment.epoch(), versions })
   }
 
   entries

@@ -131,7 +131,7 @@ test "a step clears the notes that led to it, and not another branch's" {
 test "a step after the branches has to follow all of them in the journal" {
   source = `parallel { branch a { do "a" } branch b { do "b" } } do "end"`
   entries = complete(source, each(["a", "b", "end"], ["b", "a", "end"]))
-  late = entries[1].request?.wording else panic("it's a step")
+  late = ledger.read(entries).steps[1].request.wording
   expect next(source, [entries[0], entries[2], entries[1]]) == "entry 1 isn't [{late}]"
 }
 

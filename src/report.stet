@@ -91,14 +91,10 @@ pub fn disagreement(found: Disagreement, source: Source, journal_name: Str) -> L
 
 pub fn log(entries: [Entry], steps: [Step]) -> List<Text> {
   if steps.is_empty() { return ["Nothing has been done yet."] }
-  var corrections = List.filled(steps.size, List<Entry>())
-  for entry in entries {
-    if entry.corrects is some(number) { corrections[number - 1].push(entry) }
-  }
-
+  corrections = corrections_by_step(entries, steps.size)
   var lines = List<Text>()
   for index, step in steps {
-    lines.push("{index + 1}. {entry_line(entries[step.entry])}")
+    lines.push("{index + 1}. {step_line(step.request, entries[step.entry])}")
     lines.append(lines_under(step, corrections[index]))
   }
 
@@ -106,23 +102,37 @@ pub fn log(entries: [Entry], steps: [Step]) -> List<Text> {
 }
 
 pub fn already_recorded(entries: [Entry], steps: [Step], index: Size) -> List<Text> {
-  corrections = entries.filter(entry => entry.corrects == index + 1)
-  var lines: List<Text> = ["that's already recorded: {entry_line(entries[steps[index].entry])}"]
-  lines + lines_under(steps[index], corrections)
+  step = steps[index]
+  lines: List<Text> = ["that's already recorded: {step_line(step.request, entries[step.entry])}"]
+  lines + lines_under(step, corrections_by_step(entries, steps.size)[index])
+}
+
+fn corrections_by_step(entries: [Entry], steps: Size) -> List<List<Entry>> {
+  var corrections = List.filled(steps, List<Entry>())
+  for entry in entries {
+    if entry.subject is :correction(number, _) { corrections[number - 1].push(entry) }
+  }
+
+  corrections
 }
 
 fn lines_under(step: Step, corrections: [Entry]) -> List<Text> {
   var lines =
-    corrections.map(entry => "   corrected to {spelled(entry.answer)} ({details_of(entry)})")
+    corrections.map(entry => "   corrected to {spelled(entry.answer)} ({date_and_author(entry)})")
   if step.rank is none { lines.push("   set aside") }
   lines
 }
 
 // Confirms the entry that's been added after these steps.
 pub fn recorded(entry: Entry, steps: [Step]) -> Text {
-  number = entry.corrects else return "Recorded: {entry_line(entry)}"
-  (step, answer) = (steps[number - 1], entry.answer)
-  "Corrected: {number}. {step.request.wording} -> {spelled(answer)} (was {spelled(step.answer)})"
+  match entry.subject {
+    :step(request) => "Recorded: {step_line(request, entry)}"
+    :correction(number, _) => {
+      step = steps[number - 1]
+      "Corrected: {number}. {step.request.wording} -> {spelled(entry.answer)} "
+        + "(was {spelled(step.answer)})"
+    }
+  }
 }
 
 // Says which steps went and which came back, between two routes. A step that was just recorded
@@ -149,9 +159,10 @@ fn listed(margin: Str, steps: [Step], indexes: [Size]) -> List<Text> {
 }
 
 // Shows a step as it was first recorded.
-fn entry_line(entry: Entry) -> Text {
-  request = entry.request else panic("a step's entry has its request")
-  "{request.wording} -> {spelled(entry.answer)} ({details_of(entry)})"
+fn step_line(request: Request, entry: Entry) -> Text {
+  var line = "{request.wording} -> {spelled(entry.answer)} ({date_and_author(entry)}"
+  if not request.place.is_empty() { line.add("; {place_of(request)}") }
+  line + ")"
 }
 
 fn spelled(answer: Answer) -> Text {
@@ -164,14 +175,9 @@ fn spelled(answer: Answer) -> Text {
   }
 }
 
-fn details_of(entry: Entry) -> Text {
-  var details: List<Text> = ["{time.date(entry.at)}"]
-  if entry.by is some(name) { details.push("by {name}") }
-  if entry.request is some(request) and not request.place.is_empty() {
-    details.push(place_of(request))
-  }
-
-  details.join("; ")
+fn date_and_author(entry: Entry) -> Text {
+  date = time.date(entry.at)
+  if entry.by is some(name) { "{date}; by {name}" } else { "{date}" }
 }
 
 fn place_of(request: Request) -> Text { "in {request.place.join(" > ")}" }

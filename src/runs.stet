@@ -20,7 +20,7 @@ pub type Run {
   claim journal.is_one_sided(@entries) and journal.agrees_with(@entries, @position.versions)
   // No line's request is open, whatever has been corrected or set aside since.
   claim every open in @position.open {
-    every entry in @entries { entry.request != open.request }
+    every entry in @entries { entry.request() != open.request }
   }
   // While it's stopped, nobody is asked for anything.
   claim @position.stop_reason is none or @position.open.is_empty()
@@ -32,10 +32,7 @@ pub data Reply { code: Text, typed: Text?, by: Text? }
 pub data Correction { step: Int, typed: Text, by: Text?, may_set_aside: Bool }
 
 pub fn read_journal(journal_name: Str, saved: [u8]) -> (List<Entry>, Ledger) fails Refusal {
-  {
-    entries = journal.parse(saved)
-    (entries, ledger.read(entries))
-  } catch damage {
+  ledger.load(saved) catch damage {
     fail Refusal(:bad_file, "{journal_name}:{damage.line}: can't be read: {damage.reason}")
   }
 }
@@ -73,8 +70,7 @@ spec fn Run.keeps_sides(self, added: Entry) -> Bool {
 pub fn Run.entry_for(self, reply: Reply, now: Moment) -> Entry fails Refusal {
   // A reply is only recorded against an open request that has its code.
   claim if succeeds {
-    result.corrects is none
-      and result.request is some(request)
+    result.subject is :step(request)
       and codes.names(reply.code, request)
       and @position.open.any(open => open.request == request)
   }
@@ -92,7 +88,7 @@ pub fn Run.entry_for(self, reply: Reply, now: Moment) -> Entry fails Refusal {
 
   // The entry holds the reply itself, in a form that the journal can be read with.
   claim if succeeds {
-    result.by == reply.by and result.at == now and match (result.request?.question, reply.typed) {
+    result.by == reply.by and result.at == now and match (result.request()?.question, reply.typed) {
       (none, none) => result.answer is :done
       (some(question), some(typed)) => question.kind.read(typed) == result.answer
       else => false
@@ -100,7 +96,7 @@ pub fn Run.entry_for(self, reply: Reply, now: Moment) -> Entry fails Refusal {
   }
 
   claim if succeeds {
-    result.request is some(request) and request.accepts(result.answer)
+    result.subject is :step(request) and request.accepts(result.answer)
   }
 
   // A stopped run takes none.
@@ -118,7 +114,7 @@ pub fn Run.entry_for(self, reply: Reply, now: Moment) -> Entry fails Refusal {
   request = @open_request(reply.code)
   versions = @position.unrecorded_sides(@entries)
   var entry = Entry {
-    request,
+    subject: :step(request),
     answer: read_answer(request, reply),
     at: now,
     by: reply.by,
@@ -180,8 +176,8 @@ pub fn Run.correction_for(self, correction: Correction, now: Moment) -> Entry fa
 
   // The entry holds the correction itself.
   claim if succeeds {
-    result.request is none
-      and result.corrects == correction.step
+    result.subject is :correction(number, _)
+      and number == correction.step
       and result.by == correction.by
       and result.at == now
       and @ledger.steps[correction.step - 1].request.question is some(question)
@@ -190,7 +186,7 @@ pub fn Run.correction_for(self, correction: Correction, now: Moment) -> Entry fa
 
   // It's anchored to that question, and to the line after the header and the earlier entries.
   claim if succeeds {
-    result.anchor is some(anchor)
+    result.subject is :correction(_, some(anchor))
       and anchor.request == @ledger.steps[correction.step - 1].request
       and anchor.line == @entries.size + 2
   }
@@ -207,13 +203,13 @@ pub fn Run.correction_for(self, correction: Correction, now: Moment) -> Entry fa
   answer = @corrected_answer(correction)
   versions = @position.unrecorded_sides(@entries)
   request = @ledger.steps[correction.step - 1].request
+  anchor = Anchor { line: journal.line_of(@entries.size), request }
   var entry = Entry {
-    corrects: correction.step,
+    subject: :correction(correction.step, anchor),
     answer,
     at: now,
     by: correction.by,
     versions,
-    anchor: Anchor { line: journal.line_of(@entries.size), request },
   }
 
   ahead = replay.look_ahead(@procedure, @ledger_with(entry).following([]))

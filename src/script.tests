@@ -61,10 +61,10 @@ fn could_trade_answers(source: Str) -> Bool {
   var entries = List<Entry>()
   while machine.run(procedure, ledger.read(entries), Sides {}).history.open.first() is some(open) {
     answer: Answer = open.request.question?.kind.read("Al") else :done
-    entries.push(Entry { request: open.request, answer, at: Moment.epoch() })
+    entries.push(Entry { subject: :step(open.request), answer, at: Moment.epoch() })
   }
 
-  entries.any(entry => entry.request?.occurrence != 1)
+  ledger.read(entries).steps.any(step => step.request.occurrence != 1)
 }
 
 test "two questions are refused just when they could trade answers" {
