@@ -132,6 +132,11 @@ pub fn Ledger.without_set_aside(self) -> Ledger {
   Ledger { steps: @steps.filter(step => step.rank is not none), sides: @sides }
 }
 
+pub fn Ledger.with_all_set_aside(take self) -> Ledger {
+  for edit step in @steps { step.rank = none }
+  self
+}
+
 // Counts just the route's steps as completed, and in its order.
 pub fn Ledger.following(self, route: [Size]) -> Ledger {
   var steps = @steps.map(step => Step { ..step, rank: none })
@@ -139,8 +144,14 @@ pub fn Ledger.following(self, route: [Size]) -> Ledger {
   Ledger { steps, sides: @sides }
 }
 
+// Has the entry say what it takes for just the route's steps to be completed, and in its order.
+pub fn Ledger.record_route(self, edit entry: Entry, route: [Size]) {
+  entry.set_aside = @left_off(route)
+  entry.order = @moves_for(route)
+}
+
 // Returns the numbers of the completed steps that aren't on the route.
-pub fn Ledger.left_off(self, route: [Size]) -> List<Int> {
+fn Ledger.left_off(self, route: [Size]) -> List<Int> {
   reached = Set.of(route)
   var numbers = List<Int>()
   for index, step in @steps {
@@ -151,7 +162,7 @@ pub fn Ledger.left_off(self, route: [Size]) -> List<Int> {
 }
 
 // Returns the numbers of the steps that have to go last, for the ranks to be in the route's order.
-pub fn Ledger.moves_for(self, route: [Size]) -> List<Int> {
+fn Ledger.moves_for(self, route: [Size]) -> List<Int> {
   claim if route.any(index => @steps.get(index) is some(step) and step.rank is none) {
     not result.is_empty()
   }

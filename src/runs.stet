@@ -1,6 +1,6 @@
 // One run of a procedure: its journal, and the position that the journal leads to.
 import ./codes
-import ./journal { Anchor, Entry, Side }
+import ./journal { Anchor, Entry, Side, Subject }
 import ./ledger { Ledger }
 import ./refusal { Refusal }
 import ./replay { Position }
@@ -112,26 +112,19 @@ pub fn Run.entry_for(self, reply: Reply, now: Moment) -> Entry fails Refusal {
   claim if succeeds { journal.is_one_sided(@entries + [result]) }
 
   request = @open_request(reply.code)
-  versions = @position.unrecorded_sides(@entries)
-  var entry = Entry {
-    subject: :step(request),
-    answer: read_answer(request, reply),
-    at: now,
-    by: reply.by,
-    versions,
-  }
-
+  var entry = @new_entry(:step(request), read_answer(request, reply), reply.by, now)
   if not @ledger.has_set_aside() { return entry }
 
   // Steps may come back through this reply, or may have through an edit since the last line.
   longer = @ledger_with(entry)
   ahead = replay.look_ahead(@procedure, longer)
-  if ahead.done.any(index => longer.steps[index].rank is none) {
-    entry.set_aside = longer.left_off(ahead.done)
-    entry.order = longer.moves_for(ahead.done)
-    if ahead.done.size > @position.done.size + 1 { @add_sides(edit entry, ahead) }
-  }
+  if not ahead.done.any(index => longer.steps[index].rank is none) { return entry }
+  longer.record_route(edit entry, ahead.done)
 
+  // The reply is one step, and any that an edit brought back were counted before it. Only others
+  // can follow a version that it leads to. Without them, that side stays open, as after any reply.
+  brings_steps_back = ahead.done.size > @position.done.size + 1
+  if brings_steps_back { @add_sides(edit entry, ahead) }
   entry
 }
 
@@ -201,26 +194,20 @@ pub fn Run.correction_for(self, correction: Correction, now: Moment) -> Entry fa
   }
 
   answer = @corrected_answer(correction)
-  versions = @position.unrecorded_sides(@entries)
   request = @ledger.steps[correction.step - 1].request
   anchor = Anchor { line: journal.line_of(@entries.size), request }
-  var entry = Entry {
-    subject: :correction(correction.step, anchor),
-    answer,
-    at: now,
-    by: correction.by,
-    versions,
-  }
+  var entry = @new_entry(:correction(correction.step, anchor), answer, correction.by, now)
 
-  ahead = replay.look_ahead(@procedure, @ledger_with(entry).following([]))
+  // Unlike a reply, a correction may lead to the completed steps in another order. Setting them all
+  // aside lets each come back wherever the run now reaches it.
+  ahead = replay.look_ahead(@procedure, @ledger_with(entry).with_all_set_aside())
   lost = routes.only_in(@position.done, ahead.done)
   if not lost.is_empty() and not correction.may_set_aside {
     fail Refusal { reason: :bad_reply, lines: report.would_set_aside(@ledger.steps, lost) }
   }
 
+  @ledger.record_route(edit entry, ahead.done)
   @add_sides(edit entry, ahead)
-  entry.set_aside = @ledger.left_off(ahead.done)
-  entry.order = @ledger.moves_for(ahead.done)
   entry
 }
 
@@ -239,6 +226,12 @@ fn Run.corrected_answer(self, correction: Correction) -> Answer {
   }
 
   answer
+}
+
+fn Run.new_entry(self, subject: Subject, answer: Answer, by: Text?, now: Moment) -> Entry {
+  claim @keeps_sides(result)
+
+  Entry { subject, answer, at: now, by, versions: @position.unrecorded_sides(@entries) }
 }
 
 // Records the versions that are first reached through an entry. Otherwise the completed steps that
