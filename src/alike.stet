@@ -88,9 +88,9 @@ fn gather(body: [Statement], under: [Text], within: Within, edit found: List<Ask
         likeness = Likeness {
           under: copy under,
           name,
-          kind: spelled_kind(wanted),
-          wording: spelled_text(prompt.wording),
-          assignee: prompt.assignee.map(spelled),
+          kind: canonical_kind(wanted),
+          wording: canonical_text(prompt.wording),
+          assignee: prompt.assignee.map(canonical),
         }
 
         found.push(Asking { at: statement.at, likeness, within: copy within })
@@ -117,42 +117,42 @@ fn gather(body: [Statement], under: [Text], within: Within, edit found: List<Ask
   }
 }
 
-fn spelled_kind(wanted: Wanted) -> Text {
+fn canonical_kind(wanted: Wanted) -> Text {
   match wanted {
     :text => "text"
     :number => "number"
     :yesno => "yesno"
     :list => "list"
-    :one_of(choices) => "one of {spelled(choices)}"
+    :one_of(choices) => "one of {canonical(choices)}"
   }
 }
 
-// Two expressions are spelled alike just when they're the same but for their offsets.
-fn spelled(expression: Expression) -> Text {
+// Two expressions have the same canonical form just when they're the same but for their offsets.
+fn canonical(expression: Expression) -> Text {
   match expression.form {
     :number(number) => "{number}"
     :truth(truth) => if truth { "yes" } else { "no" }
-    :text(pieces) => spelled_text(pieces)
-    :list(items) => "[{items.map(spelled).join(", ")}]"
+    :text(pieces) => canonical_text(pieces)
+    :list(items) => "[{items.map(canonical).join(", ")}]"
     :name(name) => name
-    :call(call) => "{call.name}({call.arguments.map(spelled).join(", ")})"
-    :count(inner) => "count({spelled(inner)})"
-    :opposite(inner) => "(not {spelled(inner)})"
-    :negative(inner) => "(-{spelled(inner)})"
+    :call(call) => "{call.name}({call.arguments.map(canonical).join(", ")})"
+    :count(inner) => "count({canonical(inner)})"
+    :opposite(inner) => "(not {canonical(inner)})"
+    :negative(inner) => "(-{canonical(inner)})"
     :chain(first, links) => {
-      rest = links.map(link => " {link.operator.symbol} {spelled(link.operand)}")
-      "({spelled(first)}{rest.join("")})"
+      rest = links.map(link => " {link.operator.symbol} {canonical(link.operand)}")
+      "({canonical(first)}{rest.join("")})"
     }
   }
 }
 
-fn spelled_text(pieces: [Piece]) -> Text {
+fn canonical_text(pieces: [Piece]) -> Text {
   var text = "\""
   for piece in pieces {
     match piece {
       :literal(literal) =>
         text.add(literal.replace(`\`, `\\`).replace(`"`, `\"`).replace(`{`, `\{`))
-      :hole(inner) => text.add("\{{spelled(inner)}}")
+      :hole(inner) => text.add("\{{canonical(inner)}}")
     }
   }
 

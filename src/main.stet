@@ -163,7 +163,8 @@ fn record(script: Script, file: cli.File, addition: Addition) {
     // The line is saved first, so that it's kept whatever is wrong with the steps after it.
     print([report.recorded(entry, before.ledger.steps)])
     after = runs.resume(script, file.text(), extended)
-    print(report.changes(before.ledger.steps, before.position.done, after.position.done) + [""])
+    (done_before, done_after) = (before.position.done, after.position.done)
+    print(report.set_aside_and_back(before.ledger.steps, done_before, done_after) + [""])
     return show(script, after)
   }
 }

@@ -6,15 +6,15 @@ import random { Rng }
 import ./codes
 import ./journal { Side }
 import ./ledger
-import ./plans { Change, Edition, Items, Node, Step, pick, random_plan, random_words }
+import ./plans { Revision, Edition, Items, Node, Step, pick, random_plan, random_words }
 import ./refusal { Refusal }
 import ./replay { Position }
 import ./requests { Answer, Kind, Question, Request }
 import ./runs { Correction, Reply }
 import ./script { Script }
 
-// `made` has the changes that apply. Nothing gets past one that's `blocked`.
-data Choice { made: List<Change>, blocked: Change? = none }
+// `made` has the revisions that apply. Nothing gets past one that's `blocked`.
+data Choice { made: List<Revision>, blocked: Revision? = none }
 
 data Recorded { number: Int, request: Request, answer: Answer }
 
@@ -27,90 +27,94 @@ type Walk {
   stop_reasons: List<Text> = [],
   mistakes: Int = 0,
   has_run_away: Bool = false,
-  reached: Set<Change> = Set(),
+  reached: Set<Revision> = Set(),
 }
 
-data Lane { place: List<Text> = [], topic: Text, depth: Int = 0 }
+// The branch or the call that a walk is in. `forks` counts the parallel branches around it, within
+// its function.
+data Frame { place: List<Text> = [], topic: Text, forks: Int = 0 }
 
-type Stop = stuck | returned
+// Why a walk leaves a block before its end.
+type EarlyExit = stuck | returned
 
-fn Walk.block(edit self, plan: [Node], edit lane: Lane) fails Stop {
-  for node in plan { @node(node, edit lane) }
+fn Walk.block(edit self, plan: [Node], edit frame: Frame) fails EarlyExit {
+  for node in plan { @node(node, edit frame) }
 }
 
-fn Walk.node(edit self, node: Node, edit lane: Lane) fails Stop {
+fn Walk.node(edit self, node: Node, edit frame: Frame) fails EarlyExit {
   match node {
-    :errand(step) => _ = @answer(request_of(step, lane))
+    :errand(step) => _ = @answer(request_of(step, frame))
     :question(step, name, kind) => {
       question = Question { name: name.name, kind }
-      lane.topic = typed(@answer(Request { ..request_of(step, lane), question }))
+      frame.topic = typed(@answer(Request { ..request_of(step, frame), question }))
     }
-    :set(word) => lane.topic = word.name
+    :set(word) => frame.topic = word.name
     :choice(if_first, otherwise) => {
-      is_first = lane.topic is "a" | "1" | "yes"
-      @block(if is_first { if_first } else { otherwise }, edit lane)
+      is_first = frame.topic is "a" | "1" | "yes"
+      @block(if is_first { if_first } else { otherwise }, edit frame)
     }
-    :twice(body) => @block(body + body, edit lane)
+    :twice(body) => @block(body + body, edit frame)
     :until_no(body) => loop {
-      @block(body, edit lane)
-      if @ask("again", :yesno, "Again?", lane) == :yesno(false) { break }
+      @block(body, edit frame)
+      if @ask("again", :yesno, "Again?", frame) == :yesno(false) { break }
     }
-    :items(items, body) => for (label, item) in @labeled(items, "x{lane.depth}", lane) {
-      lane.topic = item
-      lane.place.push(label)
-      @block(body, edit lane)
-      _ = lane.place.pop()
+    :items(items, body) => for (label, item) in @labeled(items, "x{frame.forks}", frame) {
+      frame.topic = item
+      frame.place.push(label)
+      @block(body, edit frame)
+      _ = frame.place.pop()
     }
     :fork(left, right) => {
       ends = [
-        @branch("branch l", lane.topic, left, lane),
-        @branch("branch r", lane.topic, right, lane),
+        @branch("branch l", frame.topic, left, frame),
+        @branch("branch r", frame.topic, right, frame),
       ]
-      lane.topic = joined(ends, "")
+      frame.topic = joined(ends, "")
     }
     :parallel_items(items, body) => {
-      branches = @labeled(items, "x{lane.depth + 1}", lane)
-      lane.topic = joined(branches.map(((label, item)) => @branch(label, item, body, lane)), ", ")
+      branches = @labeled(items, "x{frame.forks + 1}", frame)
+      frame.topic = joined(branches.map(((label, item)) => @branch(label, item, body, frame)), ", ")
     }
     :call(function, argument, body) => {
       label = "{function}(\"{argument.name}\")"
-      var inner = Lane { place: lane.place + [label], topic: argument.name }
+      var inner = Frame { place: frame.place + [label], topic: argument.name }
       @block(body, edit inner) catch :returned {}
-      lane.topic = inner.topic
+      frame.topic = inner.topic
     }
     :leave => fail :returned
     :stop(word) => {
-      @stop_reasons.push("{word.name} {lane.topic}")
+      @stop_reasons.push("{word.name} {frame.topic}")
       fail :stuck
     }
     :mistake(slip) => {
       if slip is :runaway { @has_run_away = true } else { @mistakes += 1 }
       fail :stuck
     }
-    :change(change, after, before) => {
-      if @choice.blocked == change { fail :stuck }
-      @reached.add(change)
-      @block(if @choice.made.has(change) { after } else { before }, edit lane)
+    :revision(revision, after, before) => {
+      if @choice.blocked == revision { fail :stuck }
+      @reached.add(revision)
+      @block(if @choice.made.has(revision) { after } else { before }, edit frame)
     }
   }
 }
 
 // Returns the branch's last topic, or none if it's stuck.
-fn Walk.branch(edit self, label: Str, topic: Str, body: [Node], outer: Lane) -> Text? {
-  var lane = Lane { place: outer.place + [label], topic, depth: outer.depth + 1 }
-  @block(body, edit lane) catch _ { return none }
-  lane.topic
+fn Walk.branch(edit self, label: Str, topic: Str, body: [Node], outer: Frame) -> Text? {
+  var frame = Frame { place: outer.place + [label], topic, forks: outer.forks + 1 }
+  @block(body, edit frame) catch _ { return none }
+  frame.topic
 }
 
-fn joined(ends: [Text?], separator: Str) -> Text fails Stop {
-  ends.map(end => end else fail Stop.stuck).join(separator)
+fn joined(ends: [Text?], separator: Str) -> Text fails EarlyExit {
+  ends.map(end => end else fail EarlyExit.stuck).join(separator)
 }
 
-fn Walk.labeled(edit self, items: Items, name: Str, lane: Lane) -> List<(Text, Text)> fails Stop {
+fn Walk.labeled(edit self, items: Items, name: Str, frame: Frame) -> List<(Text, Text)>
+    fails EarlyExit {
   words: List<Text> = match items {
     :written(written) => written.map(word => "{word.name}")
     :asked => {
-      :list(answered) = @ask("xs{lane.depth}", :list, "Which?", lane) else panic("it's a list")
+      :list(answered) = @ask("xs{frame.forks}", :list, "Which?", frame) else panic("it's a list")
       answered
     }
   }
@@ -121,16 +125,17 @@ fn Walk.labeled(edit self, items: Items, name: Str, lane: Lane) -> List<(Text, T
   })
 }
 
-fn request_of(step: Step, lane: Lane) -> Request {
-  wording: Text = if step.shows_topic { "{step.word.name} {lane.topic}" } else { step.word.name }
-  Request { place: lane.place, wording, assignee: step.by.map(who => "{who.name}") }
+fn request_of(step: Step, frame: Frame) -> Request {
+  wording: Text = if step.shows_topic { "{step.word.name} {frame.topic}" } else { step.word.name }
+  Request { place: frame.place, wording, assignee: step.by.map(who => "{who.name}") }
 }
 
-fn Walk.ask(edit self, name: Str, kind: Kind, wording: Str, lane: Lane) -> Answer fails Stop {
-  @answer(Request { place: lane.place, wording, question: Question { name, kind } })
+fn Walk.ask(edit self, name: Str, kind: Kind, wording: Str, frame: Frame) -> Answer
+    fails EarlyExit {
+  @answer(Request { place: frame.place, wording, question: Question { name, kind } })
 }
 
-fn Walk.answer(edit self, first: Request) -> Answer fails Stop {
+fn Walk.answer(edit self, first: Request) -> Answer fails EarlyExit {
   @met.push(first)
   request = Request { ..first, occurrence: @met.count(each => each == first) }
   if @steps.first_where(step => step.request == request) is some(step) {
@@ -154,26 +159,26 @@ fn typed(answer: Answer) -> Text {
 }
 
 fn walked(plan: [Node], choice: Choice, steps: [Recorded]) -> Walk {
-  var walk = Walk { choice, steps }, lane = Lane { topic: "a" }
-  walk.block(plan, edit lane) catch _ {}
+  var walk = Walk { choice, steps }, frame = Frame { topic: "a" }
+  walk.block(plan, edit frame) catch _ {}
   walk
 }
 
 // An `ask` statement, with the function and the `branch` and `for` names that it stands under.
 data Asking { under: List<Text>, name: Text, kind: Kind, step: Step? = none }
 
-// `sides` has the side of each declared change that a statement stands within.
-data Spot { under: List<Text> = [], lane: Int = 0, sides: List<(Change, Side)> = [] }
+// `sides` has the side of each declared revision that a statement stands within.
+data Spot { under: List<Text> = [], forks: Int = 0, sides: List<(Revision, Side)> = [] }
 
-fn Spot.inside(self, name: Text, lane: Int) -> Spot {
-  Spot { ..self, under: @under + [name], lane }
+fn Spot.inside(self, name: Text, forks: Int) -> Spot {
+  Spot { ..self, under: @under + [name], forks }
 }
 
-fn Spot.on(self, change: Change, side: Side) -> Spot {
-  Spot { ..self, sides: @sides + [(change, side)] }
+fn Spot.on(self, revision: Revision, side: Side) -> Spot {
+  Spot { ..self, sides: @sides + [(revision, side)] }
 }
 
-type Survey { editions: Map<Change, Edition>, askings: List<(Asking, Spot)> = [] }
+type Survey { editions: Map<Revision, Edition>, askings: List<(Asking, Spot)> = [] }
 
 fn Survey.block(edit self, plan: [Node], spot: Spot) {
   for node in plan { @node(node, spot) }
@@ -189,27 +194,27 @@ fn Survey.node(edit self, node: Node, spot: Spot) {
       @block(body, spot)
       @add(spot, "again", :yesno)
     }
-    :items(items, body) => @items(items, body, spot, spot.lane)
-    :parallel_items(items, body) => @items(items, body, spot, spot.lane + 1)
+    :items(items, body) => @items(items, body, spot, spot.forks)
+    :parallel_items(items, body) => @items(items, body, spot, spot.forks + 1)
     :fork(left, right) => {
-      @block(left, spot.inside("branch l", spot.lane + 1))
-      @block(right, spot.inside("branch r", spot.lane + 1))
+      @block(left, spot.inside("branch l", spot.forks + 1))
+      @block(right, spot.inside("branch r", spot.forks + 1))
     }
     :call(function, _, body) => @block(body, Spot { under: [function] })
-    :change(change, after, before) => match @editions[change] {
+    :revision(revision, after, before) => match @editions[revision] {
       :original => @block(before, spot)
       :undeclared => @block(after, spot)
       :declared => {
-        @block(after, spot.on(change, :new))
-        @block(before, spot.on(change, :old))
+        @block(after, spot.on(revision, :new))
+        @block(before, spot.on(revision, :old))
       }
     }
   }
 }
 
-fn Survey.items(edit self, items: Items, body: [Node], spot: Spot, lane: Int) {
+fn Survey.items(edit self, items: Items, body: [Node], spot: Spot, forks: Int) {
   if items is :asked { @add(spot, "xs", :list) }
-  @block(body, spot.inside("for x{lane}", lane))
+  @block(body, spot.inside("for x{forks}", forks))
 }
 
 fn Survey.add(edit self, spot: Spot, name: Str, kind: Kind, step: Step? = none) {
@@ -236,7 +241,7 @@ fn Survey.has_bad_pair(self) -> Bool {
 // A run, whose procedure is edited as it goes.
 type World {
   plan: List<Node>,
-  editions: Map<Change, Edition> = Map.of(Change.all, change => (change, Edition.original)),
+  editions: Map<Revision, Edition> = Map.of(Revision.all, revision => (revision, Edition.original)),
   saved: List<u8> = journal.new(Moment.epoch()),
   done: List<Recorded> = [],  // In the order that edits have to keep.
   aside: List<Recorded> = [],
@@ -258,9 +263,9 @@ type Verdict = fits(Outlook) | misfit(Int)
 fn World.outlook(self, choice: Choice) -> Outlook {
   steps = @done + @aside
   walk = walked(@plan, choice, steps)
-  declared = walk.reached.keys().filter(change => @editions[change] is :declared)
-  sides = Map.of(declared, change => {
-    ("{change.name}", if choice.made.has(change) { Side.new } else { Side.old })
+  declared = walk.reached.keys().filter(revision => @editions[revision] is :declared)
+  sides = Map.of(declared, revision => {
+    ("{revision.name}", if choice.made.has(revision) { Side.new } else { Side.old })
   })
 
   if walk.stop_reasons.first() is some(stop_reason) {
@@ -292,24 +297,24 @@ fn World.modeled(self, choice: Choice) -> Verdict {
 }
 
 // Returns the versions whose side isn't kept yet.
-fn World.undecided(self) -> List<Change> {
-  Change.all.filter(change => @editions[change] is :declared and not @kept.has(change.name))
+fn World.undecided(self) -> List<Revision> {
+  Revision.all.filter(revision => @editions[revision] is :declared and not @kept.has(revision.name))
 }
 
-// Supposes that the run followed the `late` changes before they were declared. Any other undecided
-// one is made unless a step at that point would have held up the history.
-fn World.supposing(self, late: [Change]) -> Choice {
-  made = late + Change.all.filter(change => match @editions[change] {
+// Supposes that the run followed the `late` revisions before they were declared. Any other
+// undecided one is made unless a step at that point would have held up the history.
+fn World.supposing(self, late: [Revision]) -> Choice {
+  made = late + Revision.all.filter(revision => match @editions[revision] {
     :original => false
     :undeclared => true
-    :declared => @kept.get(change.name) == :new
+    :declared => @kept.get(revision.name) == :new
   })
 
-  Choice { made: made + @undecided().filter(change => @fits(Choice { made, blocked: change })) }
+  Choice { made: made + @undecided().filter(revision => @fits(Choice { made, blocked: revision })) }
 }
 
 // Returns the choices that the rules allow. There are only several if the run may have followed
-// more than one change before it was declared.
+// more than one revision before it was declared.
 fn World.allowed_choices(self) -> List<Choice> {
   if not @aside.is_empty() {
     bare = World { ..self, aside: [] }
@@ -317,7 +322,7 @@ fn World.allowed_choices(self) -> List<Choice> {
     if not fitting.is_empty() { return fitting }
   }
 
-  singles = @undecided().map(change => @supposing([change])).filter(single => @fits(single))
+  singles = @undecided().map(revision => @supposing([revision])).filter(single => @fits(single))
   if not @fits(@supposing([])) and not singles.is_empty() { return singles }
 
   choices = @improvements([])
@@ -325,12 +330,12 @@ fn World.allowed_choices(self) -> List<Choice> {
   choices.filter(choice => @reach(choice) == furthest)
 }
 
-// Returns every choice that comes of adding late changes one at a time, where each lets more fit.
-fn World.improvements(self, late: [Change]) -> List<Choice> {
+// Returns every choice that comes of adding late revisions one at a time, where each lets more fit.
+fn World.improvements(self, late: [Revision]) -> List<Choice> {
   var choices: List<Choice> = [@supposing(late)]
-  for change in @undecided() {
-    if @reach(@supposing(late + [change])) > @reach(choices[0]) {
-      choices.append(@improvements(late + [change]))
+  for revision in @undecided() {
+    if @reach(@supposing(late + [revision])) > @reach(choices[0]) {
+      choices.append(@improvements(late + [revision]))
     }
   }
 
@@ -505,7 +510,7 @@ fn World.correct(edit self, choice: Choice, number: Int, answer: Answer) {
 }
 
 // Edits the procedure, and then works on. An edit that's refused or doesn't fit is undone.
-fn World.revise(edit self, edit rng: Rng, editions: Map<Change, Edition>, steps: Int) {
+fn World.revise(edit self, edit rng: Rng, editions: Map<Revision, Edition>, steps: Int) {
   if World { ..self, editions }.is_refused() { return }
   before = replace(edit @editions, editions)
   (verdict, choices) = (@replayed(), @allowed_choices())
@@ -516,9 +521,9 @@ fn World.revise(edit self, edit rng: Rng, editions: Map<Change, Edition>, steps:
   }
 
   // Whatever the model says, declaring a new version never strands a run.
-  expect Change.all.any(
-    change => editions[change] != before[change]
-      and (before[change] is not :original or not @undecided().has(change))
+  expect Revision.all.any(
+    revision => editions[revision] != before[revision]
+      and (before[revision] is not :original or not @undecided().has(revision))
   )
   @editions = before
 }
@@ -526,7 +531,7 @@ fn World.revise(edit self, edit rng: Rng, editions: Map<Change, Edition>, steps:
 fn World.revise_at_random(edit self, edit rng: Rng) {
   var editions = copy @editions
   for _ in 0..=rng.below(2) {
-    editions[pick(edit rng, Change.all)] = pick(edit rng, Edition.all)
+    editions[pick(edit rng, Revision.all)] = pick(edit rng, Edition.all)
   }
 
   @revise(edit rng, editions, rng.below(4))
@@ -539,8 +544,8 @@ fn started(edit rng: Rng) -> World {
   world
 }
 
-fn all_as(edition: Edition) -> Map<Change, Edition> {
-  Map.of(Change.all, change => (change, edition))
+fn all_as(edition: Edition) -> Map<Revision, Edition> {
+  Map.of(Revision.all, revision => (revision, edition))
 }
 
 test "replay agrees with the model, before and after an edit" (seed: u32) {
@@ -549,14 +554,14 @@ test "replay agrees with the model, before and after an edit" (seed: u32) {
     var world = started(edit rng)
     edited = World { ..world, editions: all_as(:undeclared) }
     if not edited.is_refused() {
-      expect edited.replayed() == edited.modeled(Choice { made: copy Change.all })
+      expect edited.replayed() == edited.modeled(Choice { made: copy Revision.all })
     }
 
     world.revise(edit rng, all_as(:declared), 100)
   }
 }
 
-test "and as changes are made, declared late, retired and undone in any order" (seed: u32) {
+test "and as revisions are made, declared late, retired and undone in any order" (seed: u32) {
   var rng = random.new(seed)
   for _ in 0..10 {
     var world = started(edit rng)
@@ -587,15 +592,16 @@ test "and as those stop the run and let it go on" (seed: u32) {
   }
 }
 
-// Has a run follow some of the changes, and then declares them all.
+// Has a run follow some of the revisions, and then declares them all.
 fn declare_late(edit rng: Rng, plan: [Node]) {
   var world = World { plan: copy plan }
-  followed = Map.of(Change.all, change => (change, pick(edit rng, [Edition.original, :undeclared])))
+  followed =
+    Map.of(Revision.all, revision => (revision, pick(edit rng, [Edition.original, :undeclared])))
   world.revise(edit rng, followed, rng.below(15))
   world.revise(edit rng, all_as(:declared), 100)
 }
 
-test "and when a run has followed some changes before all are declared" (seed: u32) {
+test "and when a run has followed some revisions before all are declared" (seed: u32) {
   var rng = random.new(seed)
   for _ in 0..10 {
     plan = random_plan(edit rng, 2) + random_plan(edit rng, 2) + random_plan(edit rng, 1)
@@ -603,7 +609,7 @@ test "and when a run has followed some changes before all are declared" (seed: u
   }
 }
 
-test "and when those changes are side by side, and their steps look alike" (seed: u32) {
+test "and when those revisions are side by side, and their steps look alike" (seed: u32) {
   var rng = random.new(seed)
   for _ in 0..20 {
     plan = plans.random_row(edit rng)

@@ -24,7 +24,7 @@ pub type Node =
   | leave
   | stop(Word)
   | mistake(Slip)
-  | change(Change, after: List<Node>, before: List<Node>)
+  | revision(Revision, after: List<Node>, before: List<Node>)
 
 // The loop that runs away looks in a huge list, which counts as much work but takes little time.
 pub table Slip | source: Str {
@@ -37,9 +37,10 @@ pub table Slip | source: Str {
 
 pub type Items = written(List<Word>) | asked
 
-pub type Change = u | v | w
+// One of the edits that may be made to a procedure. If it's declared, this is its version's name.
+pub type Revision = u | v | w
 
-// How a change appears in the source.
+// How a revision appears in the source.
 pub type Edition = original | undeclared | declared
 
 pub fn pick<T: Copy>(edit rng: Rng, options: [T]) -> T { options[rng.below(options.size)] }
@@ -63,16 +64,18 @@ pub fn steered(edit rng: Rng) -> List<Node> {
 pub fn stoppable(edit rng: Rng) -> List<Node> {
   step = Step { word: pick(edit rng, Word.all), shows_topic: false, by: :a }
   stop = Node.stop(pick(edit rng, Word.all))
-  stopping = pick(edit rng, [stop, :change(:u, [stop], []), :change(:v, [], [stop])])
+  stopping = pick(edit rng, [stop, :revision(:u, [stop], []), :revision(:v, [], [stop])])
   var deciding: List<Node> = [:question(step, :a, :text), :choice([], [stopping])]
   deciding.append(random_plan(edit rng, 1))
   inner = Node.fork(deciding, random_plan(edit rng, 2))
   steered(edit rng) + [:fork(random_plan(edit rng, 2), [inner])] + random_errands(edit rng)
 }
 
-// Makes each change in turn to a few plain errands, so that one's steps often pass for another's.
+// Makes each revision in turn to a few plain errands, so that one's steps often pass for another's.
 pub fn random_row(edit rng: Rng) -> List<Node> {
-  Change.all.map(change => Node.change(change, random_errands(edit rng), random_errands(edit rng)))
+  Revision.all.map(
+    revision => Node.revision(revision, random_errands(edit rng), random_errands(edit rng))
+  )
 }
 
 fn random_errands(edit rng: Rng) -> List<Node> {
@@ -95,7 +98,7 @@ fn random_node(edit rng: Rng, depth: Int, may_return: Bool) -> Node {
     4 => :twice(first)
     5 => :until_no(first)
     6 => :items(random_items(edit rng), first)
-    else => :change(pick(edit rng, Change.all), first, second)
+    else => :revision(pick(edit rng, Revision.all), first, second)
   }
 }
 
@@ -122,50 +125,50 @@ pub fn random_words(edit rng: Rng) -> List<Word> {
   List.filled_by(pick(edit rng, [0, 1, 1, 2, 2, 2]), _ => pick(edit rng, Word.all))
 }
 
-pub fn source(plan: [Node], editions: Map<Change, Edition>) -> Text {
+pub fn source(plan: [Node], editions: Map<Revision, Edition>) -> Text {
   var writer = Writer { editions }
   body = writer.lines(plan, 0)
   "t0 = \"a\"\n{body}\n{writer.functions}"
 }
 
-type Writer { editions: Map<Change, Edition>, functions: Text = "", counters: Int = 0 }
+type Writer { editions: Map<Revision, Edition>, functions: Text = "", counters: Int = 0 }
 
-// `lane` counts the parallel branches around the plan. A branch can't set a name from before it, so
-// each has its own topic, and an `if yes` hides any other name from the branches that follow.
-fn Writer.lines(edit self, plan: [Node], lane: Int) -> Text {
+// `forks` counts the parallel branches around the plan. A branch can't set a name from before it,
+// so each has its own topic, and an `if yes` hides any other name from the branches that follow.
+fn Writer.lines(edit self, plan: [Node], forks: Int) -> Text {
   var lines = List<Text>()
-  for node in plan { lines.push(@statement(node, lane)) }
+  for node in plan { lines.push(@statement(node, forks)) }
   lines.join("\n")
 }
 
-fn Writer.statement(edit self, node: Node, lane: Int) -> Text {
-  (topic, inner) = ("t{lane}", "t{lane + 1}")
+fn Writer.statement(edit self, node: Node, forks: Int) -> Text {
+  (topic, inner) = ("t{forks}", "t{forks + 1}")
   match node {
     :errand(step) => "do {prompt(step, topic)}"
     :question(step, name, kind) =>
       hidden("ask {name.name}: {wanted(kind)} {prompt(step, topic)} {topic} = {shown(name.name)}")
     :set(word) => "{topic} = {quoted(word.name)}"
     :choice(if_first, otherwise) => "if {topic} in [\"a\", \"1\", \"yes\"] "
-      + "{braced(@lines(if_first, lane))} else {braced(@lines(otherwise, lane))}"
+      + "{braced(@lines(if_first, forks))} else {braced(@lines(otherwise, forks))}"
     :twice(body) => {
       @counters += 1
       n = "n{@counters}"
-      hidden("{n} = 0 while {n} < 2 {braced("{n} = {n} + 1 {@lines(body, lane)}")}")
+      hidden("{n} = 0 while {n} < 2 {braced("{n} = {n} + 1 {@lines(body, forks)}")}")
     }
     :until_no(body) =>
-      hidden("repeat {braced("{@lines(body, lane)} ask again: yesno \"Again?\"")} until not again")
+      hidden("repeat {braced("{@lines(body, forks)} ask again: yesno \"Again?\"")} until not again")
     :items(items, body) => {
-      block = braced("{topic} = x{lane} {@lines(body, lane)}")
-      hidden("{listing(items, lane)} for x{lane} in xs{lane} {block}")
+      block = braced("{topic} = x{forks} {@lines(body, forks)}")
+      hidden("{listing(items, forks)} for x{forks} in xs{forks} {block}")
     }
     :fork(left, right) => {
-      (l, r) = (@branch("l", left, lane), @branch("r", right, lane))
-      hidden("parallel {braced("{l} {r}")} {topic} = l{lane} + r{lane}")
+      (l, r) = (@branch("l", left, forks), @branch("r", right, forks))
+      hidden("parallel {braced("{l} {r}")} {topic} = l{forks} + r{forks}")
     }
     :parallel_items(items, body) => {
-      block = braced("{inner} = x{lane + 1} {@lines(body, lane + 1)}")
+      block = braced("{inner} = x{forks + 1} {@lines(body, forks + 1)}")
       hidden(
-        "{listing(items, lane)} parallel for x{lane + 1} in xs{lane} {block} "
+        "{listing(items, forks)} parallel for x{forks + 1} in xs{forks} {block} "
           + "collect {inner} as all {topic} = {shown("all")}"
       )
     }
@@ -177,19 +180,19 @@ fn Writer.statement(edit self, node: Node, lane: Int) -> Text {
     :leave => "return {topic}"
     :stop(word) => "stop {quoted("{word.name} \{{topic}}")}"
     :mistake(slip) => hidden(slip.source)
-    :change(change, after, before) => match @editions[change] {
-      :original => @lines(before, lane)
-      :undeclared => @lines(after, lane)
-      :declared => "version {change.name} {braced(@lines(after, lane))} "
-        + "else {braced(@lines(before, lane))}"
+    :revision(revision, after, before) => match @editions[revision] {
+      :original => @lines(before, forks)
+      :undeclared => @lines(after, forks)
+      :declared => "version {revision.name} {braced(@lines(after, forks))} "
+        + "else {braced(@lines(before, forks))}"
     }
   }
 }
 
 // The branch leaves its last topic in a name of its own.
-fn Writer.branch(edit self, name: Str, body: [Node], lane: Int) -> Text {
-  inner = "t{lane + 1}"
-  "branch {name} {braced("{inner} = t{lane} {@lines(body, lane + 1)} {name}{lane} = {inner}")}"
+fn Writer.branch(edit self, name: Str, body: [Node], forks: Int) -> Text {
+  inner = "t{forks + 1}"
+  "branch {name} {braced("{inner} = t{forks} {@lines(body, forks + 1)} {name}{forks} = {inner}")}"
 }
 
 fn prompt(step: Step, topic: Str) -> Text {
@@ -207,10 +210,10 @@ fn wanted(kind: Kind) -> Text {
   }
 }
 
-fn listing(items: Items, lane: Int) -> Text {
+fn listing(items: Items, forks: Int) -> Text {
   match items {
-    :written(words) => "xs{lane} = [{words.map(word => quoted(word.name)).join(", ")}]"
-    :asked => "ask xs{lane}: list \"Which?\""
+    :written(words) => "xs{forks} = [{words.map(word => quoted(word.name)).join(", ")}]"
+    :asked => "ask xs{forks}: list \"Which?\""
   }
 }
 

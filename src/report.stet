@@ -117,8 +117,9 @@ fn corrections_by_step(entries: [Entry], steps: Size) -> List<List<Entry>> {
 }
 
 fn lines_under(step: Step, corrections: [Entry]) -> List<Text> {
-  var lines =
-    corrections.map(entry => "   corrected to {spelled(entry.answer)} ({date_and_author(entry)})")
+  var lines = corrections.map(
+    entry => "   corrected to {answer_text(entry.answer)} ({date_and_author(entry)})"
+  )
   if step.rank is none { lines.push("   set aside") }
   lines
 }
@@ -129,15 +130,15 @@ pub fn recorded(entry: Entry, steps: [Step]) -> Text {
     :step(request) => "Recorded: {step_line(request, entry)}"
     :correction(number, _) => {
       step = steps[number - 1]
-      "Corrected: {number}. {step.request.wording} -> {spelled(entry.answer)} "
-        + "(was {spelled(step.answer)})"
+      "Corrected: {number}. {step.request.wording} -> {answer_text(entry.answer)} "
+        + "(was {answer_text(step.answer)})"
     }
   }
 }
 
 // Says which steps went and which came back, between two routes. A step that was just recorded
 // isn't among `steps`, and did neither.
-pub fn changes(steps: [Step], before: [Size], after: [Size]) -> List<Text> {
+pub fn set_aside_and_back(steps: [Step], before: [Size], after: [Size]) -> List<Text> {
   listed("Set aside: ", steps, routes.only_in(before, after))
     + listed("Back: ", steps, routes.only_in(after, before).filter(index => index < steps.size))
 }
@@ -154,18 +155,18 @@ pub fn would_set_aside(steps: [Step], indexes: [Size]) -> List<Text> {
 
 fn listed(margin: Str, steps: [Step], indexes: [Size]) -> List<Text> {
   indexes.map(index => {
-    "{margin}{index + 1}. {steps[index].request.wording} -> {spelled(steps[index].answer)}"
+    "{margin}{index + 1}. {steps[index].request.wording} -> {answer_text(steps[index].answer)}"
   })
 }
 
 // Shows a step as it was first recorded.
 fn step_line(request: Request, entry: Entry) -> Text {
-  var line = "{request.wording} -> {spelled(entry.answer)} ({date_and_author(entry)}"
+  var line = "{request.wording} -> {answer_text(entry.answer)} ({date_and_author(entry)}"
   if not request.place.is_empty() { line.add("; {place_of(request)}") }
   line + ")"
 }
 
-fn spelled(answer: Answer) -> Text {
+fn answer_text(answer: Answer) -> Text {
   match answer {
     :done => "done"
     :text(text) => text

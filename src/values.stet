@@ -103,14 +103,14 @@ fn Value.write(self, edit text: Text, is_spelled: Bool) {
   }
 }
 
-table Kind | described: Str {
-  number   | "a number"
-  truth    | "a yes or no"
-  text     | "text"
-  list     | "a list"
+table ValueKind | described: Str {
+  number        | "a number"
+  truth         | "a yes or no"
+  text          | "text"
+  list          | "a list"
 }
 
-fn Value.kind(self) -> Kind {
+fn Value.kind(self) -> ValueKind {
   match self {
     :number(_) => :number
     :truth(_) => :truth
