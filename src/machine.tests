@@ -1,29 +1,4 @@
-import ./journal { Entry }
-import ./parser
-import ./scope
-
-// Runs a procedure to its end, always completing the first open request and then replaying from the
-// start. Returns the requests' wording, and then any last notes and mistakes.
-fn play(source: Str, replies: [Str] = []) -> Text {
-  procedure = parser.parse(source)
-  scope.check_names(procedure)
-  var entries = List<Entry>()
-  while run(procedure, ledger.read(entries), Sides {}).history.open.first() is some(open) {
-    asked = entries.count(entry => entry.answer is not :done)
-    answer: Answer = if open.request.question is some(question) {
-      question.kind.read(replies[asked]) else panic("the reply doesn't fit")
-    } else {
-      :done
-    }
-
-    entries.push(Entry { subject: :step(open.request), answer, at: Moment.epoch() })
-  }
-
-  last = run(procedure, ledger.read(entries), Sides {})
-  expect last.history.first_misfit() is none
-  wordings = last.history.steps.map(step => step.request.wording)
-  (wordings + last.notes + last.faults.map(fault => fault.mistake.message)).join("; ")
-}
+import ./desk { play }
 
 test "answers steer the procedure" {
   source =

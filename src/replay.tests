@@ -1,22 +1,22 @@
-import ./rehearsal { complete, next, position }
+import ./desk { Desk }
 
 test "layout, comments and anything that's still ahead can be edited freely" {
-  entries = complete(`do "a" do "b" do "c"`, ["a", "b"])
-  expect next("# New\n\nx = \"b\"\ndo \"a\"\nsay 1\ndo \"\{x}\"\ndo \"z\"", entries) == "z"
+  desk = Desk(`do "a" do "b" do "c"`, ["a", "b"])
+  expect desk.under("# New\n\nx = \"b\"\ndo \"a\"\nsay 1\ndo \"\{x}\"\ndo \"z\"").next() == "z"
 }
 
-test "an edit to what's been done is found at the first entry that doesn't fit" {
-  entries = complete(`do "a" do "b" do "c" do "d"`, ["a", "b", "c"])
-  expect next(`do "a" do "new" do "b" do "c"`, entries) == "entry 1 isn't [new]"
-  expect next(`do "a" do "c" do "d"`, entries) == "entry 1 isn't [c]"
-  expect next(`do "a" do "c" do "b"`, entries) == "entry 1 isn't [c]"
-  expect next(`do "A" do "b" do "C"`, entries) == "entry 0 isn't [A]"
-  expect next(`do "a" do "b"`, entries) == "entry 2 isn't []"
-  expect next(`do "a" say 1 / 0 do "b" do "c"`, entries) == "entry 1 isn't [this divides by 0]"
+test "an edit to what's been done is found at the first step that doesn't fit" {
+  desk = Desk(`do "a" do "b" do "c" do "d"`, ["a", "b", "c"])
+  expect desk.under(`do "a" do "new" do "b" do "c"`).next() == "step 2 isn't [new]"
+  expect desk.under(`do "a" do "c" do "d"`).next() == "step 2 isn't [c]"
+  expect desk.under(`do "a" do "c" do "b"`).next() == "step 2 isn't [c]"
+  expect desk.under(`do "A" do "b" do "C"`).next() == "step 1 isn't [A]"
+  expect desk.under(`do "a" do "b"`).next() == "step 3 isn't []"
+  expect desk.under(`do "a" say 1 / 0 do "b" do "c"`).next() == "step 2 isn't [this divides by 0]"
 }
 
 test "a question that changed in any way doesn't get the old answer" {
-  entries = complete(`ask x: one of ["a", "b"] "Which?" by "Al"`, ["Which?=a"])
+  desk = Desk(`ask x: one of ["a", "b"] "Which?" by "Al"`, ["Which?=a"])
   edited = each(
     `ask y: one of ["a", "b"] "Which?" by "Al"`,
     `ask x: one of ["a", "c"] "Which?" by "Al"`,
@@ -25,67 +25,68 @@ test "a question that changed in any way doesn't get the old answer" {
     `ask x: one of ["a", "b"] "Which?" by "Bo"`,
     `do "Which?" by "Al"`,
   )
-  expect next(edited, entries).starts_with("entry 0 isn't [Which")
+  expect desk.under(edited).next().starts_with("step 1 isn't [Which")
 }
 
 test "questions that are worded alike don't trade answers" {
-  entries = complete(`ask chair: text "Who?" ask clerk: text "Who?"`, ["Who?=Al", "Who?=Bo"])
-  expect next(`ask clerk: text "Who?" ask chair: text "Who?"`, entries) == "entry 0 isn't [Who?]"
+  desk = Desk(`ask chair: text "Who?" ask clerk: text "Who?"`, ["Who?=Al", "Who?=Bo"])
+  expect desk.under(`ask clerk: text "Who?" ask chair: text "Who?"`).next() == "step 1 isn't [Who?]"
 }
 
 test "a loop's items keep their answers" {
   body = `{ ask size: text "Size?" }`
-  entries = complete(`for who in ["Al", "Bo"] ` + body, ["Size?=S"])
-  expect next(`for who in ["Bo", "Al"] ` + body, entries) == "entry 0 isn't [Size?]"
-  expect next(`for who in ["Al", "Cy", "Bo"] ` + body, entries) == "Size?"
+  desk = Desk(`for who in ["Al", "Bo"] ` + body, ["Size?=S"])
+  expect desk.under(`for who in ["Bo", "Al"] ` + body).next() == "step 1 isn't [Size?]"
+  expect desk.under(`for who in ["Al", "Cy", "Bo"] ` + body).next() == "Size?"
 }
 
 test "swapping two calls doesn't swap their answers" {
   helper = ` function measure(who) { ask size: text "Size?" }`
-  entries = complete(`measure("Al") measure("Bo")` + helper, ["Size?=S"])
-  expect next(`measure("Bo") measure("Al")` + helper, entries) == "entry 0 isn't [Size?]"
+  desk = Desk(`measure("Al") measure("Bo")` + helper, ["Size?=S"])
+  expect desk.under(`measure("Bo") measure("Al")` + helper).next() == "step 1 isn't [Size?]"
 }
 
 const forked =
   `do "go" parallel { branch a { do "a1" do "a2" } branch b { do "b1" do "b2" } } do "end"`
 
 test "branches go on in any order, and the step after them waits for all" {
-  expect next(forked, complete(forked, ["go"])) == "a1; b1"
-  expect next(forked, complete(forked, ["go", "b1", "a1", "b2"])) == "a2"
-  expect next(forked, complete(forked, ["go", "b1", "a1", "b2", "a2"])) == "end"
+  expect Desk(forked, ["go"]).next() == "a1; b1"
+  expect Desk(forked, ["go", "b1", "a1", "b2"]).next() == "a2"
+  expect Desk(forked, ["go", "b1", "a1", "b2", "a2"]).next() == "end"
 }
 
 test "a disagreement is the first in the journal, and is explained from its own branch" {
-  entries = complete(forked, ["go", "b1", "a1"])
-  expect next(forked.replace("1", "0"), entries) == "entry 1 isn't [b0]"
+  desk = Desk(forked, ["go", "b1", "a1"])
+  expect desk.under(forked.replace("1", "0")).next() == "step 2 isn't [b0]"
 }
 
 test "branches can be reordered, and added until the run has gone past them" {
   edited = `do "go" parallel { branch c { do "c" } branch b { do "b1" do "b2" } `
     + `branch a { do "a1" do "a2" } } do "end"`
-  expect next(edited, complete(forked, ["go", "a1", "b1"])) == "c; b2; a2"
-  expect next(edited, complete(forked, ["go", "a1", "b1", "a2", "b2", "end"]))
-    == "entry 5 isn't [c]"
+  expect Desk(forked, ["go", "a1", "b1"]).under(edited).next() == "c; b2; a2"
+  expect Desk(forked, ["go", "a1", "b1", "a2", "b2", "end"]).under(edited).next()
+    == "step 6 isn't [c]"
 }
 
 test "answers are collected in the order of the items" {
   source = `parallel for x in [1, 2, 1] { ask y: text "{x}?" } collect y as all say all`
-  expect next(source, complete(source, ["2?=b", "1?=a", "1?=c"])) == "a, b, c"
-  expect next(`parallel for x in [] { } collect x as all say count(all)`) == "0"
+  expect Desk(source, ["2?=b", "1?=a", "1?=c"]).next() == "a, b, c"
+  expect Desk(`parallel for x in [] { } collect x as all say count(all)`).next() == "0"
 }
 
 test "a mistake in one branch doesn't hold up another" {
   source = `parallel for x in [0, 1] { do "{1 / x}" } do "end"`
-  expect next(source) == "1; this divides by 0"
-  expect next(source, complete(source, ["1"])) == "this divides by 0"
-  expect next(`function f() { parallel { branch a { f() } } } ` + each(`f()`, `if yes { f() }`))
+  expect Desk(source).next() == "1; this divides by 0"
+  expect Desk(source, ["1"]).next() == "this divides by 0"
+  expect Desk(`function f() { parallel { branch a { f() } } } ` + each(`f()`, `if yes { f() }`))
+      .next()
     == "calls are nested too deeply here"
 }
 
 test "a function that calls itself forever in two branches is a mistake too" {
   runaway = `function brief(group) { parallel for part in ["a", "b"] { brief(group) } } `
-  expect next(runaway + `brief("club")`).ends_with("calls are nested too deeply here")
-  expect next(runaway + `version mended { do "Brief" } else { brief("club") }`) == "Brief"
+  expect Desk(runaway + `brief("club")`).next().ends_with("calls are nested too deeply here")
+  expect Desk(runaway + `version mended { do "Brief" } else { brief("club") }`).next() == "Brief"
 }
 
 // Puts `inner` in each kind of statement that can run it more than once, beside other steps.
@@ -101,7 +102,7 @@ fn repeated(inner: Str) -> Text {
 test "however a recursion fans out, it's reported, and the branches around it go on" {
   functions = "function f(n) \{ {repeated("g(n + 1)")} } function g(n) \{ {repeated("f(n)")} } "
   source = functions + `parallel for n in [0, 1] { if n == 0 { f(n) } do "other" }`
-  faults = position(source, complete(source, ["other"])).faults
+  faults = Desk(source, ["other"]).position().faults
   expect Set.of(faults.map(fault => fault.mistake.message)).keys()
     == ["calls are nested too deeply here"]
 }
@@ -117,28 +118,30 @@ test "a completed step in a recursion still fits when a branch beside it runs aw
     function spin() \{ spin() }
     visit(1)
     """
-  expect next(source, complete(source, ["b?=yes", "a?=no"]))
+  expect Desk(source, ["b?=yes", "a?=no"]).next()
     == "Go on; a?; b?; calls are nested too deeply here"
 }
 
 test "a step clears the notes that led to it, and not another branch's" {
   source = `say "top" parallel for x in ["a", "b"] { say "note {x}" do "{x}" }`
-  expect next(source) == "top; note a; note b; a; b"
-  expect next(source, complete(source, ["a"])) == "note b; b"
-  expect next(source, complete(source, ["b"])) == "note a; a"
+  expect Desk(source).next() == "top; note a; note b; a; b"
+  expect Desk(source, ["a"]).next() == "note b; b"
+  expect Desk(source, ["b"]).next() == "note a; a"
 }
 
 test "a step after the branches has to follow all of them in the journal" {
   source = `parallel { branch a { do "a" } branch b { do "b" } } do "end"`
-  entries = complete(source, each(["a", "b", "end"], ["b", "a", "end"]))
-  late = ledger.read(entries).steps[1].request.wording
-  expect next(source, [entries[0], entries[2], entries[1]]) == "entry 1 isn't [{late}]"
+  desk = Desk(source, each(["a", "b", "end"], ["b", "a", "end"]))
+  late = desk.run().ledger.steps[1].request.wording
+  var lines = desk.saved.split('\n').list()
+  lines.swap(2, 3)
+  expect Desk { source, saved: lines.join("\n") }.next() == "step 2 isn't [{late}]"
 }
 
 test "a replay lists its steps in the journal's order, however the branches took turns" {
-  entries = complete(forked, ["go", "b1", "a1", "a2", "b2", "end"])
+  steps = ["go", "b1", "a1", "a2", "b2", "end"]
   count = each(0..=6)
-  expect position(forked, entries[..count]).done == List.filled_by(count, index => index)
+  expect Desk(forked, steps[..count]).position().done == List.filled_by(count, index => index)
 }
 
 // Puts `inner` in each kind of statement, with more to do after it.
@@ -158,26 +161,26 @@ fn within(inner: Str) -> Text {
 
 test "a `stop` ends the whole run, from anywhere" {
   stopping = each(`stop "No {1 + 1}"`, `do "{f()}"`, `stop "Not {f()}"`)
-  expect next(`function f() { stop "No 2" } ` + within(within(stopping))) == "stopped: No 2"
+  expect Desk(`function f() { stop "No 2" } ` + within(within(stopping))).next() == "stopped: No 2"
 }
 
 test "a run isn't stopped until its reason is worked out" {
   source = `function why() { ask x: text "Why?" return x } stop "{why()}"`
-  expect next(source) == "Why?"
-  expect next(source, complete(source, ["Why?=Rain"])) == "stopped: Rain"
-  expect next(`stop "{1 / 0}"`) == "this divides by 0"
+  expect Desk(source).next() == "Why?"
+  expect Desk(source, ["Why?=Rain"]).next() == "stopped: Rain"
+  expect Desk(`stop "{1 / 0}"`).next() == "this divides by 0"
 }
 
 test "steps that other branches completed before a `stop` still fit, and are counted" {
   source = `parallel for x in [1, 2, 3] { do "{x}" if x == 2 { stop "No" } do "more" }`
-  entries = complete(source, ["3", "more", "1", "2"])
-  expect next(source, entries) == "stopped: No" and position(source, entries).done == [0, 1, 2, 3]
+  desk = Desk(source, ["3", "more", "1", "2"])
+  expect desk.next() == "stopped: No" and desk.position().done == [0, 1, 2, 3]
 }
 
 test "of several stops, the first to be listed gives the reason, whichever step came first" {
   source = `parallel for x in [1, 2] { do "{x}" parallel for y in [1, 2] { } }`
-  entries = complete(source, each(["1", "2"], ["2", "1"]))
-  expect next(source.replace(`{ }`, `{ stop "{x}{y}" }`), entries) == "stopped: 11"
+  desk = Desk(source, each(["1", "2"], ["2", "1"]))
+  expect desk.under(source.replace(`{ }`, `{ stop "{x}{y}" }`)).next() == "stopped: 11"
 }
 
 test "the only notes are those on the way to the `stop`" {
@@ -191,21 +194,21 @@ test "the only notes are those on the way to the `stop`" {
       branch d \{ say "later" stop "Later" }
     }
     """
-  expect next(source) == "top; joined 1; joined 2; outer; 2; stopped: No 2"
+  expect Desk(source).next() == "top; joined 1; joined 2; outer; 2; stopped: No 2"
 }
 
 test "and one of those still goes once a step after it is done, in any branch" {
   source = `say "top" parallel for x in [1, 2, 3] { say x do "{x}" say "after {x}" }`
   stopping = source.replace(`say x`, `say x if x == 2 { stop "No" }`)
-  expect next(stopping) == "top; 2; stopped: No"
-  expect next(stopping, complete(source, [each("1", "3")])) == "2; stopped: No"
+  expect Desk(stopping).next() == "top; 2; stopped: No"
+  expect Desk(source, [each("1", "3")]).under(stopping).next() == "2; stopped: No"
 }
 
 test "a `stop` doesn't hide a disagreement, and is named if it's the cause" {
-  entries = complete(forked, ["go", "b1"])
+  desk = Desk(forked, ["go", "b1"])
   stopped = forked.replace(`do "a1"`, `stop "A"`)
-  expect next(stopped, entries) == "stopped: A"
-  expect next(stopped.replace("b1", "b0"), entries) == "entry 1 isn't [b0]"
-  expect next(stopped.replace(`do "b1"`, `stop "B" do "b1"`), entries)
-    == "entry 1 isn't [stopped: B]"
+  expect desk.under(stopped).next() == "stopped: A"
+  expect desk.under(stopped.replace("b1", "b0")).next() == "step 2 isn't [b0]"
+  expect desk.under(stopped.replace(`do "b1"`, `stop "B" do "b1"`)).next()
+    == "step 2 isn't [stopped: B]"
 }

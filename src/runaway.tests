@@ -1,7 +1,6 @@
 // Tests the limit on computing. test/runaway.sh tests that it comes soon enough.
 import ./desk { Desk }
 import ./plans { Slip }
-import ./rehearsal { complete, next, position }
 
 // `burn(n)` does a little over n million units of work. It looks in a huge list whose first item
 // matches, which counts as much work but takes little time.
@@ -52,15 +51,15 @@ test "wherever computing runs away, it's a mistake, and the other branches go on
       branch after \{ burn(25) do "after" do "last" }
     }
     """
-  current = position(source, complete(source, ["after"]))
+  current = Desk(source, ["after"]).position()
   expect current.open.map(open => open.request.wording) == ["before", "last"]
   expect 0 < current.faults.size < 10
   expect current.faults.all(fault => [own_limit, shared_limit].has(fault.mistake.message))
 }
 
 test "the limit is where README.md says" {
-  expect next(helpers + `burn(47) do "a"`) == "a"
-  expect next(helpers + `burn(48) do "a"`) == own_limit
+  expect Desk(helpers + `burn(47) do "a"`).next() == "a"
+  expect Desk(helpers + `burn(48) do "a"`).next() == own_limit
 }
 
 test "each step starts the count again" {
@@ -70,13 +69,13 @@ test "each step starts the count again" {
     `for n in [1, 2, 3, 4] { burn(45) parallel for x in [1] { burn(45) do "{n}" } } do "end"`,
     `parallel for n in [1, 2, 3, 4] { do "{n}" burn(45) } burn(45) do "end"`,
   )
-  expect next(source, complete(source, ["1", "2", "3", "4"])) == "end"
+  expect Desk(source, ["1", "2", "3", "4"]).next() == "end"
 }
 
 test "a branch keeps its share however many others run away" {
   source =
     helpers + "parallel for n in {numbers(20)} \{ if n < 20 \{ spin() } burn(4) do \"last\" }"
-  expect Set.of(next(source).split_text("; ").map(part => "{part}")).keys()
+  expect Set.of(Desk(source).next().split_text("; ").map(part => "{part}")).keys()
     == ["last", own_limit, shared_limit]
 }
 
@@ -84,7 +83,7 @@ test "and has the whole limit if only one does" {
   source = helpers
     + "parallel for n in {numbers(20)} \{ "
     + `if n == 1 { spin() } if n == 20 { burn(45) do "last" } }`
-  expect next(source) == "last; {own_limit}"
+  expect Desk(source).next() == "last; {own_limit}"
 }
 
 test "a runaway in a recursion doesn't hold back the branches beside it" {
@@ -96,14 +95,14 @@ test "a runaway in a recursion doesn't hold back the branches beside it" {
     }
     visit(1)
     """
-  expect next(source) == "3; 2; 1; {own_limit}"
+  expect Desk(source).next() == "3; 2; 1; {own_limit}"
 }
 
 test "a branch with a completed step leaves the shared limit to the others" {
   source = helpers + `parallel for n in [1, 2, 3, 4] { burn(40) do "{n}" }`
-  expect next(source) == "1; 2; {shared_limit}"
-  expect next(source, complete(source, ["2"])) == "1; 3; {shared_limit}"
-  expect next(source, complete(source, ["2", "3", "4", "1"])) == ""
+  expect Desk(source).next() == "1; 2; {shared_limit}"
+  expect Desk(source, ["2"]).next() == "1; 3; {shared_limit}"
+  expect Desk(source, ["2", "3", "4", "1"]).next() == ""
 }
 
 test "a step in an earlier loop over the same items doesn't count as one" {
@@ -111,7 +110,7 @@ test "a step in an earlier loop over the same items doesn't count as one" {
     helpers + `parallel for n in [1, 2, 3] { do "{n}" } parallel for n in [1, 2, 3] { spin() }`
 
   // The first leaves less than half of the pool. The others stop at one point, which is named once.
-  expect next(source, complete(source, ["1", "2", "3"])) == "{own_limit}; {shared_limit}"
+  expect Desk(source, ["1", "2", "3"]).next() == "{own_limit}; {shared_limit}"
 }
 
 // The branches do this many millions before and after their first step.
@@ -129,34 +128,36 @@ test "whatever the branches compute, doing one step never withdraws another" (
   }
 
   source = helpers + "parallel \{ {branches}}"
-  var entries = complete(source, [])
+  var desk = Desk(source)
   for choice in order {
-    listed = position(source, entries).open.map(open => open.request)
+    listed = desk.position().open.map(open => open.request)
     if listed.is_empty() { break }
     chosen = listed[choice % listed.size]
-    entries = complete(source, [chosen.wording], after: entries)
-    remaining = position(source, entries).open.map(open => open.request)
+    desk.complete(chosen.wording)
+    remaining = desk.position().open.map(open => open.request)
     expect listed.all(request => request == chosen or remaining.has(request))
   }
 }
 
 test "new sides that run away don't strand a branch beside them" {
   before = helpers + `parallel for n in [1, 2, 3, 4] { if n == 4 { burn(45) do "a" do "b" } EDIT }`
-  entries = complete(before.replace("EDIT", ""), ["a"])
-  expect next(before.replace("EDIT", `version v { spin() }`), entries).starts_with("b; {own_limit}")
+  desk = Desk(before.replace("EDIT", ""), ["a"])
+  expect desk.under(before.replace("EDIT", `version v { spin() }`))
+    .next()
+    .starts_with("b; {own_limit}")
 }
 
 test "declaring an edit doesn't take a run over the limit" {
   declarations = `version v { } version w { } `.repeat(100)
   counting = `burn(47) i = 0 while i < 5000 { EDIT i = i + 1 } do "a" do "b"`
-  entries = complete(helpers + counting.replace("EDIT", ""), ["a"])
-  expect next(helpers + counting.replace("EDIT", declarations), entries) == "b"
+  desk = Desk(helpers + counting.replace("EDIT", ""), ["a"])
+  expect desk.under(helpers + counting.replace("EDIT", declarations)).next() == "b"
 }
 
 test "an endless old side is named in a disagreement, unless the new side fits" {
   source = helpers + `version v { } else { spin() } do "a" do "b"`
-  expect next(source, complete(`do "z"`, ["z"])) == "entry 0 isn't [{own_limit}]"
-  expect next(source, complete(`do "a"`, ["a"])) == "b"
+  expect Desk(`do "z"`, ["z"]).under(source).next() == "step 1 isn't [{own_limit}]"
+  expect Desk(`do "a"`, ["a"]).under(source).next() == "b"
 }
 
 test "a correction leaves a completed step done when branches beside it run away" {
@@ -165,11 +166,11 @@ test "a correction leaves a completed step done when branches beside it run away
     + `if n < 4 and x != "a" { spin() } burn(40) if x != "c" { do "{n}" } }`
   var desk = Desk(source, ["X?=a", "1", "2", "3", "4"])
   desk.correct(1, "b")
-  expect desk.state() == "[1, 5]"
+  expect desk.state() == "[1, 5] {own_limit}; {shared_limit}"
   desk.correct(1, "c")
-  expect desk.state() == "[1]"
+  expect desk.state() == "[1] {own_limit}; {shared_limit}"
   desk.correct(1, "b")
-  expect desk.state() == "[1, 5]"
+  expect desk.state() == "[1, 5] {own_limit}; {shared_limit}"
   desk.correct(1, "a")
   expect desk.state() == "[1, 2, 3, 4, 5]"
 }
@@ -178,7 +179,7 @@ test "a step that's set aside doesn't let its branch off the shared limit" {
   source = helpers + `ask x: text "X?" parallel for n in [1, 2, 3] { burn(40) do "{x}{n}" }`
   var desk = Desk(source, ["X?=a", "a1", "a2", "a3"])
   desk.correct(1, "b")
-  expect desk.state() == "[1] b1; b2"
+  expect desk.state() == "[1] b1; b2; {shared_limit}"
 }
 
 test "a step that now waits for a crowded-out branch is set aside, and doesn't disagree" {
@@ -187,7 +188,7 @@ test "a step that now waits for a crowded-out branch is set aside, and doesn't d
     + `parallel for n in [1, 2, 3, 4] { if x == "a" or n == 4 { do "{n}" } else { burn(40) } } do "end"`
   var desk = Desk(source, ["X?=a", "1", "2", "3", "4", "end"])
   desk.correct(1, "b")
-  expect desk.state() == "[1, 5]"
+  expect desk.state() == "[1, 5] {shared_limit}"
 }
 
 const left_out = "(later notes are left out)"
@@ -232,7 +233,7 @@ test "whatever mistake stops a branch, it shows its first ten notes, and all oth
   for count in [0, 9, 10, 11, 30] {
     own = manner + saying("own", count)
     source = `function dive() { dive() } ` + around_it.replace("OWN", "{own} {mistake}")
-    current = position(source, complete(source, if source.contains(`do "a"`) { ["a"] } else { [] }))
+    current = Desk(source, if source.contains(`do "a"`) { ["a"] } else { [] }).position()
     shown = if count <= 10 { said("own", count) } else { said("own", 10) + [left_out] }
     expect current.faults.size == 1 and current.notes == earlier + shown + later
   }
@@ -240,7 +241,7 @@ test "whatever mistake stops a branch, it shows its first ten notes, and all oth
 
 test "so does each branch that the shared limit stops, though only one is reported" {
   source = helpers + "parallel for x in {numbers(5)} \{ {saying("own", 11)} spin() }"
-  current = position(source, [])
+  current = Desk(source).position()
   expect current.faults.size == 2
   expect current.notes == List.filled(5, said("own", 10) + [left_out]).flat_map(notes => notes)
 }
@@ -248,5 +249,5 @@ test "so does each branch that the shared limit stops, though only one is report
 test "a branch that waits, ends or stops the run shows all of its notes" {
   own = saying("own", 30) + each(` do "a"`, "", ` stop "No"`)
   source = each("OWN", `parallel { branch a { say 1 / 0 } branch b { OWN } }`).replace("OWN", own)
-  expect position(source, []).notes == said("own", 30)
+  expect Desk(source).position().notes == said("own", 30)
 }

@@ -7,26 +7,27 @@ const gated = `ask ok: yesno "Ok?" if not ok { do "new" } `
 test "steps that a reply brings back are held to their wording and order at once" {
   var desk = Desk(gated + `do "a" do "b"`, ["Ok?=yes", "a", "b"])
   desk.correct(1, "no")
-  expect desk.state_under(gated + `do "b" do "c"`) == "[1] new"
+  expect desk.under(gated + `do "b" do "c"`).state() == "[1] new"
   desk.complete("new")
   expect desk.state() == "[1, 4, 2, 3]"
-  expect desk.state_under(gated + `do "a" do "B"`) == "step 3 disagrees"
-  expect desk.state_under(gated + `do "b" do "a"`) == "step 2 disagrees"
-  expect desk.state_under(`ask ok: yesno "Ok?" do "a" do "b" do "new"`) == "step 4 disagrees"
+  expect desk.under(gated + `do "a" do "B"`).next() == "step 3 isn't [B]"
+  expect desk.under(gated + `do "b" do "a"`).next() == "step 2 isn't [b]"
+  expect desk.under(`ask ok: yesno "Ok?" do "a" do "b" do "new"`).next() == "step 4 isn't [a]"
 }
 
 test "one that an edit brings back is only held to them once a line is written" {
   asking = `ask ok: yesno "Ok?" ask n: number "N?" `
   var desk = Desk(asking + `if ok { do "a" } do "b" do "c"`, ["Ok?=yes", "N?=1", "a", "b"])
   desk.correct(1, "no")
-  (steps, state) = each((`do "a" do "b" `, "[1, 2, 3, 4]"), (`do "b" do "a" `, "[1, 2, 4, 3]"))
+  (steps, state, instead) =
+    each((`do "a" do "b" `, "[1, 2, 3, 4]", "b"), (`do "b" do "a" `, "[1, 2, 4, 3]", "c"))
   desk.source = asking + steps + `do "c"`
   expect desk.state() == "{state} c"
-  expect desk.state_under(asking + `do "b" do "c"`) == "[1, 2, 4] c"
+  expect desk.under(asking + `do "b" do "c"`).state() == "[1, 2, 4] c"
 
   if each(true, false) { desk.complete("c") } else { desk.correct(2, "2", may_set_aside: false) }
   expect desk.state().starts_with(state.trim_suffix("]"))
-  expect desk.state_under(asking + `do "b" do "c"`) == "step 3 disagrees"
+  expect desk.under(asking + `do "b" do "c"`).next() == "step 3 isn't [{instead}]"
 }
 
 test "a correction needs --anyway to take away a step that an edit brought back" {
@@ -84,22 +85,22 @@ const asked = `ask ok: yesno "Ok?" `
 test "a step that's set aside doesn't hold a version on its old side" {
   var desk = Desk(asked + `if ok { do "a" } do "b"`, ["Ok?=yes", "a", "b"])
   desk.correct(1, "no")
-  expect desk.state_under(asked + `do "b" version v { do "new" } else { do "a" }`) == "[1, 3] new"
-  expect desk.state_under(asked + `do "b" ` + fees) == "[1, 3, 2] Pay 20"
-  expect desk.state_under(asked + `version v { } else { do "a" } do "b"`) == "[1, 3]"
+  expect desk.under(asked + `do "b" version v { do "new" } else { do "a" }`).state() == "[1, 3] new"
+  expect desk.under(asked + `do "b" ` + fees).state() == "[1, 3, 2] Pay 20"
+  expect desk.under(asked + `version v { } else { do "a" } do "b"`).state() == "[1, 3]"
 }
 
 test "nor when an edit has brought another back between completed ones" {
   var desk = Desk(asked + `if ok { do "z" do "a" } do "b"`, ["Ok?=yes", "z", "a", "b"])
   desk.correct(1, "no")
-  expect desk.state_under(asked + `do "z" do "b" ` + fees) == "[1, 2, 4, 3] Pay 20"
+  expect desk.under(asked + `do "z" do "b" ` + fees).state() == "[1, 2, 4, 3] Pay 20"
 }
 
 test "but a completed step does, even beyond or beside one that comes back" {
   steps = each(`do "a" do "b"`, `parallel { branch x { do "a" } branch y { do "b" } }`)
   var desk = Desk(asked + steps.replace(`do "a"`, `if ok { do "a" }`), ["Ok?=yes", "a", "b"])
   desk.correct(1, "no")
-  expect desk.state_under(asked + fees.replace(`do "a"`, steps)) == "[1, 2, 3] Pay 10"
+  expect desk.under(asked + fees.replace(`do "a"`, steps)).state() == "[1, 2, 3] Pay 10"
 }
 
 test "a correction that stops the run leaves other branches' steps done, and they can come back" {
@@ -112,11 +113,11 @@ test "a correction that stops the run leaves other branches' steps done, and the
     """
   var desk = Desk(source, ["Ok?=yes", "Free?=yes", "a", "Pay", "b"])
   desk.correct(2, "no")
-  expect desk.state() == "[1, 2, 3, 5]" and desk.run().position.stop_reason == "No hall"
+  expect desk.state() == "[1, 2, 3, 5] stopped: No hall"
   desk.correct(1, "no")
   expect desk.state() == "[1] new"
   desk.correct(1, "yes")
-  expect desk.state() == "[1, 2, 3, 5]"
+  expect desk.state() == "[1, 2, 3, 5] stopped: No hall"
   desk.correct(2, "yes")
   expect desk.state() == "[1, 2, 3, 4, 5] c"
 }
@@ -127,7 +128,7 @@ fn corrected_lines(edit rng: Rng) -> List<Text> {
   asking = `repeat { ask x: text "?" } until no`
   source = "parallel \{ branch a \{ {asking} } branch b \{ {asking} } "
     + `branch c { repeat { do "Knock" } until no } }`
-  var desk = Desk(source, []), corrections = 1 + rng.below(3)
+  var desk = Desk(source), corrections = 1 + rng.below(3)
   while corrections > 0 {
     run = desk.run()
     number = rng.below(3 * run.ledger.steps.size + 1) + 1
@@ -137,8 +138,7 @@ fn corrected_lines(edit rng: Rng) -> List<Text> {
     } else {
       request = run.position.open[rng.below(3)].request
       typed: Text? = if request.question is none { none } else { label_of(request) }
-      entry = run.entry_for(Reply { code: request.fingerprint(), typed, by: none }, Moment.epoch())
-      desk.saved = journal.extended(desk.saved, entry)
+      desk.reply(run, request, typed)
     }
   }
 
