@@ -1,4 +1,5 @@
 import ./desk { Desk }
+import ./templates { nested }
 
 test "layout, comments and anything that's still ahead can be edited freely" {
   desk = Desk(`do "a" do "b" do "c"`, ["a", "b"])
@@ -89,18 +90,17 @@ test "a function that calls itself forever in two branches is a mistake too" {
   expect Desk(runaway + `version mended { do "Brief" } else { brief("club") }`).next() == "Brief"
 }
 
-// Puts `inner` in each kind of statement that can run it more than once, beside other steps.
-fn repeated(inner: Str) -> Text {
-  each(
-    `for x in [1, 2] { INNER }`,
-    `parallel { branch a { INNER } branch b { INNER } }`,
-    `parallel { branch a { do "a" } branch b { INNER } branch c { INNER } branch d { do "d" } }`,
-    `parallel for x in [n, n + 1] { INNER y = x } collect y as ys`,
-  ).replace("INNER", inner)
-}
+// Each kind of statement that can run what's in it more than once, beside other steps.
+const fans = [
+  `for x in [1, 2] { INNER }`,
+  `parallel { branch a { INNER } branch b { INNER } }`,
+  `parallel { branch a { do "a" } branch b { INNER } branch c { INNER } branch d { do "d" } }`,
+  `parallel for x in [n, n + 1] { INNER y = x } collect y as ys`,
+]
 
 test "however a recursion fans out, it's reported, and the branches around it go on" {
-  functions = "function f(n) \{ {repeated("g(n + 1)")} } function g(n) \{ {repeated("f(n)")} } "
+  functions = nested("g(n + 1)", [each(fans), `function f(n) { INNER } `])
+    + nested("f(n)", [each(fans), `function g(n) { INNER } `])
   source = functions + `parallel for n in [0, 1] { if n == 0 { f(n) } do "other" }`
   faults = Desk(source, ["other"]).position().faults
   expect Set.of(faults.map(fault => fault.mistake.message)).keys()
@@ -144,24 +144,21 @@ test "a replay lists its steps in the journal's order, however the branches took
   expect Desk(forked, steps[..count]).position().done == List.filled_by(count, index => index)
 }
 
-// Puts `inner` in each kind of statement, with more to do after it.
-fn within(inner: Str) -> Text {
-  each(
-    `INNER`,
-    `if yes { INNER }`,
-    `repeat { INNER } until no`,
-    `for xDEPTH in [1, 2] { INNER }`,
-    `version v { INNER }`,
-    `parallel { branch a { do "a" } branch b { INNER } branch c { say 1 / 0 } }`,
-    `parallel for xDEPTH in [1, 2] { INNER } collect xDEPTH as ys`,
-  )
-    .replace("DEPTH", "{inner.size}")
-    .replace("INNER", inner + ` say "never" do "never"`)
-}
+const blocks = [
+  `INNER`,
+  `if yes { INNER }`,
+  `repeat { INNER } until no`,
+  `for xDEPTH in [1, 2] { INNER }`,
+  `version v { INNER }`,
+  `parallel { branch a { do "a" } branch b { INNER } branch c { say 1 / 0 } }`,
+  `parallel for xDEPTH in [1, 2] { INNER } collect xDEPTH as ys`,
+]
 
 test "a `stop` ends the whole run, from anywhere" {
   stopping = each(`stop "No {1 + 1}"`, `do "{f()}"`, `stop "Not {f()}"`)
-  expect Desk(`function f() { stop "No 2" } ` + within(within(stopping))).next() == "stopped: No 2"
+  then_more = `INNER say "never" do "never"`
+  source = nested(stopping, [then_more, each(blocks), then_more, each(blocks)])
+  expect Desk(`function f() { stop "No 2" } ` + source).next() == "stopped: No 2"
 }
 
 test "a run isn't stopped until its reason is worked out" {

@@ -1,6 +1,7 @@
 // Tests the limit on computing. test/runaway.sh tests that it comes soon enough.
 import ./desk { Desk }
 import ./plans { Slip }
+import ./templates { nested }
 
 // `burn(n)` does a little over n million units of work. It looks in a huge list whose first item
 // matches, which counts as much work but takes little time.
@@ -22,18 +23,14 @@ fn numbers(count: Int) -> Text {
 }
 
 // Each of these runs what's in it at least once.
-fn around(inner: Str) -> Text {
-  each(
-    `INNER`,
-    `for xDEPTH in [1, 2] { INNER }`,
-    `repeat { INNER } until yes`,
-    `version vDEPTH { INNER } else { INNER }`,
-    `parallel { branch a { INNER } branch b { INNER } }`,
-    `parallel for xDEPTH in [1, 2, 3, 4, 5, 6] { INNER }`,
-  )
-    .replace("DEPTH", "{inner.size}")
-    .replace("INNER", inner)
-}
+const blocks = [
+  `INNER`,
+  `for xDEPTH in [1, 2] { INNER }`,
+  `repeat { INNER } until yes`,
+  `version vDEPTH { INNER } else { INNER }`,
+  `parallel { branch a { INNER } branch b { INNER } }`,
+  `parallel for xDEPTH in [1, 2, 3, 4, 5, 6] { INNER }`,
+]
 
 test "wherever computing runs away, it's a mistake, and the other branches go on" {
   endless = each(
@@ -47,7 +44,7 @@ test "wherever computing runs away, it's a mistake, and the other branches go on
     function fan(n) \{ burn(1) if n > 0 \{ parallel for x in [1, 2] \{ fan(n - 1) } } }
     parallel \{
       branch before \{ burn(1) do "before" }
-      branch away \{ {around(around(endless))} do "never" }
+      branch away \{ {nested(endless, [each(blocks), each(blocks)])} do "never" }
       branch after \{ burn(25) do "after" do "last" }
     }
     """
@@ -204,24 +201,24 @@ fn said(word: Str, count: Int) -> List<Text> {
 test "whatever mistake stops a branch, it shows its first ten notes, and all others are kept" {
   mistake = each(Slip.all.map(slip => "{slip.source}") + ["dive()"])
   (before, beside) = (saying("before", 12), saying("beside", 12))
-  (around_it, earlier, later) = each<(Text, List<Text>, List<Text>)>(
-    ("OWN", [], []),
-    ("f() function f() \{ OWN }", [], []),
-    ("{before} do \"a\" OWN", [], []),
-    ("{before} parallel \{ branch a \{ OWN } }", said("before", 12), []),
-    ("{before} parallel \{ branch a \{ say 0 do \"a\" OWN } }", [], []),
+  (template, earlier, later) = each<(Text, List<Text>, List<Text>)>(
+    ("INNER", [], []),
+    ("f() function f() \{ INNER }", [], []),
+    ("{before} do \"a\" INNER", [], []),
+    ("{before} parallel \{ branch a \{ INNER } }", said("before", 12), []),
+    ("{before} parallel \{ branch a \{ say 0 do \"a\" INNER } }", [], []),
     (
-      "parallel \{ branch a \{ {before} } branch b \{ OWN } branch c \{ {beside} do \"c\" } }",
+      "parallel \{ branch a \{ {before} } branch b \{ INNER } branch c \{ {beside} do \"c\" } }",
       said("before", 12),
       said("beside", 12),
     ),
     (
-      "{before} parallel for x in [1] \{ {beside} parallel \{ branch a \{ OWN } } }",
+      "{before} parallel for x in [1] \{ {beside} parallel \{ branch a \{ INNER } } }",
       said("before", 12) + said("beside", 12),
       [],
     ),
     (
-      "{before} parallel \{ branch a \{ parallel for x in [1] \{ do \"a\" } OWN } "
+      "{before} parallel \{ branch a \{ parallel for x in [1] \{ do \"a\" } INNER } "
         + "branch b \{ {beside} } }",
       [],
       said("beside", 12),
@@ -232,7 +229,7 @@ test "whatever mistake stops a branch, it shows its first ten notes, and all oth
   manner = each("", "parallel ")
   for count in [0, 9, 10, 11, 30] {
     own = manner + saying("own", count)
-    source = `function dive() { dive() } ` + around_it.replace("OWN", "{own} {mistake}")
+    source = `function dive() { dive() } ` + nested("{own} {mistake}", [template])
     current = Desk(source, if source.contains(`do "a"`) { ["a"] } else { [] }).position()
     shown = if count <= 10 { said("own", count) } else { said("own", 10) + [left_out] }
     expect current.faults.size == 1 and current.notes == earlier + shown + later
@@ -248,6 +245,6 @@ test "so does each branch that the shared limit stops, though only one is report
 
 test "a branch that waits, ends or stops the run shows all of its notes" {
   own = saying("own", 30) + each(` do "a"`, "", ` stop "No"`)
-  source = each("OWN", `parallel { branch a { say 1 / 0 } branch b { OWN } }`).replace("OWN", own)
+  source = nested(own, [each("INNER", `parallel { branch a { say 1 / 0 } branch b { INNER } }`)])
   expect Desk(source).position().notes == said("own", 30)
 }

@@ -2,6 +2,7 @@ import ./ledger
 import ./machine
 import ./journal { Entry }
 import ./requests { Answer }
+import ./templates { nested }
 import ./trail { Sides }
 
 fn verdict(source: Str) -> Text {
@@ -21,13 +22,13 @@ table Setting | source: Str {
   branch_y    | `parallel { branch y { INNER } }`
   for_x       | `for x in [1] { INNER }`
   for_y       | `for y in [1] { INNER }`
-  parallel_z  | `parallel for z# in [1] { INNER }`
-  for_z       | `for z# in [1] { INNER }`
+  parallel_z  | `parallel for zDEPTH in [1] { INNER }`
+  for_z       | `for zDEPTH in [1] { INNER }`
   first_arm   | `if yes { INNER }`
   later_arm   | `if no { } else if yes { INNER }`
   last_arm    | `if no { } else { INNER }`
   repeated    | `repeat { INNER } until yes`
-  looped      | `go# = yes while go# { go# = no INNER }`
+  looped      | `goDEPTH = yes while goDEPTH { goDEPTH = no INNER }`
   new_side    | `version v { INNER }`
 }
 
@@ -43,16 +44,6 @@ const questions: List<Text> = [
   `ask a: one of [ "Al", ] "Who?"`,
   `ask a: one of ["Al", "Bo"] "Who?"`,
 ]
-
-fn placed(question: Str, settings: [Setting]) -> Text {
-  var source: Text = question
-  for depth, setting in settings {
-    source = setting.source.replace("#", "{depth}").replace("INNER", source)
-  }
-
-  // This hides the names that it sets, which a later parallel branch couldn't change.
-  "if yes \{ {source} }"
-}
 
 // Runs a procedure without checking it, and says whether the journal could only tell two of its
 // requests apart by counting.
@@ -77,16 +68,18 @@ test "two questions are refused just when they could trade answers" {
 }
 
 test "and wherever they stand" {
-  var spots: List<List<Setting>> = [[]]
+  var spots: List<List<Str>> = [[]]
   for outer in Setting.all {
-    spots.push([outer])
-    for inner in [Setting.branch_x, :for_z, :first_arm] { spots.push([inner, outer]) }
+    spots.push([outer.source])
+    for inner in [Setting.branch_x, :for_z, :first_arm] { spots.push([inner.source, outer.source]) }
   }
 
-  (start, end) = each(("", ""), (`function f() { `, ` } f()`))
-  for first in spots {
-    for second in spots {
-      source = "{start}{placed(questions[0], first)} {placed(questions[0], second)}{end}"
+  // The `if` hides the names that are set in it, which a later parallel branch couldn't change.
+  placed = spots.map(spot => nested(questions[0], spot + [`if yes { INNER }`]))
+  whole = each(`INNER`, `function f() { INNER } f()`)
+  for first in placed {
+    for second in placed {
+      source = nested("{first} {second}", [whole])
       expect is_refused_as_alike(source) == could_trade_answers(source)
     }
   }
@@ -151,7 +144,7 @@ type Version = u | v | w
 type Nest = List<Within> where it.size <= 3
 type Nests = List<Nest> where it.size <= 5
 
-fn nested(nest: [Within]) -> Text {
+fn in_versions(nest: [Within]) -> Text {
   var source = copy questions[0]
   for within in nest {
     skipped = if within.is_old { `{ } else ` } else { "" }
@@ -175,7 +168,8 @@ test "a pair is allowed just within versions of one name, with one of them on it
 
   for first in nests {
     for second in nests {
-      expect is_refused_as_alike("{nested(first)} {nested(second)}") != is_allowed(first, second)
+      expect is_refused_as_alike("{in_versions(first)} {in_versions(second)}")
+        != is_allowed(first, second)
     }
   }
 }
@@ -188,7 +182,7 @@ test "among more alike questions, every pair has to be allowed" (nests: Nests, s
     if all[..index].any(first => not is_allowed(first, second)) { has_bad_pair = true }
   }
 
-  expect is_refused_as_alike(all.map(nest => nested(nest)).join("\n")) == has_bad_pair
+  expect is_refused_as_alike(all.map(nest => in_versions(nest)).join("\n")) == has_bad_pair
 }
 
 test "one version's sides, other functions, rounds, repeated calls and errands aren't refused" {
