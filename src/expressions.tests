@@ -45,7 +45,7 @@ test "text has holes and escapes" {
   expect parsed(`"Pay {fee * 2} to \"{"Zoë"}\" \{\\\}"`) == `Pay <(fee * 2)> to "<Zoë>" {\}`
 }
 
-test "a mistake says where it is" {
+test "a mistake in an expression says where it is" {
   expect parsed("1 +") == "3: expected a value"
   expect parsed("[1 2]") == "3: expected `,` or `]`"
   expect parsed("1 + do") == "4: expected a value, not the keyword `do`"

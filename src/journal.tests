@@ -12,11 +12,11 @@ fn sample() -> Entry {
   Entry { subject: :step(request), answer: :yesno(true), at: Moment.epoch(), by: "Ann" }
 }
 
-test "the format stays as it was first written" {
+test "a step's line is spelled as it was first written" {
   expect extended("{header}\n", sample()).utf8() == "{header}\n{step}\n"
 }
 
-test "so does a correction's" {
+test "a correction's line is spelled as it was first written" {
   line = `{"corrects":1,"answer":{"yesno":false},"at":"1970-01-01T00:00:00.000Z",`
     + `"set_aside":[2],"order":[4,3]}`
   entry = Entry {

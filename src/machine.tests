@@ -64,7 +64,7 @@ test "a loop that goes in circles without a step is a mistake" {
   expect play("do \"a\" {circle} do \"b\"").ends_with("; this loop never ends")
 }
 
-test "a loop that gets somewhere isn't" {
+test "a loop that gets somewhere isn't taken for one that goes in circles" {
   expect play(`i = 0 while i < 1000 { i = i + 1 } say i`) == "1000"
   expect play(`xs = [] while count(xs) < 300 { xs = xs + [0] } say count(xs)`) == "300"
 
@@ -87,7 +87,7 @@ test "a value that keeps doubling is a mistake" {
   expect play(doubling) == too_large
 }
 
-test "so is a list that's nested ever deeper" {
+test "a list that's nested ever deeper is a mistake" {
   wrap = each(`xs = [xs]`, `xs = [1] + [xs]`, `parallel for n in [1] { y = xs } collect y as xs`)
   expect play("xs = [] i = 0 while i < 2000 \{ {wrap} i = i + 1 } say i") == too_deep
 }

@@ -301,7 +301,8 @@ test "a run under way can reword two alike questions by declaring both" with sce
   })
 }
 
-test "so can one that has already recorded a version of just one of them" with scenarios {
+test "a run that has recorded a version of one alike question can still reword both"
+    with scenarios {
   named =
     `version named { ask ok: yesno "Close the mailing list?" } else { ask ok: yesno "Close it?" }`
   mended = """
@@ -334,7 +335,7 @@ test "comparing an answer with another kind of value is a mistake" with scenario
   })
 }
 
-test "so is looking for it in a list of another kind" with scenarios {
+test "looking for an answer in a list of another kind is a mistake" with scenarios {
   signers = """
     ask n: one of [1, 2] "How many signers?"
     parallel \{
@@ -478,7 +479,7 @@ test "a correction sets steps aside, and correcting it back restores them" with 
   })
 }
 
-test "steps stay done in another order" with scenarios {
+test "a correction leaves steps done even if it changes their order" with scenarios {
   source = """
     ask roles: list "Which roles change hands?"
     for role in roles \{ do "Hand over the \{role}'s binder" }

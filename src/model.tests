@@ -561,7 +561,9 @@ test "replay agrees with the model, before and after an edit" (seed: u32) {
   }
 }
 
-test "and as revisions are made, declared late, retired and undone in any order" (seed: u32) {
+test "replay agrees with the model as edits are made, declared late, retired and undone" (
+  seed: u32,
+) {
   var rng = random.new(seed)
   for _ in 0..10 {
     var world = started(edit rng)
@@ -576,7 +578,7 @@ fn correct_among_edits(edit rng: Rng, plan: [Node]) {
   for _ in 0..12 { world.revise_at_random(edit rng) }
 }
 
-test "and as answers are corrected among those edits" (seed: u32) {
+test "replay agrees with the model as answers are corrected among edits" (seed: u32) {
   var rng = random.new(seed)
   for _ in 0..10 {
     plan = plans.steered(edit rng) + plans.steered(edit rng)
@@ -584,7 +586,9 @@ test "and as answers are corrected among those edits" (seed: u32) {
   }
 }
 
-test "and as those stop the run and let it go on" (seed: u32) {
+test "replay agrees with the model as corrections and edits stop a run and let it go on" (
+  seed: u32,
+) {
   var rng = random.new(seed)
   for _ in 0..10 {
     plan = plans.stoppable(edit rng)
@@ -601,7 +605,9 @@ fn declare_late(edit rng: Rng, plan: [Node]) {
   world.revise(edit rng, all_as(:declared), 100)
 }
 
-test "and when a run has followed some revisions before all are declared" (seed: u32) {
+test "replay agrees with the model when a run has followed edits before they're declared" (
+  seed: u32,
+) {
   var rng = random.new(seed)
   for _ in 0..10 {
     plan = random_plan(edit rng, 2) + random_plan(edit rng, 2) + random_plan(edit rng, 1)
@@ -609,7 +615,9 @@ test "and when a run has followed some revisions before all are declared" (seed:
   }
 }
 
-test "and when those revisions are side by side, and their steps look alike" (seed: u32) {
+test "replay agrees with the model when late edits are side by side, and their steps look alike" (
+  seed: u32,
+) {
   var rng = random.new(seed)
   for _ in 0..20 {
     plan = plans.random_row(edit rng)

@@ -21,7 +21,7 @@ test "each kind of statement is read" {
   expect only_action(`if a { } else if b { } else { do "c" }`) is :choose([_, _], [_])
 }
 
-test "a mistake says where it is" {
+test "a mistake in a statement says where it is" {
   expect complaint(`do Sweep`) == "3: expected text in quotes"
   expect complaint(`ask "Who?"`) == "4: expected a name for the answer"
   expect complaint(`ask x: date "When?"`)

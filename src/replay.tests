@@ -180,7 +180,7 @@ test "of several stops, the first to be listed gives the reason, whichever step 
   expect desk.under(source.replace(`{ }`, `{ stop "{x}{y}" }`)).next() == "stopped: 11"
 }
 
-test "the only notes are those on the way to the `stop`" {
+test "a stopped run shows only the notes on the way to its `stop`" {
   beside = each(`say "other"`, `say "other" do "x"`, `parallel for n in [1] { say "other" do "x" }`)
   source = """
     say "top" parallel for n in [1, 2] \{ say "joined \{n}" }
@@ -194,7 +194,7 @@ test "the only notes are those on the way to the `stop`" {
   expect Desk(source).next() == "top; joined 1; joined 2; outer; 2; stopped: No 2"
 }
 
-test "and one of those still goes once a step after it is done, in any branch" {
+test "a note on the way to a `stop` goes once a step after it is done, in any branch" {
   source = `say "top" parallel for x in [1, 2, 3] { say x do "{x}" say "after {x}" }`
   stopping = source.replace(`say x`, `say x if x == 2 { stop "No" }`)
   expect Desk(stopping).next() == "top; 2; stopped: No"

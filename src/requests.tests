@@ -13,7 +13,7 @@ test "a choice that's offered twice is still one choice" {
   expect Kind.one_of(["Bo", "Bo"]).read("bo") == :text("Bo")
 }
 
-test "what doesn't fit is refused" {
+test "an answer that doesn't fit its kind is refused" {
   expect Kind.text.read(each("", "  ", "two\nlines")) is none
   expect Kind.number.read(each("", "1.5", "ten", "9223372036854775808")) is none
   expect Kind.yesno.read("maybe") is none

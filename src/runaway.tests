@@ -54,12 +54,12 @@ test "wherever computing runs away, it's a mistake, and the other branches go on
   expect current.faults.all(fault => [own_limit, shared_limit].has(fault.mistake.message))
 }
 
-test "the limit is where README.md says" {
+test "the limit on computing is where README.md says" {
   expect Desk(helpers + `burn(47) do "a"`).next() == "a"
   expect Desk(helpers + `burn(48) do "a"`).next() == own_limit
 }
 
-test "each step starts the count again" {
+test "each step starts the count of work again" {
   source = helpers + each(
     `for n in [1, 2, 3, 4] { burn(45) do "{n}" } burn(45) do "end"`,
     `for n in [1, 2, 3, 4] { parallel for x in [1] { do "{n}" burn(45) } burn(45) } do "end"`,
@@ -76,7 +76,7 @@ test "a branch keeps its share however many others run away" {
     == ["last", own_limit, shared_limit]
 }
 
-test "and has the whole limit if only one does" {
+test "a branch has the whole limit if only one other runs away" {
   source = helpers
     + "parallel for n in {numbers(20)} \{ "
     + `if n == 1 { spin() } if n == 20 { burn(45) do "last" } }`
@@ -102,7 +102,7 @@ test "a branch with a completed step leaves the shared limit to the others" {
   expect Desk(source, ["2", "3", "4", "1"]).next() == ""
 }
 
-test "a step in an earlier loop over the same items doesn't count as one" {
+test "a step in an earlier loop over the same items doesn't let a branch off the shared limit" {
   source =
     helpers + `parallel for n in [1, 2, 3] { do "{n}" } parallel for n in [1, 2, 3] { spin() }`
 
@@ -236,7 +236,7 @@ test "whatever mistake stops a branch, it shows its first ten notes, and all oth
   }
 }
 
-test "so does each branch that the shared limit stops, though only one is reported" {
+test "each branch that the shared limit stops shows ten notes, though only one is reported" {
   source = helpers + "parallel for x in {numbers(5)} \{ {saying("own", 11)} spin() }"
   current = Desk(source).position()
   expect current.faults.size == 2

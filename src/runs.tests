@@ -15,7 +15,7 @@ test "steps that a reply brings back are held to their wording and order at once
   expect desk.under(`ask ok: yesno "Ok?" do "a" do "b" do "new"`).next() == "step 4 isn't [a]"
 }
 
-test "one that an edit brings back is only held to them once a line is written" {
+test "a step that an edit brings back is only held to its wording and order by the next line" {
   asking = `ask ok: yesno "Ok?" ask n: number "N?" `
   var desk = Desk(asking + `if ok { do "a" } do "b" do "c"`, ["Ok?=yes", "N?=1", "a", "b"])
   desk.correct(1, "no")
@@ -73,7 +73,7 @@ test "a version that's first reached with steps that come back stays new" {
   expect desk.state().ends_with("Pay 20")
 }
 
-test "so does one that a correction puts before steps that stay done" {
+test "a version that a correction puts before steps that stay done is new" {
   source = `ask ok: yesno "Ok?" fee = 0 if ok { ` + fees.replace(` do "a"`, ` } do "a"`)
   var desk = Desk(source, ["Ok?=no", "a"])
   desk.correct(1, "yes", may_set_aside: false)
@@ -90,13 +90,13 @@ test "a step that's set aside doesn't hold a version on its old side" {
   expect desk.under(asked + `version v { } else { do "a" } do "b"`).state() == "[1, 3]"
 }
 
-test "nor when an edit has brought another back between completed ones" {
+test "a step that's set aside holds no old side when another comes back between completed ones" {
   var desk = Desk(asked + `if ok { do "z" do "a" } do "b"`, ["Ok?=yes", "z", "a", "b"])
   desk.correct(1, "no")
   expect desk.under(asked + `do "z" do "b" ` + fees).state() == "[1, 2, 4, 3] Pay 20"
 }
 
-test "but a completed step does, even beyond or beside one that comes back" {
+test "a completed step holds a version on its old side, even beyond or beside one that comes back" {
   steps = each(`do "a" do "b"`, `parallel { branch x { do "a" } branch y { do "b" } }`)
   var desk = Desk(asked + steps.replace(`do "a"`, `if ok { do "a" }`), ["Ok?=yes", "a", "b"])
   desk.correct(1, "no")

@@ -51,7 +51,7 @@ test "a path that returns needn't set a name" {
     == "`x` isn't always set at this point"
 }
 
-test "nor need one that stops" {
+test "a path that stops needn't set a name" {
   stopping = each(
     `stop "No"`,
     `stop "No" say 1`,
@@ -65,7 +65,7 @@ test "nor need one that stops" {
     == "ok"
 }
 
-test "but one that only might stop has to" {
+test "a path that only might stop has to set a name" {
   doubtful = each(
     `if no { stop "No" }`,
     `while no { stop "No" }`,
@@ -103,7 +103,7 @@ test "parallel branches can't affect each other" {
   expect verdict("x = 0 {clash}") == "`x` is set before this parallel branch, which can't change it"
 }
 
-test "other mistakes in parallel branches" {
+test "a `parallel` can't collect a name that isn't set, name two branches alike or return" {
   expect verdict(`parallel for x in [] { } collect y as all`) == "`y` isn't set at this point"
   expect verdict(`parallel { branch a { } branch a { } }`) == "there's already a branch named `a`"
   expect verdict(`function f() { parallel for x in [] { return } }`)
@@ -132,7 +132,7 @@ test "a name counts as set if both sides of one version name set it" {
   expect verdict(source) == "ok"
 }
 
-test "but not if it takes two version names, or a look inside a call" {
+test "a name doesn't count as set if that takes two version names, or a look inside a call" {
   source = each(
     `version m { x = 1 } version n { } else { x = 2 }`,
     `version m { x = 1 } version m { } else { y = 2 }`,

@@ -67,7 +67,7 @@ test "two questions are refused just when they could trade answers" {
   }
 }
 
-test "and wherever they stand" {
+test "wherever two copies of a question stand, they're refused just when they could trade answers" {
   var spots: List<List<Str>> = [[]]
   for outer in Setting.all {
     spots.push([outer.source])
@@ -174,7 +174,7 @@ test "a pair is allowed just within versions of one name, with one of them on it
   }
 }
 
-test "among more alike questions, every pair has to be allowed" (nests: Nests, shared: Within) {
+test "among several alike questions, every pair has to be allowed" (nests: Nests, shared: Within) {
   // Without a version that they all stand in, few would be.
   all = nests.map(nest => if nest.size == 2 { nest } else { nest + [shared] })
   var has_bad_pair = false

@@ -4,7 +4,7 @@ fn outcome(left: Value, operator: Operator, right: Value) -> Text {
 
 fn pair() -> Value { list_of([text_of("a", 0), :number(2)], 0) }
 
-test "each operator on two numbers" {
+test "each operator gives the right result on two numbers" {
   operators = Operator.all.filter(each => each is not :either | :both | :member | :item)
   expect operators.map(each => "{each.symbol} {outcome(:number(-7), each, :number(2))}").join("; ")
     == "== no; != yes; <= yes; >= no; < yes; > no; + -5; - -9; * -14; / -3; % -1"
@@ -12,7 +12,7 @@ test "each operator on two numbers" {
     == "== yes; != no; <= yes; >= yes; < no; > no; + 6; - 0; * 9; / 1; % 0"
 }
 
-test "operators on text and lists" {
+test "text and lists can be joined, and a list can be searched and indexed" {
   expect outcome(text_of("a", 0), :plus, text_of("b", 0)) == `"ab"`
   expect outcome(pair(), :plus, list_of([:truth(true)], 0)) == `["a", 2, yes]`
   expect outcome(:number(2), :member, pair()) == "yes"

@@ -9,7 +9,7 @@ test "a run that has gone past a version keeps its old side" {
   expect Desk(original, ["a"]).under(inserted).next() == "old"
 }
 
-test "a run that hasn't takes its new side" {
+test "a run that hasn't gone past a version takes its new side" {
   expect Desk(original, ["a"]).under(revised).next() == "new"
   expect Desk(revised, ["a", "new"]).next() == "c"
 }
@@ -58,7 +58,7 @@ test "a version can be declared after a run has followed its new side" {
   expect Desk(original.replace("old", "new"), ["a", "new", "c"]).under(revised).next() == "d"
 }
 
-test "that isn't spoiled by another version whose new side starts alike" {
+test "a version that's declared late isn't confused with another whose new side starts alike" {
   source = `version w { do "a" } version v { do "a" do "b" } do "c"`
   expect Desk(`do "a" do "b" do "c"`, ["a", "b"]).under(source).next() == "c"
 }
@@ -68,7 +68,7 @@ test "several versions can be declared late, if each lets more of the history fi
   expect Desk(`do "a" do "b" do "c"`, ["a", "b"]).under(source).next() == "c"
 }
 
-test "those aren't spoiled by a version whose new side starts alike, either" {
+test "several late versions aren't confused with another whose new side starts alike" {
   source = `version w { do "a" } version v { do "a" do "b" } version u { do "c" } do "d"`
   expect Desk(`do "a" do "b" do "c" do "d"`, ["a", "b", "c"]).under(source).next() == "d"
 }
@@ -109,7 +109,7 @@ test "an old side that never ends doesn't hold up a run that hasn't gone past it
   expect Desk(original, ["a"]).under(`do "a" ` + ahead).next() == "Lock up"
 }
 
-test "nor does it hold up another branch, or hide that branch's versions" {
+test "an old side that never ends doesn't hold up another branch, or hide its versions" {
   (left, right) = (`branch x { ` + endless_if_old() + `do "x" } `, `branch y { ` + revised + ` } `)
   desk = Desk(`parallel { branch x { do "x" } branch y { ` + original + ` } }`, ["a", "old"])
   expect desk.under("parallel \{ {left}{right}}").next() == "x; c"
