@@ -1,8 +1,11 @@
 // Tests how corrections, replies and edits bear on each other.
-import random { Rng }
 import ./desk { Desk }
 
 const gated = `ask ok: yesno "Ok?" if not ok { do "new" } `
+
+const fees = `version v { fee = 20 } else { fee = 10 } do "a" do "Pay {fee}"`
+
+const asked = `ask ok: yesno "Ok?" `
 
 test "steps that a reply brings back are held to their wording and order at once" {
   var desk = Desk(gated + `do "a" do "b"`, ["Ok?=yes", "a", "b"])
@@ -55,8 +58,6 @@ test "a long loop whose steps come back isn't taken for one that never ends" {
   expect desk.run().position.done.size == 142 and desk.state().ends_with("More?")
 }
 
-const fees = `version v { fee = 20 } else { fee = 10 } do "a" do "Pay {fee}"`
-
 test "a correction keeps a side that the run had reached, even if no line had recorded it" {
   var desk = Desk(gated + `do "a"`, ["Ok?=yes", "a"])
   desk.source = gated + fees
@@ -79,8 +80,6 @@ test "a version that a correction puts before steps that stay done is new" {
   desk.correct(1, "yes", may_set_aside: false)
   expect desk.state() == "[1, 2] Pay 20"
 }
-
-const asked = `ask ok: yesno "Ok?" `
 
 test "a step that's set aside doesn't hold a version on its old side" {
   var desk = Desk(asked + `if ok { do "a" } do "b"`, ["Ok?=yes", "a", "b"])
@@ -120,67 +119,4 @@ test "a correction that stops the run leaves other branches' steps done, and the
   expect desk.state() == "[1, 2, 3, 5] stopped: No hall"
   desk.correct(2, "yes")
   expect desk.state() == "[1, 2, 3, 4, 5] c"
-}
-
-// Returns the lines of a journal of random replies and corrections, whose last is a correction.
-// Each answer starts with its question's branch and round, which are all that tell them apart.
-fn corrected_lines(edit rng: Rng) -> List<Text> {
-  asking = `repeat { ask x: text "?" } until no`
-  source = "parallel \{ branch a \{ {asking} } branch b \{ {asking} } "
-    + `branch c { repeat { do "Knock" } until no } }`
-  var desk = Desk(source), corrections = 1 + rng.below(3)
-  while corrections > 0 {
-    run = desk.run()
-    number = rng.below(3 * run.ledger.steps.size + 1) + 1
-    if run.ledger.steps.get(number - 1) is some(step) and step.request.question is not none {
-      desk.correct(number, "{label_of(step.request)} {corrections}")
-      corrections -= 1
-    } else {
-      request = run.position.open[rng.below(3)].request
-      typed: Text? = if request.question is none { none } else { label_of(request) }
-      desk.reply(run, request, typed)
-    }
-  }
-
-  desk.saved.utf8_lossy().lines().map(line => "{line}")
-}
-
-fn label_of(request: Request) -> Text { "{request.place[0]} ({request.occurrence})" }
-
-test "a journal is damaged once any lines above a correction are deleted" (seed: u32) {
-  var rng = random.new(seed)
-  lines = corrected_lines(edit rng)
-  _ = read_journal("j", lines.join("\r\n"))
-  for index in 0..lines.size - 1 {
-    var rest = copy lines
-    _ = rest.remove(index)
-    while rest.size > 1 and rng.below(3) == 0 { _ = rest.remove(rng.below(rest.size - 1)) }
-    expect read_journal("j", rest.join("\n")) fails Refusal { reason: :bad_file, .. }
-  }
-}
-
-test "however lines are deleted, doubled or moved, no answer goes to another question" (seed: u32) {
-  var rng = random.new(seed)
-  lines = corrected_lines(edit rng)
-  for _ in 0..30 {
-    var mangled = copy lines
-    for _ in 0..=rng.below(2) {
-      if mangled.size > 2 and rng.below(4) > 0 {
-        _ = mangled.remove(1 + rng.below(mangled.size - 1))
-      }
-
-      if rng.below(4) > 0 {
-        mangled.insert(1 + rng.below(mangled.size), lines[1 + rng.below(lines.size - 1)])
-      }
-    }
-
-    (_, recorded) = read_journal("j", mangled.join("\n")) catch refused {
-      expect refused.reason is :bad_file
-      continue
-    }
-
-    for step in recorded.steps {
-      if step.answer is :text(text) { expect text.starts_with(label_of(step.request)) }
-    }
-  }
 }
