@@ -17,10 +17,6 @@ test "each round of a loop is a request of its own" {
     == "Who?; Thank Al; Thank Bo; Thank Al"
 }
 
-test "a note lasts until the step after it is done" {
-  expect play(`say "first" do "a" say "second" say [1, yes]`) == "a; second; 1, yes"
-}
-
 test "`and` and `or` stop as soon as they know" {
   expect play(`say no and 1 / 0 == 1 say no or yes or 1 / 0 == 1 say yes and not yes`)
     == "no; yes; no"

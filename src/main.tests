@@ -389,143 +389,6 @@ pub fn with_steps(source: Str, steps: [Str], scene: fn()) {
   })
 }
 
-const meeting = """
-  ask present: number "How many members came?"
-  if present < 10 \{
-    say "Call another meeting."
-    stop "Only \{present} came"
-  }
-  do "Hold the vote"
-  """
-
-test "a run that's stopped says why, and goes on once the `stop` is edited out" with scenarios {
-  with_steps(meeting, ["came?=7"], () => {
-    expect run_command("next p j") == CommandResult {
-      stdout: "Note: Call another meeting.\n\nStopped after 1 step: Only 7 came\n",
-    }
-
-    expect read_file("j")?.count("\n") == 2
-    write_file("p", meeting.replace("stop", "say"))
-    expect run_command("next p j").stdout.ends_with("do  Hold the vote\n")
-  })
-}
-
-test "a correction can stop a run, and another can let it go on" with scenarios {
-  stdout = """
-    Corrected: 1. How many members came? -> 2 (was 12)
-    Set aside: 2. Hold the vote -> done
-
-    Note: Call another meeting.
-
-    Stopped after 1 step: Only 2 came
-
-    """
-  with_steps(meeting, ["came?=12", "the vote"], () => {
-    expect run_command("correct p j 1 2").exit_code == 1
-    expect run_command("correct p j 1 2 --anyway") == CommandResult { stdout }
-    expect run_command("correct p j 1 12").stdout
-      .ends_with("\nBack: 2. Hold the vote -> done\n\nFinished after 2 steps.\n")
-  })
-}
-
-test "the first branch to stop gives the reason, and another's mistake isn't reported"
-    with scenarios {
-  tables = """
-    parallel for n in [0, 20, 3, 2] \{
-      if 60 / n > 10 \{ stop "A table of \{n} is too small" }
-      do "Lay a table for \{n}"
-    }
-    """
-  with_run(tables, () => {
-    expect run_command("start p k")
-      == CommandResult { stdout: "Stopped after 0 steps: A table of 3 is too small\n" }
-  })
-}
-
-test "a path that stops needn't set a name, but has to give a reason" with scenarios {
-  source = """
-    ask free: yesno "Is the hall free?"
-    if free \{ ask fee: number "What does it cost?" } else \{
-      stop "No hall"
-      say "Never shown"
-    }
-    do "Pay \{fee} for the hall"
-    """
-  with_run(source, () => {
-    expect run_command("check p") == CommandResult { stdout: "No mistakes found.\n" }
-    write_file(
-      "p",
-      "ask free: yesno \"Is the hall free?\"\nif not free \{ stop }\ndo \"Pay for the hall\"\n",
-    )
-    expect run_command("check p") == refused(3, "p:2:20: expected text in quotes")
-  })
-}
-
-const party = """
-  function book(day) \{
-    ask free: yesno "Is the hall free on \{day}?"
-    if not free \{ stop "No hall on \{day}" }
-  }
-  parallel \{
-    branch posters \{
-      say "The printer is slow."
-      do "Print the posters"
-    }
-    branch hall \{
-      for day in ["Thursday", "Friday", "Saturday"] \{ book(day) }
-    }
-    branch food \{ do "Order the food" }
-  }
-  do "Hold the party"
-  """
-
-test "no branch of a stopped run takes a reply, until a correction lets it go on" with scenarios {
-  stdout = """
-    Corrected: 2. Is the hall free on Friday? -> yes (was no)
-
-    Note: The printer is slow.
-
-    2 steps done. Next:
-      e8f63531  do  Print the posters
-                    (in branch posters)
-      938bfb1d  ask Is the hall free on Saturday?
-                    (free: yes or no; in branch hall > day = "Saturday" > book("Saturday"))
-      3f9c9a84  do  Order the food
-                    (in branch food)
-
-    """
-  stopped = "Stopped after 2 steps: No hall on Friday\n"
-  with_steps(party, ["Thursday?=yes"], () => {
-    friday = code_of("Friday?")
-    outcome = run_command("answer p j {friday} no")
-    expect outcome.exit_code == 0 and outcome.stdout.ends_with(")\n\n{stopped}")
-    expect run_command("next p j") == CommandResult { stdout: stopped }
-
-    before = read_file("j")
-    for reply in [
-      "done p j e8f63531",
-      "done p j 3f9c9a84",
-      "answer p j 938bfb1d no",
-      "done p j x",
-    ] {
-      expect run_command(reply) == refused(1, "this run is stopped: No hall on Friday")
-    }
-
-    again = run_command("answer p j {friday} yes")
-    expect again.exit_code == 1 and again.stderr.starts_with("baton: that's already recorded: ")
-    expect read_file("j") == before
-    expect run_command("correct p j 2 yes") == CommandResult { stdout }
-  })
-}
-
-test "a reply at the same time as one that stops the run comes before it, or is refused"
-    with scenarios {
-  with_steps(party, ["Thursday?=yes"], () => {
-    stopping = each("answer p j {code_of("Friday?")} no", "correct p j 1 no")
-    check_concurrent(stopping, "done p j {code_of("the food")}", reads: ["log j", "next p j"])
-  })
-}
-
 test "a correction can't hand an old side's answer to an alike question" with scenarios {
   original = `ask bank: yesno "Is there an account?" if bank { ask ok: yesno "Close it?" }`
   edited = """
@@ -604,31 +467,6 @@ test "a question can be moved under one version name, and its answer used" with 
   })
 }
 
-test "a mistyped loop shows only its first ten notes" with scenarios {
-  source = """
-    say "The rota is on the board."
-    parallel \{
-      branch rota \{ i = 0 while i < 10 \{ say "at \{i}" i = i - 1 } }
-      branch keys \{
-        k = 0
-        while k < 11 \{ say "key \{k}" k = k + 1 }
-        do "Return the keys"
-      }
-    }
-    """
-  stdout = "Note: The rota is on the board.\n"
-    + List.filled_by(10, i => "Note: at {-i}\n").join("")
-    + "Note: (later notes are left out)\n"
-    + List.filled_by(11, k => "Note: key {k}\n").join("")
-    + "\n0 steps done. Next:\n  74bde53c  do  Return the keys\n                (in branch keys)\n"
-  with_run(dues, () => {
-    write_file("p", source)
-    outcome = run_command("start p k")
-    expect outcome.stdout.size == stdout.size and outcome.stdout == stdout
-    expect outcome.exit_code == 3 and outcome.stderr.contains("limit")
-  })
-}
-
 test "a branch may change a name that only versions have set, unless another reads it"
     with scenarios {
   source = """
@@ -652,24 +490,6 @@ test "a branch may change a name that only versions have set, unless another rea
     write_file("p", source.replace("the keys", `the keys and {fee}`))
     expect run_command("check p")
       == refused(3, "p:4:17: `fee` is set before this parallel branch, which can't change it")
-  })
-}
-
-test "a loop's notes are all shown if its mistake comes in a branch inside it" with scenarios {
-  source = """
-    for n in [11, 10, 9, 8, 7, 6, 5, 4, 3, 2, 1, 0] \{
-      say "Table of \{n}"
-      parallel \{ branch cost \{ each = 60 / n } }
-    }
-    """
-  notes = List.filled_by(12, index => "Note: Table of {11 - index}\n").join("")
-  with_run(dues, () => {
-    write_file("p", source)
-    expect run_command("start p k") == CommandResult {
-      exit_code: 3,
-      stdout: "{notes}\nStuck after 0 steps.\n",
-      stderr: "baton: p:3:35: this divides by 0\n",
-    }
   })
 }
 

@@ -47,7 +47,7 @@ test "swapping two calls doesn't swap their answers" {
   expect desk.under(`measure("Bo") measure("Al")` + helper).next() == "step 1 isn't [Size?]"
 }
 
-const forked =
+pub const forked =
   `do "go" parallel { branch a { do "a1" do "a2" } branch b { do "b1" do "b2" } } do "end"`
 
 test "branches go on in any order, and the step after them waits for all" {
@@ -122,13 +122,6 @@ test "a completed step in a recursion still fits when a branch beside it runs aw
     == "Go on; a?; b?; calls are nested too deeply here"
 }
 
-test "a step clears the notes that led to it, and not another branch's" {
-  source = `say "top" parallel for x in ["a", "b"] { say "note {x}" do "{x}" }`
-  expect Desk(source).next() == "top; note a; note b; a; b"
-  expect Desk(source, ["a"]).next() == "note b; b"
-  expect Desk(source, ["b"]).next() == "note a; a"
-}
-
 test "a step after the branches has to follow all of them in the journal" {
   source = `parallel { branch a { do "a" } branch b { do "b" } } do "end"`
   desk = Desk(source, each(["a", "b", "end"], ["b", "a", "end"]))
@@ -142,70 +135,4 @@ test "a replay lists its steps in the journal's order, however the branches took
   steps = ["go", "b1", "a1", "a2", "b2", "end"]
   count = each(0..=6)
   expect Desk(forked, steps[..count]).position().done == List.filled_by(count, index => index)
-}
-
-const blocks = [
-  `INNER`,
-  `if yes { INNER }`,
-  `repeat { INNER } until no`,
-  `for xDEPTH in [1, 2] { INNER }`,
-  `version v { INNER }`,
-  `parallel { branch a { do "a" } branch b { INNER } branch c { say 1 / 0 } }`,
-  `parallel for xDEPTH in [1, 2] { INNER } collect xDEPTH as ys`,
-]
-
-test "a `stop` ends the whole run, from anywhere" {
-  stopping = each(`stop "No {1 + 1}"`, `do "{f()}"`, `stop "Not {f()}"`)
-  then_more = `INNER say "never" do "never"`
-  source = nested(stopping, [then_more, each(blocks), then_more, each(blocks)])
-  expect Desk(`function f() { stop "No 2" } ` + source).next() == "stopped: No 2"
-}
-
-test "a run isn't stopped until its reason is worked out" {
-  source = `function why() { ask x: text "Why?" return x } stop "{why()}"`
-  expect Desk(source).next() == "Why?"
-  expect Desk(source, ["Why?=Rain"]).next() == "stopped: Rain"
-  expect Desk(`stop "{1 / 0}"`).next() == "this divides by 0"
-}
-
-test "steps that other branches completed before a `stop` still fit, and are counted" {
-  source = `parallel for x in [1, 2, 3] { do "{x}" if x == 2 { stop "No" } do "more" }`
-  desk = Desk(source, ["3", "more", "1", "2"])
-  expect desk.next() == "stopped: No" and desk.position().done == [0, 1, 2, 3]
-}
-
-test "of several stops, the first to be listed gives the reason, whichever step came first" {
-  source = `parallel for x in [1, 2] { do "{x}" parallel for y in [1, 2] { } }`
-  desk = Desk(source, each(["1", "2"], ["2", "1"]))
-  expect desk.under(source.replace(`{ }`, `{ stop "{x}{y}" }`)).next() == "stopped: 11"
-}
-
-test "a stopped run shows only the notes on the way to its `stop`" {
-  beside = each(`say "other"`, `say "other" do "x"`, `parallel for n in [1] { say "other" do "x" }`)
-  source = """
-    say "top" parallel for n in [1, 2] \{ say "joined \{n}" }
-    parallel \{
-      branch a \{ {beside} }
-      branch b \{ say "outer" parallel for m in [1, 2, 3] \{ say m if m > 1 \{ stop "No \{m}" } } }
-      branch c \{ {beside} }
-      branch d \{ say "later" stop "Later" }
-    }
-    """
-  expect Desk(source).next() == "top; joined 1; joined 2; outer; 2; stopped: No 2"
-}
-
-test "a note on the way to a `stop` goes once a step after it is done, in any branch" {
-  source = `say "top" parallel for x in [1, 2, 3] { say x do "{x}" say "after {x}" }`
-  stopping = source.replace(`say x`, `say x if x == 2 { stop "No" }`)
-  expect Desk(stopping).next() == "top; 2; stopped: No"
-  expect Desk(source, [each("1", "3")]).under(stopping).next() == "2; stopped: No"
-}
-
-test "a `stop` doesn't hide a disagreement, and is named if it's the cause" {
-  desk = Desk(forked, ["go", "b1"])
-  stopped = forked.replace(`do "a1"`, `stop "A"`)
-  expect desk.under(stopped).next() == "stopped: A"
-  expect desk.under(stopped.replace("b1", "b0")).next() == "step 2 isn't [b0]"
-  expect desk.under(stopped.replace(`do "b1"`, `stop "B" do "b1"`)).next()
-    == "step 2 isn't [stopped: B]"
 }

@@ -1,11 +1,10 @@
 // Tests the limit on computing. test/runaway.sh tests that it comes soon enough.
 import ./desk { Desk }
-import ./plans { Slip }
 import ./templates { nested }
 
 // `burn(n)` does a little over n million units of work. It looks in a huge list whose first item
 // matches, which counts as much work but takes little time.
-const helpers = """
+pub const helpers = """
   function burn(millions) \{
     huge = [] i = 0
     while i < 18 \{ huge = [huge, huge] i = i + 1 }
@@ -18,7 +17,7 @@ const helpers = """
 const own_limit = "this goes over the limit on computing between steps"
 const shared_limit = "this goes over the limit on computing that parallel branches share"
 
-fn numbers(count: Int) -> Text {
+pub fn numbers(count: Int) -> Text {
   "[{List.filled_by(count, index => "{index + 1}").join(", ")}]"
 }
 
@@ -31,6 +30,10 @@ const blocks = [
   `parallel { branch a { INNER } branch b { INNER } }`,
   `parallel for xDEPTH in [1, 2, 3, 4, 5, 6] { INNER }`,
 ]
+
+// The branches do this many millions before and after their first step.
+type Millions = Int where 0 <= it <= 60
+type Loads = List<(Millions, Millions)> where it.size <= 6
 
 test "wherever computing runs away, it's a mistake, and the other branches go on" {
   endless = each(
@@ -110,10 +113,6 @@ test "a step in an earlier loop over the same items doesn't let a branch off the
   expect Desk(source, ["1", "2", "3"]).next() == "{own_limit}; {shared_limit}"
 }
 
-// The branches do this many millions before and after their first step.
-type Millions = Int where 0 <= it <= 60
-type Loads = List<(Millions, Millions)> where it.size <= 6
-
 test "whatever the branches compute, doing one step never withdraws another" (
   loads: Loads,
   order: [u8],
@@ -186,65 +185,4 @@ test "a step that now waits for a crowded-out branch is set aside, and doesn't d
   var desk = Desk(source, ["X?=a", "1", "2", "3", "4", "end"])
   desk.correct(1, "b")
   expect desk.state() == "[1, 5] {shared_limit}"
-}
-
-const left_out = "(later notes are left out)"
-
-fn saying(word: Str, count: Int) -> Text {
-  "for n{word} in {numbers(count)} \{ say \"{word} \{n{word}}\" }"
-}
-
-fn said(word: Str, count: Int) -> List<Text> {
-  List.filled_by(count, index => "{word} {index + 1}")
-}
-
-test "whatever mistake stops a branch, it shows its first ten notes, and all others are kept" {
-  mistake = each(Slip.all.map(slip => "{slip.source}") + ["dive()"])
-  (before, beside) = (saying("before", 12), saying("beside", 12))
-  (template, earlier, later) = each<(Text, List<Text>, List<Text>)>(
-    ("INNER", [], []),
-    ("f() function f() \{ INNER }", [], []),
-    ("{before} do \"a\" INNER", [], []),
-    ("{before} parallel \{ branch a \{ INNER } }", said("before", 12), []),
-    ("{before} parallel \{ branch a \{ say 0 do \"a\" INNER } }", [], []),
-    (
-      "parallel \{ branch a \{ {before} } branch b \{ INNER } branch c \{ {beside} do \"c\" } }",
-      said("before", 12),
-      said("beside", 12),
-    ),
-    (
-      "{before} parallel for x in [1] \{ {beside} parallel \{ branch a \{ INNER } } }",
-      said("before", 12) + said("beside", 12),
-      [],
-    ),
-    (
-      "{before} parallel \{ branch a \{ parallel for x in [1] \{ do \"a\" } INNER } "
-        + "branch b \{ {beside} } }",
-      [],
-      said("beside", 12),
-    ),
-  )
-
-  // The notes of branches that it started, and that have ended, count as its own.
-  manner = each("", "parallel ")
-  for count in [0, 9, 10, 11, 30] {
-    own = manner + saying("own", count)
-    source = `function dive() { dive() } ` + nested("{own} {mistake}", [template])
-    current = Desk(source, if source.contains(`do "a"`) { ["a"] } else { [] }).position()
-    shown = if count <= 10 { said("own", count) } else { said("own", 10) + [left_out] }
-    expect current.faults.size == 1 and current.notes == earlier + shown + later
-  }
-}
-
-test "each branch that the shared limit stops shows ten notes, though only one is reported" {
-  source = helpers + "parallel for x in {numbers(5)} \{ {saying("own", 11)} spin() }"
-  current = Desk(source).position()
-  expect current.faults.size == 2
-  expect current.notes == List.filled(5, said("own", 10) + [left_out]).flat_map(notes => notes)
-}
-
-test "a branch that waits, ends or stops the run shows all of its notes" {
-  own = saying("own", 30) + each(` do "a"`, "", ` stop "No"`)
-  source = nested(own, [each("INNER", `parallel { branch a { say 1 / 0 } branch b { INNER } }`)])
-  expect Desk(source).position().notes == said("own", 30)
 }
