@@ -236,94 +236,6 @@ test "two runs of one procedure each keep their own side of a version" with scen
   })
 }
 
-test "every command refuses a procedure with two alike questions" with scenarios {
-  closing = """
-    say "About the bank account"
-    ask ok: yesno "Close it?"
-    say "About the mailing list"
-    ask ok: yesno "Close it?"
-    if ok \{ do "Close the mailing list" }
-    """
-  with_run(`ask ok: yesno "Close it?"`, () => {
-    (code, before) = (code_of("Close it?"), read_file("j"))
-    write_file("p", closing)
-    command = each(
-      "check p",
-      "start p k",
-      "next p j",
-      "done p j {code}",
-      "answer p j {code} yes",
-      "correct p j 1 no",
-    )
-    expect run_command(command) == refused(
-      3,
-      "p:4:1: this question and the one at p:2:1 are alike, so they could trade answers. "
-        + "Reword one of them, or for a run under way, declare both under one new version name",
-    )
-    expect read_file("j") == before and read_file("k") is none
-  })
-}
-
-test "a run under way can reword two alike questions by declaring both" with scenarios {
-  mended = """
-    version named \{ ask ok: yesno "Close the account?" } else \{ ask ok: yesno "Close it?" }
-    do "Tell the committee"
-    version named \{ ask ok: yesno "Close the mailing list?" } else \{ ask ok: yesno "Close it?" }
-    do "Tell the committee"
-    parallel \{
-      branch bank \{ ask fine: yesno "Done?" }
-      branch list \{ ask fine: yesno "Done?" }
-    }
-    """
-  stdout = """
-    This run keeps the steps from before version named.
-
-    4 steps done. Next:
-      51ab7cf5  ask Done?
-                    (fine: yes or no; in branch bank)
-      d2ca3e0a  ask Done?
-                    (fine: yes or no; in branch list)
-
-    """
-  with_run(`repeat { ask ok: yesno "Close it?" do "Tell the committee" } until not ok`, () => {
-    for typed in ["yes", "no"] {
-      expect run_command("answer p j {code_of("Close it?")} {typed}").exit_code == 0
-      expect run_command("done p j {code_of("committee")}").exit_code == 0
-    }
-
-    write_file("p", mended)
-    expect run_command("next p j") == CommandResult { stdout }
-
-    // Declaring just the second isn't enough.
-    write_file("p", `ask ok: yesno "Close it?" ` + mended.lines()[1..].join("\n"))
-    outcome = run_command("next p j")
-    expect outcome.exit_code == 3 and outcome.stderr.contains("alike")
-  })
-}
-
-test "a run that has recorded a version of one alike question can still reword both"
-    with scenarios {
-  named =
-    `version named { ask ok: yesno "Close the mailing list?" } else { ask ok: yesno "Close it?" }`
-  mended = """
-    version apart \{ ask ok: yesno "Close the account?" } else \{ ask ok: yesno "Close it?" }
-    version apart \{ ask ok: yesno "Close the mailing list?" } else \{ {named} }
-    if ok \{ do "Close the mailing list" }
-    """
-  stdout = """
-    This run keeps the steps from before version apart.
-
-    2 steps done. Next:
-      8b4ccd07  do  Close the mailing list
-
-    """
-  earlier = `ask ok: yesno "Close it?" version named { ask ok: yesno "Close the mailing list?" }`
-  with_steps(earlier, ["Close it?=no", "list?=yes"], () => {
-    write_file("p", mended)
-    expect run_command("next p j") == CommandResult { stdout }
-  })
-}
-
 test "comparing an answer with another kind of value is a mistake" with scenarios {
   with_run("ask ok: yesno \"Paid?\"\nif ok == \"yes\" \{ do \"Send the receipt\" }", () => {
     expect run_command("answer p j {code_of("Paid?")} yes").exit_code == 3
@@ -386,25 +298,6 @@ pub fn with_steps(source: Str, steps: [Str], scene: fn()) {
     }
 
     scene()
-  })
-}
-
-test "a correction can't hand an old side's answer to an alike question" with scenarios {
-  original = `ask bank: yesno "Is there an account?" if bank { ask ok: yesno "Close it?" }`
-  edited = """
-    ask bank: yesno "Is there an account?"
-    if bank \{
-      version named \{ ask ok: yesno "Close the account?" } else \{ ask ok: yesno "Close it?" }
-    }
-    ask ok: yesno "Close it?"
-    if ok \{ do "Close the mailing list" }
-    """
-  with_steps(original, ["account?=yes", "Close it?=yes"], () => {
-    before = read_file("j")
-    write_file("p", edited)
-    outcome = run_command("correct p j 1 no")
-    expect outcome.exit_code == 3 and outcome.stdout == "" and read_file("j") == before
-    expect outcome.stderr.starts_with("baton: p:5:1: this question and the one at p:3:63 are alike")
   })
 }
 

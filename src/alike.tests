@@ -1,7 +1,12 @@
+// Tests which pairs of questions are refused as alike, and how a run under way gets past that.
+import server/scenarios { CommandResult, read_file, run_command, write_file }
+import ./journal { Entry }
 import ./ledger
 import ./machine
-import ./journal { Entry }
+import ./main { code_of, refused, with_run, with_steps }
+import ./parser
 import ./requests { Answer }
+import ./script { Script }
 import ./templates { nested }
 import ./trail { Sides }
 
@@ -56,6 +61,25 @@ fn could_trade_answers(source: Str) -> Bool {
   }
 
   ledger.read(entries).steps.any(step => step.request.occurrence != 1)
+}
+
+data Layer { version: Version, is_old: Bool }
+type Version = u | v | w
+type Nest = List<Layer> where it.size <= 3
+type Nests = List<Nest> where it.size <= 5
+
+fn in_versions(nest: [Layer]) -> Text {
+  var source = copy questions[0]
+  for layer in nest {
+    skipped = if layer.is_old { `{ } else ` } else { "" }
+    source = "version {layer.version.name} {skipped}\{ {source} }"
+  }
+
+  source
+}
+
+fn should_allow(first: [Layer], second: [Layer]) -> Bool {
+  first.any(a => second.any(b => a.version == b.version and (a.is_old or b.is_old)))
 }
 
 test "two questions are refused just when they could trade answers" {
@@ -139,28 +163,9 @@ test "questions are alike even if no run comes to both" {
   expect is_refused_as_alike(source.replace("ASK", questions[0]))
 }
 
-data Within { version: Version, is_old: Bool }
-type Version = u | v | w
-type Nest = List<Within> where it.size <= 3
-type Nests = List<Nest> where it.size <= 5
-
-fn in_versions(nest: [Within]) -> Text {
-  var source = copy questions[0]
-  for within in nest {
-    skipped = if within.is_old { `{ } else ` } else { "" }
-    source = "version {within.version.name} {skipped}\{ {source} }"
-  }
-
-  source
-}
-
-fn is_allowed(first: [Within], second: [Within]) -> Bool {
-  first.any(a => second.any(b => a.version == b.version and (a.is_old or b.is_old)))
-}
-
 test "a pair is allowed just within versions of one name, with one of them on its old side" {
-  sides = Version.all.flat_map(version => [true, false].map(is_old => Within { version, is_old }))
-  var nests: List<List<Within>> = [[]]
+  sides = Version.all.flat_map(version => [true, false].map(is_old => Layer { version, is_old }))
+  var nests: List<List<Layer>> = [[]]
   for outer in sides {
     nests.push([outer])
     for inner in sides { nests.push([inner, outer]) }
@@ -169,17 +174,17 @@ test "a pair is allowed just within versions of one name, with one of them on it
   for first in nests {
     for second in nests {
       expect is_refused_as_alike("{in_versions(first)} {in_versions(second)}")
-        != is_allowed(first, second)
+        != should_allow(first, second)
     }
   }
 }
 
-test "among several alike questions, every pair has to be allowed" (nests: Nests, shared: Within) {
+test "among several alike questions, every pair has to be allowed" (nests: Nests, shared: Layer) {
   // Without a version that they all stand in, few would be.
   all = nests.map(nest => if nest.size == 2 { nest } else { nest + [shared] })
   var has_bad_pair = false
   for index, second in all {
-    if all[..index].any(first => not is_allowed(first, second)) { has_bad_pair = true }
+    if all[..index].any(first => not should_allow(first, second)) { has_bad_pair = true }
   }
 
   expect is_refused_as_alike(all.map(nest => in_versions(nest)).join("\n")) == has_bad_pair
@@ -195,4 +200,111 @@ test "one version's sides, other functions, rounds, repeated calls and errands a
     `do "Knock" do "Knock"`,
   )
   expect verdict(source.replace("ASK", questions[0])) == "ok"
+}
+
+test "every command refuses a procedure with two alike questions" with scenarios {
+  closing = """
+    say "About the bank account"
+    ask ok: yesno "Close it?"
+    say "About the mailing list"
+    ask ok: yesno "Close it?"
+    if ok \{ do "Close the mailing list" }
+    """
+  with_run(`ask ok: yesno "Close it?"`, () => {
+    (code, before) = (code_of("Close it?"), read_file("j"))
+    write_file("p", closing)
+    command = each(
+      "check p",
+      "start p k",
+      "next p j",
+      "done p j {code}",
+      "answer p j {code} yes",
+      "correct p j 1 no",
+    )
+    expect run_command(command) == refused(
+      3,
+      "p:4:1: this question and the one at p:2:1 are alike, so they could trade answers. "
+        + "Reword one of them, or for a run under way, declare both under one new version name",
+    )
+    expect read_file("j") == before and read_file("k") is none
+  })
+}
+
+test "a run under way can reword two alike questions by declaring both" with scenarios {
+  mended = """
+    version named \{ ask ok: yesno "Close the account?" } else \{ ask ok: yesno "Close it?" }
+    do "Tell the committee"
+    version named \{ ask ok: yesno "Close the mailing list?" } else \{ ask ok: yesno "Close it?" }
+    do "Tell the committee"
+    parallel \{
+      branch bank \{ ask fine: yesno "Done?" }
+      branch list \{ ask fine: yesno "Done?" }
+    }
+    """
+  stdout = """
+    This run keeps the steps from before version named.
+
+    4 steps done. Next:
+      51ab7cf5  ask Done?
+                    (fine: yes or no; in branch bank)
+      d2ca3e0a  ask Done?
+                    (fine: yes or no; in branch list)
+
+    """
+  with_run(`repeat { ask ok: yesno "Close it?" do "Tell the committee" } until not ok`, () => {
+    for typed in ["yes", "no"] {
+      expect run_command("answer p j {code_of("Close it?")} {typed}").exit_code == 0
+      expect run_command("done p j {code_of("committee")}").exit_code == 0
+    }
+
+    write_file("p", mended)
+    expect run_command("next p j") == CommandResult { stdout }
+
+    // Declaring just the second isn't enough.
+    write_file("p", `ask ok: yesno "Close it?" ` + mended.lines()[1..].join("\n"))
+    outcome = run_command("next p j")
+    expect outcome.exit_code == 3 and outcome.stderr.contains("alike")
+  })
+}
+
+test "a run that has recorded a version of one alike question can still reword both"
+    with scenarios {
+  named =
+    `version named { ask ok: yesno "Close the mailing list?" } else { ask ok: yesno "Close it?" }`
+  mended = """
+    version apart \{ ask ok: yesno "Close the account?" } else \{ ask ok: yesno "Close it?" }
+    version apart \{ ask ok: yesno "Close the mailing list?" } else \{ {named} }
+    if ok \{ do "Close the mailing list" }
+    """
+  stdout = """
+    This run keeps the steps from before version apart.
+
+    2 steps done. Next:
+      8b4ccd07  do  Close the mailing list
+
+    """
+  earlier = `ask ok: yesno "Close it?" version named { ask ok: yesno "Close the mailing list?" }`
+  with_steps(earlier, ["Close it?=no", "list?=yes"], () => {
+    write_file("p", mended)
+    expect run_command("next p j") == CommandResult { stdout }
+  })
+}
+
+test "a correction can't hand an old side's answer to an alike question" with scenarios {
+  original = `ask bank: yesno "Is there an account?" if bank { ask ok: yesno "Close it?" }`
+  edited = """
+    ask bank: yesno "Is there an account?"
+    if bank \{
+      version named \{ ask ok: yesno "Close the account?" } else \{ ask ok: yesno "Close it?" }
+    }
+    ask ok: yesno "Close it?"
+    if ok \{ do "Close the mailing list" }
+    """
+  with_steps(original, ["account?=yes", "Close it?=yes"], () => {
+    before = read_file("j")
+    write_file("p", edited)
+    outcome = run_command("correct p j 1 no")
+    expect outcome.exit_code == 3 and outcome.stdout == "" and read_file("j") == before
+    expect outcome.stderr.starts_with("baton: p:5:1: this question and the one at p:3:63 are alike")
+  })
 }
