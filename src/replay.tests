@@ -1,5 +1,19 @@
+// Tests which edits a journal still fits, and replays of parallel branches.
+import server/scenarios { read_file, run_command, write_file }
 import ./desk { Desk }
+import ./main { code_of, dues, refused, with_run }
 import ./templates { nested }
+
+pub const forked =
+  `do "go" parallel { branch a { do "a1" do "a2" } branch b { do "b1" do "b2" } } do "end"`
+
+// Each kind of statement that can run what's in it more than once, beside other steps.
+const fans = [
+  `for x in [1, 2] { INNER }`,
+  `parallel { branch a { INNER } branch b { INNER } }`,
+  `parallel { branch a { do "a" } branch b { INNER } branch c { INNER } branch d { do "d" } }`,
+  `parallel for x in [n, n + 1] { INNER y = x } collect y as ys`,
+]
 
 test "layout, comments and anything that's still ahead can be edited freely" {
   desk = Desk(`do "a" do "b" do "c"`, ["a", "b"])
@@ -47,18 +61,55 @@ test "swapping two calls doesn't swap their answers" {
   expect desk.under(`measure("Bo") measure("Al")` + helper).next() == "step 1 isn't [Size?]"
 }
 
-pub const forked =
-  `do "go" parallel { branch a { do "a1" do "a2" } branch b { do "b1" do "b2" } } do "end"`
+test "a disagreement is the first in the journal, and is explained from its own branch" {
+  desk = Desk(forked, ["go", "b1", "a1"])
+  expect desk.under(forked.replace("1", "0")).next() == "step 2 isn't [b0]"
+}
+
+test "a disagreement is named, and the journal is untouched" with scenarios {
+  message = """
+    the procedure and the journal first disagree at step 1.
+    j:2 records:
+      do  Find the ledger
+          (by Ann)
+    but p:2:1 is waiting for:
+      do  Burn the ledger
+          (by Ann)
+    The journal is untouched. Undo the edit, or declare it and keep the old steps:
+      version NAME \{ new steps } else \{ old steps }
+    """
+  with_run(dues, () => {
+    expect run_command("done p j {code_of("ledger")}").exit_code == 0
+    (code, before) = (code_of("dues?"), read_file("j"))
+    write_file("p", dues.replace("Find", "Burn"))
+    expect run_command("next p j") == refused(4, message)
+    expect run_command("answer p j {code} 5") == refused(4, message)
+    expect read_file("j") == before
+  })
+}
+
+test "a disagreement tells rounds apart, and says if the procedure ends, stops or goes wrong"
+    with scenarios {
+  with_run(`do "Knock" do "Knock"`, () => {
+    for _ in 0..2 {
+      expect run_command("done p j {code_of("Knock")}").exit_code == 0
+    }
+
+    (rest, instead) = each(
+      ("", "the procedure has finished by then."),
+      ("say 1 / 0", "the procedure stops at p:1:16: this divides by 0"),
+      (`stop "Nobody home" do "Knock"`, "the run is stopped at p:1:12: Nobody home"),
+    )
+    write_file("p", `do "Knock" ` + rest)
+    expect run_command("next p j").stderr
+      .contains("step 2.\nj:3 records:\n  do  Knock\n      (round 2)\nbut {instead}\nThe journal")
+  })
+}
 
 test "branches go on in any order, and the step after them waits for all" {
   expect Desk(forked, ["go"]).next() == "a1; b1"
   expect Desk(forked, ["go", "b1", "a1", "b2"]).next() == "a2"
   expect Desk(forked, ["go", "b1", "a1", "b2", "a2"]).next() == "end"
-}
-
-test "a disagreement is the first in the journal, and is explained from its own branch" {
-  desk = Desk(forked, ["go", "b1", "a1"])
-  expect desk.under(forked.replace("1", "0")).next() == "step 2 isn't [b0]"
 }
 
 test "branches can be reordered, and added until the run has gone past them" {
@@ -89,14 +140,6 @@ test "a function that calls itself forever in two branches is a mistake too" {
   expect Desk(runaway + `brief("club")`).next().ends_with("calls are nested too deeply here")
   expect Desk(runaway + `version mended { do "Brief" } else { brief("club") }`).next() == "Brief"
 }
-
-// Each kind of statement that can run what's in it more than once, beside other steps.
-const fans = [
-  `for x in [1, 2] { INNER }`,
-  `parallel { branch a { INNER } branch b { INNER } }`,
-  `parallel { branch a { do "a" } branch b { INNER } branch c { INNER } branch d { do "d" } }`,
-  `parallel for x in [n, n + 1] { INNER y = x } collect y as ys`,
-]
 
 test "however a recursion fans out, it's reported, and the branches around it go on" {
   functions = nested("g(n + 1)", [each(fans), `function f(n) { INNER } `])

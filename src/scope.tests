@@ -1,8 +1,15 @@
+// Tests the check on names and calls by example. paths.tests compares it with a model.
+import server/scenarios { CommandResult, run_command, write_file }
+import ./main { refused, with_run }
 import ./parser
 
 fn verdict(source: Str) -> Text {
   check_names(parser.parse(source)) catch mistake { return mistake.message }
   "ok"
+}
+
+fn moved(statement: Str) -> Text {
+  "version m \{ {statement} } version m \{ } else \{ {statement} } "
 }
 
 test "a name has to be set before it's read" {
@@ -110,10 +117,6 @@ test "a `parallel` can't collect a name that isn't set, name two branches alike 
     .starts_with("`return` can only")
 }
 
-fn moved(statement: Str) -> Text {
-  "version m \{ {statement} } version m \{ } else \{ {statement} } "
-}
-
 test "a name counts as set if both sides of one version name set it" {
   source = each(
     moved(`x = 1`) + `say x`,
@@ -161,4 +164,30 @@ test "a branch can only change a name that versions have set if nothing relies o
   )
   expect verdict(moved(`x = 1`) + relying.replace("CHANGE", change))
     == "`x` is set before this parallel branch, which can't change it"
+}
+
+test "a branch may change a name that only versions have set, unless another reads it"
+    with scenarios {
+  source = """
+    version m \{ fee = 20 }
+    version m \{ } else \{ fee = 10 }
+    parallel \{
+      branch hall \{ fee = 30 do "Pay \{fee}" }
+      branch keys \{ do "Return the keys" }
+    }
+    """
+  stdout = """
+    0 steps done. Next:
+      4e9ef292  do  Pay 30
+                    (in branch hall)
+      74bde53c  do  Return the keys
+                    (in branch keys)
+
+    """
+  with_run(source, () => {
+    expect run_command("start p k") == CommandResult { stdout }
+    write_file("p", source.replace("the keys", `the keys and {fee}`))
+    expect run_command("check p")
+      == refused(3, "p:4:17: `fee` is set before this parallel branch, which can't change it")
+  })
 }

@@ -1,7 +1,22 @@
+// Tests which side of a version a run takes.
+import server/scenarios { CommandResult, run_command, write_file }
 import ./desk { Desk }
+import ./main { code_of, refused, with_run, with_steps }
 
 const original = `do "a" do "old" do "c" do "d"`
 const revised = `do "a" version v { do "new" } else { do "old" } do "c" do "d"`
+
+// Loops that only end on the new side of `count_up`.
+fn endless_if_old() -> Text {
+  each(
+    `i = 0 while i < 2 { version count_up { i = i + 1 } } `,
+    `i = 0 repeat { version count_up { i = i + 1 } else { i = i - 1 } } until i == 2 `,
+    `version count_up { step = 1 } else { step = -1 } i = 0 while i < 2 { i = i + step } `,
+    `i = 0 s = "x" while i < 2 { s = s + s version count_up { i = i + 1 } } `,
+  )
+}
+
+const circling = `i = 0 while i < 2 { version count_up { i = i + 1 } } do "a" do "b"`
 
 test "a run that has gone past a version keeps its old side" {
   expect Desk(original, ["a", "old"]).under(revised).next() == "c"
@@ -12,6 +27,19 @@ test "a run that has gone past a version keeps its old side" {
 test "a run that hasn't gone past a version takes its new side" {
   expect Desk(original, ["a"]).under(revised).next() == "new"
   expect Desk(revised, ["a", "new"]).next() == "c"
+}
+
+test "two runs of one procedure each keep their own side of a version" with scenarios {
+  with_run(`do "Count" do "Sort" do "Pay 10"`, () => {
+    count = code_of("Count")
+    expect run_command("done p j {count}").exit_code == 0
+    write_file("p", `version raise { fee = 20 } else { fee = 10 } do "Count" do "Pay {fee}"`)
+    old_run = run_command("next p j").stdout
+    expect old_run.starts_with("This run keeps the steps from before version raise.\n")
+    expect old_run.ends_with("Pay 10\n")
+    expect run_command("start p k").exit_code == 0
+    expect run_command("done p k {count}").stdout.ends_with("Pay 20\n")
+  })
 }
 
 test "a side is remembered even if both would fit" {
@@ -31,6 +59,39 @@ test "an errand that a version moves is done once" {
   desk.complete("b")
   expect desk.next() == "end"
   expect Desk(moved, ["b", "a"]).next() == "end"
+}
+
+test "a question can be moved under one version name, and its answer used" with scenarios {
+  moved = """
+    version m \{ ask who: text "Who?" }
+    do "Book"
+    version m \{ } else \{ ask who: text "Who?" }
+    do "Tell \{who}"
+    """
+  stdout = """
+    This run keeps the steps from before version m.
+
+    2 steps done. Next:
+      5f3e55b0  do  Tell Ann
+
+    """
+  with_steps(`do "Book" ask who: text "Who?" do "Tell {who}"`, ["Book", "Who?=Ann"], () => {
+    write_file("p", moved)
+    expect run_command("next p j") == CommandResult { stdout }
+    expect run_command("start p k").stdout.contains("ask Who?")
+
+    write_file(
+      "p",
+      """
+        ask late: yesno "Is it late?"
+        version m \{ ask who: text "Who?" }
+        do "Book"
+        if late \{ version m \{ } else \{ ask who: text "Who?" } }
+        do "Tell \{who}"
+        """,
+    )
+    expect run_command("check p") == refused(3, "p:5:11: `who` isn't always set at this point")
+  })
 }
 
 test "progress in one branch doesn't count as passing a version in another" {
@@ -56,6 +117,18 @@ test "a version can revise another" {
 
 test "a version can be declared after a run has followed its new side" {
   expect Desk(original.replace("old", "new"), ["a", "new", "c"]).under(revised).next() == "d"
+}
+
+test "a run that followed an edit before it was declared is told of no old side" with scenarios {
+  declared = """
+    version drive \{ do "Share the drive" } else \{ do "Hand over the binder" }
+    do "Tell the union"
+    """
+  with_steps(`do "Share the drive"`, ["the drive"], () => {
+    write_file("p", declared)
+    expect run_command("next p j")
+      == CommandResult { stdout: "1 step done. Next:\n  7a295fde  do  Tell the union\n" }
+  })
 }
 
 test "a version that's declared late isn't confused with another whose new side starts alike" {
@@ -92,16 +165,6 @@ test "a version doesn't excuse an edit that it doesn't cover" {
   expect desk.under(revised.replace("old", "Old")).next() == "step 2 isn't [Old]"
 }
 
-// Loops that only end on the new side of `count_up`.
-fn endless_if_old() -> Text {
-  each(
-    `i = 0 while i < 2 { version count_up { i = i + 1 } } `,
-    `i = 0 repeat { version count_up { i = i + 1 } else { i = i - 1 } } until i == 2 `,
-    `version count_up { step = 1 } else { step = -1 } i = 0 while i < 2 { i = i + step } `,
-    `i = 0 s = "x" while i < 2 { s = s + s version count_up { i = i + 1 } } `,
-  )
-}
-
 test "an old side that never ends doesn't hold up a run that hasn't gone past it" {
   ahead = endless_if_old() + `do "Lock up"`
   expect Desk(ahead).next() == "Lock up"
@@ -121,8 +184,6 @@ test "an old side that takes many rounds is still kept" {
   source = `version v { i = 0 } else { ` + slow + `} do "a" version w { do "new {i}" }`
   expect Desk(slow + `do "a"`, ["a"]).under(source).next() == "new 5000"
 }
-
-const circling = `i = 0 while i < 2 { version count_up { i = i + 1 } } do "a" do "b"`
 
 test "a run can't have come through an old side that goes in circles" {
   expect Desk(`do "a"`, ["a"]).under(circling).next() == "b"
