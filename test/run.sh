@@ -46,6 +46,13 @@ expect_text out 'Finished after 14 steps.'
 expect_exit 0 log j
 expect_text out '2. Who is the new treasurer? -> Bo'
 
+# README.md warns that this answer comes back, though it was about another signer.
+expect_exit 0 correct p j 7 Zoë --anyway
+reply done 'Take Zoë'
+reply done 'call the bank'
+reply done 'call the bank'
+expect_text out 'Back: 13. Has the bank confirmed the change? -> yes'
+
 expect_exit 0 --help
 expect_text out usage
 
