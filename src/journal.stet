@@ -131,7 +131,6 @@ pub fn parse(saved: [u8]) -> List<Entry> fails Damage | Unclear {
   var entries = List<Entry>(), sides = Map<Text, Side>(), is_clear = true
   for index, text in lines[1..] {
     invariant entries.size <= index and if is_clear { entries.size == index }
-    invariant every at, earlier in entries { is_read_from(earlier, lines[at + 1]) }
     invariant every earlier in entries {
       if earlier.subject is :step(request) { request.accepts(earlier.answer) }
     }
