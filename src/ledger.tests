@@ -58,7 +58,7 @@ test "a line that's neither a step nor a correction, or has parts of both, is da
     reason: "a line has to be either a step or a correction",
   }
 
-  // Other damage is named first, if it's above that line or can be seen in its own.
+  // Damage above that line is named first, and so is a line anywhere that isn't JSON.
   expect load(journal_with(correction(2, :done), fields)) fails Damage { line: 3, .. }
   expect load(concat([journal_with(errand(), fields), "?"])) fails Damage { line: 6, .. }
 }

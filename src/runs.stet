@@ -121,8 +121,8 @@ pub fn Run.entry_for(self, reply: Reply, now: Moment) -> Entry fails Refusal {
   if not ahead.done.any(index => longer.steps[index].rank is none) { return entry }
   longer.record_route(edit entry, ahead.done)
 
-  // The reply is one step, and any that an edit brought back were counted before it. Only others
-  // can follow a version that it leads to. Without them, that side stays open, as after any reply.
+  // The reply adds one step, so any more have come back through it. Those may follow a version that
+  // it leads to. If there are none, that version's side is left open, as after any other reply.
   brings_steps_back = ahead.done.size > @position.done.size + 1
   if brings_steps_back { @add_sides(edit entry, ahead) }
   entry
