@@ -35,7 +35,7 @@ pub fn Backlog.end_branch(edit self) {
 
 pub fn Backlog.join(edit self) {
   fork = @forks.pop() else panic("each join has its fork")
-  @items.append(fork.beside)
+  if not fork.beside.is_empty() { @items.append(fork.beside) }
 }
 
 // Keeps at most this many of the running branch's own items, and returns whether it had more.

@@ -78,7 +78,7 @@ fn Machine.end_branch(edit self, edit fork: Fork, terms: Terms, earlier_steps: S
 }
 
 fn Machine.join(edit self, take fork: Fork) {
-  @route.append(routes.interleaved(fork.routes))
+  if not fork.routes.is_empty() { @route.append(routes.interleaved(fork.routes)) }
   @earliest = fork.end
   @budget = fork.pool.budget_after()
   @notes.join()
